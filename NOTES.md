@@ -1,0 +1,13 @@
+# Notes
+
+## Open questions
+- **What is "a fixed amount of work"?** SPEC.md doesn't say. Here it's a number of calls of `split`, since a count needs no clock and costs one register. So a problem with a few very slow steps has to ask for a shorter beat.
+- **Is a panic a failure?** Here it isn't. A panic ends the program, even in a branch that a sequential run would never have reached because an earlier one fails.
+
+## Rules that must always hold
+1. I get the result that a sequential run would give, however the work was shared.
+2. My list or text has everything that a sequential run would add, once each and in the same order.
+3. If several branches fail, I get the error that a sequential run would meet first.
+4. A worker shares at most one branch for each heartbeat, and it's always its oldest.
+5. My accumulator is split and rejoined only when a branch really moves, and a fork that isn't shared costs me almost nothing.
+6. If a sequential run would end, mine does.
