@@ -1,0 +1,71 @@
+// A worker walks a problem's tree depth first, on an explicit stack, for one beat at a time.
+
+import ./stack { Stack }
+
+// What `split` says about a problem: either its result, or two problems whose results are to be
+// joined. The first of those comes first in the sequential order.
+pub type Step<P, R> = done(R) | fork(P, P)
+
+// A problem, and the number of joins that a sequential run makes straight after solving it. That's
+// one for each fork that it ends. Keeping the count here spares the stack a frame for each join.
+pub data Branch<P> { problem: P, joins: Int }
+
+pub type Worker<P: Owned, R: Owned> {
+  current: Branch<P>,
+  waiting: Stack<Branch<P>>,
+  // The results of first branches whose second branches aren't solved yet, oldest first.
+  results: List<R>,
+}
+
+pub type Progress<P: Owned, R: Owned> = heartbeat(Worker<P, R>) | finished(R)
+
+pub fn Worker.new(take branch: Branch<P>) -> Worker<P, R> {
+  Worker { current: branch, waiting: Stack.new(), results: [] }
+}
+
+// Calls `split` up to `beat` times, and makes the joins that fall due. This is the hot loop, so
+// the worker is taken apart into locals, which can stay in registers.
+pub fn Worker.advance<P: Owned, R: Owned, E>(
+  take self,
+  beat: Int,
+  split: fn(take P) -> Step<P, R> fails E,
+  join: fn(take R, take R) -> R fails E,
+) -> Progress<P, R> fails E {
+  var problem = take @current.problem, joins = @current.joins
+  var waiting = take @waiting, results = take @results
+  for _ in 0..beat {
+    match split(problem) {
+      :fork(first, second) => {
+        waiting.push(Branch { problem: second, joins: joins + 1 })
+        problem = first
+        joins = 0
+      }
+      :done(value) => {
+        joined = join_due(edit results, value, edit joins, join)
+        next = waiting.take_newest() else return :finished(joined)
+        results.push(joined)
+        joins = next.joins
+        problem = next.problem
+      }
+    }
+  }
+
+  :heartbeat(Worker { current: Branch { problem, joins }, waiting, results })
+}
+
+// Joins `value` to the newest results, until either `joins` or the results run out.
+inline fn join_due<R: Owned, E>(
+  edit results: List<R>,
+  take value: R,
+  edit joins: Int,
+  join: fn(take R, take R) -> R fails E,
+) -> R fails E {
+  var joined = value
+  while joins > 0 {
+    earlier = results.pop() else break
+    joined = join(earlier, joined)
+    joins -= 1
+  }
+
+  joined
+}

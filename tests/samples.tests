@@ -1,0 +1,62 @@
+// Problems of many shapes, and the plain recursion that says what each should give.
+
+import ../heartbeat { Step }
+
+pub type Shape = balanced | leaning_left | leaning_right | ragged
+
+// A tree with one more leaf than `forks`. About `faults` in 256 of its splits and joins fail.
+pub data Sample { forks: u8, shape: Shape, seed: u8, faults: u8 where it <= 8 }
+
+// The leaves from `start` up to `end`.
+pub data Span { start: Int, end: Int }
+
+// The text has every bracket, so it differs if joins are grouped or ordered in any other way.
+pub data Solved { span: Span, text: Text }
+
+pub type Fault = in_split(Span) | in_join(Span)
+
+pub type Ending<T> = gave(T) | failed(Fault)
+
+pub fn ending<T: Owned>(f: fn() -> T fails Fault) -> Ending<T> {
+  :gave(f() catch fault { return :failed(fault) })
+}
+
+pub fn Sample.root(self) -> Span { Span { start: 0, end: Int(@forks) + 1 } }
+
+pub fn Sample.split(self, span: Span) -> Step<Span, Solved> fails Fault {
+  if @dice(span, 0) % 256 < @faults { fail :in_split(span) }
+  size = span.end - span.start
+  if size == 1 { return :done(Solved { span, text: "{span.start}" }) }
+  middle = span.start + match @shape {
+    :balanced => size / 2
+    :leaning_left => size - 1
+    :leaning_right => 1
+    :ragged => 1 + @dice(span, 1) % (size - 1)
+  }
+
+  :fork(Span { ..span, end: middle }, Span { ..span, start: middle })
+}
+
+pub fn Sample.join(self, first: Solved, second: Solved) -> Solved fails Fault {
+  span = Span { start: first.span.start, end: second.span.end }
+  if @dice(span, 2) % 256 < @faults { fail :in_join(span) }
+  Solved { span, text: "({first.text} {second.text})" }
+}
+
+// A number that looks random, but is the same whenever the same question is asked.
+fn Sample.dice(self, span: Span, question: Int) -> Int {
+  key = u64(((Int(@seed) * 4 + question) * 512 + span.start) * 512 + span.end)
+  mixed = key *% 0x9e37_79b9_7f4a_7c15
+  Int(((mixed ^ (mixed >> 29)) *% 0xbf58_476d_1ce4_e5b9) >> 40)
+}
+
+pub fn Sample.recurse(self, span: Span) -> Solved fails Fault {
+  match @split(span) {
+    :done(solved) => solved
+    :fork(first, second) => {
+      earlier = @recurse(first)
+      later = @recurse(second)
+      @join(earlier, later)
+    }
+  }
+}
