@@ -1,4 +1,4 @@
-import ./tests/samples { Sample, ending }
+import ./tests/samples { Sample, Span, ending }
 
 type ShortBeat = Int where 1 <= it <= 9
 
@@ -16,7 +16,8 @@ test "run ends as plain recursion does" (sample: Sample, beat: ShortBeat) {
     )
   )
 
-  expect got == ending(() => sample.recurse(sample.root()))
+  var visited = List<Span>()
+  expect got == ending(() => sample.recurse(sample.root(), edit visited))
 }
 
 test "a tree may be far deeper than the native stack" {
@@ -28,4 +29,32 @@ test "a tree may be far deeper than the native stack" {
   )
 
   expect leaves == 200_000
+}
+
+test "a list is in the order of plain recursion" (sample: Sample, beat: ShortBeat) {
+  got = ending(() => {
+    report = run_and_collect(
+      sample.root(),
+      List<Span>(),
+      (span, edit out) => {
+        out.add(span)
+        sample.split(span)
+      },
+      (first, second) => sample.join(first, second),
+      Options { beat },
+    )
+
+    (report.result, report.collected)
+  })
+
+  expect got == sample.expected()
+}
+
+test "a text keeps what it started with, and a fork's words come before its branches'" {
+  text = collect(3, Text("calls:"), (n, edit out) => {
+    out.add(" {n}")
+    if n < 2 { :done } else { :fork(n - 1, n - 2) }
+  })
+
+  expect text == "calls: 3 2 1 0 1"
 }

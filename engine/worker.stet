@@ -1,5 +1,6 @@
 // A worker walks a problem's tree depth first, on an explicit stack, for one beat at a time.
 
+import ./output { Accumulator, Output }
 import ./stack { Stack }
 
 // What `split` says about a problem: either its result, or two problems whose results are to be
@@ -10,31 +11,32 @@ pub type Step<P, R> = done(R) | fork(P, P)
 // one for each fork that it ends. Keeping the count here spares the stack a frame for each join.
 pub data Branch<P> { problem: P, joins: Int }
 
-pub type Worker<P: Owned, R: Owned> {
+pub type Worker<P: Owned, R: Owned, A: Accumulator> {
   current: Branch<P>,
   waiting: Stack<Branch<P>>,
   // The results of first branches whose second branches aren't solved yet, oldest first.
   results: List<R>,
+  gathered: A,
 }
 
-pub type Progress<P: Owned, R: Owned> = heartbeat(Worker<P, R>) | finished(R)
+pub type Progress<P: Owned, R: Owned, A: Accumulator> = heartbeat(Worker<P, R, A>) | finished(R, A)
 
-pub fn Worker.new(take branch: Branch<P>) -> Worker<P, R> {
-  Worker { current: branch, waiting: Stack.new(), results: [] }
+pub fn Worker.new(take branch: Branch<P>, take gathered: A) -> Worker<P, R, A> {
+  Worker { current: branch, waiting: Stack.new(), results: [], gathered }
 }
 
 // Calls `split` up to `beat` times, and makes the joins that fall due. This is the hot loop, so
 // the worker is taken apart into locals, which can stay in registers.
-pub fn Worker.advance<P: Owned, R: Owned, E>(
+pub fn Worker.advance<P: Owned, R: Owned, A: Accumulator, E>(
   take self,
   beat: Int,
-  split: fn(take P) -> Step<P, R> fails E,
+  split: fn(take P, edit Output<A>) -> Step<P, R> fails E,
   join: fn(take R, take R) -> R fails E,
-) -> Progress<P, R> fails E {
+) -> Progress<P, R, A> fails E {
   var problem = take @current.problem, joins = @current.joins
-  var waiting = take @waiting, results = take @results
+  var waiting = take @waiting, results = take @results, out = Output.new(take @gathered)
   for _ in 0..beat {
-    match split(problem) {
+    match split(problem, edit out) {
       :fork(first, second) => {
         waiting.push(Branch { problem: second, joins: joins + 1 })
         problem = first
@@ -42,7 +44,7 @@ pub fn Worker.advance<P: Owned, R: Owned, E>(
       }
       :done(value) => {
         joined = join_due(edit results, value, edit joins, join)
-        next = waiting.take_newest() else return :finished(joined)
+        next = waiting.take_newest() else return :finished(joined, out.into_gathered())
         results.push(joined)
         joins = next.joins
         problem = next.problem
@@ -50,7 +52,12 @@ pub fn Worker.advance<P: Owned, R: Owned, E>(
     }
   }
 
-  :heartbeat(Worker { current: Branch { problem, joins }, waiting, results })
+  :heartbeat(Worker {
+    current: Branch { problem, joins },
+    waiting,
+    results,
+    gathered: out.into_gathered(),
+  })
 }
 
 // Joins `value` to the newest results, until either `joins` or the results run out.

@@ -50,13 +50,21 @@ fn Sample.dice(self, span: Span, question: Int) -> Int {
   Int(((mixed ^ (mixed >> 29)) *% 0xbf58_476d_1ce4_e5b9) >> 40)
 }
 
-pub fn Sample.recurse(self, span: Span) -> Solved fails Fault {
+// The sequential run. It lists each span as it comes to it.
+pub fn Sample.recurse(self, span: Span, edit visited: List<Span>) -> Solved fails Fault {
+  visited.push(span)
   match @split(span) {
     :done(solved) => solved
     :fork(first, second) => {
-      earlier = @recurse(first)
-      later = @recurse(second)
+      earlier = @recurse(first, edit visited)
+      later = @recurse(second, edit visited)
       @join(earlier, later)
     }
   }
+}
+
+pub fn Sample.expected(self) -> Ending<(Solved, List<Span>)> {
+  var visited = List<Span>()
+  solved = @recurse(@root(), edit visited) catch fault { return :failed(fault) }
+  :gave((solved, visited))
 }

@@ -1,0 +1,43 @@
+// Accumulators, as `split` sees them.
+
+// What a run can accumulate. Appending a value has to be the same as adding its items one by one.
+pub trait Accumulator: Owned {
+  type Item
+  empty() -> Self uses nothing
+  add(edit self, take item: Self.Item) uses nothing
+  append(edit self, take later: Self) uses nothing
+}
+
+pub List<T: Owned> is Accumulator {
+  Item = T
+  fn empty() -> List<T> { [] }
+  inline fn add(edit self, take item: T) { @push(item) }
+  fn append(edit self, take later: List<T>) { @append(later) }
+}
+
+pub Text is Accumulator {
+  Item = Str
+  fn empty() -> Text { "" }
+  inline fn add(edit self, take item: Str) { @add(item) }
+  fn append(edit self, take later: Text) { @add(later) }
+}
+
+// The accumulator of a run that has none.
+pub data Discarded {}
+
+pub Discarded is Accumulator {
+  Item = ()
+  fn empty() -> Discarded { Discarded {} }
+  fn add(edit self, take _item: ()) {}
+  fn append(edit self, take _later: Discarded) {}
+}
+
+// The end of an accumulator. It can be added to but never read or copied, since how much of the
+// whole it holds depends on which branches have moved.
+pub unique type Output<A: Accumulator> { gathered: A }
+
+pub inline fn Output.add(edit self, take item: A.Item) { @gathered.add(item) }
+
+internal fn Output.new(take gathered: A) -> Output<A> { Output { gathered } }
+
+internal fn Output.into_gathered(take self) -> A { @gathered }
