@@ -75,7 +75,10 @@ pub fn run_and_collect<P: Owned, R: Owned, A: Accumulator, E>(
   loop {
     match busy.advance(options.beat, split, join) {
       :heartbeat(paused) => busy = paused
-      :finished(result, collected) => return Report { result, collected }
+      :finished(part) => {
+        (result, collected) = part.into_whole()
+        return Report { result, collected }
+      }
     }
   }
 }

@@ -19,11 +19,24 @@ pub type Worker<P: Owned, R: Owned, A: Accumulator> {
   gathered: A,
 }
 
-pub type Progress<P: Owned, R: Owned, A: Accumulator> = heartbeat(Worker<P, R, A>) | finished(R, A)
+// What's left once a stretch of the sequential order has been walked. If `joins_owed` is 0, its
+// results wait for later ones. Otherwise it has just one, which waits for that many earlier ones.
+pub type Part<R: Owned, A: Accumulator> {
+  results: List<R>,
+  pub readonly joins_owed: Int,
+  gathered: A,
+}
+
+pub type Progress<P: Owned, R: Owned, A: Accumulator> =
+  | heartbeat(Worker<P, R, A>)
+  | finished(Part<R, A>)
 
 pub fn Worker.new(take branch: Branch<P>, take gathered: A) -> Worker<P, R, A> {
   Worker { current: branch, waiting: Stack.new(), results: [], gathered }
 }
+
+// Gives up the oldest waiting branch, which is the last in the sequential order.
+pub fn Worker.share_oldest(edit self) -> Branch<P>? { @waiting.take_oldest() }
 
 // Calls `split` up to `beat` times, and makes the joins that fall due. This is the hot loop, so
 // the worker is taken apart into locals, which can stay in registers.
@@ -44,8 +57,10 @@ pub fn Worker.advance<P: Owned, R: Owned, A: Accumulator, E>(
       }
       :done(value) => {
         joined = join_due(edit results, value, edit joins, join)
-        next = waiting.take_newest() else return :finished(joined, out.into_gathered())
         results.push(joined)
+        next = waiting.take_newest()
+          else return :finished(Part { results, joins_owed: joins, gathered: out.into_gathered() })
+
         joins = next.joins
         problem = next.problem
       }
@@ -58,6 +73,40 @@ pub fn Worker.advance<P: Owned, R: Owned, A: Accumulator, E>(
     results,
     gathered: out.into_gathered(),
   })
+}
+
+// Carries on with the branch that comes straight after this part, as if it had never been shared.
+pub fn Part.resume<R: Owned, A: Accumulator, P: Owned>(
+  take self,
+  take branch: Branch<P>,
+) -> Worker<P, R, A> {
+  require @joins_owed == 0
+
+  Worker { current: branch, waiting: Stack.new(), results: @results, gathered: @gathered }
+}
+
+// Adds the part that comes straight after this one, and makes the joins that were waiting for that.
+pub fn Part.rejoin<R: Owned, A: Accumulator, E>(
+  take self,
+  take later: Part<R, A>,
+  join: fn(take R, take R) -> R fails E,
+) -> Part<R, A> fails E {
+  require @joins_owed == 0
+
+  var results = take @results, gathered = take @gathered, joins_owed = later.joins_owed
+  results.append(take later.results)
+  newest = results.pop() else panic("a part has a result")
+  results.push(join_due(edit results, newest, edit joins_owed, join))
+  gathered.append(take later.gathered)
+  Part { results, joins_owed, gathered }
+}
+
+// The result and the accumulator of a part that covers the whole problem.
+pub fn Part.into_whole(take self) -> (R, A) {
+  require @results.size == 1, @joins_owed == 0
+
+  var results = take @results
+  (results.remove(0), @gathered)
 }
 
 // Joins `value` to the newest results, until either `joins` or the results run out.
