@@ -1,0 +1,153 @@
+// Decides what each thread does next. It's a plain state machine, which threads call one at a time,
+// so it never runs the user's code: it hands out jobs, and is told how they ended.
+//
+// A run is cut into *segments*, each a stretch of the sequential order. A worker shares the last
+// stretch of its own, so the new segment goes straight after it. No thread ever waits for a join.
+// It parks its finished part, and whichever thread finishes the neighboring one rejoins the two.
+
+import ./output { Accumulator, Output }
+import ./sequence { SegmentId, Sequence, first_segment }
+import ./worker { Branch, Part, Progress, Step, Worker }
+
+// How a run's work was shared. Unlike its result, this differs from one run to the next.
+pub data Sharing {
+  heartbeats: Int = 0,
+  // The branches that were offered to idle threads.
+  offered: Int = 0,
+  // The offers that an idle thread took, each of which split the accumulator once.
+  moved: Int = 0,
+}
+
+pub data Report<R, A> { result: R, collected: A, sharing: Sharing }
+
+type Work<P: Owned, R: Owned, A: Accumulator> =
+  | start(Branch<P>)
+  | advance(Worker<P, R, A>)
+  | rejoin(Part<R, A>, Part<R, A>)
+
+pub type Job<P: Owned, R: Owned, A: Accumulator> { segment: SegmentId, work: Work<P, R, A> }
+
+pub type Outcome<P: Owned, R: Owned, A: Accumulator> {
+  segment: SegmentId,
+  progress: Progress<P, R, A>,
+}
+
+type Offer<P: Owned> { segment: SegmentId, branch: Branch<P> }
+
+// Each segment is in exactly one of `ready`, `offers` and `parked`, or else its job is running.
+pub type Agenda<P: Owned, R: Owned, A: Accumulator> {
+  threads: Int,
+  running: Int,
+  order: Sequence,
+  ready: Deque<Job<P, R, A>>,
+  // Oldest first. There are fewer of these than threads.
+  offers: List<Offer<P>>,
+  parked: Map<SegmentId, Part<R, A>>,
+  sharing: Sharing,
+}
+
+// Does one job. This is the only part of a run that threads do at the same time.
+pub fn Job.perform<P: Owned, R: Owned, A: Accumulator, E>(
+  take self,
+  beat: Int,
+  split: fn(take P, edit Output<A>) -> Step<P, R> fails E,
+  join: fn(take R, take R) -> R fails E,
+) -> Outcome<P, R, A> fails E {
+  progress: Progress<P, R, A> = match take @work {
+    :start(branch) => Worker<P, R, A>.new(branch, A.empty()).advance(beat, split, join)
+    :advance(worker) => worker.advance(beat, split, join)
+    :rejoin(earlier, later) => :finished(earlier.rejoin(later, join))
+  }
+
+  Outcome { segment: @segment, progress }
+}
+
+pub fn Agenda.new(take problem: P, take start: A, threads: Int) -> Agenda<P, R, A> {
+  worker = Worker<P, R, A>.new(Branch { problem, joins: 0 }, start)
+  var ready = Deque<Job<P, R, A>>()
+  ready.push_back(Job { segment: first_segment, work: :advance(worker) })
+  Agenda {
+    threads,
+    running: 0,
+    order: Sequence.new(),
+    ready,
+    offers: [],
+    parked: Map(),
+    sharing: Sharing {},
+  }
+}
+
+// Returns a job for a thread that has none. An offer moves only if there's nothing else to do.
+pub fn Agenda.next_job(edit self) -> Job<P, R, A>? {
+  job = @ready.pop_front() else try @accept_offer()
+  @running += 1
+  job
+}
+
+fn Agenda.accept_offer(edit self) -> Job<P, R, A>? {
+  if @offers.is_empty() { return none }
+  Offer { segment, branch } = @offers.remove(0)
+  @sharing.moved += 1
+  Job { segment, work: :start(branch) }
+}
+
+// Takes back a job that `next_job` handed out.
+pub fn Agenda.record(edit self, take outcome: Outcome<P, R, A>) {
+  @running -= 1
+  match take outcome.progress {
+    :heartbeat(worker) => @beat(outcome.segment, worker)
+    :finished(part) => @settle(outcome.segment, part)
+  }
+}
+
+fn Agenda.beat(edit self, segment: SegmentId, take worker: Worker<P, R, A>) {
+  @sharing.heartbeats += 1
+
+  // One thread is needed to carry on with this worker.
+  has_idle_thread = @running + @ready.size + @offers.size + 1 < @threads
+  if has_idle_thread and worker.share_oldest() is some(branch) {
+    @offers.push(Offer { segment: @order.insert_after(segment), branch })
+    @sharing.offered += 1
+  }
+
+  @ready.push_back(Job { segment, work: :advance(worker) })
+}
+
+// Finds what a finished part can go on to, or else parks it.
+fn Agenda.settle(edit self, segment: SegmentId, take part: Part<R, A>) {
+  // A part that owes joins has to be joined to earlier parts before it can meet later ones.
+  after = if part.joins_owed == 0 { @order.after(segment) } else { none }
+
+  if after is some(next) and @offers.find_where(offer => offer.segment == next) is some(at) {
+    Offer { branch, .. } = @offers.remove(at)
+    @merge(segment, next, :advance(part.resume(branch)))
+  } else if @order.before(segment) is some(previous) and @unpark_open(previous) is some(earlier) {
+    // This doesn't wait until a join is due. In a tree that leans right, all of the parts would
+    // then be rejoined from last to first, and the later items copied again each time.
+    @merge(previous, segment, :rejoin(earlier, part))
+  } else if after is some(next) and @parked.swap_remove(next) is some(later) {
+    @merge(segment, next, :rejoin(part, later))
+  } else {
+    @parked[segment] = part
+  }
+}
+
+// Takes a segment's part, if that's parked and ready to meet later ones.
+fn Agenda.unpark_open(edit self, segment: SegmentId) -> Part<R, A>? {
+  if @parked.get(segment)?.joins_owed == 0 { @parked.swap_remove(segment) } else { none }
+}
+
+// Makes one segment of two neighbors, with `work` to do.
+fn Agenda.merge(edit self, earlier: SegmentId, later: SegmentId, take work: Work<P, R, A>) {
+  @order.remove(later)
+  @ready.push_back(Job { segment: earlier, work })
+}
+
+// Call this once no job is running, and `next_job` has no more.
+pub fn Agenda.into_report(take self) -> Report<R, A> {
+  require @running == 0, @parked.size == 1
+
+  whole = @parked.swap_remove(first_segment) else panic("every part is rejoined to the first")
+  (result, collected) = whole.into_whole()
+  Report { result, collected, sharing: @sharing }
+}

@@ -1,0 +1,156 @@
+// Tests have just one thread, so these play the threads' part, and choose the order of events.
+
+import random
+import ../tests/samples { Sample, Solved, Span }
+
+data Schedule {
+  threads: Int where 1 <= it <= 8,
+  beat: Int where 1 <= it <= 6,
+  // How often in four an idle thread is too slow to ask for a job before the next one ends.
+  slowness: Int where 0 <= it <= 4,
+  seed: u8,
+}
+
+// Runs an agenda to its end. `record` has to pass each outcome on to the agenda.
+fn Schedule.play<P: Owned, R: Owned, A: Accumulator, E>(
+  self,
+  take problem: P,
+  take start: A,
+  split: fn(take P, edit Output<A>) -> Step<P, R> fails E,
+  join: fn(take R, take R) -> R fails E,
+  record: fn(edit Agenda<P, R, A>, take Outcome<P, R, A>),
+) -> Report<R, A> fails E {
+  var agenda = Agenda<P, R, A>.new(problem, start, @threads)
+  var running = List<Job<P, R, A>>(), rng = random.new(@seed)
+  loop {
+    while running.is_empty() or (running.size < @threads and rng.below(4) >= @slowness) {
+      running.push(agenda.next_job() else break)
+    }
+
+    if running.is_empty() { return agenda.into_report() }
+    job = running.swap_remove(rng.below(running.size))
+    record(edit agenda, job.perform(@beat, split, join))
+  }
+}
+
+// A list that counts how often it has been split and rejoined.
+data Visited { spans: List<Span> = [], seams: Int = 0 }
+
+Visited is Accumulator {
+  Item = Span
+  fn empty() -> Visited { Visited {} }
+  fn add(edit self, take item: Span) { @spans.push(item) }
+  fn append(edit self, take later: Visited) {
+    @spans.append(take later.spans)
+    @seams += later.seams + 1
+  }
+}
+
+type SampleAgenda = Agenda<Span, Solved, Visited>
+type SampleOutcome = Outcome<Span, Solved, Visited>
+
+fn Schedule.watch(
+  self,
+  sample: Sample,
+  record: fn(edit SampleAgenda, take SampleOutcome),
+) -> Report<Solved, Visited> {
+  @play(
+    sample.root(),
+    Visited {},
+    (span, edit out) => {
+      out.add(span)
+      sample.split(span)
+    },
+    (first, second) => sample.join(first, second),
+    record,
+  )
+}
+
+fn Schedule.solve(self, sample: Sample) -> Report<Solved, Visited> {
+  @watch(sample, (edit agenda, outcome) => agenda.record(outcome))
+}
+
+test "any schedule gives the sequential result and list" (drawn: Sample, schedule: Schedule) {
+  sample = Sample { ..drawn, faults: 0 }
+  report = schedule.solve(sample)
+  expect sample.expected() == :gave((report.result, report.collected.spans))
+}
+
+test "the accumulator is split once for each branch that moves" (
+  drawn: Sample,
+  schedule: Schedule,
+) {
+  report = schedule.solve(Sample { ..drawn, faults: 0 })
+  expect report.collected.seams == report.sharing.moved
+  expect report.sharing.moved <= report.sharing.offered <= report.sharing.heartbeats
+}
+
+const even_tree = Sample { forks: 255, shape: :balanced, seed: 0, faults: 0 }
+
+test "idle threads get work" {
+  sharing = Schedule { threads: 4, beat: 3, slowness: 0, seed: 0 }.solve(even_tree).sharing
+  expect sharing.moved >= 3
+}
+
+test "an offer that nobody takes leaves the accumulator whole" {
+  report = Schedule { threads: 4, beat: 3, slowness: 4, seed: 0 }.solve(even_tree)
+  expect report.sharing.offered >= 3 and report.sharing.moved == 0 and report.collected.seams == 0
+}
+
+test "with no idle thread nothing is offered, though the heart beats" {
+  sharing = Schedule { threads: 1, beat: 5, slowness: 0, seed: 0 }.solve(even_tree).sharing
+  expect sharing == Sharing { heartbeats: 511 / 5, offered: 0, moved: 0 }
+}
+
+test "a heartbeat offers the oldest branch and no other" (drawn: Sample, schedule: Schedule) {
+  _ = schedule.watch(Sample { ..drawn, faults: 0 }, (edit agenda, outcome) => {
+    offers_before = agenda.offers.size
+    waiting = if outcome.progress is :heartbeat(worker) { waiting_spans(worker) } else { [] }
+    idle = schedule.threads - agenda.running - agenda.ready.size - offers_before
+    agenda.record(outcome)
+
+    // The branch that was forked first is the one that covers the last leaves.
+    if idle > 0 and waiting.max_by(span => span.end) is some(oldest) {
+      expect agenda.offers.size == offers_before + 1
+      expect agenda.offers.last()?.branch.problem == oldest
+    } else {
+      expect agenda.offers.size <= offers_before
+    }
+  })
+}
+
+fn waiting_spans(worker: Worker<Span, Solved, Visited>) -> List<Span> {
+  var emptied = copy worker, spans = List<Span>()
+  while emptied.share_oldest() is some(branch) { spans.push(branch.problem) }
+  spans
+}
+
+// Counts the items that rejoining has had to copy.
+data Copied { items: Int = 0, copies: Int = 0 }
+
+Copied is Accumulator {
+  Item = ()
+  fn empty() -> Copied { Copied {} }
+  fn add(edit self, take _item: ()) { @items += 1 }
+  fn append(edit self, take later: Copied) {
+    @items += later.items
+    @copies += later.copies + later.items
+  }
+}
+
+test "rejoining a lopsided tree doesn't copy its items over and over" (seed: u8, leans_left: Bool) {
+  schedule = Schedule { threads: 4, beat: 3, slowness: 0, seed }
+  report = schedule.play(
+    1000,
+    Copied {},
+    (n, edit out) => {
+      out.add(())
+      if n == 1 { :done(()) } else if leans_left { :fork(n - 1, 1) } else { :fork(1, n - 1) }
+    },
+    (_, _) => (),
+    (edit agenda, outcome) => agenda.record(outcome),
+  )
+
+  expect report.sharing.moved >= 100
+  expect report.collected.copies <= schedule.threads * report.collected.items
+}
