@@ -27,15 +27,14 @@ type Work<P: Owned, R: Owned, A: Accumulator> =
 
 pub type Job<P: Owned, R: Owned, A: Accumulator> { segment: SegmentId, work: Work<P, R, A> }
 
-pub type Outcome<P: Owned, R: Owned, A: Accumulator> {
-  segment: SegmentId,
-  progress: Progress<P, R, A>,
-}
+pub type Outcome<P: Owned, R: Owned, A: Accumulator, F: Owned> =
+  | progressed(SegmentId, Progress<P, R, A>)
+  | failed(SegmentId, F)
 
 type Offer<P: Owned> { segment: SegmentId, branch: Branch<P> }
 
 // Each segment is in exactly one of `ready`, `offers` and `parked`, or else its job is running.
-pub type Agenda<P: Owned, R: Owned, A: Accumulator> {
+pub type Agenda<P: Owned, R: Owned, A: Accumulator, F: Owned> {
   threads: Int,
   running: Int,
   order: Sequence,
@@ -43,6 +42,8 @@ pub type Agenda<P: Owned, R: Owned, A: Accumulator> {
   // Oldest first. There are fewer of these than threads.
   offers: List<Offer<P>>,
   parked: Map<SegmentId, Part<R, A>>,
+  // It comes after every segment that's still in `order`, so any new failure replaces it.
+  failure: F?,
   sharing: Sharing,
 }
 
@@ -52,17 +53,26 @@ pub fn Job.perform<P: Owned, R: Owned, A: Accumulator, E>(
   beat: Int,
   split: fn(take P, edit Output<A>) -> Step<P, R> fails E,
   join: fn(take R, take R) -> R fails E,
-) -> Outcome<P, R, A> fails E {
-  progress: Progress<P, R, A> = match take @work {
+) -> Outcome<P, R, A, E> {
+  segment = @segment
+  progress = @work.perform(beat, split, join) catch failure { return :failed(segment, failure) }
+  :progressed(segment, progress)
+}
+
+fn Work.perform<P: Owned, R: Owned, A: Accumulator, E>(
+  take self,
+  beat: Int,
+  split: fn(take P, edit Output<A>) -> Step<P, R> fails E,
+  join: fn(take R, take R) -> R fails E,
+) -> Progress<P, R, A> fails E {
+  match take self {
     :start(branch) => Worker<P, R, A>.new(branch, A.empty()).advance(beat, split, join)
     :advance(worker) => worker.advance(beat, split, join)
     :rejoin(earlier, later) => :finished(earlier.rejoin(later, join))
   }
-
-  Outcome { segment: @segment, progress }
 }
 
-pub fn Agenda.new(take problem: P, take start: A, threads: Int) -> Agenda<P, R, A> {
+pub fn Agenda.new(take problem: P, take start: A, threads: Int) -> Agenda<P, R, A, F> {
   worker = Worker<P, R, A>.new(Branch { problem, joins: 0 }, start)
   var ready = Deque<Job<P, R, A>>()
   ready.push_back(Job { segment: first_segment, work: :advance(worker) })
@@ -73,6 +83,7 @@ pub fn Agenda.new(take problem: P, take start: A, threads: Int) -> Agenda<P, R, 
     ready,
     offers: [],
     parked: Map(),
+    failure: none,
     sharing: Sharing {},
   }
 }
@@ -91,13 +102,33 @@ fn Agenda.accept_offer(edit self) -> Job<P, R, A>? {
   Job { segment, work: :start(branch) }
 }
 
-// Takes back a job that `next_job` handed out.
-pub fn Agenda.record(edit self, take outcome: Outcome<P, R, A>) {
+// Takes back a job that `next_job` handed out. If its segment was abandoned meanwhile, a sequential
+// run would never have done that job, so its outcome is dropped.
+pub fn Agenda.record(edit self, take outcome: Outcome<P, R, A, F>) {
   @running -= 1
-  match take outcome.progress {
-    :heartbeat(worker) => @beat(outcome.segment, worker)
-    :finished(part) => @settle(outcome.segment, part)
+  (:progressed(id, _) | :failed(id, _)) = outcome
+  if not @order.has(id) { return }
+  match take outcome {
+    :progressed(segment, :heartbeat(worker)) => @beat(segment, worker)
+    :progressed(segment, :finished(part)) => @settle(segment, part)
+    :failed(segment, failure) => {
+      @failure = failure
+      @abandon_from(segment)
+    }
   }
+}
+
+// Drops a segment and all later ones. Earlier ones carry on, since one of them may yet fail.
+fn Agenda.abandon_from(edit self, first: SegmentId) {
+  var next: SegmentId? = first
+  while next is some(segment) {
+    next = @order.after(segment)
+    @order.remove(segment)
+    _ = @parked.swap_remove(segment)
+  }
+
+  @ready.retain(job => @order.has(job.segment))
+  @offers.retain(offer => @order.has(offer.segment))
 }
 
 fn Agenda.beat(edit self, segment: SegmentId, take worker: Worker<P, R, A>) {
@@ -144,9 +175,11 @@ fn Agenda.merge(edit self, earlier: SegmentId, later: SegmentId, take work: Work
 }
 
 // Call this once no job is running, and `next_job` has no more.
-pub fn Agenda.into_report(take self) -> Report<R, A> {
-  require @running == 0, @parked.size == 1
+pub fn Agenda.into_report<P: Owned, R: Owned, A: Accumulator, F>(take self) -> Report<R, A>
+    fails F {
+  require @running == 0, @failure is not none or @parked.size == 1
 
+  if @failure.take() is some(failure) { fail failure }
   whole = @parked.swap_remove(first_segment) else panic("every part is rejoined to the first")
   (result, collected) = whole.into_whole()
   Report { result, collected, sharing: @sharing }

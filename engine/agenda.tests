@@ -1,7 +1,7 @@
 // Tests have just one thread, so these play the threads' part, and choose the order of events.
 
 import random
-import ../tests/samples { Sample, Solved, Span }
+import ../tests/samples { Fault, Sample, Shape, Solved, Span, ending }
 
 data Schedule {
   threads: Int where 1 <= it <= 8,
@@ -18,9 +18,9 @@ fn Schedule.play<P: Owned, R: Owned, A: Accumulator, E>(
   take start: A,
   split: fn(take P, edit Output<A>) -> Step<P, R> fails E,
   join: fn(take R, take R) -> R fails E,
-  record: fn(edit Agenda<P, R, A>, take Outcome<P, R, A>),
+  record: fn(edit Agenda<P, R, A, E>, take Outcome<P, R, A, E>),
 ) -> Report<R, A> fails E {
-  var agenda = Agenda<P, R, A>.new(problem, start, @threads)
+  var agenda = Agenda<P, R, A, E>.new(problem, start, @threads)
   var running = List<Job<P, R, A>>(), rng = random.new(@seed)
   loop {
     while running.is_empty() or (running.size < @threads and rng.below(4) >= @slowness) {
@@ -31,6 +31,16 @@ fn Schedule.play<P: Owned, R: Owned, A: Accumulator, E>(
     job = running.swap_remove(rng.below(running.size))
     record(edit agenda, job.perform(@beat, split, join))
   }
+}
+
+fn Schedule.run<P: Owned, R: Owned, A: Accumulator, E>(
+  self,
+  take problem: P,
+  take start: A,
+  split: fn(take P, edit Output<A>) -> Step<P, R> fails E,
+  join: fn(take R, take R) -> R fails E,
+) -> Report<R, A> fails E {
+  @play(problem, start, split, join, (edit agenda, outcome) => agenda.record(outcome))
 }
 
 // A list that counts how often it has been split and rejoined.
@@ -46,8 +56,8 @@ Visited is Accumulator {
   }
 }
 
-type SampleAgenda = Agenda<Span, Solved, Visited>
-type SampleOutcome = Outcome<Span, Solved, Visited>
+type SampleAgenda = Agenda<Span, Solved, Visited, Fault>
+type SampleOutcome = Outcome<Span, Solved, Visited, Fault>
 
 fn Schedule.watch(
   self,
@@ -105,7 +115,7 @@ test "with no idle thread nothing is offered, though the heart beats" {
 test "a heartbeat offers the oldest branch and no other" (drawn: Sample, schedule: Schedule) {
   _ = schedule.watch(Sample { ..drawn, faults: 0 }, (edit agenda, outcome) => {
     offers_before = agenda.offers.size
-    waiting = if outcome.progress is :heartbeat(worker) { waiting_spans(worker) } else { [] }
+    waiting = if outcome is :progressed(_, :heartbeat(worker)) { waiting_spans(worker) } else { [] }
     idle = schedule.threads - agenda.running - agenda.ready.size - offers_before
     agenda.record(outcome)
 
@@ -140,7 +150,7 @@ Copied is Accumulator {
 
 test "rejoining a lopsided tree doesn't copy its items over and over" (seed: u8, leans_left: Bool) {
   schedule = Schedule { threads: 4, beat: 3, slowness: 0, seed }
-  report = schedule.play(
+  report = schedule.run(
     1000,
     Copied {},
     (n, edit out) => {
@@ -148,9 +158,61 @@ test "rejoining a lopsided tree doesn't copy its items over and over" (seed: u8,
       if n == 1 { :done(()) } else if leans_left { :fork(n - 1, 1) } else { :fork(1, n - 1) }
     },
     (_, _) => (),
-    (edit agenda, outcome) => agenda.record(outcome),
   )
 
   expect report.sharing.moved >= 100
   expect report.collected.copies <= schedule.threads * report.collected.items
+}
+
+test "any schedule fails as the sequential run does" (sample: Sample, schedule: Schedule) {
+  got = ending(() => {
+    report = schedule.solve(sample)
+    (report.result, report.collected.spans)
+  })
+
+  expect got == sample.expected()
+}
+
+// Generated cases seldom have a later failure that's met sooner, so this tries many that do.
+test "the first failure is reported even if later ones were recorded before it" {
+  shape = each(Shape.all)
+  var overtaken = 0
+  for seed in 0..150 {
+    sample = Sample { forks: 60, shape, seed: u8(seed), faults: 6 }
+    schedule = Schedule { threads: 8, beat: 1, slowness: seed % 2, seed: u8(seed) }
+    got = ending(() => {
+      report = schedule.watch(sample, (edit agenda, outcome) => {
+        if agenda.failure is not none and outcome is :failed(id, _) and agenda.order.has(id) {
+          overtaken += 1
+        }
+
+        agenda.record(outcome)
+      })
+
+      (report.result, report.collected.spans)
+    })
+
+    expect got == sample.expected()
+  }
+
+  // In a tree that leans right, an earlier segment is a single leaf, and is seldom overtaken.
+  expect overtaken > 0 or shape == :leaning_right
+}
+
+type Trap = root | countdown(Int) | endless | leaf
+data Sprung {}
+
+test "a failure stops later branches that would never end" (schedule: Schedule) {
+  expect schedule.run(
+    Trap.root,
+    Copied {},
+    (trap, _) => match trap {
+      :root => :fork(:countdown(50), :endless)
+      :countdown(0) => fail Sprung {}
+      :countdown(n) => :fork(:leaf, :countdown(n - 1))
+      :endless => :fork(:endless, :endless)
+      :leaf => :done(())
+    },
+    (_, _) => (),
+  ) fails Sprung {}
 }
