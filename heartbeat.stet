@@ -8,8 +8,11 @@
 
 pub module
 
+import cores
+import parallel
+import ./engine/agenda { Agenda }
 import ./engine/output { Discarded }
-import ./engine/worker { Branch, Worker }
+import ./engine/worker
 
 // What `split` returns: `:done(result)`, or `:fork(first, second)` for two smaller problems.
 pub type Step<P, R> = worker.Step<P, R>
@@ -23,11 +26,19 @@ pub trait Accumulator = output.Accumulator
 // The end of an accumulator. Its only method is `add`, which takes a List's item or a Text's Str.
 pub type Output<A: Accumulator> = output.Output<A>
 
-pub data Report<R, A> { result: R, collected: A }
+// Has the run's `result`, what it `collected`, and its `sharing`.
+pub type Report<R, A> = agenda.Report<R, A>
+
+// Counts a run's `heartbeats`, the branches that it `offered`, and those that `moved`.
+pub type Sharing = agenda.Sharing
+
+pub type Count = Int where it >= 1
 
 pub data Options {
   // How many calls of `split` a worker makes between heartbeats.
-  beat: Int where it >= 1 = 8192,
+  beat: Count = 8192,
+  // A run uses every core that the program may, or this many if that's fewer.
+  max_threads: Count? = none,
 }
 
 // Solves `problem`, with the result or the failure that plain recursion would have.
@@ -36,7 +47,7 @@ pub fn run<P: Owned, R: Owned, E>(
   split: pure fn(take P) -> Step<P, R> fails E,
   join: pure fn(take R, take R) -> R fails E,
   options: Options = Options {},
-) -> R fails E {
+) -> R fails E uses parallel.AgendaSlots, tasks {
   report = run_and_collect(problem, Discarded {}, (piece, _) => split(piece), join, options)
   report.result
 }
@@ -48,7 +59,7 @@ pub fn collect<P: Owned, A: Accumulator, E>(
   take start: A,
   visit: pure fn(take P, edit Output<A>) -> Visit<P> fails E,
   options: Options = Options {},
-) -> A fails E {
+) -> A fails E uses parallel.AgendaSlots, tasks {
   report = run_and_collect<P, (), A, E>(
     problem,
     start,
@@ -70,15 +81,16 @@ pub fn run_and_collect<P: Owned, R: Owned, A: Accumulator, E>(
   split: pure fn(take P, edit Output<A>) -> Step<P, R> fails E,
   join: pure fn(take R, take R) -> R fails E,
   options: Options = Options {},
-) -> Report<R, A> fails E {
-  var busy = Worker<P, R, A>.new(Branch { problem, joins: 0 }, start)
-  loop {
-    match busy.advance(options.beat, split, join) {
-      :heartbeat(paused) => busy = paused
-      :finished(part) => {
-        (result, collected) = part.into_whole()
-        return Report { result, collected }
-      }
-    }
-  }
+) -> Report<R, A> fails E uses parallel.AgendaSlots, tasks {
+  beat = options.beat
+  threads = min(options.max_threads else cores.count(), cores.count())
+  finished = parallel.work_through(
+    Agenda<P, R, A, E>.new(problem, start, threads),
+    at_once: threads,
+    next: plan => plan.next_job(),
+    run: job => job.perform(beat, split, join),
+    finish: (plan, outcome) => plan.record(outcome),
+  )
+
+  finished.into_report()
 }

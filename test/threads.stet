@@ -1,0 +1,92 @@
+// Tests run on one thread, so this script is what tries the package on real ones.
+
+import cores
+import heartbeat { Options, Output, Step }
+
+data Span { start: Int, end: Int }
+type Shape = balanced | leaning_left | leaning_right | ragged
+data BadLeaf { at: Int }
+data Wrong { what: Text }
+
+// Every leaf from `first_bad` on fails, so later branches meet their failures much sooner.
+data Tree { shape: Shape, first_bad: Int }
+
+fn Tree.middle(self, span: Span) -> Int {
+  size = span.end - span.start
+  span.start + match @shape {
+    :balanced => size / 2
+    :leaning_left => size - 1
+    :leaning_right => 1
+    :ragged => 1 + (span.start * 7919 + span.end * 104_729) % (size - 1)
+  }
+}
+
+fn Tree.split(self, span: Span, edit out: Output<List<Int>>) -> Step<Span, Span> fails BadLeaf {
+  if span.end - span.start > 1 {
+    middle = @middle(span)
+    return :fork(Span { ..span, end: middle }, Span { ..span, start: middle })
+  }
+
+  if span.start >= @first_bad { fail BadLeaf { at: span.start } }
+  out.add(span.start)
+  :done(span)
+}
+
+fn Tree.join(self, first: Span, second: Span) -> Span {
+  whole = Span { start: first.start, end: second.end }
+  if first.end != second.start or @middle(whole) != first.end { panic("these aren't siblings") }
+  whole
+}
+
+fn Tree.solve(self, leaves: Int, options: Options) -> heartbeat.Report<Span, List<Int>> {
+  heartbeat.run_and_collect(
+    Span { start: 0, end: leaves },
+    List<Int>(),
+    (span, edit out) => @split(span, edit out),
+    (first, second) => @join(first, second),
+    options,
+  )
+}
+
+// Returns the number of branches that moved.
+fn check_order(shape: Shape, leaves: Int, options: Options) -> Int {
+  report = Tree { shape, first_bad: leaves }.solve(leaves, options)
+  if report.result != Span { start: 0, end: leaves } { fail Wrong { what: "{shape} result" } }
+  if report.collected != List.filled_by(leaves, i => i) { fail Wrong { what: "{shape} list" } }
+  if report.sharing.offered > report.sharing.heartbeats { fail Wrong { what: "{shape} offers" } }
+  report.sharing.moved
+}
+
+fn check_failure(shape: Shape, leaves: Int, options: Options) {
+  first_bad = leaves / 3
+  _ = Tree { shape, first_bad }.solve(leaves, options) catch bad {
+    if bad.at != first_bad {
+      fail Wrong { what: "{shape} failed at {bad.at}, not {first_bad}" }
+    }
+
+    return
+  }
+
+  fail Wrong { what: "{shape} didn't fail" }
+}
+
+fn main() {
+  for shape in Shape.all {
+    var moved = 0
+    for beat in [1, 2, 7, 100] {
+      for leaves in 1..3000 by 97 {
+        moved += check_order(shape, leaves, Options { beat })
+        check_failure(shape, leaves, Options { beat })
+      }
+    }
+
+    moved += check_order(shape, 5_000_000, Options {})
+    check_failure(shape, 5_000_000, Options {})
+    if cores.count() > 1 and moved == 0 { fail Wrong { what: "{shape} moved nothing" } }
+    if check_order(shape, 100_000, Options { max_threads: 1 }) != 0 {
+      fail Wrong { what: "{shape} moved a branch on one thread" }
+    }
+
+    Console.print("{shape}: in order, with {moved} branches moved")
+  }
+}
