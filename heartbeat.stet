@@ -1,6 +1,9 @@
-// Fork-join with no grain size to guess. Say how a problem splits and how two results join.
+// Fork-join with no grain size to guess. Say how a problem splits and how two results join. Each
+// worker recurses on a stack of its own, and at every heartbeat offers its oldest waiting branch
+// to idle threads. However the work is shared, a run ends as plain recursion would.
 //
-//     fib = heartbeat.run(
+//     runner = heartbeat.Runner { threads: cores.count() }
+//     fib = runner.run(
 //       40,
 //       n => if n < 2 { :done(n) } else { :fork(n - 1, n - 2) },
 //       (a, b) => a + b,
@@ -8,11 +11,20 @@
 
 pub module
 
-import cores
 import parallel
 import ./engine/agenda { Agenda }
 import ./engine/output { Discarded }
 import ./engine/worker
+
+pub type Count = Int where it >= 1
+
+pub data Runner {
+  // How many threads may work at once. Pass `cores.count()`, which a package isn't allowed to call.
+  threads: Count,
+  // How many times a worker calls `split` between heartbeats. The default suits calls that take
+  // up to a microsecond or so. A run with fewer calls than this stays on one thread.
+  beat: Count = 16_384,
+}
 
 // What `split` returns: `:done(result)`, or `:fork(first, second)` for two smaller problems.
 pub type Step<P, R> = worker.Step<P, R>
@@ -32,35 +44,30 @@ pub type Report<R, A> = agenda.Report<R, A>
 // Counts a run's `heartbeats`, the branches that it `offered`, and those that `moved`.
 pub type Sharing = agenda.Sharing
 
-pub type Count = Int where it >= 1
-
-pub data Options {
-  // How many calls of `split` a worker makes between heartbeats.
-  beat: Count = 8192,
-  // A run uses every core that the program may, or this many if that's fewer.
-  max_threads: Count? = none,
-}
-
-// Solves `problem`, with the result or the failure that plain recursion would have.
-pub fn run<P: Owned, R: Owned, E>(
+// Solves `problem`, with the result or the failure that plain recursion would have. `join` is given
+// the results of a fork's two branches, in order.
+//
+// Careful: `split` and `join` may also be called for branches that come after a failure, and if
+// one of those calls panics or never returns, so does this.
+pub fn Runner.run<P: Owned, R: Owned, E>(
+  self,
   take problem: P,
   split: pure fn(take P) -> Step<P, R> fails E,
   join: pure fn(take R, take R) -> R fails E,
-  options: Options = Options {},
-) -> R fails E uses parallel.AgendaSlots, tasks {
-  report = run_and_collect(problem, Discarded {}, (piece, _) => split(piece), join, options)
+) -> R fails E uses parallel.AgendaSlots {
+  report = @run_and_collect(problem, Discarded {}, (piece, _) => split(piece), join)
   report.result
 }
 
 // Walks `problem` for what `visit` adds to its Output, and returns `start` with all of that added.
-// What a fork adds comes before what its branches do.
-pub fn collect<P: Owned, A: Accumulator, E>(
+// What a fork adds comes before what its branches do. Failures are as for `run`.
+pub fn Runner.collect<P: Owned, A: Accumulator, E>(
+  self,
   take problem: P,
   take start: A,
   visit: pure fn(take P, edit Output<A>) -> Visit<P> fails E,
-  options: Options = Options {},
-) -> A fails E uses parallel.AgendaSlots, tasks {
-  report = run_and_collect<P, (), A, E>(
+) -> A fails E uses parallel.AgendaSlots {
+  report = @run_and_collect<P, (), A, E>(
     problem,
     start,
     (piece, edit out) => match visit(piece, edit out) {
@@ -68,27 +75,24 @@ pub fn collect<P: Owned, A: Accumulator, E>(
       :fork(first, second) => :fork(first, second)
     },
     (_, _) => (),
-    options,
   )
 
   report.collected
 }
 
-// Does what `run` and `collect` do, in one pass.
-pub fn run_and_collect<P: Owned, R: Owned, A: Accumulator, E>(
+// Does what `run` and `collect` do, in one pass, and says how the work was shared.
+pub fn Runner.run_and_collect<P: Owned, R: Owned, A: Accumulator, E>(
+  self,
   take problem: P,
   take start: A,
   split: pure fn(take P, edit Output<A>) -> Step<P, R> fails E,
   join: pure fn(take R, take R) -> R fails E,
-  options: Options = Options {},
-) -> Report<R, A> fails E uses parallel.AgendaSlots, tasks {
-  beat = options.beat
-  threads = min(options.max_threads else cores.count(), cores.count())
+) -> Report<R, A> fails E uses parallel.AgendaSlots {
   finished = parallel.work_through(
-    Agenda<P, R, A, E>.new(problem, start, threads),
-    at_once: threads,
+    Agenda<P, R, A, E>.new(problem, start, @threads),
+    at_once: @threads,
     next: plan => plan.next_job(),
-    run: job => job.perform(beat, split, join),
+    run: job => job.perform(@beat, split, join),
     finish: (plan, outcome) => plan.record(outcome),
   )
 

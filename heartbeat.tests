@@ -1,18 +1,20 @@
 import ./tests/samples { Sample, Span, ending }
 
-type ShortBeat = Int where 1 <= it <= 9
+type Few = Int where 1 <= it <= 9
+
+const runner = Runner { threads: 4 }
 
 test "fib" {
-  expect run(20, n => if n < 2 { :done(n) } else { :fork(n - 1, n - 2) }, (a, b) => a + b) == 6765
+  expect runner.run(20, n => if n < 2 { :done(n) } else { :fork(n - 1, n - 2) }, (a, b) => a + b)
+    == 6765
 }
 
-test "run ends as plain recursion does" (sample: Sample, beat: ShortBeat) {
+test "run ends as plain recursion does" (sample: Sample, threads: Few, beat: Few) {
   got = ending(
-    () => run(
+    () => Runner { threads, beat }.run(
       sample.root(),
       span => sample.split(span),
       (first, second) => sample.join(first, second),
-      Options { beat },
     )
   )
 
@@ -22,7 +24,7 @@ test "run ends as plain recursion does" (sample: Sample, beat: ShortBeat) {
 
 test "a tree may be far deeper than the native stack" {
   leans_left = each(true, false)
-  leaves = run(
+  leaves = runner.run(
     200_000,
     n => if n == 1 { :done(1) } else if leans_left { :fork(n - 1, 1) } else { :fork(1, n - 1) },
     (a, b) => a + b,
@@ -31,9 +33,9 @@ test "a tree may be far deeper than the native stack" {
   expect leaves == 200_000
 }
 
-test "a list is in the order of plain recursion" (sample: Sample, beat: ShortBeat) {
+test "a list is in the order of plain recursion" (sample: Sample, threads: Few, beat: Few) {
   got = ending(() => {
-    report = run_and_collect(
+    report = Runner { threads, beat }.run_and_collect(
       sample.root(),
       List<Span>(),
       (span, edit out) => {
@@ -41,7 +43,6 @@ test "a list is in the order of plain recursion" (sample: Sample, beat: ShortBea
         sample.split(span)
       },
       (first, second) => sample.join(first, second),
-      Options { beat },
     )
 
     (report.result, report.collected)
@@ -51,7 +52,7 @@ test "a list is in the order of plain recursion" (sample: Sample, beat: ShortBea
 }
 
 test "a text keeps what it started with, and a fork's words come before its branches'" {
-  text = collect(3, Text("calls:"), (n, edit out) => {
+  text = runner.collect(3, Text("calls:"), (n, edit out) => {
     out.add(" {n}")
     if n < 2 { :done } else { :fork(n - 1, n - 2) }
   })

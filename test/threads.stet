@@ -1,7 +1,7 @@
 // Tests run on one thread, so this script is what tries the package on real ones.
 
 import cores
-import heartbeat { Options, Output, Step }
+import heartbeat { Output, Runner, Step }
 
 data Span { start: Int, end: Int }
 type Shape = balanced | leaning_left | leaning_right | ragged
@@ -38,28 +38,27 @@ fn Tree.join(self, first: Span, second: Span) -> Span {
   whole
 }
 
-fn Tree.solve(self, leaves: Int, options: Options) -> heartbeat.Report<Span, List<Int>> {
-  heartbeat.run_and_collect(
+fn Tree.solve(self, leaves: Int, runner: Runner) -> heartbeat.Report<Span, List<Int>> {
+  runner.run_and_collect(
     Span { start: 0, end: leaves },
     List<Int>(),
     (span, edit out) => @split(span, edit out),
     (first, second) => @join(first, second),
-    options,
   )
 }
 
 // Returns the number of branches that moved.
-fn check_order(shape: Shape, leaves: Int, options: Options) -> Int {
-  report = Tree { shape, first_bad: leaves }.solve(leaves, options)
+fn check_order(shape: Shape, leaves: Int, runner: Runner) -> Int {
+  report = Tree { shape, first_bad: leaves }.solve(leaves, runner)
   if report.result != Span { start: 0, end: leaves } { fail Wrong { what: "{shape} result" } }
   if report.collected != List.filled_by(leaves, i => i) { fail Wrong { what: "{shape} list" } }
   if report.sharing.offered > report.sharing.heartbeats { fail Wrong { what: "{shape} offers" } }
   report.sharing.moved
 }
 
-fn check_failure(shape: Shape, leaves: Int, options: Options) {
+fn check_failure(shape: Shape, leaves: Int, runner: Runner) {
   first_bad = leaves / 3
-  _ = Tree { shape, first_bad }.solve(leaves, options) catch bad {
+  _ = Tree { shape, first_bad }.solve(leaves, runner) catch bad {
     if bad.at != first_bad {
       fail Wrong { what: "{shape} failed at {bad.at}, not {first_bad}" }
     }
@@ -71,19 +70,20 @@ fn check_failure(shape: Shape, leaves: Int, options: Options) {
 }
 
 fn main() {
+  threads = cores.count()
   for shape in Shape.all {
     var moved = 0
     for beat in [1, 2, 7, 100] {
       for leaves in 1..3000 by 97 {
-        moved += check_order(shape, leaves, Options { beat })
-        check_failure(shape, leaves, Options { beat })
+        moved += check_order(shape, leaves, Runner { threads, beat })
+        check_failure(shape, leaves, Runner { threads, beat })
       }
     }
 
-    moved += check_order(shape, 5_000_000, Options {})
-    check_failure(shape, 5_000_000, Options {})
-    if cores.count() > 1 and moved == 0 { fail Wrong { what: "{shape} moved nothing" } }
-    if check_order(shape, 100_000, Options { max_threads: 1 }) != 0 {
+    moved += check_order(shape, 5_000_000, Runner { threads })
+    check_failure(shape, 5_000_000, Runner { threads })
+    if threads > 1 and moved == 0 { fail Wrong { what: "{shape} moved nothing" } }
+    if check_order(shape, 100_000, Runner { threads: 1 }) != 0 {
       fail Wrong { what: "{shape} moved a branch on one thread" }
     }
 
