@@ -46,6 +46,7 @@ pub type Agenda<P: Owned, R: Owned, A: Accumulator, F: Owned> {
   failure: F?,
   sharing: Sharing,
 }
+  claim @sharing.moved + @offers.size <= @sharing.offered <= @sharing.heartbeats
 
 // Does one job. This is the only part of a run that threads do at the same time.
 pub fn Job.perform<P: Owned, R: Owned, A: Accumulator, E>(
@@ -105,6 +106,9 @@ fn Agenda.accept_offer(edit self) -> Job<P, R, A>? {
 // Takes back a job that `next_job` handed out. If its segment was abandoned meanwhile, a sequential
 // run would never have done that job, so its outcome is dropped.
 pub fn Agenda.record(edit self, take outcome: Outcome<P, R, A, F>) {
+  // Nothing but a heartbeat makes an offer.
+  claim @offers.size <= old @offers.size + Int(old outcome is :progressed(_, :heartbeat(_)))
+
   @running -= 1
   (:progressed(id, _) | :failed(id, _)) = outcome
   if not @order.has(id) { return }
@@ -132,6 +136,22 @@ fn Agenda.abandon_from(edit self, first: SegmentId) {
 }
 
 fn Agenda.beat(edit self, segment: SegmentId, take worker: Worker<P, R, A>) {
+  spec backlog = (old worker).backlog()
+  spec shares = backlog.size > 0 and old (@threads - @running - @ready.size - @offers.size) >= 2
+
+  // It offers the worker's oldest branch and no other, and the worker carries on with the rest.
+  claim if shares {
+    @offers.size == old @offers.size + 1
+      and identical(@offers[..@offers.size - 1], old @offers[..])
+      and identical(@offers[@offers.size - 1].branch, backlog[0])
+  } else {
+    identical(@offers, old @offers)
+  }
+
+  claim @ready.last() is some(job)
+    and job.work is :advance(kept)
+    and identical(kept.backlog(), backlog[Int(shares)..])
+
   @sharing.heartbeats += 1
 
   // One thread is needed to carry on with this worker.

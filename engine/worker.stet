@@ -35,6 +35,9 @@ pub fn Worker.new(take branch: Branch<P>, take gathered: A) -> Worker<P, R, A> {
   Worker { current: branch, waiting: Stack.new(), results: [], gathered }
 }
 
+// The branches that are waiting, oldest first.
+pub spec fn Worker.backlog(self) -> [Branch<P>] { @waiting.items() }
+
 // Gives up the oldest waiting branch, which is the last in the sequential order.
 pub fn Worker.share_oldest(edit self) -> Branch<P>? { @waiting.take_oldest() }
 
