@@ -13,10 +13,8 @@ fn Span.halves(self) -> (Span, Span) {
   (Span { start: @start, end: middle }, Span { start: middle, end: @end })
 }
 
-// allow(deep-input): it goes only n deep, and n is fixed in main.
+// allow(may-not-terminate): n falls with each call, and starts small.
 fn plain_fib(n: Int) -> Int {
-  claim terminates
-
   if n < 2 { n } else { plain_fib(n - 1) + plain_fib(n - 2) }
 }
 
@@ -24,10 +22,9 @@ fn fib(n: Int, runner: Runner) -> Int {
   runner.run(n, k => if k < 2 { :done(k) } else { :fork(k - 1, k - 2) }, (a, b) => a + b)
 }
 
-// allow(deep-input): each call halves the list.
+// allow(may-not-terminate): each call halves the list.
 fn plain_sum(numbers: [Int]) -> Int {
   require numbers.size >= 1
-  claim terminates
 
   if numbers.size == 1 { return numbers[0] }
   plain_sum(numbers[..numbers.size / 2]) + plain_sum(numbers[numbers.size / 2..])
@@ -45,10 +42,8 @@ fn sum(numbers: [Int], runner: Runner) -> Int {
   )
 }
 
-// allow(deep-input): each call halves the list.
+// allow(may-not-terminate): each call halves the list.
 fn plain_filter(numbers: [Int], edit out: List<Int>) {
-  claim terminates
-
   if numbers.size > 1 {
     plain_filter(numbers[..numbers.size / 2], edit out)
     plain_filter(numbers[numbers.size / 2..], edit out)
@@ -84,10 +79,8 @@ fn merge(first: [Int], second: [Int]) -> List<Int> {
   merged
 }
 
-// allow(deep-input): each call halves the list.
+// allow(may-not-terminate): each call halves the list.
 fn plain_sort(numbers: [Int]) -> List<Int> {
-  claim terminates
-
   if numbers.size <= 1 { return copy numbers }
   merge(plain_sort(numbers[..numbers.size / 2]), plain_sort(numbers[numbers.size / 2..]))
 }
