@@ -106,8 +106,11 @@ fn Agenda.accept_offer(edit self) -> Job<P, R, A>? {
 // Takes back a job that `next_job` handed out. If its segment was abandoned meanwhile, a sequential
 // run would never have done that job, so its outcome is dropped.
 pub fn Agenda.record(edit self, take outcome: Outcome<P, R, A, F>) {
-  // Nothing but a heartbeat makes an offer.
-  claim @offers.size <= old @offers.size + Int(old outcome is :progressed(_, :heartbeat(_)))
+  spec is_heartbeat = old outcome is :progressed(paused, :heartbeat(_)) and (old @order).has(paused)
+
+  // Nothing but a heartbeat makes an offer, and each heartbeat is counted.
+  claim @offers.size <= old @offers.size + Int(is_heartbeat)
+  claim @sharing.heartbeats == old @sharing.heartbeats + Int(is_heartbeat)
 
   @running -= 1
   (:progressed(id, _) | :failed(id, _)) = outcome
