@@ -3,6 +3,7 @@
 ## Open questions
 - **What is "a fixed amount of work"?** SPEC.md doesn't say. Here it's a number of calls of `split`, since a count needs no clock and costs one register. So a problem with a few very slow steps has to ask for a shorter beat.
 - **Is a panic a failure?** Here it isn't. A panic ends the program, even in a branch that a sequential run would never have reached because an earlier one fails.
+- **Is it acceptable that users must add the package as `trusted`?** A package can't import `cores`, and the port behind `parallel.work_through` is private, so no grant can name it. The parallel loops that need no grant can't tell whether a thread is idle, or stop a branch after a failure.
 
 ## Rules that must always hold
 1. I get the result that a sequential run would give, however the work was shared.
@@ -11,3 +12,9 @@
 4. A worker shares at most one branch for each heartbeat, and it's always its oldest.
 5. My accumulator is split and rejoined only when a branch really moves, and a fork that isn't shared costs me almost nothing.
 6. If a sequential run would end, mine does.
+
+## Other rules
+- A run that fails returns no accumulator, not even the part that came before the failure.
+- A failure of `join` counts where a sequential run would make that join, which is straight after both of its branches.
+- A worker that runs out of work takes back an offer that no thread has taken, and that branch hasn't moved.
+- A run doesn't wait, so a cancel or a deadline doesn't end it early.

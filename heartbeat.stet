@@ -19,7 +19,7 @@ import ./engine/worker
 pub type Count = Int where it >= 1
 
 pub data Runner {
-  // How many threads may work at once. Pass `cores.count()`, which a package isn't allowed to call.
+  // How many threads may work at once. To use every core, pass `cores.count()`.
   threads: Count,
   // How many times a worker calls `split` between heartbeats. The default suits calls that take
   // up to a microsecond or so. A run with fewer calls than this stays on one thread.
