@@ -24,7 +24,9 @@ fn Schedule.play<P: Owned, R: Owned, A: Accumulator, E>(
   var running = List<Job<P, R, A>>(), rng = random.new(@seed)
   loop {
     while running.is_empty() or (running.size < @threads and rng.below(4) >= @slowness) {
-      running.push(agenda.next_job() else break)
+      started = agenda.next_job() else break
+      expect agenda.order.has(started.segment)  // No work starts after a failure that's known.
+      running.push(started)
     }
 
     if running.is_empty() { return agenda.into_report() }
