@@ -1,155 +1,131 @@
-// Times plain recursion against this package, on one thread and on all of them. Every problem is
-// split right down to single items. An argument sets the beat.
+// Times plain recursion against this package, on one thread and on all of them.
+//
+//     bench            every job, in every way
+//     bench JOB        one job, in every way
+//     bench JOB WAY    one job in one way, as for measuring its memory
 
 import cores
 import heartbeat { Runner }
+import ./jobs
+import ./plain
 
-data Span { start: Int, end: Int }
+type Job =
+  | fib
+  | sum
+  | filter
+  | rows
+  | sort
+  | queens
+  | medium_sums
+  | small_sums
+  | single_sums
+  | chains
 
-fn Span.size(self) -> Int { @end - @start }
+type Way = recursion | one_thread | all_threads
 
-fn Span.halves(self) -> (Span, Span) {
-  middle = @start + @size() / 2
-  (Span { start: @start, end: middle }, Span { start: middle, end: @end })
+table count_of_numbers(job: Job) -> Size {
+  :sum or :filter                             => 200_000_000
+  :sort                                       => 20_000_000
+  :medium_sums or :small_sums or :single_sums => 6_000_000
+  else                                        => 0
 }
 
-// allow(may-not-terminate): n falls with each call, and starts small.
-fn plain_fib(n: Int) -> Int {
-  if n < 2 { n } else { plain_fib(n - 1) + plain_fib(n - 2) }
-}
+// `digest` stands for the answer, so that a large one needn't be kept while the next is made.
+data Timing { best: Duration, digest: u64 }
 
-fn fib(n: Int, runner: Runner) -> Int {
-  runner.run(n, k => if k < 2 { :done(k) } else { :fork(k - 1, k - 2) }, (a, b) => a + b)
-}
-
-// allow(may-not-terminate): each call halves the list.
-fn plain_sum(numbers: [Int]) -> Int {
-  require numbers.size >= 1
-
-  if numbers.size == 1 { return numbers[0] }
-  plain_sum(numbers[..numbers.size / 2]) + plain_sum(numbers[numbers.size / 2..])
-}
-
-fn sum(numbers: [Int], runner: Runner) -> Int {
-  runner.run(
-    Span { start: 0, end: numbers.size },
-    span => {
-      if span.size() == 1 { return :done(numbers[span.start]) }
-      (first, second) = span.halves()
-      :fork(first, second)
-    },
-    (a, b) => a + b,
-  )
-}
-
-// allow(may-not-terminate): each call halves the list.
-fn plain_filter(numbers: [Int], edit out: List<Int>) {
-  if numbers.size > 1 {
-    plain_filter(numbers[..numbers.size / 2], edit out)
-    plain_filter(numbers[numbers.size / 2..], edit out)
-  } else if numbers[0] % 7 == 0 {
-    out.push(numbers[0])
+fn Job.time(self, numbers: [Int], way: Way) -> Timing {
+  runner = Runner { threads: if way == :all_threads { cores.count() } else { 1 } }
+  is_plain = way == :recursion
+  match self {
+    :fib => time_number(() => if is_plain { plain.fib(44) } else { jobs.fib(44, runner) })
+    :sum => time_sums(numbers, 1, numbers.size, is_plain, runner)
+    :filter =>
+      time_list(() => if is_plain { plain.filter(numbers) } else { jobs.filter(numbers, runner) })
+    :rows =>
+      time_text(() => if is_plain { plain.rows(40_000_000) } else { jobs.rows(40_000_000, runner) })
+    :sort =>
+      time_list(() => if is_plain { plain.sort(numbers) } else { jobs.sort(numbers, runner) })
+    :queens => time_number(() => if is_plain { plain.queens(14) } else { jobs.queens(14, runner) })
+    :medium_sums => time_sums(numbers, 20_000, 50_000, is_plain, runner)
+    :small_sums => time_sums(numbers, 5_000_000, 20, is_plain, runner)
+    :single_sums => time_sums(numbers, 5_000_000, 1, is_plain, runner)
+    :chains => time_number(() => if is_plain {
+      40_000_000
+    } else {
+      jobs.chain(20_000_000, true, runner) + jobs.chain(20_000_000, false, runner)
+    })
   }
 }
 
-fn filter(numbers: [Int], runner: Runner) -> List<Int> {
-  runner.collect(Span { start: 0, end: numbers.size }, List<Int>(), (span, edit out) => {
-    if span.size() > 1 {
-      (first, second) = span.halves()
-      return :fork(first, second)
+// Makes `count` sums one after another, each of the `size` numbers that start one further on.
+fn time_sums(numbers: [Int], count: Int, size: Int, is_plain: Bool, runner: Runner) -> Timing {
+  time_number(() => {
+    var total = 0
+    for start in 0..count {
+      window = numbers[start..start + size]
+      total += if is_plain { plain.sum(window) } else { jobs.sum(window, runner) }
     }
 
-    if numbers[span.start] % 7 == 0 { out.add(numbers[span.start]) }
-    :done
+    total
   })
 }
 
-fn merge(first: [Int], second: [Int]) -> List<Int> {
-  var merged = List<Int>(), i = 0, j = 0
-  merged.reserve(first.size + second.size)
-  while i < first.size and j < second.size {
-    takes_second = Int(second[j] < first[i])
-    merged.push(min(first[i], second[j]))
-    i += 1 - takes_second
-    j += takes_second
-  }
+fn time_number(work: fn() -> Int) -> Timing { best_of_three(work, n => u64.wrap(n)) }
 
-  merged.extend(first[i..])
-  merged.extend(second[j..])
-  merged
+fn time_list(work: fn() -> List<Int>) -> Timing {
+  best_of_three(work, list => digest_of(list.size, i => list[i]))
 }
 
-// allow(may-not-terminate): each call halves the list.
-fn plain_sort(numbers: [Int]) -> List<Int> {
-  if numbers.size <= 1 { return copy numbers }
-  merge(plain_sort(numbers[..numbers.size / 2]), plain_sort(numbers[numbers.size / 2..]))
+fn time_text(work: fn() -> Text) -> Timing {
+  best_of_three(work, text => digest_of(text.size, i => text.bytes[i]))
 }
 
-fn sort(numbers: [Int], runner: Runner) -> List<Int> {
-  runner.run(
-    Span { start: 0, end: numbers.size },
-    span => {
-      if span.size() == 1 { return :done(copy numbers[span.start..span.end]) }
-      (first, second) = span.halves()
-      :fork(first, second)
-    },
-    (first, second) => merge(first, second),
-  )
+fn digest_of(size: Size, item: fn(Int) -> Int) -> u64 {
+  var digest = u64(size)
+  for i in 0..size { digest = digest *% 31 +% u64.wrap(item(i)) }
+  digest
 }
 
-data Disagreement { name: Text }
-
-// Returns the answer, and the best time of three.
-fn timed<T: Owned>(work: fn() -> T) -> (T, Duration) {
-  var start = Clock.monotonic(), answer = work(), best = Clock.monotonic() - start
-  for _ in 0..2 {
+fn best_of_three<T: Owned>(work: fn() -> T, digest: fn(T) -> u64) -> Timing {
+  var timing = Timing { best: 24h, digest: 0 }
+  for _ in 0..3 {
     start = Clock.monotonic()
     answer = work()
-    best = min(best, Clock.monotonic() - start)
+    timing = Timing { best: min(timing.best, Clock.monotonic() - start), digest: digest(answer) }
   }
 
-  (answer, best)
+  timing
 }
 
-fn compare<T: Owned + Equal>(name: Str, runner: Runner, plain: fn() -> T, forked: fn(Runner) -> T) {
-  (expected, plain_time) = timed(plain)
-  (alone, alone_time) = timed(() => forked(Runner { ..runner, threads: 1 }))
-  (shared, shared_time) = timed(() => forked(runner))
-  if alone != expected or shared != expected { fail Disagreement { name } }
-  print_row(name, [plain_time, alone_time, shared_time].map(time => "{time.ms()} ms"))
+type BenchError = usage | disagreement(Job)
+
+BenchError is Shown {
+  fn text(self) -> Text {
+    match self {
+      :usage => "usage: bench [JOB [WAY]], with a job from {Job.all} and a way from {Way.all}"
+      :disagreement(job) => "the answers to {job} differ"
+    }
+  }
+}
+
+fn compare(job: Job, ways: [Way]) {
+  numbers = List.filled_by(count_of_numbers(job), i => Int((u64(i) *% 0x9e37_79b9_7f4a_7c15) >> 40))
+  timings = ways.map(way => job.time(numbers, way))
+  if timings.any(timing => timing.digest != timings[0].digest) { fail BenchError.disagreement(job) }
+  print_row(job.name, timings.map(timing => "{timing.best.ms()} ms"))
 }
 
 fn print_row(name: Str, cells: [Text]) {
-  Console.print(name.pad_end(16) + cells.map(cell => cell.pad_start(12)).join(""))
+  Console.print(name.pad_end(12) + cells.map(cell => cell.pad_start(13)).join(""))
 }
-
-data BadBeat {}
-
-BadBeat is Shown {
-  fn text(self) -> Text { "the beat has to be a whole number, 1 or more" }
-}
-
-fn parse_beat(word: Str) -> heartbeat.Count? { heartbeat.Count.of(try word.to_int()) }
 
 fn main() {
-  var runner = Runner { threads: cores.count() }
-  if Env.args() is [word] { runner.beat = parse_beat(word) else fail BadBeat {} }
+  var chosen = Job.all.list(), ways = Way.all.list()
+  args = Env.args()
+  if args.size > 2 { fail BenchError.usage }
+  if args.get(0) is some(word) { chosen = [Job.from_name(word) else fail BenchError.usage] }
+  if args.get(1) is some(word) { ways = [Way.from_name(word) else fail BenchError.usage] }
 
-  many = List.filled_by(100_000_000, i => Int((u64(i) *% 0x9e37_79b9_7f4a_7c15) >> 40))
-  fewer = many[..10_000_000]
-  print_row("", ["recursion", "1 thread", "{runner.threads} threads"].map(title => Text(title)))
-  compare("fib(42)", runner, () => plain_fib(42), chosen => fib(42, chosen))
-  compare("sum 100M", runner, () => plain_sum(many), chosen => sum(many, chosen))
-  compare(
-    "filter 100M",
-    runner,
-    () => {
-      var out = List<Int>()
-      plain_filter(many, edit out)
-      out
-    },
-    chosen => filter(many, chosen),
-  )
-
-  compare("merge sort 10M", runner, () => plain_sort(fewer), chosen => sort(fewer, chosen))
+  print_row("", ways.map(way => Text(way.name)))
+  for job in chosen { compare(job, ways) }
 }
