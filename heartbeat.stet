@@ -88,13 +88,15 @@ pub fn Runner.run_and_collect<P: Owned, R: Owned, A: Accumulator, E>(
   split: pure fn(take P, edit Output<A>) -> Step<P, R> fails E,
   join: pure fn(take R, take R) -> R fails E,
 ) -> Report<R, A> fails E uses parallel.AgendaSlots {
-  finished = parallel.work_through(
-    Agenda<P, R, A, E>.new(problem, start, @threads),
-    at_once: @threads,
-    next: plan => plan.next_job(),
-    run: job => job.perform(@beat, split, join),
-    finish: (plan, outcome) => plan.record(outcome),
-  )
-
-  finished.into_report()
+  agenda.solve<P, R, A, E>(problem, start, @beat, split, join, first_beat => {
+    var started = Agenda<P, R, A, E>.new(@threads)
+    started.record(first_beat)
+    parallel.work_through(
+      started,
+      at_once: @threads,
+      next: plan => plan.next_job(),
+      run: job => job.perform(@beat, split, join),
+      finish: (plan, outcome) => plan.record(outcome),
+    )
+  })
 }

@@ -48,6 +48,22 @@ pub type Agenda<P: Owned, R: Owned, A: Accumulator, F: Owned> {
 }
   claim @sharing.moved + @offers.size <= @sharing.offered <= @sharing.heartbeats
 
+// Does a run's first beat on the caller's thread, so that a small run needs no agenda. Otherwise
+// `carry_on` has to record that beat's outcome in a new agenda, and work through it.
+pub inline fn solve<P: Owned, R: Owned, A: Accumulator, E>(
+  take problem: P,
+  take start: A,
+  beat: Int,
+  split: pure fn(take P, edit Output<A>) -> Step<P, R> fails E,
+  join: pure fn(take R, take R) -> R fails E,
+  carry_on: fn(take Outcome<P, R, A, E>) -> Agenda<P, R, A, E>,
+) -> Report<R, A> fails E {
+  match Worker<P, R, A>.new(Branch { problem, joins: 0 }, start).advance(beat, split, join) {
+    :finished(whole) => Report.of(whole, Sharing {})
+    :heartbeat(worker) => carry_on(:progressed(first_segment, :heartbeat(worker))).into_report()
+  }
+}
+
 // Does one job. This is the only part of a run that threads do at the same time.
 pub fn Job.perform<P: Owned, R: Owned, A: Accumulator, E>(
   take self,
@@ -73,15 +89,13 @@ fn Work.perform<P: Owned, R: Owned, A: Accumulator, E>(
   }
 }
 
-pub fn Agenda.new(take problem: P, take start: A, threads: Int) -> Agenda<P, R, A, F> {
-  worker = Worker<P, R, A>.new(Branch { problem, joins: 0 }, start)
-  var ready = Deque<Job<P, R, A>>()
-  ready.push_back(Job { segment: first_segment, work: :advance(worker) })
+// An agenda starts with one job running, which is the first beat of the first segment.
+pub fn Agenda.new(threads: Int) -> Agenda<P, R, A, F> {
   Agenda {
     threads,
-    running: 0,
+    running: 1,
     order: Sequence.new(),
-    ready,
+    ready: Deque(),
     offers: [],
     parked: Map(),
     failure: none,
@@ -204,6 +218,10 @@ pub fn Agenda.into_report<P: Owned, R: Owned, A: Accumulator, F>(take self) -> R
 
   if @failure.take() is some(failure) { fail failure }
   whole = @parked.swap_remove(first_segment) else panic("every part is rejoined to the first")
+  Report.of(whole, @sharing)
+}
+
+fn Report.of<R: Owned, A: Accumulator>(take whole: Part<R, A>, sharing: Sharing) -> Report<R, A> {
   (result, collected) = whole.into_whole()
-  Report { result, collected, sharing: @sharing }
+  Report { result, collected, sharing }
 }

@@ -16,31 +16,34 @@ fn Schedule.play<P: Owned, R: Owned, A: Accumulator, E>(
   self,
   take problem: P,
   take start: A,
-  split: fn(take P, edit Output<A>) -> Step<P, R> fails E,
-  join: fn(take R, take R) -> R fails E,
+  split: pure fn(take P, edit Output<A>) -> Step<P, R> fails E,
+  join: pure fn(take R, take R) -> R fails E,
   record: fn(edit Agenda<P, R, A, E>, take Outcome<P, R, A, E>),
 ) -> Report<R, A> fails E {
-  var agenda = Agenda<P, R, A, E>.new(problem, start, @threads)
-  var running = List<Job<P, R, A>>(), rng = random.new(@seed)
-  loop {
-    while running.is_empty() or (running.size < @threads and rng.below(4) >= @slowness) {
-      started = agenda.next_job() else break
-      expect agenda.order.has(started.segment)  // No work starts after a failure that's known.
-      running.push(started)
-    }
+  solve<P, R, A, E>(problem, start, @beat, split, join, first_beat => {
+    var agenda = Agenda<P, R, A, E>.new(@threads)
+    var running = List<Job<P, R, A>>(), rng = random.new(@seed)
+    record(edit agenda, first_beat)
+    loop {
+      while running.is_empty() or (running.size < @threads and rng.below(4) >= @slowness) {
+        started = agenda.next_job() else break
+        expect agenda.order.has(started.segment)  // No work starts after a failure that's known.
+        running.push(started)
+      }
 
-    if running.is_empty() { return agenda.into_report() }
-    job = running.swap_remove(rng.below(running.size))
-    record(edit agenda, job.perform(@beat, split, join))
-  }
+      if running.is_empty() { return agenda }
+      job = running.swap_remove(rng.below(running.size))
+      record(edit agenda, job.perform(@beat, split, join))
+    }
+  })
 }
 
 fn Schedule.run<P: Owned, R: Owned, A: Accumulator, E>(
   self,
   take problem: P,
   take start: A,
-  split: fn(take P, edit Output<A>) -> Step<P, R> fails E,
-  join: fn(take R, take R) -> R fails E,
+  split: pure fn(take P, edit Output<A>) -> Step<P, R> fails E,
+  join: pure fn(take R, take R) -> R fails E,
 ) -> Report<R, A> fails E {
   @play(problem, start, split, join, (edit agenda, outcome) => agenda.record(outcome))
 }

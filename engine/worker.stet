@@ -1,5 +1,6 @@
 // A worker walks a problem's tree depth first, on an explicit stack, for one beat at a time.
 
+import hint
 import ./output { Accumulator, Output }
 import ./stack { Stack }
 
@@ -22,7 +23,9 @@ pub type Worker<P: Owned, R: Owned, A: Accumulator> {
 // What's left once a stretch of the sequential order has been walked. If `joins_owed` is 0, its
 // results wait for later ones. Otherwise it has just one, which waits for that many earlier ones.
 pub type Part<R: Owned, A: Accumulator> {
+  // All but the newest result, which is kept apart so that a small run needn't allocate a list.
   results: List<R>,
+  newest: R,
   pub readonly joins_owed: Int,
   gathered: A,
 }
@@ -49,6 +52,9 @@ pub fn Worker.advance<P: Owned, R: Owned, A: Accumulator, E>(
   split: fn(take P, edit Output<A>) -> Step<P, R> fails E,
   join: fn(take R, take R) -> R fails E,
 ) -> Progress<P, R, A> fails E {
+  // A run's first beat and its later ones share one copy of this loop.
+  hint.no_inline()
+
   var problem = take @current.problem, joins = @current.joins
   var waiting = take @waiting, results = take @results, out = Output.new(take @gathered)
   for _ in 0..beat {
@@ -59,11 +65,15 @@ pub fn Worker.advance<P: Owned, R: Owned, A: Accumulator, E>(
         joins = 0
       }
       :done(value) => {
-        joined = join_due(edit results, value, edit joins, join)
-        results.push(joined)
-        next = waiting.take_newest()
-          else return :finished(Part { results, joins_owed: joins, gathered: out.into_gathered() })
+        newest = join_due(edit results, value, edit joins, join)
+        next = waiting.take_newest() else return :finished(Part {
+          results,
+          newest,
+          joins_owed: joins,
+          gathered: out.into_gathered(),
+        })
 
+        results.push(newest)
         joins = next.joins
         problem = next.problem
       }
@@ -85,7 +95,9 @@ pub fn Part.resume<R: Owned, A: Accumulator, P: Owned>(
 ) -> Worker<P, R, A> {
   require @joins_owed == 0
 
-  Worker { current: branch, waiting: Stack.new(), results: @results, gathered: @gathered }
+  var results = take @results
+  results.push(take @newest)
+  Worker { current: branch, waiting: Stack.new(), results, gathered: @gathered }
 }
 
 // Adds the part that comes straight after this one, and makes the joins that were waiting for that.
@@ -97,19 +109,18 @@ pub fn Part.rejoin<R: Owned, A: Accumulator, E>(
   require @joins_owed == 0
 
   var results = take @results, gathered = take @gathered, joins_owed = later.joins_owed
+  results.push(take @newest)
   results.append(take later.results)
-  newest = results.pop() else panic("a part has a result")
-  results.push(join_due(edit results, newest, edit joins_owed, join))
+  newest = join_due(edit results, take later.newest, edit joins_owed, join)
   gathered.append(take later.gathered)
-  Part { results, joins_owed, gathered }
+  Part { results, newest, joins_owed, gathered }
 }
 
 // The result and the accumulator of a part that covers the whole problem.
 pub fn Part.into_whole(take self) -> (R, A) {
-  require @results.size == 1, @joins_owed == 0
+  require @results.size == 0, @joins_owed == 0
 
-  var results = take @results
-  (results.remove(0), @gathered)
+  (@newest, @gathered)
 }
 
 // Joins `value` to the newest results, until either `joins` or the results run out.
