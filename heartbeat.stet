@@ -13,8 +13,8 @@ pub module
 
 import parallel
 import ./engine/agenda { Agenda }
+import ./engine/dive
 import ./engine/output { Discarded }
-import ./engine/worker
 
 pub type Count = Int where it >= 1
 
@@ -27,7 +27,7 @@ pub data Runner {
 }
 
 // What `split` returns: `:done(result)`, or `:fork(first, second)` for two smaller problems.
-pub type Step<P, R> = worker.Step<P, R>
+pub type Step<P, R> = dive.Step<P, R>
 
 // The same for `collect`, where a problem has no result.
 pub type Visit<P> = done | fork(P, P)

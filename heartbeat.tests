@@ -22,6 +22,15 @@ test "run ends as plain recursion does" (sample: Sample, threads: Few, beat: Few
   expect got == ending(() => sample.recurse(sample.root(), edit visited))
 }
 
+test "results and errors are the same at the default beat" (sample: Sample) {
+  got = ending(
+    () => runner.run(sample.root(), span => sample.split(span), (a, b) => sample.join(a, b))
+  )
+
+  var visited = List<Span>()
+  expect got == ending(() => sample.recurse(sample.root(), edit visited))
+}
+
 test "a tree may be far deeper than the native stack" {
   leans_left = each(true, false)
   leaves = runner.run(

@@ -5,9 +5,10 @@
 // stretch of its own, so the new segment goes straight after it. No thread ever waits for a join.
 // It parks its finished part, and whichever thread finishes the neighboring one rejoins the two.
 
+import ./dive { Step }
 import ./output { Accumulator, Output }
 import ./sequence { SegmentId, Sequence, first_segment }
-import ./worker { Branch, Part, Progress, Step, Worker }
+import ./worker { Branch, Part, Progress, Worker }
 
 // How a run's work was shared. Unlike its result, this differs from one run to the next.
 pub data Sharing {
@@ -68,8 +69,8 @@ pub inline fn solve<P: Owned, R: Owned, A: Accumulator, E>(
 pub fn Job.perform<P: Owned, R: Owned, A: Accumulator, E>(
   take self,
   beat: Int,
-  split: fn(take P, edit Output<A>) -> Step<P, R> fails E,
-  join: fn(take R, take R) -> R fails E,
+  split: pure fn(take P, edit Output<A>) -> Step<P, R> fails E,
+  join: pure fn(take R, take R) -> R fails E,
 ) -> Outcome<P, R, A, E> {
   segment = @segment
   progress = @work.perform(beat, split, join) catch failure { return :failed(segment, failure) }
@@ -79,8 +80,8 @@ pub fn Job.perform<P: Owned, R: Owned, A: Accumulator, E>(
 fn Work.perform<P: Owned, R: Owned, A: Accumulator, E>(
   take self,
   beat: Int,
-  split: fn(take P, edit Output<A>) -> Step<P, R> fails E,
-  join: fn(take R, take R) -> R fails E,
+  split: pure fn(take P, edit Output<A>) -> Step<P, R> fails E,
+  join: pure fn(take R, take R) -> R fails E,
 ) -> Progress<P, R, A> fails E {
   match take self {
     :start(branch) => Worker<P, R, A>.new(branch, A.empty()).advance(beat, split, join)

@@ -3,9 +3,16 @@
 import random
 import ../tests/samples { Fault, Sample, Shape, Solved, Span, ending }
 
+table Stretch | splits: Int {
+  short       | 0
+  long        | 70
+}
+
 data Schedule {
   threads: Int where 1 <= it <= 8,
   beat: Int where 1 <= it <= 6,
+  // This is added to the beat, to make it long enough for dives.
+  stretch: Stretch = :short,
   // How often in four an idle thread is too slow to ask for a job before the next one ends.
   slowness: Int where 0 <= it <= 4,
   seed: u8,
@@ -20,7 +27,8 @@ fn Schedule.play<P: Owned, R: Owned, A: Accumulator, E>(
   join: pure fn(take R, take R) -> R fails E,
   record: fn(edit Agenda<P, R, A, E>, take Outcome<P, R, A, E>),
 ) -> Report<R, A> fails E {
-  solve<P, R, A, E>(problem, start, @beat, split, join, first_beat => {
+  beat = @beat + @stretch.splits
+  solve<P, R, A, E>(problem, start, beat, split, join, first_beat => {
     var agenda = Agenda<P, R, A, E>.new(@threads)
     var running = List<Job<P, R, A>>(), rng = random.new(@seed)
     record(edit agenda, first_beat)
@@ -33,7 +41,7 @@ fn Schedule.play<P: Owned, R: Owned, A: Accumulator, E>(
 
       if running.is_empty() { return agenda }
       job = running.swap_remove(rng.below(running.size))
-      record(edit agenda, job.perform(@beat, split, join))
+      record(edit agenda, job.perform(beat, split, join))
     }
   })
 }
@@ -115,6 +123,11 @@ test "an offer that nobody takes leaves the accumulator whole" {
 test "with no idle thread nothing is offered, though the heart beats" {
   sharing = Schedule { threads: 1, beat: 5, slowness: 0, seed: 0 }.solve(even_tree).sharing
   expect sharing == Sharing { heartbeats: 511 / 5, offered: 0, moved: 0 }
+}
+
+test "a long beat has its exact length too" {
+  schedule = Schedule { threads: 1, beat: each(1..=6), stretch: :long, slowness: 0, seed: 0 }
+  expect schedule.solve(even_tree).sharing.heartbeats == 510 / (70 + schedule.beat)
 }
 
 test "a heartbeat offers the oldest branch and no other" (drawn: Sample, schedule: Schedule) {

@@ -1,12 +1,9 @@
 // A worker walks a problem's tree depth first, on an explicit stack, for one beat at a time.
 
 import hint
+import ./dive { Frames, Step }
 import ./output { Accumulator, Output }
 import ./stack { Stack }
-
-// What `split` says about a problem: either its result, or two problems whose results are to be
-// joined. The first of those comes first in the sequential order.
-pub type Step<P, R> = done(R) | fork(P, P)
 
 // A problem, and the number of joins that a sequential run makes straight after solving it. That's
 // one for each fork that it ends. Keeping the count here spares the stack a frame for each join.
@@ -49,35 +46,51 @@ pub fn Worker.share_oldest(edit self) -> Branch<P>? { @waiting.take_oldest() }
 pub fn Worker.advance<P: Owned, R: Owned, A: Accumulator, E>(
   take self,
   beat: Int,
-  split: fn(take P, edit Output<A>) -> Step<P, R> fails E,
-  join: fn(take R, take R) -> R fails E,
+  split: pure fn(take P, edit Output<A>) -> Step<P, R> fails E,
+  join: pure fn(take R, take R) -> R fails E,
 ) -> Progress<P, R, A> fails E {
   // A run's first beat and its later ones share one copy of this loop.
   hint.no_inline()
 
   var problem = take @current.problem, joins = @current.joins
   var waiting = take @waiting, results = take @results, out = Output.new(take @gathered)
-  for _ in 0..beat {
-    match split(problem, edit out) {
-      :fork(first, second) => {
-        waiting.push(Branch { problem: second, joins: joins + 1 })
-        problem = first
-        joins = 0
+  var splits_left = beat, frames = dive.vacant_frames<P, R>()
+  while splits_left > 0 {
+    value = if splits_left >= dive.most_splits {
+      var splits = 0
+      reach = dive.walk(problem, edit frames, edit splits, edit out, split, join)
+      splits_left -= splits
+      match take reach {
+        :solved(solved) => solved
+        :stopped_at(next) => {
+          push_frames(edit frames, edit waiting, edit results, edit joins)
+          problem = next
+          continue
+        }
       }
-      :done(value) => {
-        newest = join_due(edit results, value, edit joins, join)
-        next = waiting.take_newest() else return :finished(Part {
-          results,
-          newest,
-          joins_owed: joins,
-          gathered: out.into_gathered(),
-        })
-
-        results.push(newest)
-        joins = next.joins
-        problem = next.problem
+    } else {
+      // A dive could overrun the beat, so its last few calls are made one at a time.
+      splits_left -= 1
+      match split(problem, edit out) {
+        :done(solved) => solved
+        :fork(first, second) => {
+          waiting.push(Branch { problem: second, joins: joins + 1 })
+          problem = first
+          joins = 0
+          continue
+        }
       }
     }
+
+    newest = join_due(edit results, value, edit joins, join)
+    next = waiting.take_newest() else {
+      gathered = out.into_gathered()
+      return :finished(Part { results, newest, joins_owed: joins, gathered })
+    }
+
+    results.push(newest)
+    joins = next.joins
+    problem = next.problem
   }
 
   :heartbeat(Worker {
@@ -104,7 +117,7 @@ pub fn Part.resume<R: Owned, A: Accumulator, P: Owned>(
 pub fn Part.rejoin<R: Owned, A: Accumulator, E>(
   take self,
   take later: Part<R, A>,
-  join: fn(take R, take R) -> R fails E,
+  join: pure fn(take R, take R) -> R fails E,
 ) -> Part<R, A> fails E {
   require @joins_owed == 0
 
@@ -123,12 +136,34 @@ pub fn Part.into_whole(take self) -> (R, A) {
   (@newest, @gathered)
 }
 
+// Leaves a worker just as if it had taken each of a stopped dive's steps on its own stack.
+inline fn push_frames<P: Owned, R: Owned>(
+  edit frames: Frames<P, R>,
+  edit waiting: Stack<Branch<P>>,
+  edit results: List<R>,
+  edit joins: Int,
+) {
+  for depth in 0..dive.levels {
+    match replace(edit frames[depth], :vacant) {
+      :waiting(second) => {
+        waiting.push(Branch { problem: second, joins: joins + 1 })
+        joins = 0
+      }
+      :solved(earlier) => {
+        results.push(earlier)
+        joins += 1
+      }
+      :vacant => panic("a dive that stops short fills every frame")
+    }
+  }
+}
+
 // Joins `value` to the newest results, until either `joins` or the results run out.
 inline fn join_due<R: Owned, E>(
   edit results: List<R>,
   take value: R,
   edit joins: Int,
-  join: fn(take R, take R) -> R fails E,
+  join: pure fn(take R, take R) -> R fails E,
 ) -> R fails E {
   var joined = value
   while joins > 0 {

@@ -1,4 +1,4 @@
-import ../tests/samples { Sample, Solved, Span }
+import ../tests/samples { Sample, Shape, Solved, Span, ending }
 
 type SampleWorker = Worker<Span, Solved, List<Span>>
 type SamplePart = Part<Solved, List<Span>>
@@ -50,4 +50,66 @@ test "a shared branch can be rejoined or taken back" (drawn: Sample, beat: u8, m
   }
 
   expect sample.expected() == :gave(whole.into_whole())
+}
+
+// The plain worker, which never dives: every fork goes on its stack.
+fn Sample.advance_plainly(
+  self,
+  take start: SampleWorker,
+  beat: Int,
+) -> Progress<Span, Solved, List<Span>> {
+  var worker = start
+  for _ in 0..beat {
+    Branch { problem, joins } = worker.current
+    worker.gathered.push(problem)
+    match @split(problem) {
+      :fork(first, second) => {
+        worker.waiting.push(Branch { problem: second, joins: joins + 1 })
+        worker.current = Branch { problem: first, joins: 0 }
+      }
+      :done(value) => {
+        var newest = value, joins_owed = joins
+        while joins_owed > 0 and worker.results.pop() is some(earlier) {
+          newest = @join(earlier, newest)
+          joins_owed -= 1
+        }
+
+        worker.current = worker.waiting.take_newest() else {
+          results = worker.results
+          return :finished(Part { results, newest, joins_owed, gathered: worker.gathered })
+        }
+
+        worker.results.push(newest)
+      }
+    }
+  }
+
+  :heartbeat(worker)
+}
+
+// Compares the two after every beat, or up to their failure.
+fn Sample.expect_plain_beats(self, beat: Int, shares: Bool) {
+  var worker = SampleWorker.new(Branch { problem: @root(), joins: 0 }, [])
+  loop {
+    expected = ending(() => @advance_plainly(worker, beat))
+    expect ending(() => @advance(worker, beat)) == expected
+    :gave(:heartbeat(paused)) = expected else return
+    worker = paused
+    if shares { _ = worker.share_oldest() }
+  }
+}
+
+test "dives leave a worker as plain steps do" (sample: Sample, extra: u8, shares: Bool) {
+  sample.expect_plain_beats(dive.most_splits + Int(extra), shares)
+}
+
+test "dives stop at the heartbeat, in large trees of every shape" {
+  sample = Sample {
+    forks: each(u8(31), 32, 255),
+    shape: each(Shape.all),
+    seed: 1,
+    faults: each(0, 1),
+  }
+
+  sample.expect_plain_beats(dive.most_splits + each(-1, 0, 1, 2, 37, 1000), each(false, true))
 }
