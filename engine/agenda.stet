@@ -73,12 +73,16 @@ pub fn Job.perform<P: Owned, R: Owned, A: Accumulator, E>(
   join: pure fn(take R, take R) -> R fails E,
 ) -> Outcome<P, R, A, E> {
   segment = @segment
-  progress = @work.perform(beat, split, join) catch failure { return :failed(segment, failure) }
+  progress = @work.perform(segment == first_segment, beat, split, join) catch failure {
+    return :failed(segment, failure)
+  }
+
   :progressed(segment, progress)
 }
 
 fn Work.perform<P: Owned, R: Owned, A: Accumulator, E>(
   take self,
+  is_first: Bool,
   beat: Int,
   split: pure fn(take P, edit Output<A>) -> Step<P, R> fails E,
   join: pure fn(take R, take R) -> R fails E,
@@ -86,7 +90,7 @@ fn Work.perform<P: Owned, R: Owned, A: Accumulator, E>(
   match take self {
     :start(branch) => Worker<P, R, A>.new(branch, A.empty()).advance(beat, split, join)
     :advance(worker) => worker.advance(beat, split, join)
-    :rejoin(earlier, later) => :finished(earlier.rejoin(later, join))
+    :rejoin(earlier, later) => :finished(earlier.rejoin(later, is_first, join))
   }
 }
 

@@ -182,6 +182,51 @@ test "rejoining a lopsided tree doesn't copy its items over and over" (seed: u8,
   expect report.collected.copies <= schedule.threads * report.collected.items
 }
 
+// The same as Visited, but like a List it has its pieces held back, and it counts what's copied.
+data Concatenated { visited: Visited = Visited {}, copies: Int = 0 }
+
+Concatenated is Accumulator {
+  Item = Span
+  fn empty() -> Concatenated { Concatenated {} }
+  fn add(edit self, take item: Span) { @visited.add(item) }
+
+  fn append(edit self, take later: Concatenated) {
+    @copies += later.copies + later.visited.spans.size
+    @visited.append(take later.visited)
+  }
+
+  fn only_concatenates() -> Bool { true }
+}
+
+fn Schedule.expect_one_copy(self, sample: Sample) {
+  report = @run(
+    sample.root(),
+    Concatenated {},
+    (span, edit out) => {
+      out.add(span)
+      sample.split(span)
+    },
+    (first, second) => sample.join(first, second),
+  )
+
+  Concatenated { visited, copies } = report.collected
+  expect sample.expected() == :gave((report.result, visited.spans))
+  expect visited.seams == report.sharing.moved
+  expect copies < visited.spans.size
+}
+
+test "pieces that are held back keep their order, and are copied once" (
+  drawn: Sample,
+  schedule: Schedule,
+) {
+  schedule.expect_one_copy(Sample { ..drawn, faults: 0 })
+}
+
+test "pieces are copied once in large trees of every shape" {
+  schedule = Schedule { threads: 8, beat: 2, slowness: each(0..3), seed: 0 }
+  schedule.expect_one_copy(Sample { ..even_tree, shape: each(Shape.all) })
+}
+
 test "any schedule fails as the sequential run does" (sample: Sample, schedule: Schedule) {
   got = ending(() => {
     report = schedule.solve(sample)

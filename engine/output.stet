@@ -6,6 +6,10 @@ pub trait Accumulator: Owned {
   empty() -> Self uses nothing
   add(edit self, take item: Self.Item) uses nothing
   append(edit self, take later: Self) uses nothing
+
+  // Whether `append` only copies the later items to the end, and combines nothing. If so, a moved
+  // branch's piece is held back until it can be appended to the first, and so is copied just once.
+  only_concatenates() -> Bool uses nothing { false }
 }
 
 pub List<T: Owned> is Accumulator {
@@ -13,6 +17,7 @@ pub List<T: Owned> is Accumulator {
   fn empty() -> List<T> { [] }
   inline fn add(edit self, take item: T) { @push(item) }
   fn append(edit self, take later: List<T>) { @append(later) }
+  fn only_concatenates() -> Bool { true }
 }
 
 pub Text is Accumulator {
@@ -20,6 +25,7 @@ pub Text is Accumulator {
   fn empty() -> Text { "" }
   inline fn add(edit self, take item: Str) { @add(item) }
   fn append(edit self, take later: Text) { @add(later) }
+  fn only_concatenates() -> Bool { true }
 }
 
 // The accumulator of a run that has none.

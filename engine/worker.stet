@@ -14,6 +14,8 @@ pub type Worker<P: Owned, R: Owned, A: Accumulator> {
   waiting: Stack<Branch<P>>,
   // The results of first branches whose second branches aren't solved yet, oldest first.
   results: List<R>,
+  // The pieces of the accumulator that come before `gathered`, in order.
+  held: List<A>,
   gathered: A,
 }
 
@@ -24,6 +26,7 @@ pub type Part<R: Owned, A: Accumulator> {
   results: List<R>,
   newest: R,
   pub readonly joins_owed: Int,
+  held: List<A>,
   gathered: A,
 }
 
@@ -32,7 +35,7 @@ pub type Progress<P: Owned, R: Owned, A: Accumulator> =
   | finished(Part<R, A>)
 
 pub fn Worker.new(take branch: Branch<P>, take gathered: A) -> Worker<P, R, A> {
-  Worker { current: branch, waiting: Stack.new(), results: [], gathered }
+  Worker { current: branch, waiting: Stack.new(), results: [], held: [], gathered }
 }
 
 // The branches that are waiting, oldest first.
@@ -85,7 +88,7 @@ pub fn Worker.advance<P: Owned, R: Owned, A: Accumulator, E>(
     newest = join_due(edit results, value, edit joins, join)
     next = waiting.take_newest() else {
       gathered = out.into_gathered()
-      return :finished(Part { results, newest, joins_owed: joins, gathered })
+      return :finished(Part { results, newest, joins_owed: joins, held: @held, gathered })
     }
 
     results.push(newest)
@@ -97,6 +100,7 @@ pub fn Worker.advance<P: Owned, R: Owned, A: Accumulator, E>(
     current: Branch { problem, joins },
     waiting,
     results,
+    held: @held,
     gathered: out.into_gathered(),
   })
 }
@@ -110,28 +114,39 @@ pub fn Part.resume<R: Owned, A: Accumulator, P: Owned>(
 
   var results = take @results
   results.push(take @newest)
-  Worker { current: branch, waiting: Stack.new(), results, gathered: @gathered }
+  Worker { current: branch, waiting: Stack.new(), results, held: @held, gathered: @gathered }
 }
 
 // Adds the part that comes straight after this one, and makes the joins that were waiting for that.
+// `is_first` says that this part starts the whole run, and such a part never holds pieces back.
 pub fn Part.rejoin<R: Owned, A: Accumulator, E>(
   take self,
   take later: Part<R, A>,
+  is_first: Bool,
   join: pure fn(take R, take R) -> R fails E,
 ) -> Part<R, A> fails E {
   require @joins_owed == 0
 
-  var results = take @results, gathered = take @gathered, joins_owed = later.joins_owed
+  var results = take @results, joins_owed = later.joins_owed
   results.push(take @newest)
   results.append(take later.results)
   newest = join_due(edit results, take later.newest, edit joins_owed, join)
-  gathered.append(take later.gathered)
-  Part { results, newest, joins_owed, gathered }
+
+  var held = take @held, gathered = take @gathered
+  if is_first or not A.only_concatenates() {
+    for piece in take later.held { gathered.append(piece) }
+    gathered.append(take later.gathered)
+  } else {
+    held.push(replace(edit gathered, take later.gathered))
+    held.append(take later.held)
+  }
+
+  Part { results, newest, joins_owed, held, gathered }
 }
 
 // The result and the accumulator of a part that covers the whole problem.
 pub fn Part.into_whole(take self) -> (R, A) {
-  require @results.size == 0, @joins_owed == 0
+  require @results.size == 0, @joins_owed == 0, @held.size == 0
 
   (@newest, @gathered)
 }

@@ -44,7 +44,7 @@ test "a shared branch can be rejoined or taken back" (drawn: Sample, beat: u8, m
   kept = sample.walk(worker)
   whole = if moves {
     moved = sample.walk(Worker.new(branch, []))
-    kept.rejoin(moved, (first, second) => sample.join(first, second))
+    kept.rejoin(moved, true, (first, second) => sample.join(first, second))
   } else {
     sample.walk(kept.resume(branch))
   }
@@ -75,8 +75,8 @@ fn Sample.advance_plainly(
         }
 
         worker.current = worker.waiting.take_newest() else {
-          results = worker.results
-          return :finished(Part { results, newest, joins_owed, gathered: worker.gathered })
+          Worker { results, held, gathered, .. } = worker
+          return :finished(Part { results, newest, joins_owed, held, gathered })
         }
 
         worker.results.push(newest)
