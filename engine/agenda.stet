@@ -23,8 +23,8 @@ pub data Report<R, A> { result: R, collected: A, sharing: Sharing }
 
 type Work<P: Owned, R: Owned, A: Accumulator> =
   | start(Branch<P>)
-  | advance(Worker<P, R, A>)
-  | rejoin(Part<R, A>, Part<R, A>)
+  | advance(Box<Worker<P, R, A>>)
+  | rejoin(Box<Part<R, A>>, Box<Part<R, A>>)
 
 pub type Job<P: Owned, R: Owned, A: Accumulator> { segment: SegmentId, work: Work<P, R, A> }
 
@@ -89,8 +89,9 @@ fn Work.perform<P: Owned, R: Owned, A: Accumulator, E>(
 ) -> Progress<P, R, A> fails E {
   match take self {
     :start(branch) => Worker<P, R, A>.new(branch, A.empty()).advance(beat, split, join)
-    :advance(worker) => worker.advance(beat, split, join)
-    :rejoin(earlier, later) => :finished(earlier.rejoin(later, is_first, join))
+    :advance(worker) => (take worker.value).advance(beat, split, join)
+    :rejoin(earlier, later) =>
+      :finished((take earlier.value).rejoin(take later.value, is_first, join))
   }
 }
 
@@ -157,7 +158,7 @@ fn Agenda.abandon_from(edit self, first: SegmentId) {
   @offers.retain(offer => @order.has(offer.segment))
 }
 
-fn Agenda.beat(edit self, segment: SegmentId, take worker: Worker<P, R, A>) {
+fn Agenda.beat(edit self, segment: SegmentId, take worker: Box<Worker<P, R, A>>) {
   spec backlog = (old worker).backlog()
   spec shares = backlog.size > 0 and old (@threads - @running - @ready.size - @offers.size) >= 2
 
@@ -193,13 +194,13 @@ fn Agenda.settle(edit self, segment: SegmentId, take part: Part<R, A>) {
 
   if after is some(next) and @offers.find_where(offer => offer.segment == next) is some(at) {
     Offer { branch, .. } = @offers.remove(at)
-    @merge(segment, next, :advance(part.resume(branch)))
+    @merge(segment, next, :advance(Box.of(part.resume(branch))))
   } else if @order.before(segment) is some(previous) and @unpark_open(previous) is some(earlier) {
     // This doesn't wait until a join is due. In a tree that leans right, all of the parts would
     // then be rejoined from last to first, and the later items copied again each time.
-    @merge(previous, segment, :rejoin(earlier, part))
+    @merge(previous, segment, :rejoin(Box.of(earlier), Box.of(part)))
   } else if after is some(next) and @parked.swap_remove(next) is some(later) {
-    @merge(segment, next, :rejoin(part, later))
+    @merge(segment, next, :rejoin(Box.of(part), Box.of(later)))
   } else {
     @parked[segment] = part
   }

@@ -133,7 +133,12 @@ test "a long beat has its exact length too" {
 test "a heartbeat offers the oldest branch and no other" (drawn: Sample, schedule: Schedule) {
   _ = schedule.watch(Sample { ..drawn, faults: 0 }, (edit agenda, outcome) => {
     offers_before = agenda.offers.size
-    waiting = if outcome is :progressed(_, :heartbeat(worker)) { waiting_spans(worker) } else { [] }
+    waiting = if outcome is :progressed(_, :heartbeat(worker)) {
+      waiting_spans(worker.value)
+    } else {
+      []
+    }
+
     idle = schedule.threads - agenda.running - agenda.ready.size - offers_before
     agenda.record(outcome)
 

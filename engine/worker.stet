@@ -30,8 +30,9 @@ pub type Part<R: Owned, A: Accumulator> {
   gathered: A,
 }
 
+// A paused worker is handed on several times before its next beat, and a box keeps that cheap.
 pub type Progress<P: Owned, R: Owned, A: Accumulator> =
-  | heartbeat(Worker<P, R, A>)
+  | heartbeat(Box<Worker<P, R, A>>)
   | finished(Part<R, A>)
 
 pub fn Worker.new(take branch: Branch<P>, take gathered: A) -> Worker<P, R, A> {
@@ -96,13 +97,13 @@ pub fn Worker.advance<P: Owned, R: Owned, A: Accumulator, E>(
     problem = next.problem
   }
 
-  :heartbeat(Worker {
+  :heartbeat(Box.of(Worker {
     current: Branch { problem, joins },
     waiting,
     results,
     held: @held,
     gathered: out.into_gathered(),
-  })
+  }))
 }
 
 // Carries on with the branch that comes straight after this part, as if it had never been shared.

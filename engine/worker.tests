@@ -27,7 +27,7 @@ test "a worker shares the branch nearest the root, and never the one that it's o
   sample = Sample { forks: 7, shape: :balanced, seed: 0, faults: 0 }
   start = SampleWorker.new(Branch { problem: sample.root(), joins: 0 }, [])
   :heartbeat(paused) = sample.advance(start, 3) else panic("it has more than three steps")
-  var worker = paused
+  var worker = paused.value
   expect worker.share_oldest() == Branch { problem: Span { start: 4, end: 8 }, joins: 1 }
   expect worker.share_oldest() == Branch { problem: Span { start: 2, end: 4 }, joins: 1 }
   expect worker.share_oldest() == Branch { problem: Span { start: 1, end: 2 }, joins: 1 }
@@ -39,7 +39,7 @@ test "a shared branch can be rejoined or taken back" (drawn: Sample, beat: u8, m
   sample = Sample { ..drawn, faults: 0 }
   start = SampleWorker.new(Branch { problem: sample.root(), joins: 0 }, [])
   :heartbeat(paused) = sample.advance(start, beat) else return
-  var worker = paused
+  var worker = paused.value
   branch = worker.share_oldest() else return
   kept = sample.walk(worker)
   whole = if moves {
@@ -84,7 +84,7 @@ fn Sample.advance_plainly(
     }
   }
 
-  :heartbeat(worker)
+  :heartbeat(Box.of(worker))
 }
 
 // Compares the two after every beat, or up to their failure.
@@ -94,7 +94,7 @@ fn Sample.expect_plain_beats(self, beat: Int, shares: Bool) {
     expected = ending(() => @advance_plainly(worker, beat))
     expect ending(() => @advance(worker, beat)) == expected
     :gave(:heartbeat(paused)) = expected else return
-    worker = paused
+    worker = paused.value
     if shares { _ = worker.share_oldest() }
   }
 }
