@@ -1,6 +1,5 @@
 // A worker walks a problem's tree depth first, on an explicit stack, for one beat at a time.
 
-import hint
 import ./dive { Frames, Step }
 import ./output { Accumulator, Output }
 import ./stack { Stack }
@@ -53,9 +52,6 @@ pub fn Worker.advance<P: Owned, R: Owned, A: Accumulator, E>(
   split: pure fn(take P, edit Output<A>) -> Step<P, R> fails E,
   join: pure fn(take R, take R) -> R fails E,
 ) -> Progress<P, R, A> fails E {
-  // A run's first beat and its later ones share one copy of this loop.
-  hint.no_inline()
-
   var problem = take @current.problem, joins = @current.joins
   var waiting = take @waiting, results = take @results, out = Output.new(take @gathered)
   var splits_left = beat, frames = dive.vacant_frames<P, R>()
