@@ -38,6 +38,7 @@ fn main() {
 demo/main.stet has a search, a text and a failure.
 
 - **Joins are grouped exactly as the forks were.** So a merge sort keeps its cost, and even a sum of floats is the same on every run.
+- **An accumulator of your own** has `empty`, `add` and `append`. If its `append` just copies items to the end, as a List's does, give it `fn only_concatenates() -> Bool { true }` too, so that each item is copied once at most.
 - **`split` and `join` are pure, and may fail.** They can read whatever they capture. A problem can't borrow, so let it hold indexes, an owned subtree or a `Frozen`.
 - **A heartbeat comes every 16,384 calls of `split`.** If one call takes more than a microsecond or so, ask for a shorter beat, down to `Runner { threads, beat: 1 }`.
 - **Split near the middle.** A tree that's one long chain works at any depth, but gets no faster.
@@ -45,14 +46,23 @@ demo/main.stet has a search, a text and a failure.
 - **A run stays on one thread** in a test, in a server's request, on a page and in a library for another language.
 
 ## Speed
-A fork that isn't shared is a push and a pop, and costs 1 to 3 ns more than recursion does. These times are from bench/main.stet on four cores, with every problem split down to single items. To run it, use `stet build bench/main.stet -o tmp/bench && tmp/bench`.
+A fork that isn't shared costs about what recursion does, and at most 1 or 2 ns more. A run that ends before its first heartbeat never touches a thread, and takes about 10 ns to set up. These are the best times from bench/main.stet on four cores, with every problem split down to single items. To run it, use `stet build bench/main.stet -o tmp/bench && tmp/bench`.
 
 | Problem | Plain recursion | 1 thread | 4 threads |
 |-|-:|-:|-:|
-| fib(42) | 870 ms | 1,252 ms | 383 ms |
-| Sum of 100 million numbers | 217 ms | 469 ms | 148 ms |
-| Filter of 100 million numbers | 379 ms | 613 ms | 236 ms |
-| Merge sort of 10 million numbers | 734 ms | 746 ms | 292 ms |
+| fib(44) | 1,984 ms | 1,257 ms | 379 ms |
+| Sum of 200 million numbers | 349 ms | 363 ms | 106 ms |
+| Filter of 200 million numbers | 611 ms | 563 ms | 171 ms |
+| Text of 40 million rows | 290 ms | 536 ms | 216 ms |
+| Merge sort of 20 million numbers | 1,426 ms | 1,460 ms | 488 ms |
+| Count of the ways to place 14 queens | 188 ms | 227 ms | 76 ms |
+| 20,000 sums of 50,000 numbers | 1,193 ms | 1,593 ms | 1,168 ms |
+| 5 million sums of 20 numbers | 131 ms | 153 ms | 151 ms |
+
+- **The text is slower** because `out.add("row {n}")` builds each row before it adds it, where a plain Text appends the parts directly.
+- **A run of only a few beats gains little from threads,** since it shares one branch at each. For the sums of 50,000 numbers, a beat of 8,192 is about a fifth faster.
+- **Each call in your program adds 10 to 30 KB of machine code,** or more if the compiler inlines a large `split` or `join`.
+- **On several threads, a list or a text needs room for its largest moved piece twice.** The 490 MB text above peaks at about 640 MB.
 
 ## What's proved
 - At a heartbeat, if a thread is counted as idle and a branch is waiting, the worker offers the oldest branch on its stack and keeps all the others. Otherwise it offers nothing.
@@ -63,11 +73,12 @@ Those proofs are checked for the types that this folder's own code uses.
 
 ## What's only tested
 - Results, accumulators and errors match plain recursion. The tests compare the two on generated trees, with the threads' jobs ending in generated orders, and test/threads.stet checks trees of up to five million leaves on real threads.
-- An accumulator is split and rejoined once for each branch that moves, and at no other time.
+- At each heartbeat, a worker's stack has every waiting branch, including those that were kept in registers. The tests compare it with a plain worker's after every beat.
+- An accumulator is split and rejoined once for each branch that moves, and at no other time. Rejoining copies a list's or a text's items once at most.
 - A failure stops later branches, even endless ones.
 - Heartbeats come at the right count, and idle threads are counted rightly.
 
 That a run ends with every part rejoined is checked on each call.
 
 ## How it works
-engine/worker.stet has the hot loop, and engine/agenda.stet decides what each thread does next.
+engine/worker.stet has the hot loop, engine/dive.stet keeps the newest frames of its stack in registers, and engine/agenda.stet decides what each thread does next.

@@ -32,7 +32,8 @@ pub type Step<P, R> = dive.Step<P, R>
 // The same for `collect`, where a problem has no result.
 pub type Visit<P> = done | fork(P, P)
 
-// Lists and Texts are accumulators, and a type of your own can be one too.
+// Lists and Texts are accumulators, and a type of your own can be one too. It needs `empty`, `add`
+// and `append`, and may say that it `only_concatenates`.
 pub trait Accumulator = output.Accumulator
 
 // The end of an accumulator. Its only method is `add`, which takes a List's item or a Text's Str.
