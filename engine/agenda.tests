@@ -99,6 +99,45 @@ test "any schedule gives the sequential result and list" (drawn: Sample, schedul
   expect sample.expected() == :gave((report.result, report.collected.spans))
 }
 
+// Collects a real List and a real Text, each of which starts with something in it.
+fn Schedule.expect_list_and_text(self, sample: Sample) -> Sharing {
+  :gave((_, spans)) = sample.expected() else panic("the sample has no faults")
+  start = Span { start: -1, end: 0 }
+  listed = @run(
+    sample.root(),
+    [start].list(),
+    (span, edit out) => {
+      out.add(span)
+      sample.split(span)
+    },
+    (first, second) => sample.join(first, second),
+  )
+
+  written = @run(
+    sample.root(),
+    Text("spans:"),
+    (span, edit out) => {
+      out.add(" {span.start}→{span.end}")
+      sample.split(span)
+    },
+    (first, second) => sample.join(first, second),
+  )
+
+  expect listed.collected == [start].list() + spans
+  expect written.collected == "spans:" + spans.map(span => " {span.start}→{span.end}").join("")
+  written.sharing
+}
+
+test "any schedule rejoins a List and a Text in order" (drawn: Sample, schedule: Schedule) {
+  _ = schedule.expect_list_and_text(Sample { ..drawn, faults: 0 })
+}
+
+test "a List and a Text are rejoined from many pieces, in trees of every shape" {
+  // The beat is odd, since a tree that leans right has no branch waiting after an even count.
+  schedule = Schedule { threads: 8, beat: 3, slowness: each(0..3), seed: 0 }
+  expect schedule.expect_list_and_text(Sample { ..even_tree, shape: each(Shape.all) }).moved >= 7
+}
+
 test "the accumulator is split once for each branch that moves" (
   drawn: Sample,
   schedule: Schedule,

@@ -21,12 +21,13 @@ fn Tree.middle(self, span: Span) -> Int {
   }
 }
 
-fn Tree.split(self, span: Span, edit out: Output<List<Int>>) -> Step<Span, Span> fails BadLeaf {
-  if span.end - span.start > 1 {
-    middle = @middle(span)
-    return :fork(Span { ..span, end: middle }, Span { ..span, start: middle })
-  }
+fn Tree.fork(self, span: Span) -> Step<Span, Span> {
+  middle = @middle(span)
+  :fork(Span { ..span, end: middle }, Span { ..span, start: middle })
+}
 
+fn Tree.split(self, span: Span, edit out: Output<List<Int>>) -> Step<Span, Span> fails BadLeaf {
+  if span.end - span.start > 1 { return @fork(span) }
   if span.start >= @first_bad { fail BadLeaf { at: span.start } }
   out.add(span.start)
   :done(span)
@@ -53,6 +54,26 @@ fn check_order(shape: Shape, leaves: Int, runner: Runner) -> Int {
   if report.result != Span { start: 0, end: leaves } { fail Wrong { what: "{shape} result" } }
   if report.collected != List.filled_by(leaves, i => i) { fail Wrong { what: "{shape} list" } }
   if report.sharing.offered > report.sharing.heartbeats { fail Wrong { what: "{shape} offers" } }
+  report.sharing.moved
+}
+
+// Returns the number of branches that moved.
+fn check_text(shape: Shape, leaves: Int, runner: Runner) -> Int {
+  tree = Tree { shape, first_bad: leaves }
+  report = runner.run_and_collect(
+    Span { start: 0, end: leaves },
+    Text("leaves:"),
+    (span, edit out) => {
+      if span.end - span.start > 1 { return tree.fork(span) }
+      out.add(" {span.start}")
+      :done(span)
+    },
+    (first, second) => tree.join(first, second),
+  )
+
+  var expected = Text("leaves:")
+  for leaf in 0..leaves { expected.add(" {leaf}") }
+  if report.collected != expected { fail Wrong { what: "{shape} text" } }
   report.sharing.moved
 }
 
@@ -83,6 +104,8 @@ fn main() {
     moved += check_order(shape, 5_000_000, Runner { threads })
     check_failure(shape, 5_000_000, Runner { threads })
     if threads > 1 and moved == 0 { fail Wrong { what: "{shape} moved nothing" } }
+    texts_moved = check_text(shape, 1_000_000, Runner { threads, beat: 101 })
+    if threads > 1 and texts_moved == 0 { fail Wrong { what: "{shape} moved no text" } }
     if check_order(shape, 100_000, Runner { threads: 1 }) != 0 {
       fail Wrong { what: "{shape} moved a branch on one thread" }
     }
