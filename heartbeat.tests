@@ -68,3 +68,41 @@ test "a text keeps what it started with, and a fork's words come before its bran
 
   expect text == "calls: 3 2 1 0 1"
 }
+
+// A chain that leans left, so that a branch is waiting at every heartbeat on the way down. Plain
+// recursion would call `split` once for each leaf and once for each fork.
+fn share_chain(chosen: Runner, leaves: Int) -> Sharing {
+  report = chosen.run_and_collect(
+    leaves,
+    List<Int>(),
+    (n, _) => if n == 1 { :done(1) } else { :fork(n - 1, 1) },
+    (a, b) => a + b,
+  )
+
+  expect report.result == leaves
+  report.sharing
+}
+
+test "the first beat and all later ones have the length that I asked for" {
+  beat = each(1, 2, 7, 63, 64, 100, 998, 999)
+
+  // The last of the 999 calls ends the run, so no heartbeat follows it.
+  expect share_chain(Runner { threads: 1, beat }, 500).heartbeats == 998 / beat
+}
+
+test "the default beat is 16,384 calls" {
+  expect share_chain(Runner { threads: 1 }, 8192).heartbeats == 0
+  expect share_chain(Runner { threads: 1 }, 8193).heartbeats == 1
+}
+
+// In a test no other thread takes an offer, so each stands until the chain has been walked.
+test "there's one offer for each of my threads but the one that's working" {
+  threads = each(1..=9)
+  expect share_chain(Runner { threads, beat: 3 }, 100).offered == threads - 1
+}
+
+test "the largest Runner works" {
+  largest = Int.max_value()
+  expect share_chain(Runner { threads: largest, beat: largest }, 100) == Sharing {}
+  expect share_chain(Runner { threads: largest, beat: 1 }, 100).offered == 99
+}

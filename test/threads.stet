@@ -106,6 +106,10 @@ fn main() {
     if threads > 1 and moved == 0 { fail Wrong { what: "{shape} moved nothing" } }
     texts_moved = check_text(shape, 1_000_000, Runner { threads, beat: 101 })
     if threads > 1 and texts_moved == 0 { fail Wrong { what: "{shape} moved no text" } }
+    if threads > 1 and check_order(shape, 1_000_000, Runner { threads: 2, beat: 101 }) == 0 {
+      fail Wrong { what: "{shape} moved nothing on two threads" }
+    }
+
     if check_order(shape, 100_000, Runner { threads: 1 }) != 0 {
       fail Wrong { what: "{shape} moved a branch on one thread" }
     }
