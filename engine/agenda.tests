@@ -267,7 +267,7 @@ test "pieces that are held back keep their order, and are copied once" (
 }
 
 test "pieces are copied once in large trees of every shape" {
-  schedule = Schedule { threads: 8, beat: 2, slowness: each(0..3), seed: 0 }
+  schedule = Schedule { threads: 8, beat: each(2, 3), slowness: each(0..3), seed: 0 }
   schedule.expect_one_copy(Sample { ..even_tree, shape: each(Shape.all) })
 }
 

@@ -19,3 +19,7 @@ test "a text that's cut anywhere and rejoined has the same words" (words: List<T
   Accumulator.append(edit whole, later)
   expect whole == words.join("")
 }
+
+test "a List and a Text have their pieces held back, so that each is copied once" {
+  expect List<u8>.only_concatenates() and Text.only_concatenates()
+}

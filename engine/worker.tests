@@ -52,6 +52,44 @@ test "a shared branch can be rejoined or taken back" (drawn: Sample, beat: u8, m
   expect sample.expected() == :gave(whole.into_whole())
 }
 
+// An accumulator that combines what it's given, and doesn't say `only_concatenates`.
+data Total { sum: Int }
+
+Total is Accumulator {
+  Item = Int
+  fn empty() -> Total { Total { sum: 0 } }
+  fn add(edit self, take item: Int) { @sum += item }
+  fn append(edit self, take later: Total) { @sum += later.sum }
+}
+
+fn piece<A: Accumulator>(take gathered: A) -> Part<(), A> {
+  Part { results: [], newest: (), joins_owed: 0, held: [], gathered }
+}
+
+// Rejoins two parts that don't start the run.
+fn rejoined<A: Accumulator>(take earlier: Part<(), A>, take later: Part<(), A>) -> Part<(), A> {
+  earlier.rejoin(later, false, (_, _) => ())
+}
+
+test "an accumulator that combines is appended at once, and never held back" {
+  part = rejoined(piece(Total { sum: 1 }), piece(Total { sum: 2 }))
+  expect part.held == [] and part.gathered == Total { sum: 3 }
+}
+
+test "a List's pieces are held back until they meet the first part" {
+  middle = rejoined(piece([2].list()), piece([3].list()))
+  expect middle.held == [[2]] and middle.gathered == [3]
+  whole = piece([1].list()).rejoin(middle, true, (_, _) => ())
+  expect whole.held == [] and whole.gathered == [1, 2, 3]
+}
+
+test "a Text's pieces are held back until they meet the first part" {
+  middle = rejoined(piece(Text("b")), piece(Text("c")))
+  expect middle.held == ["b"] and middle.gathered == "c"
+  whole = piece(Text("a")).rejoin(middle, true, (_, _) => ())
+  expect whole.held == [] and whole.gathered == "abc"
+}
+
 // The plain worker, which never dives: every fork goes on its stack.
 fn Sample.advance_plainly(
   self,
