@@ -3,27 +3,52 @@
 // What a run can accumulate. Appending a value has to be the same as adding its items one by one.
 pub trait Accumulator: Owned {
   type Item
+
   empty() -> Self uses nothing
+    claim result.proof_units().size == 0
+
   add(edit self, take item: Self.Item) uses nothing
+
   append(edit self, take later: Self) uses nothing
+    claim identical(@proof_units(), (old self).proof_units() + later.proof_units())
 
   // Whether `append` only copies the later items to the end, and combines nothing. If so, a moved
   // branch's piece is held back until it can be appended to the first, and so is copied just once.
   only_concatenates() -> Bool uses nothing { false }
+
+  // What proofs see in it, such as a List's items or a Text's bytes. By default they see nothing.
+  type ProofUnit = ()
+  spec proof_units(self) -> [Self.ProofUnit] { [] }
 }
 
 pub List<T: Owned> is Accumulator {
   Item = T
+  ProofUnit = T
+  spec fn proof_units(self) -> [T] { self }
   fn empty() -> List<T> { [] }
-  inline fn add(edit self, take item: T) { @push(item) }
+
+  inline fn add(edit self, take item: T) {
+    claim identical(self, old self + [item])
+
+    @push(item)
+  }
+
   fn append(edit self, take later: List<T>) { @append(later) }
   fn only_concatenates() -> Bool { true }
 }
 
 pub Text is Accumulator {
   Item = Str
+  ProofUnit = u8
+  spec fn proof_units(self) -> [u8] { @bytes }
   fn empty() -> Text { "" }
-  inline fn add(edit self, take item: Str) { @add(item) }
+
+  inline fn add(edit self, take item: Str) {
+    claim self == old self + item
+
+    @add(item)
+  }
+
   fn append(edit self, take later: Text) { @add(later) }
   fn only_concatenates() -> Bool { true }
 }
@@ -43,6 +68,8 @@ pub Discarded is Accumulator {
 pub unique type Output<A: Accumulator> { gathered: A }
 
 pub inline fn Output.add(edit self, take item: A.Item) { @gathered.add(item) }
+
+internal spec fn Output.units(self) -> [A.ProofUnit] { @gathered.proof_units() }
 
 internal fn Output.new(take gathered: A) -> Output<A> { Output { gathered } }
 
