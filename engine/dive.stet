@@ -6,6 +6,7 @@
 // worker's stack. No call of `split` or `join` is made twice, or out of order.
 
 import ./output { Accumulator, Output }
+import ./recursion { Ending, both, join_once, plain, split_once }
 
 // What `split` says about a problem: either its result, or two problems whose results are to be
 // joined. The first of those comes first in the sequential order.
@@ -28,7 +29,30 @@ pub inline fn vacant_frames<P, R>() -> Frames<P, R> {
 // A dive that stops short gives the problem that it would have split next.
 pub type Reach<P, R> = solved(R) | stopped_at(P)
 
-// Adds 1 to `splits` for each call of `split`.
+pub spec fn are_vacant<P, R>(frames: Frames<P, R>) -> Bool {
+  every frame in frames { frame is :vacant }
+}
+
+// How the forks in `frames` end, oldest outermost, if the branch inside them all ends as `inner`.
+pub spec fn unwind<P: Owned, R: Owned, A: Accumulator, E>(
+  frames: [Frame<P, R>],
+  inner: Ending<R, A.ProofUnit, E>,
+  split: pure fn(take P, edit Output<A>) -> Step<P, R> fails E,
+  join: pure fn(take R, take R) -> R fails E,
+) -> Ending<R, A.ProofUnit, E> {
+  claim if every frame in frames { frame is :vacant } { identical(result, inner) }
+
+  if frames.size == 0 { return inner }
+  rest = unwind(frames[1..], inner, split, join)
+  match frames[0] {
+    :vacant => rest
+    :waiting(second) => both(rest, plain(second, split, join), join)
+    :solved(earlier) => both(:gave(earlier, []), rest, join)
+  }
+}
+
+// Ends as plain recursion would, or else stops with all that's left to do in `frames`. Adds 1 to
+// `splits` for each call of `split`.
 pub inline fn walk<P: Owned, R: Owned, A: Accumulator, E>(
   take problem: P,
   edit frames: Frames<P, R>,
@@ -37,6 +61,17 @@ pub inline fn walk<P: Owned, R: Owned, A: Accumulator, E>(
   split: pure fn(take P, edit Output<A>) -> Step<P, R> fails E,
   join: pure fn(take R, take R) -> R fails E,
 ) -> Reach<P, R> fails E {
+  spec expected = plain(old problem, split, join).after((old out).units())
+
+  claim if fails failure { expected.allows(:failed(failure)) }
+  claim if succeeds and result is :solved(value) {
+    expected.allows(:gave(value, out.units())) and identical(frames, old frames)
+  }
+
+  claim if succeeds and result is :stopped_at(next) and are_vacant(old frames) {
+    expected.allows(unwind(frames, plain(next, split, join).after(out.units()), split, join))
+  }
+
   two_levels(
     problem,
     0,
@@ -45,12 +80,21 @@ pub inline fn walk<P: Owned, R: Owned, A: Accumulator, E>(
     edit out,
     split,
     join,
-    (p1, edit f1, edit s1, edit o1) => {
-      two_levels(p1, 2, edit f1, edit s1, edit o1, split, join, (p2, edit f2, edit s2, edit o2) => {
-        two_levels(p2, 4, edit f2, edit s2, edit o2, split, join, (next, _, _, _) => {
-          :stopped_at(next)
-        })
-      })
+    (p1, d1, edit f1, edit s1, edit o1) => {
+      two_levels(
+        p1,
+        d1,
+        edit f1,
+        edit s1,
+        edit o1,
+        split,
+        join,
+        (p2, d2, edit f2, edit s2, edit o2) => {
+          two_levels(p2, d2, edit f2, edit s2, edit o2, split, join, (next, _, _, _, _) => {
+            :stopped_at(next)
+          })
+        },
+      )
     },
   )
 }
@@ -63,7 +107,7 @@ inline fn two_levels<P: Owned, R: Owned, A: Accumulator, E>(
   edit out: Output<A>,
   split: pure fn(take P, edit Output<A>) -> Step<P, R> fails E,
   join: pure fn(take R, take R) -> R fails E,
-  deeper: fn(take P, edit Frames<P, R>, edit Int, edit Output<A>) -> Reach<P, R> fails E,
+  deeper: fn(take P, Int, edit Frames<P, R>, edit Int, edit Output<A>) -> Reach<P, R> fails E,
 ) -> Reach<P, R> fails E {
   level(
     problem,
@@ -73,8 +117,8 @@ inline fn two_levels<P: Owned, R: Owned, A: Accumulator, E>(
     edit out,
     split,
     join,
-    (p1, edit f1, edit s1, edit o1) => {
-      level(p1, depth + 1, edit f1, edit s1, edit o1, split, join, deeper)
+    (p1, d1, edit f1, edit s1, edit o1) => {
+      level(p1, d1, edit f1, edit s1, edit o1, split, join, deeper)
     },
   )
 }
@@ -88,22 +132,38 @@ inline fn level<P: Owned, R: Owned, A: Accumulator, E>(
   edit out: Output<A>,
   split: pure fn(take P, edit Output<A>) -> Step<P, R> fails E,
   join: pure fn(take R, take R) -> R fails E,
-  deeper: fn(take P, edit Frames<P, R>, edit Int, edit Output<A>) -> Reach<P, R> fails E,
+  deeper: fn(take P, Int, edit Frames<P, R>, edit Int, edit Output<A>) -> Reach<P, R> fails E,
 ) -> Reach<P, R> fails E {
+  spec expected = plain(old problem, split, join).after((old out).units())
+
+  claim if fails failure { expected.allows(:failed(failure)) }
+  claim if succeeds and result is :solved(value) {
+    expected.allows(:gave(value, out.units())) and identical(frames, old frames)
+  }
+
+  claim if succeeds
+      and result is :stopped_at(next)
+      and 0 <= depth <= levels
+      and are_vacant(old frames) {
+    expected.allows(
+      unwind(frames[depth..], plain(next, split, join).after(out.units()), split, join)
+    )
+  }
+
   splits += 1
-  match split(problem, edit out) {
+  match split_once(problem, edit out, split, join) {
     :done(value) => :solved(value)
-    :fork(first, second) => match deeper(first, edit frames, edit splits, edit out) {
+    :fork(first, second) => match deeper(first, depth + 1, edit frames, edit splits, edit out) {
       :stopped_at(next) => {
         frames[depth] = :waiting(second)
         :stopped_at(next)
       }
-      :solved(earlier) => match deeper(second, edit frames, edit splits, edit out) {
+      :solved(earlier) => match deeper(second, depth + 1, edit frames, edit splits, edit out) {
         :stopped_at(next) => {
           frames[depth] = :solved(earlier)
           :stopped_at(next)
         }
-        :solved(later) => :solved(join(earlier, later))
+        :solved(later) => :solved(join_once(earlier, later, join))
       }
     }
   }

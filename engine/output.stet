@@ -69,6 +69,8 @@ pub unique type Output<A: Accumulator> { gathered: A }
 
 pub inline fn Output.add(edit self, take item: A.Item) { @gathered.add(item) }
 
+internal spec fn Output.empty() -> Output<A> { Output { gathered: A.empty() } }
+
 internal spec fn Output.units(self) -> [A.ProofUnit] { @gathered.proof_units() }
 
 internal fn Output.new(take gathered: A) -> Output<A> { Output { gathered } }
