@@ -5,8 +5,8 @@
 // stretch of its own, so the new segment goes straight after it. No thread ever waits for a join.
 // It parks its finished part, and whichever thread finishes the neighboring one rejoins the two.
 
-import ./dive { Step }
-import ./output { Accumulator, Output }
+import ./dive { Join, Split }
+import ./output { Accumulator }
 import ./sequence { SegmentId, Sequence, first_segment }
 import ./worker { Branch, Part, Progress, Worker }
 
@@ -55,8 +55,8 @@ pub inline fn solve<P: Owned, R: Owned, A: Accumulator, E>(
   take problem: P,
   take start: A,
   beat: Int,
-  split: pure fn(take P, edit Output<A>) -> Step<P, R> fails E,
-  join: pure fn(take R, take R) -> R fails E,
+  split: Split<P, R, A, E>,
+  join: Join<R, E>,
   carry_on: fn(take Outcome<P, R, A, E>) -> Agenda<P, R, A, E>,
 ) -> Report<R, A> fails E {
   match Worker<P, R, A>.new(Branch { problem, joins: 0 }, start).advance(beat, split, join) {
@@ -69,8 +69,8 @@ pub inline fn solve<P: Owned, R: Owned, A: Accumulator, E>(
 pub fn Job.perform<P: Owned, R: Owned, A: Accumulator, E>(
   take self,
   beat: Int,
-  split: pure fn(take P, edit Output<A>) -> Step<P, R> fails E,
-  join: pure fn(take R, take R) -> R fails E,
+  split: Split<P, R, A, E>,
+  join: Join<R, E>,
 ) -> Outcome<P, R, A, E> {
   segment = @segment
   progress = @work.perform(segment == first_segment, beat, split, join) catch failure {
@@ -84,8 +84,8 @@ fn Work.perform<P: Owned, R: Owned, A: Accumulator, E>(
   take self,
   is_first: Bool,
   beat: Int,
-  split: pure fn(take P, edit Output<A>) -> Step<P, R> fails E,
-  join: pure fn(take R, take R) -> R fails E,
+  split: Split<P, R, A, E>,
+  join: Join<R, E>,
 ) -> Progress<P, R, A> fails E {
   match take self {
     :start(branch) => Worker<P, R, A>.new(branch, A.empty()).advance(beat, split, join)

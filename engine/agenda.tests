@@ -23,8 +23,8 @@ fn Schedule.play<P: Owned, R: Owned, A: Accumulator, E>(
   self,
   take problem: P,
   take start: A,
-  split: pure fn(take P, edit Output<A>) -> Step<P, R> fails E,
-  join: pure fn(take R, take R) -> R fails E,
+  split: Split<P, R, A, E>,
+  join: Join<R, E>,
   record: fn(edit Agenda<P, R, A, E>, take Outcome<P, R, A, E>),
 ) -> Report<R, A> fails E {
   beat = @beat + @stretch.splits
@@ -50,8 +50,8 @@ fn Schedule.run<P: Owned, R: Owned, A: Accumulator, E>(
   self,
   take problem: P,
   take start: A,
-  split: pure fn(take P, edit Output<A>) -> Step<P, R> fails E,
-  join: pure fn(take R, take R) -> R fails E,
+  split: Split<P, R, A, E>,
+  join: Join<R, E>,
 ) -> Report<R, A> fails E {
   @play(problem, start, split, join, (edit agenda, outcome) => agenda.record(outcome))
 }

@@ -12,6 +12,10 @@ import ./recursion { Ending, both, join_once, plain, split_once }
 // joined. The first of those comes first in the sequential order.
 pub type Step<P, R> = done(R) | fork(P, P)
 
+// The caller's two functions.
+pub type Split<P, R, A: Accumulator, E> = pure fn(take P, edit Output<A>) -> Step<P, R> fails E
+pub type Join<R, E> = pure fn(take R, take R) -> R fails E
+
 // Each further level doubles the machine code, since it has a copy of `split` for each call.
 pub const levels = 6
 pub const most_splits = (1 << levels) - 1
@@ -37,8 +41,8 @@ pub spec fn are_vacant<P, R>(frames: Frames<P, R>) -> Bool {
 pub spec fn unwind<P: Owned, R: Owned, A: Accumulator, E>(
   frames: [Frame<P, R>],
   inner: Ending<R, A.ProofUnit, E>,
-  split: pure fn(take P, edit Output<A>) -> Step<P, R> fails E,
-  join: pure fn(take R, take R) -> R fails E,
+  split: Split<P, R, A, E>,
+  join: Join<R, E>,
 ) -> Ending<R, A.ProofUnit, E> {
   claim if every frame in frames { frame is :vacant } { identical(result, inner) }
 
@@ -58,8 +62,8 @@ pub inline fn walk<P: Owned, R: Owned, A: Accumulator, E>(
   edit frames: Frames<P, R>,
   edit splits: Int,
   edit out: Output<A>,
-  split: pure fn(take P, edit Output<A>) -> Step<P, R> fails E,
-  join: pure fn(take R, take R) -> R fails E,
+  split: Split<P, R, A, E>,
+  join: Join<R, E>,
 ) -> Reach<P, R> fails E {
   spec expected = plain(old problem, split, join).after((old out).units())
 
@@ -105,8 +109,8 @@ inline fn two_levels<P: Owned, R: Owned, A: Accumulator, E>(
   edit frames: Frames<P, R>,
   edit splits: Int,
   edit out: Output<A>,
-  split: pure fn(take P, edit Output<A>) -> Step<P, R> fails E,
-  join: pure fn(take R, take R) -> R fails E,
+  split: Split<P, R, A, E>,
+  join: Join<R, E>,
   deeper: fn(take P, Int, edit Frames<P, R>, edit Int, edit Output<A>) -> Reach<P, R> fails E,
 ) -> Reach<P, R> fails E {
   level(
@@ -130,8 +134,8 @@ inline fn level<P: Owned, R: Owned, A: Accumulator, E>(
   edit frames: Frames<P, R>,
   edit splits: Int,
   edit out: Output<A>,
-  split: pure fn(take P, edit Output<A>) -> Step<P, R> fails E,
-  join: pure fn(take R, take R) -> R fails E,
+  split: Split<P, R, A, E>,
+  join: Join<R, E>,
   deeper: fn(take P, Int, edit Frames<P, R>, edit Int, edit Output<A>) -> Reach<P, R> fails E,
 ) -> Reach<P, R> fails E {
   spec expected = plain(old problem, split, join).after((old out).units())

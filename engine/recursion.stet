@@ -1,6 +1,6 @@
 // Plain recursion, for proofs to compare a run with. None of this is ever run.
 
-import ./dive { Step }
+import ./dive { Join, Split, Step }
 import ./output { Accumulator, Output }
 
 // How plain recursion ends: with a result and all that was added to the accumulator, or with a
@@ -24,8 +24,8 @@ pub spec fn Ending.allows(self, actual: Ending<R, U, E>) -> Bool {
 // How plain recursion on `problem` ends. It gives up at a depth that no machine could reach.
 pub spec fn plain<P: Owned, R: Owned, A: Accumulator, E>(
   problem: P,
-  split: pure fn(take P, edit Output<A>) -> Step<P, R> fails E,
-  join: pure fn(take R, take R) -> R fails E,
+  split: Split<P, R, A, E>,
+  join: Join<R, E>,
 ) -> Ending<R, A.ProofUnit, E> {
   opaque
   recurse(problem, 1 << 64, split, join)
@@ -34,8 +34,8 @@ pub spec fn plain<P: Owned, R: Owned, A: Accumulator, E>(
 pub spec fn recurse<P: Owned, R: Owned, A: Accumulator, E>(
   problem: P,
   depth: Int,
-  split: pure fn(take P, edit Output<A>) -> Step<P, R> fails E,
-  join: pure fn(take R, take R) -> R fails E,
+  split: Split<P, R, A, E>,
+  join: Join<R, E>,
 ) -> Ending<R, A.ProofUnit, E> {
   decreases max(depth, 0)
 
@@ -56,7 +56,7 @@ pub spec fn recurse<P: Owned, R: Owned, A: Accumulator, E>(
 pub spec fn both<R: Owned, U, E>(
   first: Ending<R, U, E>,
   second: Ending<R, U, E>,
-  join: pure fn(take R, take R) -> R fails E,
+  join: Join<R, E>,
 ) -> Ending<R, U, E> {
   :gave(earlier, added) = first else return first
   :gave(later, more) = second else return second
@@ -82,7 +82,7 @@ pub spec fn Turn.after(self, earlier: [U]) -> Turn<P, R, U, E> {
 // since an Output can only be added to, but the prover has to be shown that for each `split`.
 pub spec fn turn<P: Owned, R: Owned, A: Accumulator, E>(
   problem: P,
-  split: pure fn(take P, edit Output<A>) -> Step<P, R> fails E,
+  split: Split<P, R, A, E>,
 ) -> Turn<P, R, A.ProofUnit, E> {
   opaque
   alone = turn_on(problem, Output<A>.empty(), split)
@@ -97,7 +97,7 @@ pub spec fn turn<P: Owned, R: Owned, A: Accumulator, E>(
 pub spec fn turn_on<P: Owned, R: Owned, A: Accumulator, E>(
   problem: P,
   out: Output<A>,
-  split: pure fn(take P, edit Output<A>) -> Step<P, R> fails E,
+  split: Split<P, R, A, E>,
 ) -> Turn<P, R, A.ProofUnit, E> {
   if try_split(() => problem, () => out, split) returns some(call) {
     return match call {
@@ -111,11 +111,7 @@ pub spec fn turn_on<P: Owned, R: Owned, A: Accumulator, E>(
 }
 
 // How one call of `join` ends, or none if it doesn't.
-pub spec fn joined<R: Owned, E>(
-  earlier: R,
-  later: R,
-  join: pure fn(take R, take R) -> R fails E,
-) -> Call<R, E>? {
+pub spec fn joined<R: Owned, E>(earlier: R, later: R, join: Join<R, E>) -> Call<R, E>? {
   opaque
 
   if try_join(() => (earlier, later), join) returns some(call) { return call }
@@ -129,17 +125,14 @@ pub type Call<T, E> = returned(T) | failed(E)
 fn try_split<P: Owned, R: Owned, A: Accumulator, E>(
   problem: fn() -> P,
   start: fn() -> Output<A>,
-  split: pure fn(take P, edit Output<A>) -> Step<P, R> fails E,
+  split: Split<P, R, A, E>,
 ) -> Call<(Step<P, R>, Output<A>), E>? {
   var out = start()
   step = split(problem(), edit out) catch failure { return :failed(failure) }
   :returned((step, out))
 }
 
-fn try_join<R: Owned, E>(
-  results: fn() -> (R, R),
-  join: pure fn(take R, take R) -> R fails E,
-) -> Call<R, E>? {
+fn try_join<R: Owned, E>(results: fn() -> (R, R), join: Join<R, E>) -> Call<R, E>? {
   (earlier, later) = results()
   value = join(earlier, later) catch failure { return :failed(failure) }
   :returned(value)
@@ -149,8 +142,8 @@ fn try_join<R: Owned, E>(
 pub inline fn split_once<P: Owned, R: Owned, A: Accumulator, E>(
   take problem: P,
   edit out: Output<A>,
-  split: pure fn(take P, edit Output<A>) -> Step<P, R> fails E,
-  join: pure fn(take R, take R) -> R fails E,
+  split: Split<P, R, A, E>,
+  join: Join<R, E>,
 ) -> Step<P, R> fails E {
   spec expected = plain(old problem, split, join).after((old out).units())
 
@@ -167,11 +160,8 @@ pub inline fn split_once<P: Owned, R: Owned, A: Accumulator, E>(
 }
 
 // The same for `join`.
-pub inline fn join_once<R: Owned, E>(
-  take earlier: R,
-  take later: R,
-  join: pure fn(take R, take R) -> R fails E,
-) -> R fails E {
+pub inline fn join_once<R: Owned, E>(take earlier: R, take later: R, join: Join<R, E>) -> R
+    fails E {
   claim if joined(earlier, later, join) is some(:failed(expected)) {
     fails failure and identical(failure, expected)
   }
@@ -187,8 +177,8 @@ pub inline fn join_once<R: Owned, E>(
 proof fn unroll<P: Owned, R: Owned, A: Accumulator, E>(
   problem: P,
   out: Output<A>,
-  split: pure fn(take P, edit Output<A>) -> Step<P, R> fails E,
-  join: pure fn(take R, take R) -> R fails E,
+  split: Split<P, R, A, E>,
+  join: Join<R, E>,
 ) {
   spec expected = plain(problem, split, join).after(out.units())
 
@@ -219,8 +209,8 @@ proof fn unroll<P: Owned, R: Owned, A: Accumulator, E>(
 proof fn deeper_agrees<P: Owned, R: Owned, A: Accumulator, E>(
   problem: P,
   depth: Int,
-  split: pure fn(take P, edit Output<A>) -> Step<P, R> fails E,
-  join: pure fn(take R, take R) -> R fails E,
+  split: Split<P, R, A, E>,
+  join: Join<R, E>,
 ) {
   decreases max(depth, 0)
   claim recurse(problem, depth, split, join).allows(recurse(problem, depth + 1, split, join))

@@ -1,6 +1,6 @@
 // A worker walks a problem's tree depth first, on an explicit stack, for one beat at a time.
 
-import ./dive { Frames, Step }
+import ./dive { Frames, Join, Split }
 import ./output { Accumulator, Output }
 import ./stack { Stack }
 
@@ -49,8 +49,8 @@ pub fn Worker.share_oldest(edit self) -> Branch<P>? { @waiting.take_oldest() }
 pub fn Worker.advance<P: Owned, R: Owned, A: Accumulator, E>(
   take self,
   beat: Int,
-  split: pure fn(take P, edit Output<A>) -> Step<P, R> fails E,
-  join: pure fn(take R, take R) -> R fails E,
+  split: Split<P, R, A, E>,
+  join: Join<R, E>,
 ) -> Progress<P, R, A> fails E {
   var problem = take @current.problem, joins = @current.joins
   var waiting = take @waiting, results = take @results, out = Output.new(take @gathered)
@@ -120,7 +120,7 @@ pub fn Part.rejoin<R: Owned, A: Accumulator, E>(
   take self,
   take later: Part<R, A>,
   is_first: Bool,
-  join: pure fn(take R, take R) -> R fails E,
+  join: Join<R, E>,
 ) -> Part<R, A> fails E {
   require @joins_owed == 0
 
@@ -175,7 +175,7 @@ inline fn join_due<R: Owned, E>(
   edit results: List<R>,
   take value: R,
   edit joins: Int,
-  join: pure fn(take R, take R) -> R fails E,
+  join: Join<R, E>,
 ) -> R fails E {
   var joined = value
   while joins > 0 {
