@@ -1,0 +1,203 @@
+// Scripts, which say for proofs what's left of a stretch of a run. None of this is ever run.
+//
+// A script is a list of tasks for a sequential machine, which has a stack of results and one
+// accumulator. Each worker, part and job stands for a script, and so does a whole agenda. Work is
+// right if the script after it *can replace* the one before.
+
+import ./dive { Join, Split }
+import ./output { Accumulator }
+import ./recursion { Ending, joined, plain }
+
+pub spec type Task<P, R, U, E> =
+  // Push these results, and add these units to the accumulator.
+  | holds(List<R>, List<U>)
+  // Solve this problem by plain recursion, and then make this many joins.
+  | solve(P, Int)
+  // The same, for a problem whose ending is known.
+  | ends(Ending<R, U, E>, Int)
+
+pub spec type Machine<R, U, E> = going(List<R>, List<U>) | failed(E) | unknown
+
+// The script of a stretch that has failed.
+pub spec fn failing<P, R, U, E>(failure: E) -> [Task<P, R, U, E>] { [:ends(:failed(failure), 0)] }
+
+// Whether `after` does what `before` does, whatever came earlier, unless that's unknown.
+pub spec fn can_replace<P: Owned, R: Owned, A: Accumulator, E>(
+  after: [Task<P, R, A.ProofUnit, E>],
+  before: [Task<P, R, A.ProofUnit, E>],
+  split: Split<P, R, A, E>,
+  join: Join<R, E>,
+) -> Bool {
+  opaque
+
+  every machine: Machine<R, A.ProofUnit, E> {
+    follow(machine, before, split, join).allows(follow(machine, after, split, join))
+  }
+}
+
+pub spec fn Machine.allows(self, actual: Machine<R, U, E>) -> Bool {
+  self is :unknown or identical(self, actual)
+}
+
+pub spec fn follow<P: Owned, R: Owned, A: Accumulator, E>(
+  machine: Machine<R, A.ProofUnit, E>,
+  script: [Task<P, R, A.ProofUnit, E>],
+  split: Split<P, R, A, E>,
+  join: Join<R, E>,
+) -> Machine<R, A.ProofUnit, E> {
+  claim if machine is not :going(_, _) { identical(result, machine) }
+
+  if script.size == 0 { return machine }
+  next = match script[0] {
+    :holds(results, units) => machine.hold(results, units)
+    :solve(problem, joins) => machine.end(plain(problem, split, join), joins, join)
+    :ends(ending, joins) => machine.end(ending, joins, join)
+  }
+
+  follow(next, script[1..], split, join)
+}
+
+pub spec fn Machine.hold(self, more: [R], added: [U]) -> Machine<R, U, E> {
+  :going(results, units) = self else return self
+  :going(results + more, units + added)
+}
+
+pub spec fn Machine.end<R: Owned, U, E>(
+  self,
+  ending: Ending<R, U, E>,
+  joins: Int,
+  join: Join<R, E>,
+) -> Machine<R, U, E> {
+  :going(results, units) = self else return self
+  if joins < 0 { return :unknown }
+  match ending {
+    :gave(value, added) => match join_all(results, value, joins, join) {
+      :left(rest, newest, 0) => :going(rest + [newest], units + added)
+      :failed(failure) => :failed(failure)
+      else => :unknown
+    }
+    :failed(failure) => :failed(failure)
+    :unknown => :unknown
+  }
+}
+
+// How a row of joins ends. What's `left` is the older results, the newest, and the joins not made.
+pub spec type Joins<R, E> = left(List<R>, R, Int) | failed(E) | unknown
+
+pub spec fn Joins.allows(self, actual: Joins<R, E>) -> Bool {
+  self is :unknown or identical(self, actual)
+}
+
+// Joins `value` to the newest results, until either `joins` or the results run out.
+pub spec fn join_all<R: Owned, E>(
+  results: [R],
+  value: R,
+  joins: Int,
+  join: Join<R, E>,
+) -> Joins<R, E> {
+  claim if result is :left(_, _, owed) { min(joins, 0) <= owed <= joins }
+
+  if joins <= 0 or results.size == 0 { return :left(results, value, joins) }
+  match joined(results[results.size - 1], value, join) {
+    some(:returned(next)) => join_all(results[..results.size - 1], next, joins - 1, join)
+    some(:failed(failure)) => :failed(failure)
+    none => :unknown
+  }
+}
+
+// Joins that are made without the results below come out as they would with them.
+pub proof fn joins_above<R: Owned, E>(
+  below: [R],
+  results: [R],
+  value: R,
+  joins: Int,
+  join: Join<R, E>,
+) {
+  claim identical(
+    join_all(below + results, value, joins, join),
+    match join_all(results, value, joins, join) {
+      :left(rest, newest, owed) => join_all(below + rest, newest, owed, join)
+      other => other
+    },
+  )
+
+  if joins > 0 and results.size > 0 {
+    older = results[..results.size - 1]
+    prove identical((below + results)[..below.size + older.size], below + older)
+    if joined(results[older.size], value, join) is some(:returned(next)) {
+      joins_above(below, older, next, joins - 1, join)
+    }
+  }
+}
+
+pub proof fn follows_in_turn<P: Owned, R: Owned, A: Accumulator, E>(
+  machine: Machine<R, A.ProofUnit, E>,
+  first: [Task<P, R, A.ProofUnit, E>],
+  second: [Task<P, R, A.ProofUnit, E>],
+  split: Split<P, R, A, E>,
+  join: Join<R, E>,
+) {
+  decreases first.size
+  claim identical(
+    follow(machine, first + second, split, join),
+    follow(follow(machine, first, split, join), second, split, join),
+  )
+
+  if first.size > 0 {
+    follows_in_turn(follow(machine, first[..1], split, join), first[1..], second, split, join)
+    prove identical((first + second)[1..], first[1..] + second)
+  }
+}
+
+// A stretch can be replaced in the middle of a longer script.
+pub proof fn replaces_within<P: Owned, R: Owned, A: Accumulator, E>(
+  earlier: [Task<P, R, A.ProofUnit, E>],
+  after: [Task<P, R, A.ProofUnit, E>],
+  before: [Task<P, R, A.ProofUnit, E>],
+  later: [Task<P, R, A.ProofUnit, E>],
+  split: Split<P, R, A, E>,
+  join: Join<R, E>,
+) {
+  require can_replace(after, before, split, join)
+  claim can_replace(earlier + after + later, earlier + before + later, split, join)
+
+  unfold can_replace(earlier + after + later, earlier + before + later, split, join)
+  prove every machine: Machine<R, A.ProofUnit, E> {
+    follow(machine, earlier + before + later, split, join)
+      .allows(follow(machine, earlier + after + later, split, join))
+  } by {
+    follows_in_turn(machine, earlier + before, later, split, join)
+    follows_in_turn(machine, earlier + after, later, split, join)
+    follows_in_turn(machine, earlier, before, split, join)
+    follows_in_turn(machine, earlier, after, split, join)
+    replaces_on(follow(machine, earlier, split, join), after, before, split, join)
+  }
+}
+
+pub proof fn replaces_on<P: Owned, R: Owned, A: Accumulator, E>(
+  machine: Machine<R, A.ProofUnit, E>,
+  after: [Task<P, R, A.ProofUnit, E>],
+  before: [Task<P, R, A.ProofUnit, E>],
+  split: Split<P, R, A, E>,
+  join: Join<R, E>,
+) {
+  require can_replace(after, before, split, join)
+  claim follow(machine, before, split, join).allows(follow(machine, after, split, join))
+
+  unfold can_replace(after, before, split, join)
+}
+
+pub proof fn replaces_in_turn<P: Owned, R: Owned, A: Accumulator, E>(
+  last: [Task<P, R, A.ProofUnit, E>],
+  middle: [Task<P, R, A.ProofUnit, E>],
+  first: [Task<P, R, A.ProofUnit, E>],
+  split: Split<P, R, A, E>,
+  join: Join<R, E>,
+) {
+  require can_replace(last, middle, split, join), can_replace(middle, first, split, join)
+  claim can_replace(last, first, split, join)
+
+  unfold can_replace(last, middle, split, join)
+  unfold can_replace(middle, first, split, join)
+  unfold can_replace(last, first, split, join)
+}
