@@ -8,23 +8,25 @@ import ./dive { Join, Split }
 import ./output { Accumulator }
 import ./recursion { Ending, joined, plain }
 
-pub spec type Task<P, R, U, E> =
+pub spec type Task<P, R, A: Accumulator, E> =
   // Push these results, and add these units to the accumulator.
-  | holds(List<R>, List<U>)
+  | holds(List<R>, List<A.ProofUnit>)
   // Solve this problem by plain recursion, and then make this many joins.
   | solve(P, Int)
   // The same, for a problem whose ending is known.
-  | ends(Ending<R, U, E>, Int)
+  | ends(Ending<R, A.ProofUnit, E>, Int)
 
 pub spec type Machine<R, U, E> = going(List<R>, List<U>) | failed(E) | unknown
 
 // The script of a stretch that has failed.
-pub spec fn failing<P, R, U, E>(failure: E) -> [Task<P, R, U, E>] { [:ends(:failed(failure), 0)] }
+pub spec fn failing<P, R, A: Accumulator, E>(failure: E) -> [Task<P, R, A, E>] {
+  [:ends(:failed(failure), 0)]
+}
 
 // Whether `after` does what `before` does, whatever came earlier, unless that's unknown.
 pub spec fn can_replace<P: Owned, R: Owned, A: Accumulator, E>(
-  after: [Task<P, R, A.ProofUnit, E>],
-  before: [Task<P, R, A.ProofUnit, E>],
+  after: [Task<P, R, A, E>],
+  before: [Task<P, R, A, E>],
   split: Split<P, R, A, E>,
   join: Join<R, E>,
 ) -> Bool {
@@ -41,7 +43,7 @@ pub spec fn Machine.allows(self, actual: Machine<R, U, E>) -> Bool {
 
 pub spec fn follow<P: Owned, R: Owned, A: Accumulator, E>(
   machine: Machine<R, A.ProofUnit, E>,
-  script: [Task<P, R, A.ProofUnit, E>],
+  script: [Task<P, R, A, E>],
   split: Split<P, R, A, E>,
   join: Join<R, E>,
 ) -> Machine<R, A.ProofUnit, E> {
@@ -132,8 +134,8 @@ pub proof fn joins_above<R: Owned, E>(
 
 pub proof fn follows_in_turn<P: Owned, R: Owned, A: Accumulator, E>(
   machine: Machine<R, A.ProofUnit, E>,
-  first: [Task<P, R, A.ProofUnit, E>],
-  second: [Task<P, R, A.ProofUnit, E>],
+  first: [Task<P, R, A, E>],
+  second: [Task<P, R, A, E>],
   split: Split<P, R, A, E>,
   join: Join<R, E>,
 ) {
@@ -151,10 +153,10 @@ pub proof fn follows_in_turn<P: Owned, R: Owned, A: Accumulator, E>(
 
 // A stretch can be replaced in the middle of a longer script.
 pub proof fn replaces_within<P: Owned, R: Owned, A: Accumulator, E>(
-  earlier: [Task<P, R, A.ProofUnit, E>],
-  after: [Task<P, R, A.ProofUnit, E>],
-  before: [Task<P, R, A.ProofUnit, E>],
-  later: [Task<P, R, A.ProofUnit, E>],
+  earlier: [Task<P, R, A, E>],
+  after: [Task<P, R, A, E>],
+  before: [Task<P, R, A, E>],
+  later: [Task<P, R, A, E>],
   split: Split<P, R, A, E>,
   join: Join<R, E>,
 ) {
@@ -176,8 +178,8 @@ pub proof fn replaces_within<P: Owned, R: Owned, A: Accumulator, E>(
 
 pub proof fn replaces_on<P: Owned, R: Owned, A: Accumulator, E>(
   machine: Machine<R, A.ProofUnit, E>,
-  after: [Task<P, R, A.ProofUnit, E>],
-  before: [Task<P, R, A.ProofUnit, E>],
+  after: [Task<P, R, A, E>],
+  before: [Task<P, R, A, E>],
   split: Split<P, R, A, E>,
   join: Join<R, E>,
 ) {
@@ -188,9 +190,9 @@ pub proof fn replaces_on<P: Owned, R: Owned, A: Accumulator, E>(
 }
 
 pub proof fn replaces_in_turn<P: Owned, R: Owned, A: Accumulator, E>(
-  last: [Task<P, R, A.ProofUnit, E>],
-  middle: [Task<P, R, A.ProofUnit, E>],
-  first: [Task<P, R, A.ProofUnit, E>],
+  last: [Task<P, R, A, E>],
+  middle: [Task<P, R, A, E>],
+  first: [Task<P, R, A, E>],
   split: Split<P, R, A, E>,
   join: Join<R, E>,
 ) {
