@@ -3,7 +3,7 @@
 import ./dive { Frame, Join, Split, unwind }
 import ./output { Accumulator }
 import ./recursion { Ending, both, plain }
-import ./script { Joins, Machine, Task, can_replace, failing, follow, join_all, joins_above }
+import ./script { Joins, Machine, Task, can_end, can_replace, follow, join_all, joins_above }
 import ./worker { Branch }
 
 // All that surrounds a worker's current problem: the results before it, the joins straight after
@@ -27,6 +27,39 @@ pub spec fn Pile.has_room(self) -> Bool { has_room(@results.size, @joins, @waiti
 pub spec fn has_room<P>(results: Int, joins: Int, waiting: [(P, Int)]) -> Bool {
   waiting.size == 0
     or (0 <= joins <= results and has_room(results - joins + 1, waiting[0].1, waiting[1..]))
+}
+
+// The oldest branch comes last, so the rest of the pile can do without it.
+pub proof fn oldest_is_last<P, R>(results: [R], joins: Int, backlog: [Branch<P>]) {
+  claim if backlog.first() is some(oldest) {
+    identical(newest_first(backlog), newest_first(backlog[1..]) + [(oldest.problem, oldest.joins)])
+  }
+
+  claim if backlog.size > 0 and Pile.of(results, joins, backlog).has_room() {
+    Pile.of(results, joins, backlog[1..]).has_room()
+  }
+
+  oldest_goes_last(backlog)
+  if backlog.size > 0 and Pile.of(results, joins, backlog).has_room() {
+    room_without_last(results.size, joins, newest_first(backlog))
+  }
+}
+
+proof fn oldest_goes_last<P>(backlog: [Branch<P>]) {
+  claim if backlog.first() is some(oldest) {
+    identical(newest_first(backlog), newest_first(backlog[1..]) + [(oldest.problem, oldest.joins)])
+  }
+
+  if backlog.size > 1 { oldest_goes_last(backlog[..backlog.size - 1]) }
+}
+
+proof fn room_without_last<P>(results: Int, joins: Int, waiting: [(P, Int)]) {
+  require waiting.size > 0, has_room(results, joins, waiting)
+  claim has_room(results, joins, waiting[..waiting.size - 1])
+
+  if waiting.size > 1 {
+    room_without_last(results - joins + 1, waiting[0].1, waiting[1..])
+  }
 }
 
 // The pile of a worker that has gone down into this frame's fork.
@@ -156,6 +189,7 @@ pub proof fn may_end<P: Owned, R: Owned, A: Accumulator, E>(
   unfold pile.keeps_to(start, held, actual, split, join)
 }
 
+// If the current problem doesn't give a result, the whole stretch ends as it does.
 pub proof fn may_fail<P: Owned, R: Owned, A: Accumulator, E>(
   pile: Pile<P, R>,
   start: [Task<P, R, A, E>],
@@ -165,14 +199,10 @@ pub proof fn may_fail<P: Owned, R: Owned, A: Accumulator, E>(
   join: Join<R, E>,
 ) {
   require pile.keeps_to(start, held, expected, split, join)
-  claim every failure: E {
-    if expected.allows(:failed(failure)) {
-      can_replace(failing<P, R, A, E>(failure), start, split, join)
-    }
-  } by {
-    unfold pile.keeps_to(start, held, expected, split, join)
-    unfold can_replace(failing<P, R, A, E>(failure), start, split, join)
-  }
+  claim if expected is not :gave(_, _) { can_end(expected, start, split, join) }
+
+  unfold pile.keeps_to(start, held, expected, split, join)
+  unfold can_replace([Task<P, R, A, E>.ends(expected, 0)], start, split, join)
 }
 
 // Pushing a dive's frames loses nothing.
@@ -236,58 +266,7 @@ proof fn fork_in_turn<R: Owned, U, E>(
   }
 }
 
-// The joins that are due can be made, and one that fails is the failure of the whole stretch.
-pub proof fn may_join<P: Owned, R: Owned, A: Accumulator, E>(
-  pile: Pile<P, R>,
-  start: [Task<P, R, A, E>],
-  held: [A.ProofUnit],
-  value: R,
-  added: [A.ProofUnit],
-  actual: Joins<R, E>,
-  split: Split<P, R, A, E>,
-  join: Join<R, E>,
-) {
-  require pile.keeps_to(start, held, :gave(value, added), split, join)
-  require join_all(pile.results, value, pile.joins, join).allows(actual)
-  claim if actual is :failed(failure) {
-    can_replace(failing<P, R, A, E>(failure), start, split, join)
-  }
-
-  claim if actual is :left(results, newest, joins) {
-    Pile { results, joins, waiting: pile.waiting }.keeps_to(
-      start,
-      held,
-      :gave(newest, added),
-      split,
-      join,
-    )
-  }
-
-  unfold pile.keeps_to(start, held, :gave(value, added), split, join)
-  if actual is :failed(failure) {
-    prove every machine: Machine<R, A.ProofUnit, E> {
-      pile.finish(machine, held, :gave(value, added), split, join)
-        .allows(follow(machine, failing<P, R, A, E>(failure), split, join))
-    } by {
-      if machine is :going(below, _) { joins_above(below, pile.results, value, pile.joins, join) }
-    }
-
-    unfold can_replace(failing<P, R, A, E>(failure), start, split, join)
-  }
-
-  if actual is :left(results, newest, joins) {
-    after = Pile { results, joins, waiting: pile.waiting }
-    prove every machine: Machine<R, A.ProofUnit, E> {
-      pile.finish(machine, held, :gave(value, added), split, join)
-        .allows(after.finish(machine, held, :gave(newest, added), split, join))
-    } by {
-      if machine is :going(below, _) { joins_above(below, pile.results, value, pile.joins, join) }
-    }
-
-    unfold after.keeps_to(start, held, :gave(newest, added), split, join)
-  }
-}
-
+// If a join that's due doesn't give a result, the current problem may as well have ended so.
 pub proof fn may_fail_to_join<P: Owned, R: Owned, A: Accumulator, E>(
   pile: Pile<P, R>,
   start: [Task<P, R, A, E>],
@@ -297,14 +276,64 @@ pub proof fn may_fail_to_join<P: Owned, R: Owned, A: Accumulator, E>(
   split: Split<P, R, A, E>,
   join: Join<R, E>,
 ) {
+  spec joins = join_all(pile.results, value, pile.joins, join)
+
   require pile.keeps_to(start, held, :gave(value, added), split, join)
-  claim every failure: E {
-    if join_all(pile.results, value, pile.joins, join).allows(:failed(failure)) {
-      can_replace(failing<P, R, A, E>(failure), start, split, join)
+
+  claim if joins is :failed(failure) { can_end(:failed(failure), start, split, join) }
+  claim if joins is :unknown { can_end(:unknown, start, split, join) }
+
+  if join_all(pile.results, value, pile.joins, join) is not :left(_, _, _) {
+    ending: Ending<R, A.ProofUnit, E> = if join_all(pile.results, value, pile.joins, join)
+        is :failed(failure) {
+      :failed(failure)
+    } else {
+      :unknown
     }
-  } by {
-    may_join(pile, start, held, value, added, :failed(failure), split, join)
+
+    prove every machine: Machine<R, A.ProofUnit, E> {
+      pile.finish(machine, held, :gave(value, added), split, join)
+        .allows(pile.finish(machine, held, ending, split, join))
+    } by {
+      if machine is :going(below, _) { joins_above(below, pile.results, value, pile.joins, join) }
+    }
+
+    prove pile.keeps_to(start, held, ending, split, join) by {
+      unfold pile.keeps_to(start, held, :gave(value, added), split, join)
+      unfold pile.keeps_to(start, held, ending, split, join)
+    }
+
+    may_fail(pile, start, held, ending, split, join)
   }
+}
+
+// The joins that are due can be made.
+pub proof fn may_join<P: Owned, R: Owned, A: Accumulator, E>(
+  pile: Pile<P, R>,
+  start: [Task<P, R, A, E>],
+  held: [A.ProofUnit],
+  value: R,
+  added: [A.ProofUnit],
+  after: Pile<P, R>,
+  newest: R,
+  split: Split<P, R, A, E>,
+  join: Join<R, E>,
+) {
+  require pile.keeps_to(start, held, :gave(value, added), split, join)
+  require identical(after.waiting, pile.waiting)
+  require join_all(pile.results, value, pile.joins, join)
+    .allows(:left(after.results, newest, after.joins))
+  claim after.keeps_to(start, held, :gave(newest, added), split, join)
+
+  prove every machine: Machine<R, A.ProofUnit, E> {
+    pile.finish(machine, held, :gave(value, added), split, join)
+      .allows(after.finish(machine, held, :gave(newest, added), split, join))
+  } by {
+    if machine is :going(below, _) { joins_above(below, pile.results, value, pile.joins, join) }
+  }
+
+  unfold pile.keeps_to(start, held, :gave(value, added), split, join)
+  unfold after.keeps_to(start, held, :gave(newest, added), split, join)
 }
 
 // With its joins made, a worker goes on to its newest waiting branch, or else it has finished.

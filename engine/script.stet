@@ -18,11 +18,6 @@ pub spec type Task<P, R, A: Accumulator, E> =
 
 pub spec type Machine<R, U, E> = going(List<R>, List<U>) | failed(E) | unknown
 
-// The script of a stretch that has failed.
-pub spec fn failing<P, R, A: Accumulator, E>(failure: E) -> [Task<P, R, A, E>] {
-  [:ends(:failed(failure), 0)]
-}
-
 // Whether `after` does what `before` does, whatever came earlier, unless that's unknown.
 pub spec fn can_replace<P: Owned, R: Owned, A: Accumulator, E>(
   after: [Task<P, R, A, E>],
@@ -35,6 +30,25 @@ pub spec fn can_replace<P: Owned, R: Owned, A: Accumulator, E>(
   every machine: Machine<R, A.ProofUnit, E> {
     follow(machine, before, split, join).allows(follow(machine, after, split, join))
   }
+}
+
+// Whether `before` fails with `failure`, or else is unknown, whatever came earlier.
+pub spec fn can_fail<P: Owned, R: Owned, A: Accumulator, E>(
+  failure: E,
+  before: [Task<P, R, A, E>],
+  split: Split<P, R, A, E>,
+  join: Join<R, E>,
+) -> Bool {
+  can_end(:failed(failure), before, split, join) or can_end(:unknown, before, split, join)
+}
+
+pub spec fn can_end<P: Owned, R: Owned, A: Accumulator, E>(
+  ending: Ending<R, A.ProofUnit, E>,
+  before: [Task<P, R, A, E>],
+  split: Split<P, R, A, E>,
+  join: Join<R, E>,
+) -> Bool {
+  can_replace([Task<P, R, A, E>.ends(ending, 0)], before, split, join)
 }
 
 pub spec fn Machine.allows(self, actual: Machine<R, U, E>) -> Bool {
@@ -97,14 +111,30 @@ pub spec fn join_all<R: Owned, E>(
   joins: Int,
   join: Join<R, E>,
 ) -> Joins<R, E> {
-  claim if result is :left(_, _, owed) { min(joins, 0) <= owed <= joins }
+  (rest, newest, owed) = join_while_able(results, value, joins, join)
+  if owed <= 0 or rest.size == 0 { return :left(rest, newest, owed) }
+  if joined(rest[rest.size - 1], newest, join) is some(:failed(failure)) { return :failed(failure) }
 
-  if joins <= 0 or results.size == 0 { return :left(results, value, joins) }
-  match joined(results[results.size - 1], value, join) {
-    some(:returned(next)) => join_all(results[..results.size - 1], next, joins - 1, join)
-    some(:failed(failure)) => :failed(failure)
-    none => :unknown
+  :unknown
+}
+
+// It also stops short of a join that wouldn't return. A failure isn't passed up through this
+// recursion, because the prover loses track of one whose type has no values.
+pub spec fn join_while_able<R: Owned, E>(
+  results: [R],
+  value: R,
+  joins: Int,
+  join: Join<R, E>,
+) -> ([R], R, Int) {
+  claim min(joins, 0) <= result.2 <= joins
+
+  if joins > 0
+      and results.size > 0
+      and joined(results[results.size - 1], value, join) is some(:returned(next)) {
+    return join_while_able(results[..results.size - 1], next, joins - 1, join)
   }
+
+  (results, value, joins)
 }
 
 // Joins that are made without the results below come out as they would with them.

@@ -1,7 +1,11 @@
 // A worker walks a problem's tree depth first, on an explicit stack, for one beat at a time.
 
-import ./dive { Frames, Join, Split }
+import ./dive { Frames, Join, Split, are_vacant }
 import ./output { Accumulator, Output }
+import ./pile { Pile, may_fail, may_fail_to_join, walked }
+import ./recursion { join_once, split_once }
+import ./script { Task, can_fail, can_replace, join_all }
+import ./spot { Course, may_descend, may_go_on, may_pause, may_solve }
 import ./stack { Stack }
 
 // A problem, and the number of joins that a sequential run makes straight after solving it. That's
@@ -17,6 +21,8 @@ pub type Worker<P: Owned, R: Owned, A: Accumulator> {
   held: List<A>,
   gathered: A,
 }
+  // No join falls due before its first branch's result is here, until the last branch is solved.
+  claim Pile.of(@results, @current.joins, @waiting.items()).has_room()
 
 // What's left once a stretch of the sequential order has been walked. If `joins_owed` is 0, its
 // results wait for later ones. Otherwise it has just one, which waits for that many earlier ones.
@@ -41,8 +47,34 @@ pub fn Worker.new(take branch: Branch<P>, take gathered: A) -> Worker<P, R, A> {
 // The branches that are waiting, oldest first.
 pub spec fn Worker.backlog(self) -> [Branch<P>] { @waiting.items() }
 
+// All that it has made, and then all that it has still to do, in the sequential order.
+pub spec fn Worker.script<P: Owned, R: Owned, A: Accumulator, E>(self) -> [Task<P, R, A, E>] {
+  Pile.of(@results, @current.joins, @backlog()).paused<A, E>(
+    units_in(@held) + @gathered.proof_units(),
+    @current.problem,
+  )
+}
+
+pub spec fn Part.script<R: Owned, A: Accumulator, P, E>(self) -> [Task<P, R, A, E>] {
+  walked<P, R, A, E>(@results, @newest, @joins_owed, units_in(@held) + @gathered.proof_units())
+}
+
+pub spec fn Progress.script<P: Owned, R: Owned, A: Accumulator, E>(self) -> [Task<P, R, A, E>] {
+  match self {
+    :heartbeat(worker) => worker.script<E>()
+    :finished(part) => part.script<P, E>()
+  }
+}
+
+spec fn units_in<A: Accumulator>(pieces: [A]) -> [A.ProofUnit] {
+  pieces.flat_map(piece => piece.proof_units())
+}
+
 // Gives up the oldest waiting branch, which is the last in the sequential order.
-pub fn Worker.share_oldest(edit self) -> Branch<P>? { @waiting.take_oldest() }
+pub fn Worker.share_oldest(edit self) -> Branch<P>? {
+  proof pile.oldest_is_last(@results, @current.joins, @backlog())
+  @waiting.take_oldest()
+}
 
 // Calls `split` up to `beat` times, and makes the joins that fall due. This is the hot loop, so
 // the worker is taken apart into locals, which can stay in registers.
@@ -52,10 +84,24 @@ pub fn Worker.advance<P: Owned, R: Owned, A: Accumulator, E>(
   split: Split<P, R, A, E>,
   join: Join<R, E>,
 ) -> Progress<P, R, A> fails E {
+  spec start = (old self).script<E>()
+
+  // A beat does just what a sequential run would have done with this stretch.
+  claim if succeeds { can_replace(result.script<E>(), start, split, join) }
+  claim if fails failure { can_fail(failure, start, split, join) }
+
+  spec course = Course<P, R, A, E> { start, held: units_in(@held) }
   var problem = take @current.problem, joins = @current.joins
   var waiting = take @waiting, results = take @results, out = Output.new(take @gathered)
   var splits_left = beat, frames = dive.vacant_frames<P, R>()
+  proof may_pause(course.at(results, problem, joins, waiting.items(), out.units()), split, join)
   while splits_left > 0 {
+    invariant course.at(results, problem, joins, waiting.items(), out.units())
+      .is_on_course(split, join)
+    invariant are_vacant(frames)
+
+    spec here = course.at(results, problem, joins, waiting.items(), out.units())
+    proof may_fail(here.pile, start, course.held, here.expected(split, join), split, join)
     value = if splits_left >= dive.most_splits {
       var splits = 0
       reach = dive.walk(problem, edit frames, edit splits, edit out, split, join)
@@ -63,6 +109,7 @@ pub fn Worker.advance<P: Owned, R: Owned, A: Accumulator, E>(
       match take reach {
         :solved(solved) => solved
         :stopped_at(next) => {
+          proof may_descend(here, frames, next, out.units(), split, join)
           push_frames(edit frames, edit waiting, edit results, edit joins)
           problem = next
           continue
@@ -71,9 +118,10 @@ pub fn Worker.advance<P: Owned, R: Owned, A: Accumulator, E>(
     } else {
       // A dive could overrun the beat, so its last few calls are made one at a time.
       splits_left -= 1
-      match split(problem, edit out) {
+      match split_once(problem, edit out, split, join) {
         :done(solved) => solved
         :fork(first, second) => {
+          proof may_descend(here, [:waiting(second)], first, out.units(), split, join)
           waiting.push(Branch { problem: second, joins: joins + 1 })
           problem = first
           joins = 0
@@ -82,7 +130,11 @@ pub fn Worker.advance<P: Owned, R: Owned, A: Accumulator, E>(
       }
     }
 
+    spec unjoined = value
+    proof may_solve(here, unjoined, out.units(), split, join)
+    proof may_fail_to_join(here.pile, start, course.held, unjoined, out.units(), split, join)
     newest = join_due(edit results, value, edit joins, join)
+    proof may_go_on(here, unjoined, out.units(), results, newest, joins, split, join)
     next = waiting.take_newest() else {
       gathered = out.into_gathered()
       return :finished(Part { results, newest, joins_owed: joins, held: @held, gathered })
@@ -93,6 +145,7 @@ pub fn Worker.advance<P: Owned, R: Owned, A: Accumulator, E>(
     problem = next.problem
   }
 
+  proof may_pause(course.at(results, problem, joins, waiting.items(), out.units()), split, join)
   :heartbeat(Box.of(Worker {
     current: Branch { problem, joins },
     waiting,
@@ -155,7 +208,21 @@ inline fn push_frames<P: Owned, R: Owned>(
   edit results: List<R>,
   edit joins: Int,
 ) {
+  spec pushed = Pile.of(old results, old joins, (old waiting).items()).push_all(old frames)
+
+  // The stack gets every frame, oldest first.
+  claim identical(Pile.of(results, joins, waiting.items()), pushed)
+  claim are_vacant(frames)
+
   for depth in 0..dive.levels {
+    invariant identical(
+      Pile.of(results, joins, waiting.items()).push_all((old frames)[depth..]),
+      pushed,
+    )
+    invariant every at in 0..dive.levels {
+      if at < depth { frames[at] is :vacant } else { identical(frames[at], (old frames)[at]) }
+    }
+
     match replace(edit frames[depth], :vacant) {
       :waiting(second) => {
         waiting.push(Branch { problem: second, joins: joins + 1 })
@@ -177,10 +244,23 @@ inline fn join_due<R: Owned, E>(
   edit joins: Int,
   join: Join<R, E>,
 ) -> R fails E {
+  spec expected = join_all(old results, old value, old joins, join)
+
+  claim if fails failure { expected.allows(:failed(failure)) }
+  claim if succeeds { expected.allows(:left(results, result, joins)) }
+  claim if succeeds {
+    joins == old joins - min(max(old joins, 0), old results.size)
+      and results.size - joins == old results.size - old joins
+  }
+
   var joined = value
   while joins > 0 {
+    invariant expected.allows(join_all(results, joined, joins, join))
+    invariant min(old joins, 0) <= joins <= old joins
+      and results.size - joins == old results.size - old joins
+
     earlier = results.pop() else break
-    joined = join(earlier, joined)
+    joined = join_once(earlier, joined, join)
     joins -= 1
   }
 
