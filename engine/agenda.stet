@@ -7,8 +7,9 @@
 
 import ./dive { Join, Split }
 import ./output { Accumulator }
+import ./script { Task, can_fail, can_replace }
 import ./sequence { SegmentId, Sequence, first_segment }
-import ./worker { Branch, Part, Progress, Worker }
+import ./worker { Branch, Part, Progress, Worker, may_fail_to_rejoin, may_rejoin }
 
 // How a run's work was shared. Unlike its result, this differs from one run to the next.
 pub data Sharing {
@@ -31,6 +32,33 @@ pub type Job<P: Owned, R: Owned, A: Accumulator> { segment: SegmentId, work: Wor
 pub type Outcome<P: Owned, R: Owned, A: Accumulator, F: Owned> =
   | progressed(SegmentId, Progress<P, R, A>)
   | failed(SegmentId, F)
+
+pub spec fn Job.id(self) -> SegmentId { @segment }
+
+pub spec fn Job.script<P: Owned, R: Owned, A: Accumulator, E>(self) -> [Task<P, R, A, E>] {
+  @work.script<E>()
+}
+
+spec fn Work.script<P: Owned, R: Owned, A: Accumulator, E>(self) -> [Task<P, R, A, E>] {
+  match self {
+    :start(branch) => [:solve(branch.problem, branch.joins)]
+    :advance(worker) => worker.script<E>()
+    :rejoin(earlier, later) => earlier.script<P, E>() + later.script<P, E>()
+  }
+}
+
+pub spec fn Outcome.id(self) -> SegmentId {
+  match self {
+    :progressed(id, _) | :failed(id, _) => id
+  }
+}
+
+pub spec fn Outcome.script(self) -> [Task<P, R, A, F>] {
+  match self {
+    :progressed(_, progress) => progress.script<F>()
+    :failed(_, failure) => [:ends(:failed(failure), 0)]
+  }
+}
 
 type Offer<P: Owned> { segment: SegmentId, branch: Branch<P> }
 
@@ -72,8 +100,13 @@ pub fn Job.perform<P: Owned, R: Owned, A: Accumulator, E>(
   split: Split<P, R, A, E>,
   join: Join<R, E>,
 ) -> Outcome<P, R, A, E> {
+  // It does just what a sequential run would have done with this segment.
+  claim result.id() == @id() and can_replace(result.script(), @script<E>(), split, join)
+
+  spec start = @script<E>()
   segment = @segment
   progress = @work.perform(segment == first_segment, beat, split, join) catch failure {
+    proof script.fails_alike(failure, start, split, join)
     return :failed(segment, failure)
   }
 
@@ -87,11 +120,24 @@ fn Work.perform<P: Owned, R: Owned, A: Accumulator, E>(
   split: Split<P, R, A, E>,
   join: Join<R, E>,
 ) -> Progress<P, R, A> fails E {
+  spec start = (old self).script<E>()
+
+  claim if succeeds { can_replace(result.script<E>(), start, split, join) }
+  claim if fails failure { can_fail(failure, start, split, join) }
+
   match take self {
-    :start(branch) => Worker<P, R, A>.new(branch, A.empty()).advance(beat, split, join)
+    :start(branch) => {
+      proof script.may_start(branch.problem, branch.joins, split, join)
+      Worker<P, R, A>.new(branch, A.empty()).advance(beat, split, join)
+    }
     :advance(worker) => (take worker.value).advance(beat, split, join)
-    :rejoin(earlier, later) =>
-      :finished((take earlier.value).rejoin(take later.value, is_first, join))
+    :rejoin(earlier, later) => {
+      spec (first, second) = (earlier.value, later.value)
+      proof may_fail_to_rejoin(first, second, split, join)
+      whole = (take earlier.value).rejoin(take later.value, is_first, join)
+      proof may_rejoin(first, second, whole, split, join)
+      :finished(whole)
+    }
   }
 }
 

@@ -226,10 +226,44 @@ pub proof fn replaces_in_turn<P: Owned, R: Owned, A: Accumulator, E>(
   split: Split<P, R, A, E>,
   join: Join<R, E>,
 ) {
+  about can_replace(last, middle, split, join), can_replace(middle, first, split, join)
+
   require can_replace(last, middle, split, join), can_replace(middle, first, split, join)
+
   claim can_replace(last, first, split, join)
 
   unfold can_replace(last, middle, split, join)
   unfold can_replace(middle, first, split, join)
   unfold can_replace(last, first, split, join)
+}
+
+pub proof fn fails_alike<P: Owned, R: Owned, A: Accumulator, E>(
+  failure: E,
+  before: [Task<P, R, A, E>],
+  split: Split<P, R, A, E>,
+  join: Join<R, E>,
+) {
+  spec failing = [Task<P, R, A, E>.ends(:failed(failure), 0)]
+
+  require can_fail(failure, before, split, join)
+
+  claim can_replace(failing, before, split, join)
+
+  unfold can_replace(failing, before, split, join)
+  unfold can_replace([Task<P, R, A, E>.ends(:unknown, 0)], before, split, join)
+}
+
+// A new worker is as good as its branch.
+pub proof fn may_start<P: Owned, R: Owned, A: Accumulator, E>(
+  problem: P,
+  joins: Int,
+  split: Split<P, R, A, E>,
+  join: Join<R, E>,
+) {
+  spec branch = [Task<P, R, A, E>.solve(problem, joins)]
+  spec worker = [Task<P, R, A, E>.holds([], []), :solve(problem, joins)]
+
+  claim can_replace(worker, branch, split, join)
+
+  unfold can_replace(worker, branch, split, join)
 }

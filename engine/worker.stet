@@ -1,10 +1,12 @@
 // A worker walks a problem's tree depth first, on an explicit stack, for one beat at a time.
 
+part rejoining
+
 import ./dive { Frames, Join, Split, are_vacant }
 import ./output { Accumulator, Output }
 import ./pile { Pile, may_fail, may_fail_to_join, walked }
 import ./recursion { join_once, split_once }
-import ./script { Task, can_fail, can_replace, join_all }
+import ./script { Joins, Task, can_end, can_fail, can_replace, join_all }
 import ./spot { Course, may_descend, may_go_on, may_pause, may_solve }
 import ./stack { Stack }
 
@@ -56,7 +58,29 @@ pub spec fn Worker.script<P: Owned, R: Owned, A: Accumulator, E>(self) -> [Task<
 }
 
 pub spec fn Part.script<R: Owned, A: Accumulator, P, E>(self) -> [Task<P, R, A, E>] {
-  walked<P, R, A, E>(@results, @newest, @joins_owed, units_in(@held) + @gathered.proof_units())
+  walked<P, R, A, E>(@results, @newest, @joins_owed, @units())
+}
+
+pub spec fn Part.units(self) -> [A.ProofUnit] { units_in(@held) + @gathered.proof_units() }
+
+// The joins that are due once `later` is added to this part.
+pub spec fn Part.joins_with<R: Owned, A: Accumulator, E>(
+  self,
+  later: Part<R, A>,
+  join: Join<R, E>,
+) -> Joins<R, E> {
+  join_all(@results + [@newest] + later.results, later.newest, later.joins_owed, join)
+}
+
+// Whether this part is what `earlier` and `later` should make.
+pub spec fn Part.is_made_of<R: Owned, A: Accumulator, E>(
+  self,
+  earlier: Part<R, A>,
+  later: Part<R, A>,
+  join: Join<R, E>,
+) -> Bool {
+  earlier.joins_with(later, join).allows(:left(@results, @newest, @joins_owed))
+    and identical(@units(), earlier.units() + later.units())
 }
 
 pub spec fn Progress.script<P: Owned, R: Owned, A: Accumulator, E>(self) -> [Task<P, R, A, E>] {
@@ -176,6 +200,17 @@ pub fn Part.rejoin<R: Owned, A: Accumulator, E>(
   join: Join<R, E>,
 ) -> Part<R, A> fails E {
   require @joins_owed == 0
+  claim if succeeds { result.is_made_of(self, later, join) }
+  claim if fails failure { @joins_with(later, join).allows(:failed(failure)) }
+
+  // Only an accumulator that asks for it has pieces held back, and then nothing is appended.
+  claim if succeeds {
+    if is_first or not A.only_concatenates() {
+      identical(result.held, @held)
+    } else {
+      identical(result.held, @held + [@gathered] + later.held)
+    }
+  }
 
   var results = take @results, joins_owed = later.joins_owed
   results.push(take @newest)
@@ -184,7 +219,15 @@ pub fn Part.rejoin<R: Owned, A: Accumulator, E>(
 
   var held = take @held, gathered = take @gathered
   if is_first or not A.only_concatenates() {
-    for piece in take later.held { gathered.append(piece) }
+    for at, piece in take later.held {
+      invariant identical(
+        gathered.proof_units(),
+        (old @gathered).proof_units() + units_in((old later).held[..at]),
+      )
+
+      gathered.append(piece)
+    }
+
     gathered.append(take later.gathered)
   } else {
     held.push(replace(edit gathered, take later.gathered))
