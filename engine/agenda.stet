@@ -5,7 +5,10 @@
 // stretch of its own, so the new segment goes straight after it. No thread ever waits for a join.
 // It parks its finished part, and whichever thread finishes the neighboring one rejoins the two.
 
+part books, shelves
+
 import ./dive { Join, Split }
+import ./ledger { Ledger }
 import ./output { Accumulator }
 import ./script { Task, can_fail, can_replace }
 import ./sequence { SegmentId, Sequence, first_segment }
@@ -41,7 +44,7 @@ pub spec fn Job.script<P: Owned, R: Owned, A: Accumulator, E>(self) -> [Task<P, 
 
 spec fn Work.script<P: Owned, R: Owned, A: Accumulator, E>(self) -> [Task<P, R, A, E>] {
   match self {
-    :start(branch) => [:solve(branch.problem, branch.joins)]
+    :start(branch) => branch.script<R, A, E>()
     :advance(worker) => worker.script<E>()
     :rejoin(earlier, later) => earlier.script<P, E>() + later.script<P, E>()
   }
@@ -74,6 +77,8 @@ pub type Agenda<P: Owned, R: Owned, A: Accumulator, F: Owned> {
   // It comes after every segment that's still in `order`, so any new failure replaces it.
   failure: F?,
   sharing: Sharing,
+  // Each segment's script, including those whose jobs are running.
+  ledger: ProofOnly<Ledger<P, R, A, F>>,
 }
   claim @sharing.moved + @offers.size <= @sharing.offered <= @sharing.heartbeats
 
@@ -143,6 +148,10 @@ fn Work.perform<P: Owned, R: Owned, A: Accumulator, E>(
 
 // An agenda starts with one job running, which is the first beat of the first segment.
 pub fn Agenda.new(threads: Int) -> Agenda<P, R, A, F> {
+  claim result.books().is_sound()
+  claim every id: SegmentId { result.books().is_out(id) == (id == first_segment) }
+  claim result.script_before(first_segment).size == 0, result.script_after(first_segment).size == 0
+
   Agenda {
     threads,
     running: 1,
@@ -152,19 +161,31 @@ pub fn Agenda.new(threads: Int) -> Agenda<P, R, A, F> {
     parked: Map(),
     failure: none,
     sharing: Sharing {},
+    ledger: proof_only(Ledger {}),
   }
 }
 
 // Returns a job for a thread that has none. An offer moves only if there's nothing else to do.
 pub fn Agenda.next_job(edit self) -> Job<P, R, A>? {
-  job = @ready.pop_front() else try @accept_offer()
+  spec was = (old self).books()
+
+  claim identical(@failure, old @failure)
+  claim if result is none {
+    identical(@books(), was) and was.ready.size == 0 and was.offers.size == 0
+  }
+
+  claim if was.is_sound() and result is some(job) {
+    @books().has_moved(was, job.id()) and @books().has_lent(job.id(), job.script<F>())
+  }
+
+  job = @dequeue() else try @accept_offer()
   @running += 1
   job
 }
 
 fn Agenda.accept_offer(edit self) -> Job<P, R, A>? {
   if @offers.is_empty() { return none }
-  Offer { segment, branch } = @offers.remove(0)
+  Offer { segment, branch } = @take_offer(0)
   @sharing.moved += 1
   Job { segment, work: :start(branch) }
 }
@@ -172,15 +193,33 @@ fn Agenda.accept_offer(edit self) -> Job<P, R, A>? {
 // Takes back a job that `next_job` handed out. If its segment was abandoned meanwhile, a sequential
 // run would never have done that job, so its outcome is dropped.
 pub fn Agenda.record(edit self, take outcome: Outcome<P, R, A, F>) {
+  spec was = (old self).books()
+  spec recorded = (old outcome).id()
   spec is_heartbeat = old outcome is :progressed(paused, :heartbeat(_)) and (old @order).has(paused)
 
   // Nothing but a heartbeat makes an offer, and each heartbeat is counted.
   claim @offers.size <= old @offers.size + Int(is_heartbeat)
   claim @sharing.heartbeats == old @sharing.heartbeats + Int(is_heartbeat)
 
+  // The outcome takes its segment's place in the run, and a failure ends the run there.
+  claim if was.is_sound() and was.is_out(recorded) {
+    @books().has_taken_back(was, recorded)
+      and identical(
+        @script(),
+        (old self).script_before(recorded)
+          + outcome.script()
+          + if outcome is :failed(_, _) { [] } else { (old self).script_after(recorded) },
+      )
+  }
+
+  claim if was.has_dropped(recorded) {
+    identical(@books(), was) and identical(@script(), (old self).script())
+  }
+
   @running -= 1
   (:progressed(id, _) | :failed(id, _)) = outcome
   if not @order.has(id) { return }
+  @rewrite(id, proof_only(outcome.script()))
   match take outcome {
     :progressed(segment, :heartbeat(worker)) => @beat(segment, worker)
     :progressed(segment, :finished(part)) => @settle(segment, part)
@@ -193,8 +232,29 @@ pub fn Agenda.record(edit self, take outcome: Outcome<P, R, A, F>) {
 
 // Drops a segment and all later ones. Earlier ones carry on, since one of them may yet fail.
 fn Agenda.abandon_from(edit self, first: SegmentId) {
+  spec was = (old self).books()
+  spec kept = was.order.ids[..was.order.place(first)]
+
+  claim @order.ids == kept and identical(@ledger, was.ledger) and identical(@failure, old @failure)
+  claim if was.is_sound() { @books().has_taken_back(was, first) }
+  claim @offers.size <= was.offers.size and @sharing == old @sharing
+
+  spec at = @order.place(first)
+  spec var dropped = 0
   var next: SegmentId? = first
   while next is some(segment) {
+    invariant 0 <= dropped <= was.order.ids.size - at
+    invariant @order.ids == kept + was.order.ids[at + dropped..]
+    invariant next == @order.ids.get(at) or (dropped == 0 and next == first)
+    invariant every id: SegmentId { @order.has_used(id) == was.order.has_used(id) }
+    invariant every id: SegmentId {
+      identical(
+        @parked.get(id),
+        if was.order.ids.has(id) and not @order.ids.has(id) { none } else { was.parked.get(id) },
+      )
+    }
+
+    spec dropped += 1
     next = @order.after(segment)
     @order.remove(segment)
     _ = @parked.swap_remove(segment)
@@ -202,9 +262,11 @@ fn Agenda.abandon_from(edit self, first: SegmentId) {
 
   @ready.retain(job => @order.has(job.segment))
   @offers.retain(offer => @order.has(offer.segment))
+  proof if was.is_sound() { abandoning_is_sound(was, @books(), first) }
 }
 
 fn Agenda.beat(edit self, segment: SegmentId, take worker: Box<Worker<P, R, A>>) {
+  spec was = (old self).books()
   spec backlog = (old worker).backlog()
   spec shares = backlog.size > 0 and old (@threads - @running - @ready.size - @offers.size) >= 2
 
@@ -221,46 +283,74 @@ fn Agenda.beat(edit self, segment: SegmentId, take worker: Box<Worker<P, R, A>>)
     and job.work is :advance(kept)
     and identical(kept.backlog(), backlog[Int(shares)..])
 
+  // No work is lost or reordered, whether or not some is offered.
+  claim if was.has_lent(segment, worker.script<F>()) {
+    @books().has_taken_back(was, segment) and identical(@script(), (old self).script())
+  }
+
+  spec whole = worker.script<F>()
   @sharing.heartbeats += 1
 
   // One thread is needed to carry on with this worker.
   has_idle_thread = @running + @ready.size + @offers.size + 1 < @threads
   if has_idle_thread and worker.share_oldest() is some(branch) {
-    @offers.push(Offer { segment: @order.insert_after(segment), branch })
-    @sharing.offered += 1
+    prove identical(whole, worker.script<F>() + branch.script<R, A, F>())
+    added = @cut(segment, proof_only(worker.script<F>()), proof_only(branch.script<R, A, F>()))
+    @offer(Offer { segment: added, branch })
   }
 
-  @ready.push_back(Job { segment, work: :advance(worker) })
+  @enqueue(Job { segment, work: :advance(worker) })
 }
 
 // Finds what a finished part can go on to, or else parks it.
 fn Agenda.settle(edit self, segment: SegmentId, take part: Part<R, A>) {
+  spec was = (old self).books()
+
+  // No work is lost or reordered, whatever it goes on to.
+  claim if was.has_lent(segment, part.script<P, F>()) {
+    @books().has_taken_back(was, segment) and identical(@script(), (old self).script())
+  }
+
+  claim @offers.size <= was.offers.size and @sharing == old @sharing
+
   // A part that owes joins has to be joined to earlier parts before it can meet later ones.
   after = if part.joins_owed == 0 { @order.after(segment) } else { none }
 
   if after is some(next) and @offers.find_where(offer => offer.segment == next) is some(at) {
-    Offer { branch, .. } = @offers.remove(at)
-    @merge(segment, next, :advance(Box.of(part.resume(branch))))
+    Offer { branch, .. } = @take_offer(at)
+    spec whole = part.script<P, F>() + branch.script<R, A, F>()
+    worker = part.resume(branch)
+    prove identical(worker.script<F>(), whole)
+    @merge(segment, next, :advance(Box.of(worker)))
   } else if @order.before(segment) is some(previous) and @unpark_open(previous) is some(earlier) {
     // This doesn't wait until a join is due. In a tree that leans right, all of the parts would
     // then be rejoined from last to first, and the later items copied again each time.
     @merge(previous, segment, :rejoin(Box.of(earlier), Box.of(part)))
-  } else if after is some(next) and @parked.swap_remove(next) is some(later) {
+  } else if after is some(next) and @unpark(next) is some(later) {
     @merge(segment, next, :rejoin(Box.of(part), Box.of(later)))
   } else {
-    @parked[segment] = part
+    @park(segment, part)
   }
 }
 
 // Takes a segment's part, if that's parked and ready to meet later ones.
 fn Agenda.unpark_open(edit self, segment: SegmentId) -> Part<R, A>? {
-  if @parked.get(segment)?.joins_owed == 0 { @parked.swap_remove(segment) } else { none }
+  if @parked.get(segment)?.joins_owed == 0 { @unpark(segment) } else { none }
 }
 
 // Makes one segment of two neighbors, with `work` to do.
 fn Agenda.merge(edit self, earlier: SegmentId, later: SegmentId, take work: Work<P, R, A>) {
-  @order.remove(later)
-  @ready.push_back(Job { segment: earlier, work })
+  spec was = (old self).books()
+  spec whole = was.ledger.script_of(earlier) + was.ledger.script_of(later)
+  spec are_out = was.is_sound() and was.is_out(earlier) and was.is_out(later)
+
+  claim identical(self, Agenda { ..old self, order: @order, ledger: @ledger, ready: @ready })
+  claim if are_out and was.order.next(earlier) == later and identical(work.script<F>(), whole) {
+    @books().has_merged(was, earlier, later) and identical(@script(), (old self).script())
+  }
+
+  @mend(earlier, later)
+  @enqueue(Job { segment: earlier, work })
 }
 
 // Call this once no job is running, and `next_job` has no more.

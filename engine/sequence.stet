@@ -36,10 +36,28 @@ pub fn Sequence.new() -> Sequence {
 }
 
 // Where `id` is in the order.
-pub spec fn Sequence.place(self, id: SegmentId) -> Int { @ids.find(id) else @ids.size }
+pub spec fn Sequence.place(self, id: SegmentId) -> Int {
+  opaque
+
+  claim 0 <= result <= @ids.size and (result < @ids.size) == @ids.has(id)
+  claim result == @ids.size or @ids[result] == id
+
+  @ids.find(id) else @ids.size
+}
+
+// The segment straight after `id`, if both are there.
+pub spec fn Sequence.next(self, id: SegmentId) -> SegmentId? {
+  opaque
+
+  claim if result is some(next) { @ids.has(id) and @ids.has(next) and next != id }
+
+  @links.get(id)?.after
+}
 
 // Whether `id` has ever been in the order.
 pub spec fn Sequence.has_used(self, id: SegmentId) -> Bool { id < @next_id }
+
+pub spec fn Sequence.has_dropped(self, id: SegmentId) -> Bool { @has_used(id) and not @ids.has(id) }
 
 pub fn Sequence.has(self, id: SegmentId) -> Bool {
   claim result == @ids.has(id)
@@ -49,12 +67,13 @@ pub fn Sequence.has(self, id: SegmentId) -> Bool {
 
 pub fn Sequence.before(self, id: SegmentId) -> SegmentId? {
   claim @ids.has(id) and result == @ids.get(@place(id) - 1)
+  claim every other: SegmentId { (@next(other) == id) == (result == other) }
 
   @links[id].before
 }
 
 pub fn Sequence.after(self, id: SegmentId) -> SegmentId? {
-  claim @ids.has(id) and result == @ids.get(@place(id) + 1)
+  claim @ids.has(id) and result == @ids.get(@place(id) + 1) and result == @next(id)
 
   @links[id].after
 }
@@ -66,6 +85,16 @@ pub fn Sequence.insert_after(edit self, id: SegmentId) -> SegmentId {
 
   claim at < was.size and @ids == was[..at + 1] + [result] + was[at + 1..]
   claim not (old self).has_used(result)
+  claim every other: SegmentId { @ids.has(other) == (other == result or was.has(other)) }
+  claim every other: SegmentId {
+    @next(other)
+      == if other == id {
+        result
+      } else {
+        (old self).next(if other == result { id } else { other })
+      }
+  }
+
   claim every other: SegmentId {
     @has_used(other) == (other == result or (old self).has_used(other))
   }
@@ -85,6 +114,12 @@ pub fn Sequence.remove(edit self, id: SegmentId) {
   spec at = (old self).place(id)
 
   claim at < was.size and @ids == was.without(at)
+  claim every other: SegmentId { @ids.has(other) == (other != id and was.has(other)) }
+  claim every other: SegmentId {
+    other == id
+      or @next(other) == (old self).next(if (old self).next(other) == id { id } else { other })
+  }
+
   claim every other: SegmentId { @has_used(other) == (old self).has_used(other) }
 
   link = @links.swap_remove(id) else panic("a segment is removed only once")

@@ -57,6 +57,10 @@ pub spec fn Worker.script<P: Owned, R: Owned, A: Accumulator, E>(self) -> [Task<
   )
 }
 
+pub spec fn Branch.script<P, R, A: Accumulator, E>(self) -> [Task<P, R, A, E>] {
+  [:solve(@problem, @joins)]
+}
+
 pub spec fn Part.script<R: Owned, A: Accumulator, P, E>(self) -> [Task<P, R, A, E>] {
   walked<P, R, A, E>(@results, @newest, @joins_owed, @units())
 }
@@ -96,6 +100,18 @@ spec fn units_in<A: Accumulator>(pieces: [A]) -> [A.ProofUnit] {
 
 // Gives up the oldest waiting branch, which is the last in the sequential order.
 pub fn Worker.share_oldest(edit self) -> Branch<P>? {
+  spec before = (old self).backlog()
+
+  claim identical(self, Worker { ..old self, waiting: @waiting })
+  claim identical(before, if result is some(oldest) { [oldest] + @backlog() } else { @backlog() })
+  claim (result is none) == (before.size == 0)
+  claim if result is some(oldest) {
+    identical(
+      pile.newest_first(before),
+      pile.newest_first(@backlog()) + [(oldest.problem, oldest.joins)],
+    )
+  }
+
   proof pile.oldest_is_last(@results, @current.joins, @backlog())
   @waiting.take_oldest()
 }
