@@ -5,12 +5,12 @@
 // stretch of its own, so the new segment goes straight after it. No thread ever waits for a join.
 // It parks its finished part, and whichever thread finishes the neighboring one rejoins the two.
 
-part books, shelves
+part books, recording, shelves
 
 import ./dive { Join, Split }
 import ./ledger { Ledger }
 import ./output { Accumulator }
-import ./script { Task, can_fail, can_replace }
+import ./script { Machine, Task, can_fail, can_replace, verdict }
 import ./sequence { SegmentId, Sequence, first_segment }
 import ./worker { Branch, Part, Progress, Worker, may_fail_to_rejoin, may_rejoin }
 
@@ -68,7 +68,7 @@ type Offer<P: Owned> { segment: SegmentId, branch: Branch<P> }
 // Each segment is in exactly one of `ready`, `offers` and `parked`, or else its job is running.
 pub type Agenda<P: Owned, R: Owned, A: Accumulator, F: Owned> {
   threads: Int,
-  running: Int,
+  pub readonly running: Int,
   order: Sequence,
   ready: Deque<Job<P, R, A>>,
   // Oldest first. There are fewer of these than threads.
@@ -169,10 +169,9 @@ pub fn Agenda.new(threads: Int) -> Agenda<P, R, A, F> {
 pub fn Agenda.next_job(edit self) -> Job<P, R, A>? {
   spec was = (old self).books()
 
-  claim identical(@failure, old @failure)
-  claim if result is none {
-    identical(@books(), was) and was.ready.size == 0 and was.offers.size == 0
-  }
+  claim identical(@script(), (old self).script())
+    and @running == old @running + Int(result is not none)
+  claim if result is none { identical(@books(), was) and was.has_no_job() }
 
   claim if was.is_sound() and result is some(job) {
     @books().has_moved(was, job.id()) and @books().has_lent(job.id(), job.script<F>())
@@ -200,16 +199,11 @@ pub fn Agenda.record(edit self, take outcome: Outcome<P, R, A, F>) {
   // Nothing but a heartbeat makes an offer, and each heartbeat is counted.
   claim @offers.size <= old @offers.size + Int(is_heartbeat)
   claim @sharing.heartbeats == old @sharing.heartbeats + Int(is_heartbeat)
+  claim @running == old @running - 1
 
   // The outcome takes its segment's place in the run, and a failure ends the run there.
   claim if was.is_sound() and was.is_out(recorded) {
-    @books().has_taken_back(was, recorded)
-      and identical(
-        @script(),
-        (old self).script_before(recorded)
-          + outcome.script()
-          + if outcome is :failed(_, _) { [] } else { (old self).script_after(recorded) },
-      )
+    @books().has_taken_back(was, recorded) and identical(@script(), (old self).script_with(outcome))
   }
 
   claim if was.has_dropped(recorded) {
@@ -357,6 +351,10 @@ fn Agenda.merge(edit self, earlier: SegmentId, later: SegmentId, take work: Work
 pub fn Agenda.into_report<P: Owned, R: Owned, A: Accumulator, F>(take self) -> Report<R, A>
     fails F {
   require @running == 0, @failure is not none or @parked.size == 1
+  claim if fails failure { identical(@report(), :failed(failure)) }
+  claim if succeeds {
+    identical(@report(), :going([result.result], result.collected.proof_units()))
+  }
 
   if @failure.take() is some(failure) { fail failure }
   whole = @parked.swap_remove(first_segment) else panic("every part is rejoined to the first")

@@ -26,6 +26,12 @@ pub spec fn Agenda.script_after(self, id: SegmentId) -> [Task<P, R, A, F>] {
   @ledger.script(@order.ids[min(@order.place(id) + 1, @order.ids.size)..]) + @ending()
 }
 
+// The run with `outcome` in its segment's place. A failure ends it there.
+pub spec fn Agenda.script_with(self, outcome: Outcome<P, R, A, F>) -> [Task<P, R, A, F>] {
+  so_far = @script_before(outcome.id()) + outcome.script()
+  if outcome is :failed(_, _) { so_far } else { so_far + @script_after(outcome.id()) }
+}
+
 spec fn Agenda.ending(self) -> [Task<P, R, A, F>] {
   if @failure is some(failure) { [:ends(:failed(failure), 0)] } else { [] }
 }
@@ -74,6 +80,8 @@ pub spec fn Books.is_out(self, id: SegmentId) -> Bool {
 
   @order.ids.has(id) and @holders(id) == 0
 }
+
+pub spec fn Books.has_no_job(self) -> Bool { @ready.size == 0 and @offers.size == 0 }
 
 // Whether the books are sound, and this segment is out, and stands for `script`.
 pub spec fn Books.has_lent(self, id: SegmentId, script: [Task<P, R, A, F>]) -> Bool {

@@ -267,3 +267,45 @@ pub proof fn may_start<P: Owned, R: Owned, A: Accumulator, E>(
 
   unfold can_replace(worker, branch, split, join)
 }
+
+// How a script ends, if it's the whole run.
+pub spec fn verdict<P: Owned, R: Owned, A: Accumulator, E>(
+  whole: [Task<P, R, A, E>],
+  split: Split<P, R, A, E>,
+  join: Join<R, E>,
+) -> Machine<R, A.ProofUnit, E> {
+  follow(Machine<R, A.ProofUnit, E>.going([], []), whole, split, join)
+}
+
+pub proof fn keeps_verdict<P: Owned, R: Owned, A: Accumulator, E>(
+  after: [Task<P, R, A, E>],
+  before: [Task<P, R, A, E>],
+  split: Split<P, R, A, E>,
+  join: Join<R, E>,
+) {
+  about verdict(before, split, join), can_replace(after, before, split, join)
+
+  require can_replace(after, before, split, join)
+
+  claim verdict(before, split, join).allows(verdict(after, split, join))
+
+  replaces_on(Machine<R, A.ProofUnit, E>.going([], []), after, before, split, join)
+}
+
+// Nothing after a failure matters.
+pub proof fn failure_ends_it<P: Owned, R: Owned, A: Accumulator, E>(
+  earlier: [Task<P, R, A, E>],
+  failed: [Task<P, R, A, E>],
+  later: [Task<P, R, A, E>],
+  split: Split<P, R, A, E>,
+  join: Join<R, E>,
+) {
+  require failed is [:ends(:failed(_), _)]
+  claim identical(
+    verdict(earlier + failed + later, split, join),
+    verdict(earlier + failed, split, join),
+  )
+
+  follows_in_turn(Machine<R, A.ProofUnit, E>.going([], []), earlier + failed, later, split, join)
+  follows_in_turn(Machine<R, A.ProofUnit, E>.going([], []), earlier, failed, split, join)
+}

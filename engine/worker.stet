@@ -36,6 +36,7 @@ pub type Part<R: Owned, A: Accumulator> {
   held: List<A>,
   gathered: A,
 }
+  claim @joins_owed <= 0 or @results.size == 0
 
 // A paused worker is handed on several times before its next beat, and a box keeps that cheap.
 pub type Progress<P: Owned, R: Owned, A: Accumulator> =

@@ -1,0 +1,140 @@
+// The proof that a run ends as plain recursion would, however its work is shared. This file has no
+// `pub module` line, so the package's users can't import it.
+
+import ./engine/agenda { Agenda, Books, Job, Report }
+import ./engine/dive { Join, Split }
+import ./engine/output { Accumulator }
+import ./engine/recursion { plain }
+import ./engine/script { Machine, Task, verdict }
+import ./engine/sequence { SegmentId }
+
+// This is `Runner.run_and_collect` with `choices` in place of threads, since the prover can't
+// follow those. Each choice ends the running job at that index, or if there's none, asks for
+// another job. So they can make any order of events that threads could.
+pub fn run_in_any_order<P: Owned, R: Owned, A: Accumulator, E>(
+  take problem: P,
+  take start: A,
+  threads: Int,
+  beat: Int,
+  choices: [Int],
+  split: Split<P, R, A, E>,
+  join: Join<R, E>,
+) -> Report<R, A> fails E {
+  spec expected = plain(old problem, split, join).after((old start).proof_units())
+
+  // I get the result that plain recursion would, and all that it would add, in the same order.
+  claim if succeeds {
+    expected.allows(:gave(result.result, result.collected.proof_units()))
+  }
+
+  // I get a failure only if plain recursion would, and it's the one that it would meet first.
+  claim if fails failure { expected.allows(:failed(failure)) }
+
+  spec whole = [Task<P, R, A, E>.holds([], start.proof_units()), :solve(problem, 0)]
+  proof whole_is_plain(problem, start.proof_units(), split, join)
+  agenda.solve<P, R, A, E>(problem, start, beat, split, join, first_beat => {
+    var started = Agenda<P, R, A, E>.new(threads)
+    started.record(first_beat)
+    prove verdict(whole, split, join).allows(verdict(started.script(), split, join))
+    work_through(started, beat, choices, split, join)
+  })
+}
+
+fn work_through<P: Owned, R: Owned, A: Accumulator, E>(
+  take started: Agenda<P, R, A, E>,
+  beat: Int,
+  choices: [Int],
+  split: Split<P, R, A, E>,
+  join: Join<R, E>,
+) -> Agenda<P, R, A, E> {
+  spec expected = verdict((old started).script(), split, join)
+
+  proved require started.books().is_sound(), started.running == 0
+  proved require every id: SegmentId { not started.books().is_out(id) }
+  claim result.report() is :unknown or expected.allows(result.report())
+
+  var plan = started, running = List<Job<P, R, A>>(), turn = 0
+  loop {
+    invariant plan.books().is_sound() and are_running(running, plan.books())
+    invariant plan.running == running.size
+    invariant expected.allows(verdict(plan.script(), split, join))
+
+    choice = choices.get(turn) else 0
+    turn += 1
+    spec was = plan
+    spec jobs = running
+    if 0 <= choice < running.size {
+      outcome = running.remove(choice).perform(beat, split, join)
+      proof if was.books().is_out(outcome.id()) {
+        agenda.recording_keeps_verdict(was, outcome, split, join)
+      }
+
+      plan.record(outcome)
+      proof one_fewer(jobs, choice, was.books(), plan.books())
+    } else if plan.next_job() is some(job) {
+      proof one_more(jobs, job, was.books(), plan.books())
+      running.push(job)
+    } else if running.is_empty() {
+      proof agenda.report_is_verdict(plan, split, join)
+      return plan
+    }
+  }
+}
+
+// Whether `jobs` has one job for each segment that's out, and its others have all been dropped.
+spec fn are_running<P: Owned, R: Owned, A: Accumulator, E>(
+  jobs: [Job<P, R, A>],
+  books: Books<P, R, A, E>,
+) -> Bool {
+  (every job in jobs {
+    books.has_dropped(job.id()) or books.has_lent(job.id(), job.script<E>())
+  })
+    and every id: SegmentId {
+      if books.is_out(id) { jobs.count(job => job.id() == id) == 1 }
+    }
+}
+
+proof fn one_fewer<P: Owned, R: Owned, A: Accumulator, E>(
+  jobs: [Job<P, R, A>],
+  at: Int,
+  was: Books<P, R, A, E>,
+  now: Books<P, R, A, E>,
+) {
+  require are_running(jobs, was), 0 <= at < jobs.size
+  require if was.is_out(jobs[at].id()) {
+    now.has_taken_back(was, jobs[at].id())
+  } else {
+    identical(now, was)
+  }
+
+  claim are_running(jobs.without(at), now)
+
+  id = jobs[at].id()
+  prove if was.is_out(id) { jobs.without(at).count(job => job.id() == id) == 0 }
+}
+
+proof fn one_more<P: Owned, R: Owned, A: Accumulator, E>(
+  jobs: [Job<P, R, A>],
+  job: Job<P, R, A>,
+  was: Books<P, R, A, E>,
+  now: Books<P, R, A, E>,
+) {
+  require are_running(jobs, was),
+    now.has_moved(was, job.id()),
+    now.has_lent(job.id(), job.script<E>())
+  claim are_running(jobs + [job], now)
+
+  prove every other in jobs { other.id() != job.id() }
+}
+
+proof fn whole_is_plain<P: Owned, R: Owned, A: Accumulator, E>(
+  problem: P,
+  start: [A.ProofUnit],
+  split: Split<P, R, A, E>,
+  join: Join<R, E>,
+) {
+  claim identical(
+    verdict([Task<P, R, A, E>.holds([], start), :solve(problem, 0)], split, join),
+    Machine<R, A.ProofUnit, E>.going([], []).end(plain(problem, split, join).after(start), 0, join),
+  )
+}

@@ -1,0 +1,38 @@
+import ./tests/samples { Sample, Span, ending }
+
+type Choice = Int where -2 <= it <= 3
+type Few = Int where 1 <= it <= 9
+
+// The proof is only about calls that return, so this shows that they do, and that work does move.
+fn Sample.run_in_order_of(self, choices: [Int], threads: Int, beat: Int) -> Int {
+  var moved = 0
+  got = ending(() => {
+    report = run_in_any_order(
+      @root(),
+      List<Span>(),
+      threads,
+      beat,
+      choices,
+      (span, edit out) => {
+        out.add(span)
+        @split(span)
+      },
+      (first, second) => @join(first, second),
+    )
+
+    moved = report.sharing.moved
+    (report.result, report.collected)
+  })
+
+  expect got == @expected()
+  moved
+}
+
+test "the run that's proved ends" (sample: Sample, choices: List<Choice>, threads: Few, beat: Few) {
+  _ = sample.run_in_order_of(choices.map(choice => Int(choice)), threads, beat)
+}
+
+test "the run that's proved can move branches" {
+  sample = Sample { forks: 100, shape: :balanced, seed: 0, faults: 0 }
+  expect sample.run_in_order_of([-1, -1, 1, -1, -1, 0], 4, 3) > 0
+}
