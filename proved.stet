@@ -2,9 +2,9 @@
 // `pub module` line, so the package's users can't import it.
 
 import ./engine/agenda { Agenda, Books, Job, Report }
-import ./engine/dive { Join, Split }
-import ./engine/output { Accumulator }
-import ./engine/recursion { plain }
+import ./engine/dive { Join, Split, Step }
+import ./engine/output { Accumulator, Output }
+import ./engine/recursion { joined, plain, turn }
 import ./engine/script { Machine, Task, verdict }
 import ./engine/sequence { SegmentId }
 
@@ -53,14 +53,14 @@ fn work_through<P: Owned, R: Owned, A: Accumulator, E>(
   proved require every id: SegmentId { not started.books().is_out(id) }
   claim result.report() is :unknown or expected.allows(result.report())
 
-  var plan = started, running = List<Job<P, R, A>>(), turn = 0
+  var plan = started, running = List<Job<P, R, A>>(), step = 0
   loop {
     invariant plan.books().is_sound() and are_running(running, plan.books())
     invariant plan.running == running.size
     invariant expected.allows(verdict(plan.script(), split, join))
 
-    choice = choices.get(turn) else 0
-    turn += 1
+    choice = choices.get(step) else 0
+    step += 1
     spec was = plan
     spec jobs = running
     if 0 <= choice < running.size {
@@ -137,4 +137,35 @@ proof fn whole_is_plain<P: Owned, R: Owned, A: Accumulator, E>(
     verdict([Task<P, R, A, E>.holds([], start), :solve(problem, 0)], split, join),
     Machine<R, A.ProofUnit, E>.going([], []).end(plain(problem, split, join).after(start), 0, join),
   )
+}
+
+data OutOfRange { at: Int }
+
+// 2 forks into 4 and 5, which are leaves. 3 forks into 6 and 7, which both fail.
+fn descend(take n: Int, edit out: Output<List<Int>>) -> Step<Int, Int> fails OutOfRange {
+  if not 1 <= n <= 5 { fail OutOfRange { at: n } }
+  out.add(n)
+  if n <= 3 { :fork(2 * n, 2 * n + 1) } else { :done(n) }
+}
+
+fn subtract(take a: Int, take b: Int) -> Int fails OutOfRange {
+  a.checked_sub(b) else fail OutOfRange { at: a }
+}
+
+// The claims above would say nothing if `plain` were always unknown, and the wrong thing if it had
+// its order wrong. So here it's worked out for two small problems, and compared with known answers.
+pub proof fn plain_has_known_answers() {
+  claim plain(2, descend, subtract) is :gave(-1, added) and added == [2, 4, 5]
+  claim plain(3, descend, subtract) is :failed(failure) and failure.at == 6
+
+  prove turn(2, descend) is :fork(4, 5, added) and added == [2] by { unfold turn(2, descend) }
+  prove turn(4, descend) is :done(4, added) and added == [4] by { unfold turn(4, descend) }
+  prove turn(5, descend) is :done(5, added) and added == [5] by { unfold turn(5, descend) }
+  prove joined(4, 5, subtract) is some(:returned(-1)) by { unfold joined(4, 5, subtract) }
+
+  unfold plain(2, descend, subtract)
+
+  prove turn(3, descend) is :fork(6, 7, _) by { unfold turn(3, descend) }
+  prove turn(6, descend) is :failed(failure) and failure.at == 6 by { unfold turn(6, descend) }
+  unfold plain(3, descend, subtract)
 }
