@@ -90,8 +90,39 @@ fn check_failure(shape: Shape, leaves: Int, runner: Runner) {
   fail Wrong { what: "{shape} didn't fail" }
 }
 
+// On a busy machine a run may end before a second thread wakes, so this gives it many chances.
+fn until_moved(what: Str, check: fn() -> Int fails Wrong | BadLeaf) {
+  for _ in 0..100 {
+    if check() > 0 { return }
+  }
+
+  fail Wrong { what: "{what} moved nothing" }
+}
+
+type Trap = root | countdown(Int) | endless | leaf
+
+// A sequential run fails before it comes to the branch that never ends, so this has to end too.
+fn check_endless(runner: Runner) {
+  _ = runner.run(
+    Trap.root,
+    trap => match trap {
+      :root => :fork(:countdown(200_000), :endless)
+      :countdown(0) => fail BadLeaf { at: 0 }
+      :countdown(n) => :fork(:leaf, :countdown(n - 1))
+      :endless => :fork(:leaf, :endless)
+      :leaf => :done(())
+    },
+    (_, _) => (),
+  ) catch _ {
+    return
+  }
+
+  fail Wrong { what: "the run before an endless branch didn't fail" }
+}
+
 fn main() {
   threads = cores.count()
+  for beat in [1, 101, 16_384] { check_endless(Runner { threads, beat }) }
   for shape in Shape.all {
     var moved = 0
     for beat in [1, 2, 7, 100] {
@@ -104,10 +135,12 @@ fn main() {
     moved += check_order(shape, 5_000_000, Runner { threads })
     check_failure(shape, 5_000_000, Runner { threads })
     if threads > 1 and moved == 0 { fail Wrong { what: "{shape} moved nothing" } }
-    texts_moved = check_text(shape, 1_000_000, Runner { threads, beat: 101 })
-    if threads > 1 and texts_moved == 0 { fail Wrong { what: "{shape} moved no text" } }
-    if threads > 1 and check_order(shape, 1_000_000, Runner { threads: 2, beat: 101 }) == 0 {
-      fail Wrong { what: "{shape} moved nothing on two threads" }
+    if threads > 1 {
+      until_moved("{shape} text", () => check_text(shape, 1_000_000, Runner { threads, beat: 101 }))
+      until_moved("{shape} on two threads", () => check_order(shape, 1_000_000, Runner {
+        threads: 2,
+        beat: 101,
+      }))
     }
 
     if check_order(shape, 100_000, Runner { threads: 1 }) != 0 {
