@@ -56,6 +56,8 @@ fn work_through<P: Owned, R: Owned, A: Accumulator, E>(
   var plan = started, running = List<Job<P, R, A>>(), step = 0
   loop {
     invariant plan.books().is_sound() and are_running(running, plan.books())
+
+    // The agenda counts the busy threads rightly, which is how it knows that one is idle.
     invariant plan.running == running.size
     invariant expected.allows(verdict(plan.script(), split, join))
 
@@ -108,9 +110,6 @@ proof fn one_fewer<P: Owned, R: Owned, A: Accumulator, E>(
   }
 
   claim are_running(jobs.without(at), now)
-
-  id = jobs[at].id()
-  prove if was.is_out(id) { jobs.without(at).count(job => job.id() == id) == 0 }
 }
 
 proof fn one_more<P: Owned, R: Owned, A: Accumulator, E>(
@@ -158,14 +157,11 @@ pub proof fn plain_has_known_answers() {
   claim plain(2, descend, subtract) is :gave(-1, added) and added == [2, 4, 5]
   claim plain(3, descend, subtract) is :failed(failure) and failure.at == 6
 
-  prove turn(2, descend) is :fork(4, 5, added) and added == [2] by { unfold turn(2, descend) }
-  prove turn(4, descend) is :done(4, added) and added == [4] by { unfold turn(4, descend) }
-  prove turn(5, descend) is :done(5, added) and added == [5] by { unfold turn(5, descend) }
-  prove joined(4, 5, subtract) is some(:returned(-1)) by { unfold joined(4, 5, subtract) }
+  prove turn(2, descend) is :fork(4, 5, added) and added == [2]
+  prove turn(4, descend) is :done(4, added) and added == [4]
+  prove turn(5, descend) is :done(5, added) and added == [5]
+  prove joined(4, 5, subtract) is some(:returned(-1))
 
-  unfold plain(2, descend, subtract)
-
-  prove turn(3, descend) is :fork(6, 7, _) by { unfold turn(3, descend) }
-  prove turn(6, descend) is :failed(failure) and failure.at == 6 by { unfold turn(6, descend) }
-  unfold plain(3, descend, subtract)
+  prove turn(3, descend) is :fork(6, 7, _)
+  prove turn(6, descend) is :failed(failure) and failure.at == 6
 }

@@ -312,10 +312,7 @@ fn Agenda.settle(edit self, segment: SegmentId, take part: Part<R, A>) {
 
   if after is some(next) and @offers.find_where(offer => offer.segment == next) is some(at) {
     Offer { branch, .. } = @take_offer(at)
-    spec whole = part.script<P, F>() + branch.script<R, A, F>()
-    worker = part.resume(branch)
-    prove identical(worker.script<F>(), whole)
-    @merge(segment, next, :advance(Box.of(worker)))
+    @merge(segment, next, :advance(Box.of(part.resume(branch))))
   } else if @order.before(segment) is some(previous) and @unpark_open(previous) is some(earlier) {
     // This doesn't wait until a join is due. In a tree that leans right, all of the parts would
     // then be rejoined from last to first, and the later items copied again each time.

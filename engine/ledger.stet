@@ -60,7 +60,6 @@ pub proof fn change_is_local<P, R, A: Accumulator, E>(
   claim identical(changed.script(ids), earlier + script + later)
   claim identical(changed.script(ids[..at]), earlier)
 
-  prove identical(ids, ids[..at] + [ids[at]] + ids[at + 1..])
   agree(ledger, changed, ids[..at])
   agree(ledger, changed, ids[at + 1..])
 }
@@ -81,7 +80,6 @@ pub proof fn cut_is_seamless<P, R, A: Accumulator, E>(
   claim identical(whole.script(ids.without(at + 1)), cut.script(ids))
 
   prove identical(ids, ids[..at] + [ids[at]] + [ids[at + 1]] + ids[at + 2..])
-  prove identical(ids.without(at + 1), ids[..at] + [ids[at]] + ids[at + 2..])
 
   agree(whole, cut, ids[..at])
   agree(whole, cut, ids[at + 2..])

@@ -39,18 +39,9 @@ pub proof fn oldest_is_last<P, R>(results: [R], joins: Int, backlog: [Branch<P>]
     Pile.of(results, joins, backlog[1..]).has_room()
   }
 
-  oldest_goes_last(backlog)
   if backlog.size > 0 and Pile.of(results, joins, backlog).has_room() {
     room_without_last(results.size, joins, newest_first(backlog))
   }
-}
-
-proof fn oldest_goes_last<P>(backlog: [Branch<P>]) {
-  claim if backlog.first() is some(oldest) {
-    identical(newest_first(backlog), newest_first(backlog[1..]) + [(oldest.problem, oldest.joins)])
-  }
-
-  if backlog.size > 1 { oldest_goes_last(backlog[..backlog.size - 1]) }
 }
 
 proof fn room_without_last<P>(results: Int, joins: Int, waiting: [(P, Int)]) {
@@ -166,10 +157,6 @@ pub proof fn paused_is_faithful<P: Owned, R: Owned, A: Accumulator, E>(
     prove identical(paused[1..][1..], to_solve<P, R, A, E>(pile.waiting))
     unfold follow(machine, paused, split, join) 2
   }
-
-  unfold pile.keeps_to(paused, held, ending, split, join)
-  unfold pile.keeps_to(start, held, ending, split, join)
-  unfold can_replace(paused, start, split, join)
 }
 
 // Once the current problem's ending is known, it can stand in for the one that was expected.
@@ -184,9 +171,6 @@ pub proof fn may_end<P: Owned, R: Owned, A: Accumulator, E>(
 ) {
   require pile.keeps_to(start, held, expected, split, join), expected.allows(actual)
   claim pile.keeps_to(start, held, actual, split, join)
-
-  unfold pile.keeps_to(start, held, expected, split, join)
-  unfold pile.keeps_to(start, held, actual, split, join)
 }
 
 // If the current problem doesn't give a result, the whole stretch ends as it does.
@@ -200,9 +184,6 @@ pub proof fn may_fail<P: Owned, R: Owned, A: Accumulator, E>(
 ) {
   require pile.keeps_to(start, held, expected, split, join)
   claim if expected is not :gave(_, _) { can_end(expected, start, split, join) }
-
-  unfold pile.keeps_to(start, held, expected, split, join)
-  unfold can_replace([Task<P, R, A, E>.ends(expected, 0)], start, split, join)
 }
 
 // Pushing a dive's frames loses nothing.
@@ -241,9 +222,6 @@ pub proof fn may_push<P: Owned, R: Owned, A: Accumulator, E>(
           fork_in_turn(base, :gave(earlier, []), rest, pile.joins, join)
         }
       }
-
-      unfold pile.keeps_to(start, held, whole, split, join)
-      unfold pushed.keeps_to(start, held, rest, split, join)
     }
 
     may_push(pushed, start, held, frames[1..], inner, split, join)
@@ -260,10 +238,6 @@ proof fn fork_in_turn<R: Owned, U, E>(
 ) {
   claim machine.end(both(first, second, join), joins, join)
     .allows(machine.end(first, 0, join).end(second, joins + 1, join))
-
-  if machine is :going(results, _) and first is :gave(earlier, _) {
-    prove identical((results + [earlier])[..results.size], results)
-  }
 }
 
 // If a join that's due doesn't give a result, the current problem may as well have ended so.
@@ -297,13 +271,6 @@ pub proof fn may_fail_to_join<P: Owned, R: Owned, A: Accumulator, E>(
     } by {
       if machine is :going(below, _) { joins_above(below, pile.results, value, pile.joins, join) }
     }
-
-    prove pile.keeps_to(start, held, ending, split, join) by {
-      unfold pile.keeps_to(start, held, :gave(value, added), split, join)
-      unfold pile.keeps_to(start, held, ending, split, join)
-    }
-
-    may_fail(pile, start, held, ending, split, join)
   }
 }
 
@@ -331,9 +298,6 @@ pub proof fn may_join<P: Owned, R: Owned, A: Accumulator, E>(
   } by {
     if machine is :going(below, _) { joins_above(below, pile.results, value, pile.joins, join) }
   }
-
-  unfold pile.keeps_to(start, held, :gave(value, added), split, join)
-  unfold after.keeps_to(start, held, :gave(newest, added), split, join)
 }
 
 // With its joins made, a worker goes on to its newest waiting branch, or else it has finished.
@@ -366,7 +330,6 @@ pub proof fn may_go_on<P: Owned, R: Owned, A: Accumulator, E>(
     )
   }
 
-  unfold pile.keeps_to(start, held, :gave(newest, added), split, join)
   if pile.waiting.size == 0 {
     done = walked<P, R, A, E>(pile.results, newest, pile.joins, held + added)
     prove every machine: Machine<R, A.ProofUnit, E> {
@@ -377,8 +340,6 @@ pub proof fn may_go_on<P: Owned, R: Owned, A: Accumulator, E>(
     } by {
       unfold follow(machine, done, split, join) 3
     }
-
-    unfold can_replace(done, start, split, join)
   }
 
   if pile.joins == 0 and pile.waiting.first() is some((problem, joins)) {
@@ -396,9 +357,6 @@ pub proof fn may_go_on<P: Owned, R: Owned, A: Accumulator, E>(
         middle.end(plain(problem, split, join), joins, join),
         machine.hold(next.results, held).end(ending, joins, join),
       )
-      unfold follow(middle, to_solve<P, R, A, E>(pile.waiting), split, join)
     }
-
-    unfold next.keeps_to(start, held, ending, split, join)
   }
 }

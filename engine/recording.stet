@@ -19,15 +19,10 @@ pub proof fn recording_keeps_verdict<P: Owned, R: Owned, A: Accumulator, E>(
   claim verdict(was.script(), split, join).allows(verdict(was.script_with(outcome), split, join))
 
   job = was.ledger.script_of(id)
-  ledger.change_is_local(was.ledger, was.order.ids, was.order.place(id), job)
   prove identical(was.script(), earlier + job + later)
   script.replaces_within(earlier, outcome.script(), job, later, split, join)
-  script.keeps_verdict(earlier + outcome.script() + later, earlier + job + later, split, join)
   if outcome is :failed(_, _) {
     script.failure_ends_it(earlier, outcome.script(), later, split, join)
-    prove identical(was.script_with(outcome), earlier + outcome.script())
-  } else {
-    prove identical(was.script_with(outcome), earlier + outcome.script() + later)
   }
 }
 

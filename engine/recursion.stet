@@ -170,7 +170,6 @@ pub inline fn join_once<R: Owned, E>(take earlier: R, take later: R, join: Join<
     succeeds and identical(result, expected)
   }
 
-  proof unfold joined(earlier, later, join)
   join(earlier, later)
 }
 
@@ -193,14 +192,10 @@ proof fn unroll<P: Owned, R: Owned, A: Accumulator, E>(
 
   unfold plain(problem, split, join)
   prove turn(problem, split) is :unknown
-      or turn_on(problem, out, split) is :unknown
-      or identical(turn_on(problem, out, split), turn(problem, split).after(out.units())) by {
-    unfold turn(problem, split)
-  }
+    or turn_on(problem, out, split) is :unknown
+    or identical(turn_on(problem, out, split), turn(problem, split).after(out.units()))
 
   if turn(problem, split) is :fork(first, second, _) {
-    unfold plain(first, split, join)
-    unfold plain(second, split, join)
     deeper_agrees(first, (1 << 64) - 1, split, join)
     deeper_agrees(second, (1 << 64) - 1, split, join)
   }

@@ -19,7 +19,6 @@ pub proof fn may_fail_to_rejoin<P: Owned, R: Owned, A: Accumulator, E>(
   claim if earlier.joins_owed == 0 and joins is :unknown { can_end(:unknown, start, split, join) }
 
   if earlier.joins_owed == 0 {
-    side_by_side(earlier, later, split, join)
     may_fail_to_join(
       earlier.pile_with<P>(later),
       start,
@@ -79,15 +78,6 @@ proof fn side_by_side<P: Owned, R: Owned, A: Accumulator, E>(
   require earlier.joins_owed == 0
 
   claim both.keeps_to(start, units, :gave(later.newest, []), split, join)
-
-  prove every machine: script.Machine<R, A.ProofUnit, E> {
-    identical(
-      script.follow(machine, start, split, join),
-      both.finish(machine, units, :gave(later.newest, []), split, join),
-    )
-  } by {
-    unfold script.follow(machine, start, split, join) 4
-  }
 
   unfold both.keeps_to(start, units, :gave(later.newest, []), split, join)
 }

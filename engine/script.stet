@@ -155,7 +155,6 @@ pub proof fn joins_above<R: Owned, E>(
 
   if joins > 0 and results.size > 0 {
     older = results[..results.size - 1]
-    prove identical((below + results)[..below.size + older.size], below + older)
     if joined(results[older.size], value, join) is some(:returned(next)) {
       joins_above(below, older, next, joins - 1, join)
     }
@@ -177,7 +176,6 @@ pub proof fn follows_in_turn<P: Owned, R: Owned, A: Accumulator, E>(
 
   if first.size > 0 {
     follows_in_turn(follow(machine, first[..1], split, join), first[1..], second, split, join)
-    prove identical((first + second)[1..], first[1..] + second)
   }
 }
 
@@ -193,30 +191,16 @@ pub proof fn replaces_within<P: Owned, R: Owned, A: Accumulator, E>(
   require can_replace(after, before, split, join)
   claim can_replace(earlier + after + later, earlier + before + later, split, join)
 
-  unfold can_replace(earlier + after + later, earlier + before + later, split, join)
   prove every machine: Machine<R, A.ProofUnit, E> {
     follow(machine, earlier + before + later, split, join)
       .allows(follow(machine, earlier + after + later, split, join))
   } by {
+    // Each script is followed in three stretches, and only the middle ones differ.
     follows_in_turn(machine, earlier + before, later, split, join)
     follows_in_turn(machine, earlier + after, later, split, join)
     follows_in_turn(machine, earlier, before, split, join)
     follows_in_turn(machine, earlier, after, split, join)
-    replaces_on(follow(machine, earlier, split, join), after, before, split, join)
   }
-}
-
-pub proof fn replaces_on<P: Owned, R: Owned, A: Accumulator, E>(
-  machine: Machine<R, A.ProofUnit, E>,
-  after: [Task<P, R, A, E>],
-  before: [Task<P, R, A, E>],
-  split: Split<P, R, A, E>,
-  join: Join<R, E>,
-) {
-  require can_replace(after, before, split, join)
-  claim follow(machine, before, split, join).allows(follow(machine, after, split, join))
-
-  unfold can_replace(after, before, split, join)
 }
 
 pub proof fn replaces_in_turn<P: Owned, R: Owned, A: Accumulator, E>(
@@ -231,10 +215,6 @@ pub proof fn replaces_in_turn<P: Owned, R: Owned, A: Accumulator, E>(
   require can_replace(last, middle, split, join), can_replace(middle, first, split, join)
 
   claim can_replace(last, first, split, join)
-
-  unfold can_replace(last, middle, split, join)
-  unfold can_replace(middle, first, split, join)
-  unfold can_replace(last, first, split, join)
 }
 
 pub proof fn fails_alike<P: Owned, R: Owned, A: Accumulator, E>(
@@ -248,9 +228,6 @@ pub proof fn fails_alike<P: Owned, R: Owned, A: Accumulator, E>(
   require can_fail(failure, before, split, join)
 
   claim can_replace(failing, before, split, join)
-
-  unfold can_replace(failing, before, split, join)
-  unfold can_replace([Task<P, R, A, E>.ends(:unknown, 0)], before, split, join)
 }
 
 // A new worker is as good as its branch.
@@ -264,8 +241,6 @@ pub proof fn may_start<P: Owned, R: Owned, A: Accumulator, E>(
   spec worker = [Task<P, R, A, E>.holds([], []), :solve(problem, joins)]
 
   claim can_replace(worker, branch, split, join)
-
-  unfold can_replace(worker, branch, split, join)
 }
 
 // How a script ends, if it's the whole run.
@@ -288,8 +263,6 @@ pub proof fn keeps_verdict<P: Owned, R: Owned, A: Accumulator, E>(
   require can_replace(after, before, split, join)
 
   claim verdict(before, split, join).allows(verdict(after, split, join))
-
-  replaces_on(Machine<R, A.ProofUnit, E>.going([], []), after, before, split, join)
 }
 
 // Nothing after a failure matters.
@@ -307,5 +280,4 @@ pub proof fn failure_ends_it<P: Owned, R: Owned, A: Accumulator, E>(
   )
 
   follows_in_turn(Machine<R, A.ProofUnit, E>.going([], []), earlier + failed, later, split, join)
-  follows_in_turn(Machine<R, A.ProofUnit, E>.going([], []), earlier, failed, split, join)
 }

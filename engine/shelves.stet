@@ -10,10 +10,7 @@ fn Agenda.enqueue(edit self, take job: Job<P, R, A>) {
   claim if was.has_lent(job.segment, job.script<F>()) { @books().has_moved(was, job.segment) }
 
   @ready.push_back(job)
-  proof {
-    unfold was.is_sound()
-    unfold @books().is_sound()
-  }
+  proof { unfold was.is_sound() }
 }
 
 fn Agenda.dequeue(edit self) -> Job<P, R, A>? {
@@ -151,13 +148,10 @@ fn Agenda.cut(
   proof if was.is_sound() {
     unfold was.is_sound()
     prove was.holders(added) == 0
-    prove @books().holds_each_once()
     prove every id: SegmentId { @books().is_out(id) == (id == added or was.is_out(id)) }
     if was.is_out(segment) {
       prove was.holders(segment) == 0
       prove @books().matches_ledger()
-      prove @books().rejoins_promptly()
-      prove @books().is_sound() by { unfold @books().is_sound() }
     }
   }
 
@@ -196,14 +190,12 @@ fn Agenda.mend(edit self, earlier: SegmentId, later: SegmentId) {
   proof if are_neighbors and was.is_sound() and was.is_out(earlier) and was.is_out(later) {
     unfold was.is_sound()
     prove was.holders(earlier) == 0 and was.holders(later) == 0
-    prove @books().holds_each_once()
     prove @books().matches_ledger()
     prove every id: SegmentId {
       if was.order.next(id) == later { id == earlier }
     }
 
     prove @books().rejoins_promptly()
-    prove @books().is_sound() by { unfold @books().is_sound() }
   }
 }
 

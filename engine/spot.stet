@@ -112,16 +112,6 @@ pub proof fn may_solve<P: Owned, R: Owned, A: Accumulator, E>(
 ) {
   require spot.is_on_course(split, join), spot.expected(split, join).allows(:gave(value, added))
   claim spot.course.is_kept(spot.pile, :gave(value, added), split, join)
-
-  pile.may_end(
-    spot.pile,
-    spot.course.start,
-    spot.course.held,
-    spot.expected(split, join),
-    :gave(value, added),
-    split,
-    join,
-  )
 }
 
 // Once its joins are made too, the worker has either finished or is on course with its next branch.

@@ -279,9 +279,6 @@ inline fn push_frames<P: Owned, R: Owned>(
       Pile.of(results, joins, waiting.items()).push_all((old frames)[depth..]),
       pushed,
     )
-    invariant every at in 0..dive.levels {
-      if at < depth { frames[at] is :vacant } else { identical(frames[at], (old frames)[at]) }
-    }
 
     match replace(edit frames[depth], :vacant) {
       :waiting(second) => {
