@@ -65,20 +65,47 @@ A fork that isn't shared costs about what recursion does, and at most 1 or 2 ns 
 - **On several threads, a list or a text needs room for its largest moved piece twice.** The 490 MB text above peaks at about 640 MB.
 
 ## What's proved
-- At a heartbeat, if a thread is counted as idle and a branch is waiting, the worker offers the oldest branch on its stack and keeps all the others. Otherwise it offers nothing.
-- A run never has more branches on offer or moved than it has had heartbeats.
-- A worker's stack loses nothing, and gives up its oldest and newest items in the right order.
+**A run ends as plain recursion would.** In whatever order its jobs start and end, and for any `split`, `join`, beat and number of threads:
+- It gives the same result, with the joins grouped in the same way.
+- A List or a Text has what it started with, and then all that plain recursion would add, once each and in order.
+- It fails only if plain recursion would, and then with the failure that plain recursion would meet first.
 
-Those proofs are checked for the types that this folder's own code uses.
+That's `run_in_any_order` in proved.stet, and "plain recursion" is `plain` in engine/recursion.stet. The proof stops here:
+- **It has a list of choices in place of threads.** It runs the real engine, but not `parallel.work_through` or the three short methods in heartbeat.stet, which are only tested.
+- **It's about runs that return or fail.** It says nothing about one that panics or never ends, or about a problem on which plain recursion would.
+- **It takes it that `split` does the same whatever its Output already holds.** An Output can't be read, so that's always so, but it's only proved for one small example.
+- **It can't see into an accumulator of your own,** so with one of those it covers just the result and the failure.
+- **Both sides add through `Output.add`.** That this passes each item on is only tested, apart from that example.
+
+**A worker shares only its oldest branch, and only at a heartbeat.**
+- At a heartbeat, if a thread is counted as idle and a branch is waiting, the worker offers the oldest branch on its stack and keeps all the others. Otherwise it offers nothing.
+- That branch is the last of the worker's remaining work in the sequential order. A dive loses no waiting branch, and hands them to the stack oldest first.
+- A run never has more branches on offer or moved than it has had heartbeats.
+
+**The parts that those rest on.**
+- The links between a run's segments keep their order, and no id is used twice.
+- A worker's stack loses nothing, and gives up its oldest and newest items in the right order.
+- With choices in place of threads, the count of running jobs is always right.
+- Rejoining holds a piece back only if its accumulator says `only_concatenates`.
 
 ## What's only tested
-- Results, accumulators and errors match plain recursion. The tests compare the two on generated trees, with the threads' jobs ending in generated orders, and test/threads.stet checks trees of up to five million leaves on real threads.
-- At each heartbeat, a worker's stack has every waiting branch, including those that were kept in registers. The tests compare it with a plain worker's after every beat.
+- The public calls match plain recursion, for Lists, Texts and other accumulators. The tests compare the two on generated trees, with the jobs ending in generated orders, and test/threads.stet checks trees of up to five million leaves on real threads.
+- Heartbeats come at exactly the `beat` that you ask for, and there are offers for as many `threads` as you ask for. Branches really move, even with just two threads.
 - An accumulator is split and rejoined once for each branch that moves, and at no other time. Rejoining copies a list's or a text's items once at most.
-- A failure stops later branches, even endless ones.
-- Heartbeats come at the right count, and idle threads are counted rightly.
+- A run ends if plain recursion would. A failure stops later branches, even endless ones.
 
-That a run ends with every part rejoined is checked on each call.
+That a run ends with every part rejoined is checked on each call. That an unshared fork costs almost nothing is only measured, by the benchmark.
 
 ## How it works
-engine/worker.stet has the hot loop, engine/dive.stet keeps the newest frames of its stack in registers, and engine/agenda.stet decides what each thread does next.
+engine/worker.stet has the hot loop, engine/dive.stet keeps the newest frames of its stack in registers, and engine/agenda.stet decides what each thread does next, by the small moves in engine/shelves.stet.
+
+The proof gives each worker, part and job a *script*, which is what a sequential machine would do in its place. A job leaves a script that does the same, and the agenda only cuts scripts apart and puts them together in order. None of this costs anything at run time. `stet doc FILE --code` prints a file without it, and proving it all from scratch takes about six minutes on four cores.
+
+| In engine/ | What it has |
+|-|-|
+| recursion.stet | Plain recursion |
+| script.stet | Scripts, and when one can replace another |
+| pile.stet, spot.stet | Why each step of the hot loop keeps to its script |
+| rejoining.stet | Why two parts can be rejoined |
+| ledger.stet, books.stet | Each segment's script, and what the agenda always keeps true |
+| recording.stet | Why the agenda's report is what its script would give |
