@@ -90,7 +90,7 @@ That's `run_in_any_order` in proved.stet, and "plain recursion" is `plain` in en
 
 ## What's only tested
 - The public calls match plain recursion, for Lists, Texts and other accumulators. The tests compare the two on generated trees, with the jobs ending in generated orders, and test/threads.stet checks trees of up to five million leaves on real threads.
-- Heartbeats come at exactly the `beat` that you ask for, and there are offers for as many `threads` as you ask for. Branches really move, even with just two threads.
+- Heartbeats come at exactly the `beat` that you ask for, and a worker makes an offer for each of your other `threads`, and no more. Branches really move, even with just two threads.
 - An accumulator is split and rejoined once for each branch that moves, and at no other time. Rejoining copies a list's or a text's items once at most.
 - A run ends if plain recursion would. A failure stops later branches, even endless ones.
 
@@ -99,7 +99,7 @@ That a run ends with every part rejoined is checked on each call. That an unshar
 ## How it works
 engine/worker.stet has the hot loop, engine/dive.stet keeps the newest frames of its stack in registers, and engine/agenda.stet decides what each thread does next, by the small moves in engine/shelves.stet.
 
-The proof gives each worker, part and job a *script*, which is what a sequential machine would do in its place. A job leaves a script that does the same, and the agenda only cuts scripts apart and puts them together in order. None of this costs anything at run time. `stet doc FILE --code` prints a file without it, and proving it all from scratch takes about six minutes on four cores.
+The proof gives each worker, part and job a *script*, which is what a sequential machine would do in its place. A job leaves a script that does the same, and the agenda only cuts scripts apart and puts them together in order. None of this costs anything at run time. `stet doc FILE --code` prints a file without it, and proving it all from scratch takes about eight minutes on four cores.
 
 | In engine/ | What it has |
 |-|-|
