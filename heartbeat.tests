@@ -106,3 +106,10 @@ test "the largest Runner works" {
   expect share_chain(Runner { threads: largest, beat: largest }, 100) == Sharing {}
   expect share_chain(Runner { threads: largest, beat: 1 }, 100).offered == 99
 }
+
+// Every branch is offered and then taken back. If each has to be searched for among the others,
+// this runs far past a test's limit on steps.
+test "a long chain is quick with far more threads than can run" {
+  sharing = share_chain(Runner { threads: Int.max_value(), beat: 1 }, 400_000)
+  expect sharing.offered == 399_999 and sharing.moved == 0
+}
