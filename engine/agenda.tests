@@ -323,3 +323,55 @@ test "a failure stops later branches that would never end" (schedule: Schedule) 
     (_, _) => (),
   ) fails Sprung {}
 }
+
+type ChainAgenda = Agenda<Int, Int, List<Int>, Sprung>
+type ChainJob = Job<Int, Int, List<Int>>
+
+// Does a job in a chain that leans left, whose leaves either all fail or are all counted.
+fn perform_in_chain(take job: ChainJob, leaves_fail: Bool) -> Outcome<Int, Int, List<Int>, Sprung> {
+  job.perform(
+    1,
+    (n, _) => if n > 1 { :fork(n - 1, 1) } else if leaves_fail { fail Sprung {} } else { :done(1) },
+    (a, b) => a + b,
+  )
+}
+
+// These are all the ways in which an offer can end.
+type Fate = taken_back | dropped | moves | moves_and_fails
+
+// If any call's time grows with the number of segments, this runs far past a test's limits.
+test "offers that have piled up are dealt with quickly, whatever becomes of them" {
+  fate = each(Fate.all)
+  leaves_fail = fate is :dropped | :moves_and_fails
+  offers = 400_000
+
+  var agenda = ChainAgenda.new(Int.max_value())
+  var first = ChainJob {
+    segment: first_segment,
+    work: :start(Branch { problem: offers + 1, joins: 0 }),
+  }
+
+  for _ in 0..offers {
+    agenda.record(perform_in_chain(first, leaves_fail))
+    first = agenda.next_job() else panic("the first segment has a leaf left")
+  }
+
+  expect agenda.offers.size == offers
+
+  // The offers move if the first leaf is so slow that it ends last.
+  is_slow = fate is :moves | :moves_and_fails
+  while is_slow and agenda.next_job() is some(job) {
+    agenda.record(perform_in_chain(job, leaves_fail))
+  }
+
+  agenda.record(perform_in_chain(first, leaves_fail))
+  while agenda.next_job() is some(job) { agenda.record(perform_in_chain(job, leaves_fail)) }
+
+  // The oldest offer moves first. It's the last in order, so its failure drops none of the others.
+  expect agenda.sharing.moved == if is_slow { offers } else { 0 }
+  if leaves_fail {
+    expect agenda.into_report() fails Sprung {}
+  } else {
+    expect agenda.into_report().result == offers + 1
+  }
+}
