@@ -63,16 +63,16 @@ pub spec fn Outcome.script(self) -> [Task<P, R, A, F>] {
   }
 }
 
-type Offer<P: Owned> { segment: SegmentId, branch: Branch<P> }
-
 // Each segment is in exactly one of `ready`, `offers` and `parked`, or else its job is running.
 pub type Agenda<P: Owned, R: Owned, A: Accumulator, F: Owned> {
   threads: Int,
   pub readonly running: Int,
   order: Sequence,
   ready: Deque<Job<P, R, A>>,
-  // Oldest first. There are fewer of these than threads.
-  offers: List<Offer<P>>,
+  // These pile up if `threads` is more than can really run, so no call may search them.
+  offers: Map<SegmentId, Branch<P>>,
+  // Each new offer has the next id, so the oldest is the first from here on.
+  offers_from: SegmentId,
   parked: Map<SegmentId, Part<R, A>>,
   // It comes after every segment that's still in `order`, so any new failure replaces it.
   failure: F?,
@@ -81,6 +81,11 @@ pub type Agenda<P: Owned, R: Owned, A: Accumulator, F: Owned> {
   ledger: ProofOnly<Ledger<P, R, A, F>>,
 }
   claim @sharing.moved + @offers.size <= @sharing.offered <= @sharing.heartbeats
+  // No offer is ever passed over.
+  claim @order.has_used(@offers_from)
+  claim every id: SegmentId {
+    if @offers.has(id) { @offers_from <= id and @order.has_used(id) }
+  }
 
 // Does a run's first beat on the caller's thread, so that a small run needs no agenda. Otherwise
 // `carry_on` has to record that beat's outcome in a new agenda, and work through it.
@@ -157,7 +162,8 @@ pub fn Agenda.new(threads: Int) -> Agenda<P, R, A, F> {
     running: 1,
     order: Sequence.new(),
     ready: Deque(),
-    offers: [],
+    offers: Map(),
+    offers_from: first_segment,
     parked: Map(),
     failure: none,
     sharing: Sharing {},
@@ -182,9 +188,12 @@ pub fn Agenda.next_job(edit self) -> Job<P, R, A>? {
   job
 }
 
+// Moves the oldest offer, which is likely to be the largest.
 fn Agenda.accept_offer(edit self) -> Job<P, R, A>? {
   if @offers.is_empty() { return none }
-  Offer { segment, branch } = @take_offer(0)
+  while not @offers.has(@offers_from) { @offers_from += 1 }
+  segment = @offers_from
+  branch = @take_offer(segment)
   @sharing.moved += 1
   Job { segment, work: :start(branch) }
 }
@@ -248,14 +257,22 @@ fn Agenda.abandon_from(edit self, first: SegmentId) {
       )
     }
 
+    invariant @offers.size <= was.offers.size
+    invariant every id: SegmentId {
+      identical(
+        @offers.get(id),
+        if was.order.ids.has(id) and not @order.ids.has(id) { none } else { was.offers.get(id) },
+      )
+    }
+
     spec dropped += 1
     next = @order.after(segment)
     @order.remove(segment)
     _ = @parked.swap_remove(segment)
+    _ = @offers.swap_remove(segment)
   }
 
   @ready.retain(job => @order.has(job.segment))
-  @offers.retain(offer => @order.has(offer.segment))
   proof if was.is_sound() { abandoning_is_sound(was, @books(), first) }
 }
 
@@ -266,9 +283,12 @@ fn Agenda.beat(edit self, segment: SegmentId, take worker: Box<Worker<P, R, A>>)
 
   // It offers the worker's oldest branch and no other, and the worker carries on with the rest.
   claim if shares {
-    @offers.size == old @offers.size + 1
-      and identical(@offers[..@offers.size - 1], old @offers[..])
-      and identical(@offers[@offers.size - 1].branch, backlog[0])
+    @order.next(segment) is some(added)
+      and not was.offers.has(added)
+      and identical(@offers.get(added), backlog[0])
+      and every id: SegmentId {
+        id == added or identical(@offers.get(id), was.offers.get(id))
+      }
   } else {
     identical(@offers, old @offers)
   }
@@ -290,7 +310,7 @@ fn Agenda.beat(edit self, segment: SegmentId, take worker: Box<Worker<P, R, A>>)
   if has_idle_thread and worker.share_oldest() is some(branch) {
     prove identical(whole, worker.script<F>() + branch.script<R, A, F>())
     added = @cut(segment, proof_only(worker.script<F>()), proof_only(branch.script<R, A, F>()))
-    @offer(Offer { segment: added, branch })
+    @offer(added, branch)
   }
 
   @enqueue(Job { segment, work: :advance(worker) })
@@ -310,8 +330,8 @@ fn Agenda.settle(edit self, segment: SegmentId, take part: Part<R, A>) {
   // A part that owes joins has to be joined to earlier parts before it can meet later ones.
   after = if part.joins_owed == 0 { @order.after(segment) } else { none }
 
-  if after is some(next) and @offers.find_where(offer => offer.segment == next) is some(at) {
-    Offer { branch, .. } = @take_offer(at)
+  if after is some(next) and @offers.has(next) {
+    branch = @take_offer(next)
     @merge(segment, next, :advance(Box.of(part.resume(branch))))
   } else if @order.before(segment) is some(previous) and @unpark_open(previous) is some(earlier) {
     // This doesn't wait until a join is due. In a tree that leans right, all of the parts would

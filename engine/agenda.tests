@@ -184,7 +184,7 @@ test "a heartbeat offers the oldest branch and no other" (drawn: Sample, schedul
     // The branch that was forked first is the one that covers the last leaves.
     if idle > 0 and waiting.max_by(span => span.end) is some(oldest) {
       expect agenda.offers.size == offers_before + 1
-      expect agenda.offers.last()?.branch.problem == oldest
+      expect agenda.offers.entry_list().max_by(offer => offer.key)?.value.problem == oldest
     } else {
       expect agenda.offers.size <= offers_before
     }

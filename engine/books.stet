@@ -6,7 +6,7 @@ part of agenda
 pub spec data Books<P: Owned, R: Owned, A: Accumulator, F> {
   order: Sequence,
   ready: List<Job<P, R, A>>,
-  offers: List<Offer<P>>,
+  offers: Map<SegmentId, Branch<P>>,
   parked: Map<SegmentId, Part<R, A>>,
   ledger: Ledger<P, R, A, F>,
 }
@@ -48,15 +48,15 @@ spec fn Books.holds_each_once(self) -> Bool {
 }
 
 spec fn Books.holders(self, id: SegmentId) -> Int {
-  @ready.count(job => job.segment == id)
-    + @offers.count(offer => offer.segment == id)
-    + Int(@parked.has(id))
+  @ready.count(job => job.segment == id) + Int(@offers.has(id)) + Int(@parked.has(id))
 }
 
 spec fn Books.matches_ledger(self) -> Bool {
   (every job in @ready { identical(@ledger.script_of(job.segment), job.script<F>()) })
-    and (every offer in @offers {
-      identical(@ledger.script_of(offer.segment), offer.branch.script<R, A, F>())
+    and (every id: SegmentId {
+      if @offers.get(id) is some(branch) {
+        identical(@ledger.script_of(id), branch.script<R, A, F>())
+      }
     })
     and (every id: SegmentId {
       if @parked.get(id) is some(part) { identical(@ledger.script_of(id), part.script<P, F>()) }

@@ -25,19 +25,16 @@ fn Agenda.dequeue(edit self) -> Job<P, R, A>? {
   @ready.pop_front()
 }
 
-fn Agenda.take_offer(edit self, at: Int) -> Offer<P> {
+fn Agenda.take_offer(edit self, segment: SegmentId) -> Branch<P> {
   spec was = (old self).books()
 
   claim identical(self, Agenda { ..old self, offers: @offers })
-  claim 0 <= at < was.offers.size
-    and identical(result, was.offers[at])
-    and @offers.size == was.offers.size - 1
+  claim identical(was.offers.get(segment), result) and @offers.size == was.offers.size - 1
   claim if was.is_sound() {
-    @books().has_moved(was, result.segment)
-      and @books().has_lent(result.segment, result.branch.script<R, A, F>())
+    @books().has_moved(was, segment) and @books().has_lent(segment, result.script<R, A, F>())
   }
 
-  @offers.remove(at)
+  @offers.swap_remove(segment) else panic("an offer is taken only once")
 }
 
 fn Agenda.park(edit self, segment: SegmentId, take part: Part<R, A>) {
@@ -70,17 +67,21 @@ fn Agenda.unpark(edit self, segment: SegmentId) -> Part<R, A>? {
   @parked.swap_remove(segment)
 }
 
-fn Agenda.offer(edit self, take offer: Offer<P>) {
+fn Agenda.offer(edit self, segment: SegmentId, take branch: Branch<P>) {
   proved require @sharing.offered < @sharing.heartbeats
+  proved require @offers_from <= segment, @order.has_used(segment)
   spec was = (old self).books()
 
   claim identical(self, Agenda { ..old self, offers: @offers, sharing: @sharing })
-  claim identical(@offers, was.offers + [offer]) and @sharing.heartbeats == old @sharing.heartbeats
-  claim if was.has_lent(offer.segment, offer.branch.script<R, A, F>()) {
-    @books().has_moved(was, offer.segment)
+  claim identical(@offers.get(segment), branch) and @offers.size <= was.offers.size + 1
+  claim every id: SegmentId {
+    id == segment or identical(@offers.get(id), was.offers.get(id))
   }
 
-  @offers.push(offer)
+  claim @sharing.heartbeats == old @sharing.heartbeats
+  claim if was.has_lent(segment, branch.script<R, A, F>()) { @books().has_moved(was, segment) }
+
+  @offers[segment] = branch
   @sharing.offered += 1
 }
 
@@ -120,6 +121,7 @@ fn Agenda.cut(
 
   claim identical(self, Agenda { ..old self, order: @order, ledger: @ledger })
   claim not was.order.has_used(result) and not was.order.ids.has(result) and result != segment
+  claim @order.has_used(result)
   claim every id: SegmentId {
     (if was.has_dropped(id) { @books().has_dropped(id) })
       and (id == segment
@@ -214,8 +216,14 @@ proof fn abandoning_is_sound<P: Owned, R: Owned, A: Accumulator, F>(
     )
   }
 
+  require every id: SegmentId {
+    identical(
+      now.offers.get(id),
+      if was.order.ids.has(id) and not now.order.ids.has(id) { none } else { was.offers.get(id) },
+    )
+  }
+
   require identical(now.ready, was.ready.filter(job => now.order.has(job.segment)))
-  require identical(now.offers, was.offers.filter(offer => now.order.has(offer.segment)))
   claim now.has_taken_back(was, first)
 
   unfold was.is_sound()
