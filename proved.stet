@@ -160,7 +160,7 @@ pub proof fn plain_has_known_answers() {
   prove turn(2, descend) is :fork(4, 5, added) and added == [2]
   prove turn(4, descend) is :done(4, added) and added == [4]
   prove turn(5, descend) is :done(5, added) and added == [5]
-  prove joined(4, 5, subtract) is some(:returned(-1))
+  prove joined(4, 5, subtract) is some(:returned(-1))  // The other order would give 1.
 
   prove turn(3, descend) is :fork(6, 7, _)
   prove turn(6, descend) is :failed(failure) and failure.at == 6

@@ -78,6 +78,4 @@ proof fn side_by_side<P: Owned, R: Owned, A: Accumulator, E>(
   require earlier.joins_owed == 0
 
   claim both.keeps_to(start, units, :gave(later.newest, []), split, join)
-
-  unfold both.keeps_to(start, units, :gave(later.newest, []), split, join)
 }

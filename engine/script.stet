@@ -197,8 +197,10 @@ pub proof fn replaces_within<P: Owned, R: Owned, A: Accumulator, E>(
   } by {
     // Each script is followed in three stretches, and only the middle ones differ.
     follows_in_turn(machine, earlier + before, later, split, join)
-    follows_in_turn(machine, earlier + after, later, split, join)
     follows_in_turn(machine, earlier, before, split, join)
+
+    // The new script is cut in the same places.
+    follows_in_turn(machine, earlier + after, later, split, join)
     follows_in_turn(machine, earlier, after, split, join)
   }
 }

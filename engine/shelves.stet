@@ -10,7 +10,6 @@ fn Agenda.enqueue(edit self, take job: Job<P, R, A>) {
   claim if was.has_lent(job.segment, job.script<F>()) { @books().has_moved(was, job.segment) }
 
   @ready.push_back(job)
-  proof { unfold was.is_sound() }
 }
 
 fn Agenda.dequeue(edit self) -> Job<P, R, A>? {
@@ -190,7 +189,6 @@ fn Agenda.mend(edit self, earlier: SegmentId, later: SegmentId) {
   @order.remove(later)
   prove every id: SegmentId { @books().holders(id) == was.holders(id) }
   proof if are_neighbors and was.is_sound() and was.is_out(earlier) and was.is_out(later) {
-    unfold was.is_sound()
     prove was.holders(earlier) == 0 and was.holders(later) == 0
     prove @books().matches_ledger()
     prove every id: SegmentId {
