@@ -38,11 +38,13 @@ fn main() {
 demo/main.stet has a search, a text and a failure.
 
 - **Joins are grouped exactly as the forks were.** So a merge sort keeps its cost, and even a sum of floats is the same on every run.
-- **An accumulator of your own** has `empty`, `add` and `append`. If its `append` just copies items to the end, as a List's does, give it `fn only_concatenates() -> Bool { true }` too, so that each item is copied once at most.
+- **An accumulator of your own** has `empty`, `add` and `append`. Adding items to `empty()` and appending that has to be the same as adding them directly. Nothing checks this, and if it isn't so, the answer changes when a branch moves.
+  - `empty` can't see `start`. So if `start` holds a setting, such as how many of the best items to keep, an empty one has to keep them all.
+  - If its `append` just copies items to the end, as a List's does, give it `fn only_concatenates() -> Bool { true }` too, so that each item is copied once at most.
 - **`split` and `join` are pure, and may fail.** They can read whatever they capture. A problem can't borrow, so let it hold indexes, an owned subtree or a `Frozen`.
 - **A heartbeat comes every 16,384 calls of `split`.** If one call takes more than a microsecond or so, ask for a shorter beat, down to `Runner { threads, beat: 1 }`.
-- **Split near the middle.** A tree that's one long chain works at any depth, but gets no faster.
-- **Branches after a failure may be started,** and are dropped at their next heartbeat. If one of them panics first, so does the program.
+- **Split near the middle.** A tree that's one long chain works at any depth, but gains little or nothing from threads. If it leans left, as with `:fork(rest, last)`, every branch that moves keeps its result and its accumulator until the ones before it are done. With large ones, that can take gigabytes.
+- **Branches after a failure may be started,** and run until the first heartbeat after it's met. So don't rely on a failure to guard later branches. If one of them panics, fills memory or has a call that never returns, so does your program.
 - **A run stays on one thread** in a test, in a server's request, on a page and in a library for another language.
 
 ## Speed
@@ -92,7 +94,8 @@ That's `run_in_any_order` in proved.stet, and "plain recursion" is `plain` in en
 - The public calls match plain recursion, for Lists, Texts and other accumulators. The tests compare the two on generated trees, with the jobs ending in generated orders, and test/threads.stet checks trees of up to five million leaves on real threads.
 - Heartbeats come at exactly the `beat` that you ask for, and a worker makes an offer for each of your other `threads`, and no more. Branches really move, even with just two threads.
 - An accumulator is split and rejoined once for each branch that moves, and at no other time. Rejoining copies a list's or a text's items once at most.
-- A run ends if plain recursion would. A failure stops later branches, even endless ones.
+- A run ends if plain recursion would, unless a branch after a failure goes wrong as described above. A failure stops later branches, even ones that fork forever.
+- A run stays quick if you ask for far more threads than can really run.
 
 That a run ends with every part rejoined is checked on each call. That an unshared fork costs almost nothing is only measured, by the benchmark.
 

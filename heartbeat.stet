@@ -34,6 +34,9 @@ pub type Visit<P> = done | fork(P, P)
 
 // Lists and Texts are accumulators, and a type of your own can be one too. It needs `empty`, `add`
 // and `append`, and may say that it `only_concatenates`.
+//
+// Careful: a branch that moves adds its items to `empty()`, which is appended later. That has to be
+// the same as adding them directly, even if the accumulator that you start with holds a setting.
 pub trait Accumulator = output.Accumulator
 
 // The end of an accumulator. Its only method is `add`, which takes a List's item or a Text's Str.
@@ -49,7 +52,7 @@ pub type Sharing = agenda.Sharing
 // the results of a fork's two branches, in order.
 //
 // Careful: `split` and `join` may also be called for branches that come after a failure, and if
-// one of those calls panics or never returns, so does this.
+// those calls panic, fill memory or never return, so does this.
 pub fn Runner.run<P: Owned, R: Owned, E>(
   self,
   take problem: P,

@@ -1,6 +1,7 @@
 // Accumulators, as `split` sees them.
 
-// What a run can accumulate. Appending a value has to be the same as adding its items one by one.
+// What a run can accumulate. Adding items to `empty()` and appending that has to be the same as
+// adding them directly.
 pub trait Accumulator: Owned {
   type Item
 
