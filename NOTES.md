@@ -1,11 +1,8 @@
 # Notes
 
 ## Open questions
-- **What is "a fixed amount of work"?** SPEC.md doesn't say. Here it's a number of calls of `split`, since a count needs no clock and costs one register. So a problem with a few very slow steps has to ask for a shorter beat.
-- **Is a panic a failure?** Here it isn't. A panic ends the program, even in a branch that a sequential run would never have reached because an earlier one fails. A call there that never returns hangs the run. Both break rules 3 and 6. Pure code can't catch a panic or stop a call, so the only cure is to share nothing that might come after a failure.
 - **Should threads stop running ahead when that takes too much memory?** SPEC.md has an offer at every heartbeat, so here they never do. A chain that leans left keeps a result and an accumulator for each branch that moves. A branch that forks forever grows until an earlier failure is met, and breaks rule 6 if it fills memory first. A limit would cure both, but would leave threads idle.
 - **Should a moved branch's accumulator be made from `start`?** Here it's `empty()`, which can't see a setting that's chosen at run time. Giving `empty` a `self` would allow that, but would change every user's accumulator.
-- **Is it acceptable that users must add the package as `trusted`?** A package can't import `cores`, and the port behind `parallel.work_through` is private, so no grant can name it. The parallel loops that need no grant can't tell whether a thread is idle, or stop a branch after a failure.
 
 ## Rules that must always hold
 1. I get the result that a sequential run would give, however the work was shared.
@@ -15,7 +12,12 @@
 5. My accumulator is split and rejoined only when a branch really moves, and a fork that isn't shared costs me almost nothing.
 6. If a sequential run would end, mine does.
 
+A panic isn't a failure. Rules 3 and 6 are for problems where each single call of the user's code returns or fails, even in branches after a failure.
+
 ## Other rules
+- `beat` counts calls of `split`, which is SPEC.md's "fixed amount of work".
+- A heartbeat with no branch waiting isn't saved for later. So a chain of leaves that leans right shares nothing if the beat is even.
+- Users may be made to add the package as `trusted`.
 - A run that fails returns no accumulator, not even the part that came before the failure.
 - A failure of `join` counts where a sequential run would make that join, which is straight after both of its branches.
 - A worker that runs out of work takes back an offer that no thread has taken, and that branch hasn't moved.
