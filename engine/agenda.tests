@@ -1,6 +1,7 @@
 // Tests have just one thread, so these play the threads' part, and choose the order of events.
 
 import random
+import ./output { Output }
 import ../tests/samples { Fault, Sample, Shape, Solved, Span, ending }
 
 table Stretch | splits: Int {
@@ -269,6 +270,73 @@ test "pieces that are held back keep their order, and are copied once" (
 test "pieces are copied once in large trees of every shape" {
   schedule = Schedule { threads: 8, beat: each(2, 3), slowness: each(0..3), seed: 0 }
   schedule.expect_one_copy(Sample { ..even_tree, shape: each(Shape.all) })
+}
+
+// Keeps the largest `k` numbers, largest first.
+data Best { k: Size, kept: List<Int> = [] }
+
+Best is Accumulator {
+  Item = Int
+  fn empty() -> Best { Best { k: 0 } }
+
+  fn add(edit self, take item: Int) {
+    @kept.insert(@kept.partition_point(kept => kept >= item), item)
+    @kept.truncate(@k)
+  }
+
+  fn append(edit self, take later: Best) {
+    for item in later.kept { Accumulator.add(edit self, item) }
+  }
+}
+
+// Counts numbers by their remainder. Its setting is how many bins it has.
+data Histogram { bins: List<Int> }
+
+Histogram is Accumulator {
+  Item = Int
+  fn empty() -> Histogram { Histogram { bins: [] } }
+  fn add(edit self, take item: Int) { @bins[item % @bins.size] += 1 }
+
+  fn append(edit self, take later: Histogram) {
+    for at, count in later.bins { @bins[at] += count }
+  }
+}
+
+// Adds 0 to 999,999 to `start`, split in halves.
+fn collect_million<A: Accumulator>(take start: A, add: pure fn(edit Output<A>, Int)) -> A {
+  report = Schedule { threads: 4, beat: 1, stretch: :long, slowness: 0, seed: 0 }.run(
+    Span { start: 0, end: 1_000_000 },
+    start,
+    (span, edit out) => {
+      middle = (span.start + span.end) / 2
+      if middle > span.start {
+        return :fork(Span { ..span, end: middle }, Span { ..span, start: middle })
+      }
+
+      add(edit out, span.start)
+      :done(())
+    },
+    (_, _) => (),
+  )
+
+  expect report.sharing.moved > 0
+  report.collected
+}
+
+fn best_of_million(take start: Best) -> List<Int> {
+  collect_million(start, (edit out, n) => out.add(n)).kept
+}
+
+test "a branch that moves keeps as many of the best as I asked for" {
+  expect best_of_million(Best { k: 3 }) == [999_999, 999_998, 999_997]
+  expect best_of_million(Best { k: 3, kept: [2_000_000] }) == [2_000_000, 999_999, 999_998]
+  expect best_of_million(Best { k: 1 }) == [999_999]
+}
+
+test "a branch that moves has my histogram's bins, and none of its counts" {
+  histogram =
+    collect_million(Histogram { bins: [5, 0, 0, 0, 0, 0, 0] }, (edit out, n) => out.add(n))
+  expect histogram.bins == [142_863].list() + List.filled(6, 142_857)
 }
 
 test "any schedule fails as the sequential run does" (sample: Sample, schedule: Schedule) {
