@@ -339,6 +339,65 @@ test "a branch that moves has my histogram's bins, and none of its counts" {
   expect histogram.bins == [142_863].list() + List.filled(6, 142_857)
 }
 
+// Keeps the multiples of `step`, in order. Unlike those two, it has its pieces held back.
+data Multiples { step: Int where it >= 1, kept: List<Int> }
+
+Multiples is Accumulator {
+  Item = Int
+  fn empty() -> Multiples { Multiples { step: 1, kept: [] } }
+
+  fn add(edit self, take item: Int) {
+    if item % @step == 0 { @kept.push(item) }
+  }
+
+  fn append(edit self, take later: Multiples) { @kept.append(take later.kept) }
+  fn only_concatenates() -> Bool { true }
+}
+
+// Compares a run with giving `start` each of the sample's spans in turn, by `add`.
+fn Schedule.expect_as_added_directly<A: Accumulator + Copy + Equal>(
+  self,
+  sample: Sample,
+  start: A,
+  add: pure fn(edit Output<A>, Span),
+) {
+  :gave((_, spans)) = sample.expected() else panic("the sample has no faults")
+  var direct = Output.new(copy start)
+  for span in spans { add(edit direct, span) }
+
+  report = @run(
+    sample.root(),
+    copy start,
+    (span, edit out) => {
+      add(edit out, span)
+      sample.split(span)
+    },
+    (first, second) => sample.join(first, second),
+  )
+
+  expect report.collected == direct.into_gathered()
+}
+
+test "my accumulator ends as on one thread, whatever its setting and whatever it starts with" (
+  drawn: Sample,
+  schedule: Schedule,
+  setting: u8,
+  held: List<u8>,
+) {
+  sample = Sample { ..drawn, faults: 0 }
+  numbers = held.map(n => Int(n))
+
+  var best = Best { k: setting }
+  for n in numbers { Accumulator.add(edit best, n) }
+  schedule.expect_as_added_directly(sample, best, (edit out, span) => out.add(span.end))
+
+  histogram = Histogram { bins: numbers + [Int(setting)] }
+  schedule.expect_as_added_directly(sample, histogram, (edit out, span) => out.add(span.end))
+
+  multiples = Multiples { step: Int(setting) + 1, kept: numbers }
+  schedule.expect_as_added_directly(sample, multiples, (edit out, span) => out.add(span.end))
+}
+
 test "any schedule fails as the sequential run does" (sample: Sample, schedule: Schedule) {
   got = ending(() => {
     report = schedule.solve(sample)
