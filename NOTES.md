@@ -2,15 +2,15 @@
 
 ## Open questions
 - **Should threads stop running ahead when that takes too much memory?** SPEC.md has an offer at every heartbeat, so here they never do. A chain that leans left keeps a result and an accumulator for each branch that moves. A branch that forks forever grows until an earlier failure is met, and breaks rule 6 if it fills memory first. A limit would cure both, but would leave threads idle.
-- **Should a moved branch's accumulator be made from `start`?** Here it's `empty()`, which can't see a setting that's chosen at run time. Giving `empty` a `self` would allow that, but would change every user's accumulator.
 
 ## Rules that must always hold
 1. I get the result that a sequential run would give, however the work was shared.
 2. My list or text has everything that a sequential run would add, once each and in the same order.
 3. If several branches fail, I get the error that a sequential run would meet first.
 4. A worker shares at most one branch for each heartbeat, and it's always its oldest.
-5. My accumulator is split and rejoined only when a branch really moves, and a fork that isn't shared costs me almost nothing.
+5. My accumulator is split and rejoined only when a branch really moves, and a fork that isn't shared costs me almost nothing. A run may also make one spare accumulator, but none on one thread or before its first heartbeat.
 6. If a sequential run would end, mine does.
+7. An accumulator of my own ends as it would on one thread, with its settings, and with what it started with counted once.
 
 A panic isn't a failure. Rules 3 and 6 are for problems where each single call of the user's code returns or fails, even in branches after a failure.
 
@@ -18,6 +18,7 @@ A panic isn't a failure. Rules 3 and 6 are for problems where each single call o
 - `beat` counts calls of `split`, which is SPEC.md's "fixed amount of work".
 - A heartbeat with no branch waiting isn't saved for later. So a chain of leaves that leans right shares nothing if the beat is even.
 - Users may be made to add the package as `trusted`.
+- For the spare accumulator, "one thread" means `threads: 1`. A run that asks for more makes its spare even if they never come, as in a test.
 - A run that fails returns no accumulator, not even the part that came before the failure.
 - A failure of `join` counts where a sequential run would make that join, which is straight after both of its branches.
 - A worker that runs out of work takes back an offer that no thread has taken, and that branch hasn't moved.

@@ -38,14 +38,54 @@ fn main() {
 demo/main.stet has a search, a text and a failure.
 
 - **Joins are grouped exactly as the forks were.** So a merge sort keeps its cost, and even a sum of floats is the same on every run.
-- **An accumulator of your own** has `empty`, `add` and `append`. Adding items to `empty()` and appending that has to be the same as adding them directly. Nothing checks this, and if it isn't so, the answer changes when a branch moves.
-  - `empty` can't see `start`. So if `start` holds a setting, such as how many of the best items to keep, an empty one has to keep them all.
-  - If its `append` just copies items to the end, as a List's does, give it `fn only_concatenates() -> Bool { true }` too, so that each item is copied once at most.
 - **`split` and `join` are pure, and may fail.** They can read whatever they capture. A problem can't borrow, so let it hold indexes, an owned subtree or a `Frozen`.
 - **A heartbeat comes every 16,384 calls of `split`.** If one call takes more than a microsecond or so, ask for a shorter beat, down to `Runner { threads, beat: 1 }`.
 - **Split near the middle.** A tree that's one long chain works at any depth, but gains little or nothing from threads. If it leans left, as with `:fork(rest, last)`, every branch that moves keeps its result and its accumulator until the ones before it are done. With large ones, that can take gigabytes.
 - **Branches after a failure may be started,** and run until the first heartbeat after it's met. So don't rely on a failure to guard later branches. If one of them panics, fills memory or has a call that never returns, so does your program.
 - **A run stays on one thread** in a test, in a server's request, on a page and in a library for another language.
+
+### An accumulator of your own
+It has `empty`, `add` and `append`. This one keeps the largest `k` numbers, and `k` is a setting that's chosen at run time.
+
+```stet
+import cores
+import you/heartbeat { Accumulator, Runner }
+
+data Best { k: Size, kept: List<Int> = [] }
+
+Best is Accumulator {
+  Item = Int
+
+  // One with the same settings, and none of the contents.
+  fn empty(self) -> Best { Best { k: @k } }
+
+  fn add(edit self, take item: Int) {
+    @kept.insert(@kept.partition_point(kept => kept >= item), item)
+    @kept.truncate(@k)
+  }
+
+  // `later` has what was added after all that this one has.
+  fn append(edit self, take later: Best) {
+    for item in later.kept { Accumulator.add(edit self, item) }
+  }
+}
+
+fn main() {
+  runner = Runner { threads: cores.count() }
+  best = runner.collect((0, 1_000_000), Best { k: 3 }, ((start, end), edit out) => {
+    middle = (start + end) / 2
+    if end - start > 1 { return :fork((start, middle), (middle, end)) }
+    out.add(start)
+    :done
+  })
+
+  Console.print("{best.kept}")  // [999999, 999998, 999997]
+}
+```
+
+- **Adding items to `empty()` and appending that has to be the same as adding them directly.** Nothing checks this, and if it isn't so, the answer changes when a branch moves.
+- **`empty` is called once for each branch that moves, and once for a spare** that those are made from. The spare is made from your accumulator at the first heartbeat, so `add` mustn't change a setting. A run with `threads: 1`, or one that ends before then, has no spare.
+- **If `append` just copies items to the end,** as a List's does, add `fn only_concatenates() -> Bool { true }`, so that each item is copied once at most.
 
 ## Speed
 A fork that isn't shared costs about what recursion does, and at most 1 or 2 ns more. A run that ends before its first heartbeat never touches a thread, and takes about 10 ns to set up. These are the best times from bench/main.stet on four cores, with every problem split down to single items. To run it, use `stet build bench/main.stet -o tmp/bench && tmp/bench`.
@@ -76,7 +116,7 @@ That's `run_in_any_order` in proved.stet, and "plain recursion" is `plain` in en
 - **It has a list of choices in place of threads.** It runs the real engine, but not `parallel.work_through` or the three short methods in heartbeat.stet, which are only tested.
 - **It's about runs that return or fail.** It says nothing about one that panics or never ends, or about a problem on which plain recursion would.
 - **It takes it that `split` does the same whatever its Output already holds.** An Output can't be read, so that's always so, but it's only proved for one small example.
-- **It can't see into an accumulator of your own,** so with one of those it covers just the result and the failure.
+- **It can't see into an accumulator of your own,** so with one of those it covers just the result and the failure. It also needs an empty one to try `split` on. It holds whichever one a type's `proof_empty` names, and that changes no code, so yours needn't name one.
 - **Both sides add through `Output.add`.** That this passes each item on is only tested, apart from that example.
 
 **A worker shares only its oldest branch, and only at a heartbeat.**
@@ -93,7 +133,8 @@ That's `run_in_any_order` in proved.stet, and "plain recursion" is `plain` in en
 ## What's only tested
 - The public calls match plain recursion, for Lists, Texts and other accumulators. The tests compare the two on generated trees, with the jobs ending in generated orders, and test/threads.stet checks trees of up to five million leaves on real threads.
 - Heartbeats come at exactly the `beat` that you ask for, and a worker makes an offer for each of your other `threads`, and no more. Branches really move, even with just two threads.
-- An accumulator is split and rejoined once for each branch that moves, and at no other time. Rejoining copies a list's or a text's items once at most.
+- An accumulator of your own keeps its settings, and what it started with is counted once.
+- An accumulator is split and rejoined once for each branch that moves, and at no other time, apart from the spare. Rejoining copies a list's or a text's items once at most.
 - A run ends if plain recursion would, unless a branch after a failure goes wrong as described above. A failure stops later branches, even ones that fork forever.
 - A run stays quick if you ask for far more threads than can really run.
 

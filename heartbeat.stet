@@ -35,8 +35,9 @@ pub type Visit<P> = done | fork(P, P)
 // Lists and Texts are accumulators, and a type of your own can be one too. It needs `empty`, `add`
 // and `append`, and may say that it `only_concatenates`.
 //
-// Careful: a branch that moves adds its items to `empty()`, which is appended later. That has to be
-// the same as adding them directly, even if the accumulator that you start with holds a setting.
+// `empty(self)` returns one with the same settings and none of the contents. A branch that moves
+// adds its items to one of those, which is appended later. Careful: that has to be the same as
+// adding them directly.
 pub trait Accumulator = output.Accumulator
 
 // The end of an accumulator. Its only method is `add`, which takes a List's item or a Text's Str.
@@ -92,14 +93,14 @@ pub fn Runner.run_and_collect<P: Owned, R: Owned, A: Accumulator, E>(
   split: pure fn(take P, edit Output<A>) -> Step<P, R> fails E,
   join: pure fn(take R, take R) -> R fails E,
 ) -> Report<R, A> fails E uses parallel.AgendaSlots {
-  agenda.solve<P, R, A, E>(problem, start, @beat, split, join, first_beat => {
+  agenda.solve<P, R, A, E>(problem, start, @threads, @beat, split, join, (first_beat, spare) => {
     var started = Agenda<P, R, A, E>.new(@threads)
     started.record(first_beat)
     parallel.work_through(
       started,
       at_once: @threads,
       next: plan => plan.next_job(),
-      run: job => job.perform(@beat, split, join),
+      run: job => job.perform(@beat, spare, split, join),
       finish: (plan, outcome) => plan.record(outcome),
     )
   })

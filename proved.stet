@@ -3,7 +3,7 @@
 
 import ./engine/agenda { Agenda, Books, Job, Report }
 import ./engine/dive { Join, Split, Step }
-import ./engine/output { Accumulator, Output }
+import ./engine/output { Accumulator, Discarded, Output }
 import ./engine/recursion { joined, plain, turn }
 import ./engine/script { Machine, Task, verdict }
 import ./engine/sequence { SegmentId }
@@ -32,17 +32,18 @@ pub fn run_in_any_order<P: Owned, R: Owned, A: Accumulator, E>(
 
   spec whole = [Task<P, R, A, E>.holds([], start.proof_units()), :solve(problem, 0)]
   proof whole_is_plain(problem, start.proof_units(), split, join)
-  agenda.solve<P, R, A, E>(problem, start, beat, split, join, first_beat => {
+  agenda.solve<P, R, A, E>(problem, start, threads, beat, split, join, (first_beat, spare) => {
     var started = Agenda<P, R, A, E>.new(threads)
     started.record(first_beat)
     prove verdict(whole, split, join).allows(verdict(started.script(), split, join))
-    work_through(started, beat, choices, split, join)
+    work_through(started, beat, spare, choices, split, join)
   })
 }
 
 fn work_through<P: Owned, R: Owned, A: Accumulator, E>(
   take started: Agenda<P, R, A, E>,
   beat: Int,
+  spare: A?,
   choices: [Int],
   split: Split<P, R, A, E>,
   join: Join<R, E>,
@@ -66,7 +67,7 @@ fn work_through<P: Owned, R: Owned, A: Accumulator, E>(
     spec was = plan
     spec jobs = running
     if 0 <= choice < running.size {
-      outcome = running.remove(choice).perform(beat, split, join)
+      outcome = running.remove(choice).perform(beat, spare, split, join)
       proof if was.books().is_out(outcome.id()) {
         agenda.recording_keeps_verdict(was, outcome, split, join)
       }
@@ -156,6 +157,9 @@ fn subtract(take a: Int, take b: Int) -> Int fails OutOfRange {
 pub proof fn plain_has_known_answers() {
   claim plain(2, descend, subtract) is :gave(-1, added) and added == [2, 4, 5]
   claim plain(3, descend, subtract) is :failed(failure) and failure.at == 6
+
+  // Like a List, these have what `plain` needs.
+  claim Text.proof_empty() is not none, Discarded.proof_empty() is not none
 
   prove turn(2, descend) is :fork(4, 5, added) and added == [2]
   prove turn(4, descend) is :done(4, added) and added == [4]

@@ -88,18 +88,25 @@ pub type Agenda<P: Owned, R: Owned, A: Accumulator, F: Owned> {
   }
 
 // Does a run's first beat on the caller's thread, so that a small run needs no agenda. Otherwise
-// `carry_on` has to record that beat's outcome in a new agenda, and work through it.
+// `carry_on` has to record that beat's outcome in a new agenda, and work through it. It's also
+// given the run's spare accumulator, which it has to pass to each job.
 pub inline fn solve<P: Owned, R: Owned, A: Accumulator, E>(
   take problem: P,
   take start: A,
+  threads: Int,
   beat: Int,
   split: Split<P, R, A, E>,
   join: Join<R, E>,
-  carry_on: fn(take Outcome<P, R, A, E>) -> Agenda<P, R, A, E>,
+  carry_on: fn(take Outcome<P, R, A, E>, A?) -> Agenda<P, R, A, E>,
 ) -> Report<R, A> fails E {
   match Worker<P, R, A>.new(Branch { problem, joins: 0 }, start).advance(beat, split, join) {
     :finished(whole) => Report.of(whole, Sharing {})
-    :heartbeat(worker) => carry_on(:progressed(first_segment, :heartbeat(worker))).into_report()
+    :heartbeat(worker) => {
+      // When a branch moves, the accumulator that it came from is in use on another thread. So its
+      // settings are kept in a spare, which all threads can read.
+      spare: A? = if threads > 1 { worker.empty_accumulator() } else { none }
+      carry_on(:progressed(first_segment, :heartbeat(worker)), spare).into_report()
+    }
   }
 }
 
@@ -107,6 +114,7 @@ pub inline fn solve<P: Owned, R: Owned, A: Accumulator, E>(
 pub fn Job.perform<P: Owned, R: Owned, A: Accumulator, E>(
   take self,
   beat: Int,
+  spare: A?,
   split: Split<P, R, A, E>,
   join: Join<R, E>,
 ) -> Outcome<P, R, A, E> {
@@ -115,7 +123,7 @@ pub fn Job.perform<P: Owned, R: Owned, A: Accumulator, E>(
 
   spec start = @script<E>()
   segment = @segment
-  progress = @work.perform(segment == first_segment, beat, split, join) catch failure {
+  progress = @work.perform(segment == first_segment, beat, spare, split, join) catch failure {
     proof script.fails_alike(failure, start, split, join)
     return :failed(segment, failure)
   }
@@ -127,6 +135,7 @@ fn Work.perform<P: Owned, R: Owned, A: Accumulator, E>(
   take self,
   is_first: Bool,
   beat: Int,
+  spare: A?,
   split: Split<P, R, A, E>,
   join: Join<R, E>,
 ) -> Progress<P, R, A> fails E {
@@ -138,7 +147,8 @@ fn Work.perform<P: Owned, R: Owned, A: Accumulator, E>(
   match take self {
     :start(branch) => {
       proof script.may_start(branch.problem, branch.joins, split, join)
-      Worker<P, R, A>.new(branch, A.empty()).advance(beat, split, join)
+      some(settings) = spare else panic("no branch moves on one thread")
+      Worker<P, R, A>.new(branch, settings.empty()).advance(beat, split, join)
     }
     :advance(worker) => (take worker.value).advance(beat, split, join)
     :rejoin(earlier, later) => {

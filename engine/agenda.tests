@@ -29,7 +29,7 @@ fn Schedule.play<P: Owned, R: Owned, A: Accumulator, E>(
   record: fn(edit Agenda<P, R, A, E>, take Outcome<P, R, A, E>),
 ) -> Report<R, A> fails E {
   beat = @beat + @stretch.splits
-  solve<P, R, A, E>(problem, start, beat, split, join, first_beat => {
+  solve<P, R, A, E>(problem, start, @threads, beat, split, join, (first_beat, spare) => {
     var agenda = Agenda<P, R, A, E>.new(@threads)
     var running = List<Job<P, R, A>>(), rng = random.new(@seed)
     record(edit agenda, first_beat)
@@ -42,7 +42,7 @@ fn Schedule.play<P: Owned, R: Owned, A: Accumulator, E>(
 
       if running.is_empty() { return agenda }
       job = running.swap_remove(rng.below(running.size))
-      record(edit agenda, job.perform(beat, split, join))
+      record(edit agenda, job.perform(beat, spare, split, join))
     }
   })
 }
@@ -62,7 +62,7 @@ data Visited { spans: List<Span> = [], seams: Int = 0 }
 
 Visited is Accumulator {
   Item = Span
-  fn empty() -> Visited { Visited {} }
+  fn empty(self) -> Visited { Visited {} }
   fn add(edit self, take item: Span) { @spans.push(item) }
   fn append(edit self, take later: Visited) {
     @spans.append(take later.spans)
@@ -203,7 +203,7 @@ data Copied { items: Int = 0, copies: Int = 0 }
 
 Copied is Accumulator {
   Item = ()
-  fn empty() -> Copied { Copied {} }
+  fn empty(self) -> Copied { Copied {} }
   fn add(edit self, take _item: ()) { @items += 1 }
   fn append(edit self, take later: Copied) {
     @items += later.items
@@ -232,7 +232,7 @@ data Concatenated { visited: Visited = Visited {}, copies: Int = 0 }
 
 Concatenated is Accumulator {
   Item = Span
-  fn empty() -> Concatenated { Concatenated {} }
+  fn empty(self) -> Concatenated { Concatenated {} }
   fn add(edit self, take item: Span) { @visited.add(item) }
 
   fn append(edit self, take later: Concatenated) {
@@ -277,7 +277,7 @@ data Best { k: Size, kept: List<Int> = [] }
 
 Best is Accumulator {
   Item = Int
-  fn empty() -> Best { Best { k: 0 } }
+  fn empty(self) -> Best { Best { k: @k } }
 
   fn add(edit self, take item: Int) {
     @kept.insert(@kept.partition_point(kept => kept >= item), item)
@@ -294,7 +294,7 @@ data Histogram { bins: List<Int> }
 
 Histogram is Accumulator {
   Item = Int
-  fn empty() -> Histogram { Histogram { bins: [] } }
+  fn empty(self) -> Histogram { Histogram { bins: List.filled(@bins.size, 0) } }
   fn add(edit self, take item: Int) { @bins[item % @bins.size] += 1 }
 
   fn append(edit self, take later: Histogram) {
@@ -344,7 +344,7 @@ data Multiples { step: Int where it >= 1, kept: List<Int> }
 
 Multiples is Accumulator {
   Item = Int
-  fn empty() -> Multiples { Multiples { step: 1, kept: [] } }
+  fn empty(self) -> Multiples { Multiples { step: @step, kept: [] } }
 
   fn add(edit self, take item: Int) {
     if item % @step == 0 { @kept.push(item) }
@@ -396,6 +396,46 @@ test "my accumulator ends as on one thread, whatever its setting and whatever it
 
   multiples = Multiples { step: Int(setting) + 1, kept: numbers }
   schedule.expect_as_added_directly(sample, multiples, (edit out, span) => out.add(span.end))
+}
+
+// Notes how many calls of `empty` lie between the first accumulator and each that's appended to it.
+data Descended { generation: Int = 0, appended: List<Int> = [], refuses: Bool = false }
+
+Descended is Accumulator {
+  Item = ()
+
+  fn empty(self) -> Descended {
+    if @refuses { panic("this run should make no accumulator") }
+    Descended { generation: @generation + 1 }
+  }
+
+  fn add(edit self, take _item: ()) {}
+
+  fn append(edit self, take later: Descended) {
+    @appended.push(later.generation)
+    @appended.append(take later.appended)
+  }
+}
+
+fn Schedule.descend(self, sample: Sample, take start: Descended) -> Report<Solved, Descended> {
+  @run(sample.root(), start, (span, _) => sample.split(span), (a, b) => sample.join(a, b))
+}
+
+test "each branch that moves gets its accumulator from one spare" (
+  drawn: Sample,
+  schedule: Schedule,
+) {
+  report = schedule.descend(Sample { ..drawn, faults: 0 }, Descended {})
+  expect report.collected.appended == List.filled(report.sharing.moved, 2)
+}
+
+test "there's no spare on one thread, or before the first heartbeat" {
+  alone = Schedule { threads: 1, beat: 1, slowness: 0, seed: 0 }
+  expect alone.descend(even_tree, Descended { refuses: true }).sharing.heartbeats > 0
+
+  brief = Schedule { ..alone, threads: 4, stretch: :long }
+  small_tree = Sample { ..even_tree, forks: 35 }
+  expect brief.descend(small_tree, Descended { refuses: true }).sharing.heartbeats == 0
 }
 
 test "any schedule fails as the sequential run does" (sample: Sample, schedule: Schedule) {
@@ -458,6 +498,7 @@ type ChainJob = Job<Int, Int, List<Int>>
 fn perform_in_chain(take job: ChainJob, leaves_fail: Bool) -> Outcome<Int, Int, List<Int>, Sprung> {
   job.perform(
     1,
+    List<Int>(),
     (n, _) => if n > 1 { :fork(n - 1, 1) } else if leaves_fail { fail Sprung {} } else { :done(1) },
     (a, b) => a + b,
   )

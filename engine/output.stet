@@ -5,7 +5,8 @@
 pub trait Accumulator: Owned {
   type Item
 
-  empty() -> Self uses nothing
+  // One with the same settings as this, and none of its contents.
+  empty(self) -> Self uses nothing
     claim result.proof_units().size == 0
 
   add(edit self, take item: Self.Item) uses nothing
@@ -20,13 +21,17 @@ pub trait Accumulator: Owned {
   // What proofs see in it, such as a List's items or a Text's bytes. By default they see nothing.
   type ProofUnit = ()
   spec proof_units(self) -> [Self.ProofUnit] { [] }
+
+  // Any empty one, for proofs to try `split` on. Without it, plain recursion's ending is unknown.
+  spec proof_empty() -> Self? { none }
 }
 
 pub List<T: Owned> is Accumulator {
   Item = T
   ProofUnit = T
   spec fn proof_units(self) -> [T] { self }
-  fn empty() -> List<T> { [] }
+  spec fn proof_empty() -> List<T>? { List<T>() }
+  fn empty(self) -> List<T> { [] }
 
   inline fn add(edit self, take item: T) {
     claim identical(self, old self + [item])
@@ -42,7 +47,8 @@ pub Text is Accumulator {
   Item = Str
   ProofUnit = u8
   spec fn proof_units(self) -> [u8] { @bytes }
-  fn empty() -> Text { "" }
+  spec fn proof_empty() -> Text? { Text("") }
+  fn empty(self) -> Text { "" }
 
   inline fn add(edit self, take item: Str) {
     claim self == old self + item
@@ -59,7 +65,8 @@ pub data Discarded {}
 
 pub Discarded is Accumulator {
   Item = ()
-  fn empty() -> Discarded { Discarded {} }
+  spec fn proof_empty() -> Discarded? { Discarded {} }
+  fn empty(self) -> Discarded { Discarded {} }
   fn add(edit self, take _item: ()) {}
   fn append(edit self, take _later: Discarded) {}
 }
@@ -70,7 +77,7 @@ pub unique type Output<A: Accumulator> { gathered: A }
 
 pub inline fn Output.add(edit self, take item: A.Item) { @gathered.add(item) }
 
-internal spec fn Output.empty() -> Output<A> { Output { gathered: A.empty() } }
+internal spec fn Output.empty() -> Output<A>? { Output { gathered: try A.proof_empty() } }
 
 internal spec fn Output.units(self) -> [A.ProofUnit] { @gathered.proof_units() }
 

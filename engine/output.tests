@@ -1,7 +1,7 @@
 // The rule that rejoining rests on: appending a piece is the same as adding its items one by one.
 
 test "a list that's cut anywhere and rejoined has the same items" (items: List<u8>, cut: u8) {
-  var whole = List<u8>.empty(), later = List<u8>.empty()
+  var whole = Accumulator.empty(items), later = Accumulator.empty(items)
   for at, item in items {
     if at < cut { Accumulator.add(edit whole, item) } else { Accumulator.add(edit later, item) }
   }
@@ -11,7 +11,7 @@ test "a list that's cut anywhere and rejoined has the same items" (items: List<u
 }
 
 test "a text that's cut anywhere and rejoined has the same words" (words: List<Text>, cut: u8) {
-  var whole = Text.empty(), later = Text.empty()
+  var whole = Accumulator.empty(Text("a")), later = Accumulator.empty(Text("b"))
   for at, word in words {
     if at < cut { Accumulator.add(edit whole, word) } else { Accumulator.add(edit later, word) }
   }

@@ -85,7 +85,8 @@ pub spec fn turn<P: Owned, R: Owned, A: Accumulator, E>(
   split: Split<P, R, A, E>,
 ) -> Turn<P, R, A.ProofUnit, E> {
   opaque
-  alone = turn_on(problem, Output<A>.empty(), split)
+  empty = Output<A>.empty() else return :unknown
+  alone = turn_on(problem, empty, split)
   only_adds = every out: Output<A> {
     turn_on(problem, out, split) is :unknown
       or identical(turn_on(problem, out, split), alone.after(out.units()))

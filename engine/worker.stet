@@ -47,6 +47,8 @@ pub fn Worker.new(take branch: Branch<P>, take gathered: A) -> Worker<P, R, A> {
   Worker { current: branch, waiting: Stack.new(), results: [], held: [], gathered }
 }
 
+pub fn Worker.empty_accumulator(self) -> A { @gathered.empty() }
+
 // The branches that are waiting, oldest first.
 pub spec fn Worker.backlog(self) -> [Branch<P>] { @waiting.items() }
 

@@ -57,7 +57,7 @@ data Total { sum: Int }
 
 Total is Accumulator {
   Item = Int
-  fn empty() -> Total { Total { sum: 0 } }
+  fn empty(self) -> Total { Total { sum: 0 } }
   fn add(edit self, take item: Int) { @sum += item }
   fn append(edit self, take later: Total) { @sum += later.sum }
 }
