@@ -1,0 +1,72 @@
+// Checks on four real threads that running ahead doesn't fill memory. A process's peak never falls,
+// so the cases with the lowest limit come first.
+
+import heartbeat { Accumulator, Runner }
+import unix
+
+data Wrong { what: Text }
+
+fn check_peak(what: Str, most_megabytes: Int) {
+  :ok(_, _, bytes) = Process.resource_usage() else fail Wrong { what: "the peak is unknown" }
+  megabytes = bytes / 1_000_000
+  if megabytes >= most_megabytes { fail Wrong { what: "{what} took {megabytes} MB" } }
+  Console.print("{what}: {megabytes} MB so far")
+}
+
+// Takes about 2 ns for each round, and is always 1.
+fn slow_one(seed: Int, rounds: Int) -> Int {
+  var state = u64(seed) | 1
+  for _ in 0..rounds { state = (state ^ (state >> 29)) *% 0xbf58_476d_1ce4_e5b9 }
+  Int(state != 0)
+}
+
+const places = 100_000
+
+fn add_by_place(edit totals: [Int], more: [Int]) {
+  for at, count in more { totals[at] += count }
+}
+
+fn check_large_results(leaves: Int, runner: Runner) {
+  totals = runner.run(
+    leaves,
+    n => if n > 1 { :fork(n - 1, 1) } else { :done(List.filled(places, 1)) },
+    (first, second) => {
+      var sums = first
+      add_by_place(edit sums, second)
+      sums
+    },
+  )
+
+  if totals != List.filled(places, leaves) { fail Wrong { what: "the totals of {leaves}" } }
+  check_peak("a chain of {leaves} large results", 200)
+}
+
+data Counts { counts: List<Int> }
+
+Counts is Accumulator {
+  Item = Int
+  fn empty(self) -> Counts { Counts { counts: List.filled(@counts.size, 0) } }
+  fn add(edit self, take item: Int) { @counts[item % @counts.size] += 1 }
+  fn append(edit self, take later: Counts) { add_by_place(edit @counts, later.counts) }
+}
+
+fn check_large_accumulator(runner: Runner) {
+  start = Counts { counts: List.filled(places, 0) }
+  collected = runner.collect((0, 4000), start, ((first, end), edit out) => {
+    if end - first > 1 { return :fork((first, end - 1), (end - 1, end)) }
+
+    // The counts are far apart, so that each page of the accumulator is really used.
+    for i in 0..200 { out.add(first + i * 500 * slow_one(first + i, 1000)) }
+    :done
+  })
+
+  if collected.counts.sum() != 800_000 { fail Wrong { what: "the sum of the counts" } }
+  check_peak("a chain with a large accumulator", 200)
+}
+
+fn main() {
+  eager = Runner { threads: 4, beat: 1 }
+  check_large_results(4000, eager)
+  check_large_results(16_000, eager)
+  check_large_accumulator(eager)
+}
