@@ -181,6 +181,9 @@ pub fn Agenda.new(threads: Int) -> Agenda<P, R, A, F> {
   }
 }
 
+// How many segments have been started, and not yet rejoined. Each has an accumulator.
+pub fn Agenda.started(self) -> Int { @running + @ready.size + @parked.size }
+
 // Returns a job for a thread that has none. An offer moves only if there's nothing else to do.
 pub fn Agenda.next_job(edit self) -> Job<P, R, A>? {
   spec was = (old self).books()
@@ -188,6 +191,9 @@ pub fn Agenda.next_job(edit self) -> Job<P, R, A>? {
   claim identical(@script(), (old self).script())
     and @running == old @running + Int(result is not none)
   claim if result is none { identical(@books(), was) and was.has_no_job() }
+
+  // However long a run is, it has at most 16 segments started for each thread that's at work.
+  claim @started() <= max((old self).started(), 16 * min(@running, @threads))
 
   claim if was.is_sound() and result is some(job) {
     @books().has_moved(was, job.id()) and @books().has_lent(job.id(), job.script<F>())

@@ -1,6 +1,7 @@
 // Tests have just one thread, so these play the threads' part, and choose the order of events.
 
 import random
+import ./dive { Step }
 import ./output { Output }
 import ../tests/samples { Fault, Sample, Shape, Solved, Span, ending }
 
@@ -542,4 +543,99 @@ test "offers that have piled up are dealt with quickly, whatever becomes of them
   } else {
     expect agenda.into_report().result == offers + 1
   }
+}
+
+type Lean = even | left | right | zigzag
+
+// A tree of blocks, each of which is a tree of leaves. So it may be a chain of balanced trees, a
+// balanced tree of chains, and so on.
+data Nested { outer: Lean, inner: Lean, block: Int where 1 <= it <= 900 }
+
+const nested_leaves = 1800
+
+fn Nested.split(self, span: Span) -> Step<Span, Span> {
+  size = span.end - span.start
+  if size == 1 { return :done(span) }
+  (lean, unit) = if size > @block { (@outer, @block) } else { (@inner, 1) }
+  units = size.ceil_div(unit)
+  middle = span.start
+    + unit * match lean {
+      :even => units / 2
+      :left => units - 1
+      :right => 1
+      :zigzag => if units % 2 == 0 { 1 } else { units - 1 }
+    }
+
+  :fork(Span { ..span, end: middle }, Span { ..span, start: middle })
+}
+
+fn join_neighbors(first: Span, second: Span) -> Span {
+  if first.end != second.start { panic("these aren't neighbors") }
+  Span { start: first.start, end: second.end }
+}
+
+type NestedAgenda = Agenda<Span, Span, List<Int>, Sprung>
+
+fn Nested.perform(
+  self,
+  take job: Job<Span, Span, List<Int>>,
+  beat: Int,
+) -> Outcome<Span, Span, List<Int>, Sprung> {
+  job.perform(
+    beat,
+    List<Int>(),
+    (span, edit out) => {
+      if span.end - span.start == 1 { out.add(span.start) }
+      @split(span)
+    },
+    (first, second) => join_neighbors(first, second),
+  )
+}
+
+// Whether a sequential run would have work to do before it came to this segment.
+fn has_work_before(agenda: NestedAgenda, segment: SegmentId) -> Bool {
+  earlier = agenda.order.before(segment) else return false
+  not agenda.parked.has(earlier) or has_work_before(agenda, earlier)
+}
+
+// Runs as far ahead as it can, since the job that a sequential run would do next ends only when no
+// other is running. It checks README.md's limits at every step, and the answer at the end.
+fn Schedule.expect_limits(self, tree: Nested, asks_for_more_threads: Bool) {
+  var agenda = NestedAgenda.new(if asks_for_more_threads { Int.max_value() } else { @threads })
+  var rng = random.new(@seed)
+  root = Span { start: 0, end: nested_leaves }
+  var running = [
+    Job<Span, Span, List<Int>> {
+      segment: first_segment,
+      work: :start(Branch { problem: root, joins: 0 }),
+    },
+  ].list()
+
+  while not running.is_empty() {
+    var chosen = rng.below(running.size)
+    if not has_work_before(agenda, running[chosen].segment) { chosen = (chosen + 1) % running.size }
+    agenda.record(tree.perform(running.swap_remove(chosen), @beat + @stretch.splits))
+    while running.is_empty() or (running.size < @threads and rng.below(5) >= @slowness) {
+      running.push(agenda.next_job() else break)
+    }
+
+    // Each of these has an accumulator of its own.
+    expect running.size + agenda.ready.size + agenda.parked.size <= 16 * @threads
+  }
+
+  report = agenda.into_report()
+  expect report.result == root and report.collected == List.filled_by(nested_leaves, i => i)
+}
+
+test "running ahead keeps to its limits in any tree, and the run still ends" (
+  tree: Nested,
+  schedule: Schedule,
+  asks_for_more_threads: Bool,
+) {
+  schedule.expect_limits(tree, asks_for_more_threads)
+}
+
+test "running ahead keeps to its limits in chains of every kind, and in trees of them" {
+  tree = Nested { outer: each(Lean.all), inner: each(Lean.all), block: each(9, 600) }
+  Schedule { threads: 4, beat: 1, slowness: 0, seed: 0 }.expect_limits(tree, each(false, true))
 }
