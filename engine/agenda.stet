@@ -14,6 +14,10 @@ import ./script { Machine, Task, can_fail, can_replace, verdict }
 import ./sequence { SegmentId, Sequence, first_segment }
 import ./worker { Branch, Part, Progress, Worker, may_fail_to_rejoin, may_rejoin }
 
+// How many segments may be started for each thread that's at work. A worker leaves at most one part
+// parked for each level above it, so a tree that splits near the middle seldom needs so many.
+const segments_per_thread = 16
+
 // How a run's work was shared. Unlike its result, this differs from one run to the next.
 pub data Sharing {
   heartbeats: Int = 0,
@@ -184,13 +188,18 @@ pub fn Agenda.new(threads: Int) -> Agenda<P, R, A, F> {
 // How many segments have been started, and not yet rejoined. Each has an accumulator.
 pub fn Agenda.started(self) -> Int { @running + @ready.size + @parked.size }
 
-// Returns a job for a thread that has none. An offer moves only if there's nothing else to do.
+// The limit on those, for a thread that has no job yet. `threads` may be far more than can really
+// run, so this counts the ones that are running.
+fn Agenda.most_segments(self) -> Int { segments_per_thread * min(@running + 1, @threads) }
+
+// Returns a job for a thread that has none. An offer moves only if there's nothing else to do, and
+// there's room for it. Otherwise it stands until there is, or until it's taken back.
 pub fn Agenda.next_job(edit self) -> Job<P, R, A>? {
   spec was = (old self).books()
 
   claim identical(@script(), (old self).script())
     and @running == old @running + Int(result is not none)
-  claim if result is none { identical(@books(), was) and was.has_no_job() }
+  claim if result is none { identical(@books(), was) and was.ready.size == 0 }
 
   // However long a run is, it has at most 16 segments started for each thread that's at work.
   claim @started() <= max((old self).started(), 16 * min(@running, @threads))
@@ -206,7 +215,7 @@ pub fn Agenda.next_job(edit self) -> Job<P, R, A>? {
 
 // Moves the oldest offer, which is likely to be the largest.
 fn Agenda.accept_offer(edit self) -> Job<P, R, A>? {
-  if @offers.is_empty() { return none }
+  if @offers.is_empty() or @started() >= @most_segments() { return none }
   while not @offers.has(@offers_from) { @offers_from += 1 }
   segment = @offers_from
   branch = @take_offer(segment)

@@ -224,7 +224,8 @@ test "rejoining a lopsided tree doesn't copy its items over and over" (seed: u8,
     (_, _) => (),
   )
 
-  expect report.sharing.moved >= 100
+  // In a chain that leans left, the branches that move soon reach their limit.
+  expect report.sharing.moved >= if leans_left { 31 } else { 100 }
   expect report.collected.copies <= schedule.threads * report.collected.items
 }
 
@@ -537,7 +538,13 @@ test "offers that have piled up are dealt with quickly, whatever becomes of them
   while agenda.next_job() is some(job) { agenda.record(perform_in_chain(job, leaves_fail)) }
 
   // The oldest offer moves first. It's the last in order, so its failure drops none of the others.
-  expect agenda.sharing.moved == if is_slow { offers } else { 0 }
+  // One that succeeds is parked, so those stop at the limit for two threads, and the rest go back.
+  expect agenda.sharing.moved == match fate {
+    :taken_back | :dropped => 0
+    :moves => 31
+    :moves_and_fails => offers
+  }
+
   if leaves_fail {
     expect agenda.into_report() fails Sprung {}
   } else {
