@@ -64,9 +64,57 @@ fn check_large_accumulator(runner: Runner) {
   check_peak("a chain with a large accumulator", 200)
 }
 
+// `spread` has the slow leaves from one number up to another, split in halves.
+type Piece = root | spread(Int, Int) | leaf | endless_tree | endless_chain | left_chain(Int)
+
+data BadLeaf {}
+
+// Counts some slow leaves and then those of `second`. Returns none if it meets leaf number `bad`.
+fn count_leaves(slow: Int, bad: Int?, second: Piece, runner: Runner) -> Int? {
+  runner.run<Piece, Int, BadLeaf>(
+    Piece.root,
+    piece => match piece {
+      :root => :fork(:spread(0, slow), second)
+      :spread(start, end) if end - start > 1 => {
+        middle = (start + end) / 2
+        :fork(:spread(start, middle), :spread(middle, end))
+      }
+      :spread(at, _) => if at == bad { fail BadLeaf {} } else { :done(slow_one(at, 1000)) }
+      :leaf | :left_chain(1) => :done(1)
+      :endless_tree => :fork(:endless_tree, :endless_tree)
+      :endless_chain => :fork(:leaf, :endless_chain)
+      :left_chain(n) => :fork(:left_chain(n - 1), :leaf)
+    },
+    (a, b) => a + b,
+  ) catch _ {
+    return none
+  }
+}
+
+fn check_endless(leaves: Int, endless: Piece, runner: Runner) {
+  what = "{endless} after {leaves} leaves"
+  if count_leaves(leaves, leaves - 1, endless, runner) is not none { fail Wrong { what } }
+  check_peak(what, 300)
+}
+
+// This comes last, since even one thread needs a deep stack for it.
+fn check_deep_chain(runner: Runner) {
+  if count_leaves(500_000, none, :left_chain(5_000_000), runner) != 5_500_000 {
+    fail Wrong { what: "the count of a deep chain" }
+  }
+}
+
 fn main() {
   eager = Runner { threads: 4, beat: 1 }
   check_large_results(4000, eager)
   check_large_results(16_000, eager)
   check_large_accumulator(eager)
+
+  runner = Runner { threads: 4 }
+  for leaves in [500_000, 2_500_000] {
+    check_endless(leaves, :endless_tree, runner)
+    check_endless(leaves, :endless_chain, runner)
+  }
+
+  check_deep_chain(runner)
 }
