@@ -621,7 +621,22 @@ fn Schedule.expect_limits(self, tree: Nested, asks_for_more_threads: Bool) {
   while not running.is_empty() {
     var chosen = rng.below(running.size)
     if not has_work_before(agenda, running[chosen].segment) { chosen = (chosen + 1) % running.size }
-    agenda.record(tree.perform(running.swap_remove(chosen), @beat + @stretch.splits))
+    is_ahead = has_work_before(agenda, running[chosen].segment)
+    outcome = tree.perform(running.swap_remove(chosen), @beat + @stretch.splits)
+    if is_ahead and outcome is :progressed(_, progress) {
+      match progress {
+        :heartbeat(worker) => expect worker.depth() <= 256
+        :finished(part) => expect part.depth() <= 256 and part.pieces() <= 256
+      }
+    }
+
+    // Other offers are branches that a sequential run would have on its stack.
+    offers_before = agenda.offers.size
+    agenda.record(outcome)
+    if is_ahead {
+      expect agenda.offers.size <= max(offers_before, 16 * @threads)
+    }
+
     while running.is_empty() or (running.size < @threads and rng.below(5) >= @slowness) {
       running.push(agenda.next_job() else break)
     }

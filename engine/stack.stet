@@ -11,6 +11,12 @@ pub fn Stack.new() -> Stack<T> {
   Stack { older: Deque(), newer: [] }
 }
 
+pub inline fn Stack.size(self) -> Int {
+  claim result == @items().size
+
+  @older.size + @newer.size
+}
+
 pub inline fn Stack.push(edit self, take item: T) {
   claim identical(@items(), (old self).items() + [old item])
 

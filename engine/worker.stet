@@ -49,6 +49,14 @@ pub fn Worker.new(take branch: Branch<P>, take gathered: A) -> Worker<P, R, A> {
 
 pub fn Worker.empty_accumulator(self) -> A { @gathered.empty() }
 
+// How many results and waiting branches it holds, which is one for each fork that's under way.
+pub fn Worker.depth(self) -> Int { @results.size + @waiting.size() }
+
+pub fn Part.depth(self) -> Int { @results.size + 1 }
+
+// How many accumulators it holds.
+pub fn Part.pieces(self) -> Int { @held.size + 1 }
+
 // The branches that are waiting, oldest first.
 pub spec fn Worker.backlog(self) -> [Branch<P>] { @waiting.items() }
 
