@@ -4,6 +4,9 @@
 // A run is cut into *segments*, each a stretch of the sequential order. A worker shares the last
 // stretch of its own, so the new segment goes straight after it. No thread ever waits for a join.
 // It parks its finished part, and whichever thread finishes the neighboring one rejoins the two.
+//
+// A segment is *ahead* until all that comes before it is done. What those hold is limited, since a
+// sequential run wouldn't hold it yet, and might fail first. The one that isn't ahead has no limit.
 
 part books, recording, shelves
 
@@ -17,6 +20,10 @@ import ./worker { Branch, Part, Progress, Worker, may_fail_to_rejoin, may_rejoin
 // How many segments may be started for each thread that's at work. A worker leaves at most one part
 // parked for each level above it, so a tree that splits near the middle seldom needs so many.
 const segments_per_thread = 16
+
+// A segment that's ahead may hold this many results and waiting branches, and as many pieces of the
+// accumulator.
+const most_held = 256
 
 // How a run's work was shared. Unlike its result, this differs from one run to the next.
 pub data Sharing {
@@ -34,7 +41,12 @@ type Work<P: Owned, R: Owned, A: Accumulator> =
   | advance(Box<Worker<P, R, A>>)
   | rejoin(Box<Part<R, A>>, Box<Part<R, A>>)
 
-pub type Job<P: Owned, R: Owned, A: Accumulator> { segment: SegmentId, work: Work<P, R, A> }
+pub type Job<P: Owned, R: Owned, A: Accumulator> {
+  segment: SegmentId,
+  work: Work<P, R, A>,
+  // Whether its segment was ahead when the job was made.
+  is_ahead: Bool = false,
+}
 
 pub type Outcome<P: Owned, R: Owned, A: Accumulator, F: Owned> =
   | progressed(SegmentId, Progress<P, R, A>)
@@ -67,7 +79,8 @@ pub spec fn Outcome.script(self) -> [Task<P, R, A, F>] {
   }
 }
 
-// Each segment is in exactly one of `ready`, `offers` and `parked`, or else its job is running.
+// Each segment is in exactly one of `ready`, `offers`, `parked` and `paused`, or else its job is
+// running.
 pub type Agenda<P: Owned, R: Owned, A: Accumulator, F: Owned> {
   threads: Int,
   pub readonly running: Int,
@@ -78,6 +91,8 @@ pub type Agenda<P: Owned, R: Owned, A: Accumulator, F: Owned> {
   // Each new offer has the next id, so the oldest is the first from here on.
   offers_from: SegmentId,
   parked: Map<SegmentId, Part<R, A>>,
+  // Workers that can go no deeper while they're ahead.
+  paused: Map<SegmentId, Box<Worker<P, R, A>>>,
   // It comes after every segment that's still in `order`, so any new failure replaces it.
   failure: F?,
   sharing: Sharing,
@@ -103,8 +118,10 @@ pub inline fn solve<P: Owned, R: Owned, A: Accumulator, E>(
   join: Join<R, E>,
   carry_on: fn(take Outcome<P, R, A, E>, A?) -> Agenda<P, R, A, E>,
 ) -> Report<R, A> fails E {
-  match Worker<P, R, A>.new(Branch { problem, joins: 0 }, start).advance(beat, split, join) {
+  first = Worker<P, R, A>.new(Branch { problem, joins: 0 }, start)
+  match first.advance(beat, Int.max_value(), split, join) {
     :finished(whole) => Report.of(whole, Sharing {})
+    :too_deep(_) => panic("no stack can be that deep")
     :heartbeat(worker) => {
       // When a branch moves, the accumulator that it came from is in use on another thread. So its
       // settings are kept in a spare, which all threads can read.
@@ -127,7 +144,9 @@ pub fn Job.perform<P: Owned, R: Owned, A: Accumulator, E>(
 
   spec start = @script<E>()
   segment = @segment
-  progress = @work.perform(segment == first_segment, beat, spare, split, join) catch failure {
+  is_first = segment == first_segment
+  most_depth = if @is_ahead { most_held } else { Int.max_value() }
+  progress = @work.perform(is_first, beat, most_depth, spare, split, join) catch failure {
     proof script.fails_alike(failure, start, split, join)
     return :failed(segment, failure)
   }
@@ -139,6 +158,7 @@ fn Work.perform<P: Owned, R: Owned, A: Accumulator, E>(
   take self,
   is_first: Bool,
   beat: Int,
+  most_depth: Int,
   spare: A?,
   split: Split<P, R, A, E>,
   join: Join<R, E>,
@@ -152,9 +172,9 @@ fn Work.perform<P: Owned, R: Owned, A: Accumulator, E>(
     :start(branch) => {
       proof script.may_start(branch.problem, branch.joins, split, join)
       some(settings) = spare else panic("no branch moves on one thread")
-      Worker<P, R, A>.new(branch, settings.empty()).advance(beat, split, join)
+      Worker<P, R, A>.new(branch, settings.empty()).advance(beat, most_depth, split, join)
     }
-    :advance(worker) => (take worker.value).advance(beat, split, join)
+    :advance(worker) => (take worker.value).advance(beat, most_depth, split, join)
     :rejoin(earlier, later) => {
       spec (first, second) = (earlier.value, later.value)
       proof may_fail_to_rejoin(first, second, split, join)
@@ -179,6 +199,7 @@ pub fn Agenda.new(threads: Int) -> Agenda<P, R, A, F> {
     offers: Map(),
     offers_from: first_segment,
     parked: Map(),
+    paused: Map(),
     failure: none,
     sharing: Sharing {},
     ledger: proof_only(Ledger {}),
@@ -186,11 +207,22 @@ pub fn Agenda.new(threads: Int) -> Agenda<P, R, A, F> {
 }
 
 // How many segments have been started, and not yet rejoined. Each has an accumulator.
-pub fn Agenda.started(self) -> Int { @running + @ready.size + @parked.size }
+pub fn Agenda.started(self) -> Int { @running + @ready.size + @parked.size + @paused.size }
 
 // The limit on those, for a thread that has no job yet. `threads` may be far more than can really
 // run, so this counts the ones that are running.
 fn Agenda.most_segments(self) -> Int { segments_per_thread * min(@running + 1, @threads) }
+
+// The first segment is rejoined to any part that comes straight after it, so if it's parked, the
+// second has the work that a sequential run would do next.
+fn Agenda.is_ahead(self, segment: SegmentId) -> Bool {
+  previous = @order.before(segment) else return false
+  not (previous == first_segment and @parked.has(previous))
+}
+
+fn Agenda.job(self, segment: SegmentId, take work: Work<P, R, A>) -> Job<P, R, A> {
+  Job { segment, work, is_ahead: @is_ahead(segment) }
+}
 
 // Returns a job for a thread that has none. An offer moves only if there's nothing else to do, and
 // there's room for it. Otherwise it stands until there is, or until it's taken back.
@@ -220,7 +252,7 @@ fn Agenda.accept_offer(edit self) -> Job<P, R, A>? {
   segment = @offers_from
   branch = @take_offer(segment)
   @sharing.moved += 1
-  Job { segment, work: :start(branch) }
+  @job(segment, :start(branch))
 }
 
 // Takes back a job that `next_job` handed out. If its segment was abandoned meanwhile, a sequential
@@ -250,6 +282,7 @@ pub fn Agenda.record(edit self, take outcome: Outcome<P, R, A, F>) {
   @rewrite(id, proof_only(outcome.script()))
   match take outcome {
     :progressed(segment, :heartbeat(worker)) => @beat(segment, worker)
+    :progressed(segment, :too_deep(worker)) => @hold_back(segment, worker)
     :progressed(segment, :finished(part)) => @settle(segment, part)
     :failed(segment, failure) => {
       @failure = failure
@@ -294,6 +327,7 @@ fn Agenda.abandon_from(edit self, first: SegmentId) {
     next = @order.after(segment)
     @order.remove(segment)
     _ = @parked.swap_remove(segment)
+    _ = @paused.swap_remove(segment)
     _ = @offers.swap_remove(segment)
   }
 
@@ -332,13 +366,25 @@ fn Agenda.beat(edit self, segment: SegmentId, take worker: Box<Worker<P, R, A>>)
 
   // One thread is needed to carry on with this worker.
   has_idle_thread = @running + @ready.size + @offers.size + 1 < @threads
-  if has_idle_thread and worker.share_oldest() is some(branch) {
+
+  // Offers pile up if `threads` is more than can run. That's harmless unless they come from ahead.
+  has_room = @offers.size < @most_segments() or not @is_ahead(segment)
+  if has_idle_thread and has_room and worker.share_oldest() is some(branch) {
     prove identical(whole, worker.script<F>() + branch.script<R, A, F>())
     added = @cut(segment, proof_only(worker.script<F>()), proof_only(branch.script<R, A, F>()))
     @offer(added, branch)
   }
 
-  @enqueue(Job { segment, work: :advance(worker) })
+  @enqueue(@job(segment, :advance(worker)))
+}
+
+// Pauses a worker that's too deep, unless the work before it was finished while its job ran.
+fn Agenda.hold_back(edit self, segment: SegmentId, take worker: Box<Worker<P, R, A>>) {
+  if @is_ahead(segment) {
+    @pause(segment, worker)
+  } else {
+    @enqueue(@job(segment, :advance(worker)))
+  }
 }
 
 // Finds what a finished part can go on to, or else parks it.
@@ -358,20 +404,46 @@ fn Agenda.settle(edit self, segment: SegmentId, take part: Part<R, A>) {
   if after is some(next) and @offers.has(next) {
     branch = @take_offer(next)
     @merge(segment, next, :advance(Box.of(part.resume(branch))))
-  } else if @order.before(segment) is some(previous) and @unpark_open(previous) is some(earlier) {
-    // This doesn't wait until a join is due. In a tree that leans right, all of the parts would
-    // then be rejoined from last to first, and the later items copied again each time.
+  } else if @order.before(segment) is some(previous)
+      and @unpark_before(previous, part) is some(earlier) {
     @merge(previous, segment, :rejoin(Box.of(earlier), Box.of(part)))
-  } else if after is some(next) and @unpark(next) is some(later) {
+  } else if after is some(next) and @unpark_after(segment, part, next) is some(later) {
     @merge(segment, next, :rejoin(Box.of(part), Box.of(later)))
+  } else if segment == first_segment and after is some(next) and @unpause(next) is some(worker) {
+    @park(segment, part)
+    @enqueue(@job(next, :advance(worker)))
   } else {
     @park(segment, part)
   }
 }
 
-// Takes a segment's part, if that's parked and ready to meet later ones.
-fn Agenda.unpark_open(edit self, segment: SegmentId) -> Part<R, A>? {
-  if @parked.get(segment)?.joins_owed == 0 { @unpark(segment) } else { none }
+// Whether the part of `segment` may be rejoined to the one after it.
+//
+// The first doesn't wait until a join is due. In a tree that leans right, all of the parts would
+// then be rejoined from last to first, and the later items copied again each time. Those that are
+// ahead have to, or such a tree's results would all gather in one part, which has no limit.
+fn can_meet<R: Owned, A: Accumulator>(
+  segment: SegmentId,
+  part: Part<R, A>,
+  later: Part<R, A>,
+) -> Bool {
+  stays_small = later.joins_owed > 0 and part.pieces() + later.pieces() <= most_held
+  part.joins_owed == 0 and (segment == first_segment or stays_small)
+}
+
+// Takes the part of `previous`, if that's parked and can meet `part`.
+fn Agenda.unpark_before(edit self, previous: SegmentId, part: Part<R, A>) -> Part<R, A>? {
+  if can_meet(previous, try @parked.get(previous), part) { @unpark(previous) } else { none }
+}
+
+// Takes the part of `next`, if that's parked and `part` can meet it.
+fn Agenda.unpark_after(
+  edit self,
+  segment: SegmentId,
+  part: Part<R, A>,
+  next: SegmentId,
+) -> Part<R, A>? {
+  if can_meet(segment, part, try @parked.get(next)) { @unpark(next) } else { none }
 }
 
 // Makes one segment of two neighbors, with `work` to do.
@@ -386,7 +458,7 @@ fn Agenda.merge(edit self, earlier: SegmentId, later: SegmentId, take work: Work
   }
 
   @mend(earlier, later)
-  @enqueue(Job { segment: earlier, work })
+  @enqueue(@job(earlier, work))
 }
 
 // Call this once no job is running, and `next_job` has no more.

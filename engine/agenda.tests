@@ -625,7 +625,7 @@ fn Schedule.expect_limits(self, tree: Nested, asks_for_more_threads: Bool) {
     outcome = tree.perform(running.swap_remove(chosen), @beat + @stretch.splits)
     if is_ahead and outcome is :progressed(_, progress) {
       match progress {
-        :heartbeat(worker) => expect worker.depth() <= 256
+        :heartbeat(worker) | :too_deep(worker) => expect worker.depth() <= 256
         :finished(part) => expect part.depth() <= 256 and part.pieces() <= 256
       }
     }
@@ -642,7 +642,8 @@ fn Schedule.expect_limits(self, tree: Nested, asks_for_more_threads: Bool) {
     }
 
     // Each of these has an accumulator of its own.
-    expect running.size + agenda.ready.size + agenda.parked.size <= 16 * @threads
+    expect running.size + agenda.ready.size + agenda.parked.size + agenda.paused.size
+      <= 16 * @threads
   }
 
   report = agenda.into_report()

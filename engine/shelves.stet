@@ -66,6 +66,14 @@ fn Agenda.unpark(edit self, segment: SegmentId) -> Part<R, A>? {
   @parked.swap_remove(segment)
 }
 
+fn Agenda.pause(edit self, segment: SegmentId, take worker: Box<Worker<P, R, A>>) {
+  @paused[segment] = worker
+}
+
+fn Agenda.unpause(edit self, segment: SegmentId) -> Box<Worker<P, R, A>>? {
+  @paused.swap_remove(segment)
+}
+
 fn Agenda.offer(edit self, segment: SegmentId, take branch: Branch<P>) {
   proved require @sharing.offered < @sharing.heartbeats
   proved require @offers_from <= segment, @order.has_used(segment)

@@ -41,6 +41,8 @@ pub type Part<R: Owned, A: Accumulator> {
 // A paused worker is handed on several times before its next beat, and a box keeps that cheap.
 pub type Progress<P: Owned, R: Owned, A: Accumulator> =
   | heartbeat(Box<Worker<P, R, A>>)
+  // It stopped partway through its beat, rather than go deeper than it was allowed to.
+  | too_deep(Box<Worker<P, R, A>>)
   | finished(Part<R, A>)
 
 pub fn Worker.new(take branch: Branch<P>, take gathered: A) -> Worker<P, R, A> {
@@ -53,6 +55,13 @@ pub fn Worker.empty_accumulator(self) -> A { @gathered.empty() }
 pub fn Worker.depth(self) -> Int { @results.size + @waiting.size() }
 
 pub fn Part.depth(self) -> Int { @results.size + 1 }
+
+pub fn Progress.depth<P: Owned, R: Owned, A: Accumulator>(self) -> Int {
+  match self {
+    :heartbeat(worker) | :too_deep(worker) => worker.depth()
+    :finished(part) => part.depth()
+  }
+}
 
 // How many accumulators it holds.
 pub fn Part.pieces(self) -> Int { @held.size + 1 }
@@ -100,7 +109,7 @@ pub spec fn Part.is_made_of<R: Owned, A: Accumulator, E>(
 
 pub spec fn Progress.script<P: Owned, R: Owned, A: Accumulator, E>(self) -> [Task<P, R, A, E>] {
   match self {
-    :heartbeat(worker) => worker.script<E>()
+    :heartbeat(worker) | :too_deep(worker) => worker.script<E>()
     :finished(part) => part.script<P, E>()
   }
 }
@@ -132,6 +141,7 @@ pub fn Worker.share_oldest(edit self) -> Branch<P>? {
 pub fn Worker.advance<P: Owned, R: Owned, A: Accumulator, E>(
   take self,
   beat: Int,
+  most_depth: Int,
   split: Split<P, R, A, E>,
   join: Join<R, E>,
 ) -> Progress<P, R, A> fails E {
@@ -141,15 +151,20 @@ pub fn Worker.advance<P: Owned, R: Owned, A: Accumulator, E>(
   claim if succeeds { can_replace(result.script<E>(), start, split, join) }
   claim if fails failure { can_fail(failure, start, split, join) }
 
+  // It never goes deeper than `most_depth`, and only stops for that if a dive could.
+  claim if succeeds { result.depth() <= max((old self).depth(), most_depth) }
+  claim if succeeds and result is :too_deep(_) { result.depth() + dive.levels > most_depth }
+
   spec course = Course<P, R, A, E> { start, held: units_in(@held) }
   var problem = take @current.problem, joins = @current.joins
   var waiting = take @waiting, results = take @results, out = Output.new(take @gathered)
   var splits_left = beat, frames = dive.vacant_frames<P, R>()
   proof may_pause(course.at(results, problem, joins, waiting.items(), out.units()), split, join)
-  while splits_left > 0 {
+  while splits_left > 0 and results.size + waiting.size() + dive.levels <= most_depth {
     invariant course.at(results, problem, joins, waiting.items(), out.units())
       .is_on_course(split, join)
     invariant are_vacant(frames)
+    invariant results.size + waiting.items().size <= max((old self).depth(), most_depth)
 
     spec here = course.at(results, problem, joins, waiting.items(), out.units())
     proof may_fail(here.pile, start, course.held, here.expected(split, join), split, join)
@@ -197,13 +212,15 @@ pub fn Worker.advance<P: Owned, R: Owned, A: Accumulator, E>(
   }
 
   proof may_pause(course.at(results, problem, joins, waiting.items(), out.units()), split, join)
-  :heartbeat(Box.of(Worker {
+  worker = Box.of(Worker {
     current: Branch { problem, joins },
     waiting,
     results,
     held: @held,
     gathered: out.into_gathered(),
-  }))
+  })
+
+  if splits_left > 0 { :too_deep(worker) } else { :heartbeat(worker) }
 }
 
 // Carries on with the branch that comes straight after this part, as if it had never been shared.
@@ -229,6 +246,10 @@ pub fn Part.rejoin<R: Owned, A: Accumulator, E>(
   require @joins_owed == 0
   claim if succeeds { result.is_made_of(self, later, join) }
   claim if fails failure { @joins_with(later, join).allows(:failed(failure)) }
+
+  // If a join is due, the two take no more room than this one did, apart from their pieces.
+  claim if succeeds and later.joins_owed > 0 { result.depth() <= @depth() }
+  claim if succeeds { result.pieces() <= @pieces() + later.pieces() }
 
   // Only an accumulator that asks for it has pieces held back, and then nothing is appended.
   claim if succeeds {
@@ -283,6 +304,8 @@ inline fn push_frames<P: Owned, R: Owned>(
   // The stack gets every frame, oldest first.
   claim identical(Pile.of(results, joins, waiting.items()), pushed)
   claim are_vacant(frames)
+  claim results.size + waiting.items().size
+    == old (results.size + waiting.items().size) + dive.levels
 
   for depth in 0..dive.levels {
     invariant identical(

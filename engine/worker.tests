@@ -10,6 +10,7 @@ fn Sample.advance(
 ) -> Progress<Span, Solved, List<Span>> {
   worker.advance(
     beat,
+    Int.max_value(),
     (span, edit out) => {
       out.add(span)
       @split(span)
