@@ -21,6 +21,10 @@ import ./worker { Branch, Part, Progress, Worker, may_fail_to_rejoin, may_rejoin
 // parked for each level above it, so a tree that splits near the middle seldom needs so many.
 const segments_per_thread = 16
 
+// `threads` may be far more than can really run, and a job that's queued for one counts as running.
+// So no more than this many threads earn segments.
+const most_threads = 256
+
 // A segment that's ahead may hold this many results and waiting branches, and as many pieces of the
 // accumulator.
 const most_held = 256
@@ -209,9 +213,10 @@ pub fn Agenda.new(threads: Int) -> Agenda<P, R, A, F> {
 // How many segments have been started, and not yet rejoined. Each has an accumulator.
 pub fn Agenda.started(self) -> Int { @running + @ready.size + @parked.size + @paused.size }
 
-// The limit on those, for a thread that has no job yet. `threads` may be far more than can really
-// run, so this counts the ones that are running.
-fn Agenda.most_segments(self) -> Int { segments_per_thread * min(@running + 1, @threads) }
+// The limit on those, if one more job were running.
+fn Agenda.most_segments(self) -> Int {
+  segments_per_thread * min(@running + 1, min(@threads, most_threads))
+}
 
 // The first segment is rejoined to any part that comes straight after it, so if it's parked, the
 // second has the work that a sequential run would do next.
@@ -234,7 +239,7 @@ pub fn Agenda.next_job(edit self) -> Job<P, R, A>? {
   claim if result is none { identical(@books(), was) and was.ready.size == 0 }
 
   // However long a run is, it has at most 16 segments started for each thread that's at work.
-  claim @started() <= max((old self).started(), 16 * min(@running, @threads))
+  claim @started() <= max((old self).started(), 16 * min(min(@running, @threads), 256))
 
   claim if was.is_sound() and result is some(job) {
     @books().has_moved(was, job.id()) and @books().has_lent(job.id(), job.script<F>())

@@ -662,3 +662,23 @@ test "running ahead keeps to its limits in chains of every kind, and in trees of
   tree = Nested { outer: each(Lean.all), inner: each(Lean.all), block: each(9, 600) }
   Schedule { threads: 4, beat: 1, slowness: 0, seed: 0 }.expect_limits(tree, each(false, true))
 }
+
+// `work_through` takes as many jobs as `threads` says, and queues those that it has no thread for.
+test "running ahead has a limit even if any number of jobs can be taken at once" {
+  var agenda = ChainAgenda.new(Int.max_value())
+  var queue = Deque<ChainJob>()
+  queue.push_back(ChainJob {
+    segment: first_segment,
+    work: :start(Branch { problem: 0, joins: 0 }),
+  })
+
+  var most = 0
+  for _ in 0..20_000 {
+    job = queue.pop_front() else panic("an endless tree always has a job")
+    agenda.record(job.perform(1, List<Int>(), (n, _) => :fork(n, n), (a, b) => a + b))
+    while agenda.next_job() is some(next) { queue.push_back(next) }
+    most = max(most, queue.size + agenda.paused.size)
+  }
+
+  expect most == 4096
+}

@@ -116,5 +116,6 @@ fn main() {
     check_endless(leaves, :endless_chain, runner)
   }
 
+  check_endless(100_000, :endless_tree, Runner { threads: Int.max_value(), beat: 1 })
   check_deep_chain(runner)
 }
