@@ -41,7 +41,11 @@ fn Schedule.play<P: Owned, R: Owned, A: Accumulator, E>(
         running.push(started)
       }
 
-      if running.is_empty() { return agenda }
+      if running.is_empty() {
+        expect agenda.paused.is_empty()
+        return agenda
+      }
+
       job = running.swap_remove(rng.below(running.size))
       record(edit agenda, job.perform(beat, spare, split, join))
     }
@@ -681,4 +685,104 @@ test "running ahead has a limit even if any number of jobs can be taken at once"
   }
 
   expect most == 4096
+}
+
+// Does a job in a tree whose first branch is one leaf, and whose second is split in halves.
+fn perform_after_leaf(take job: ChainJob, leaves: Int) -> Outcome<Int, Int, List<Int>, Sprung> {
+  job.perform(
+    1,
+    List<Int>(),
+    (n, edit out) => {
+      if n > 1 {
+        return if n > leaves { :fork(1, leaves) } else { :fork(n / 2, n - n / 2) }
+      }
+
+      out.add(n)
+      :done(1)
+    },
+    (a, b) => a + b,
+  )
+}
+
+// Does all of the second branch that it can before the first leaf. Each job takes one round, and
+// `look` sees the agenda after each. Returns how many rounds that took.
+fn work_during_slow_leaf(leaves: Int, threads: Int, look: fn(ChainAgenda)) -> Int {
+  var agenda = ChainAgenda.new(threads), rounds = 0
+  root = ChainJob { segment: first_segment, work: :start(Branch { problem: leaves + 1, joins: 0 }) }
+  agenda.record(perform_after_leaf(root, leaves))
+  slow = agenda.next_job() else panic("the first segment has its leaf left")
+  loop {
+    var running = List<ChainJob>()
+    while running.size < threads - 1 and agenda.next_job() is some(job) { running.push(job) }
+    if running.is_empty() { break }
+    for job in take running { agenda.record(perform_after_leaf(job, leaves)) }
+    look(agenda)
+    rounds += 1
+  }
+
+  expect agenda.offers.is_empty() and agenda.paused.is_empty()  // Nothing is left to split.
+  agenda.record(perform_after_leaf(slow, leaves))
+  while agenda.next_job() is some(job) { agenda.record(perform_after_leaf(job, leaves)) }
+  report = agenda.into_report()
+  expect report.result == leaves + 1 and report.collected.size == leaves + 1
+  rounds
+}
+
+test "the other threads keep busy during a slow leaf" {
+  // Three threads need 4,000 rounds for the 11,999 calls of `split`.
+  expect work_during_slow_leaf(6000, 4, _ => {}) < 4200
+}
+
+test "a list's pieces don't gather in one part during a slow leaf" {
+  var most = 0
+  _ = work_during_slow_leaf(6000, 200, agenda => {
+    for _, part in agenda.parked { most = max(most, part.pieces()) }
+  })
+
+  expect 128 < most <= 256
+}
+
+type Pit = root | countdown(Int) | descent(Int) | leaf
+data Fell { is_deep: Bool }
+
+// The second branch is paused long before the first ends, and fails only at its very bottom.
+test "a paused branch is dropped if an earlier one fails, and otherwise goes on" (
+  schedule: Schedule,
+  first_fails: Bool,
+) {
+  expect schedule.run(
+    Pit.root,
+    Copied {},
+    (pit, _) => match pit {
+      :root => :fork(:countdown(1000), :descent(600))
+      :countdown(0) => if first_fails { fail Fell { is_deep: false } } else { :done(()) }
+      :countdown(n) => :fork(:countdown(n - 1), :leaf)
+      :descent(0) => fail Fell { is_deep: true }
+      :descent(n) => :fork(:descent(n - 1), :leaf)
+      :leaf => :done(())
+    },
+    (_, _) => (),
+  ) fails fell and fell.is_deep != first_fails
+}
+
+test "a worker that's too deep goes on, whether the work before it ends earlier or later" {
+  first_ends_earlier = each(false, true)
+  tree = Nested { outer: :right, inner: :left, block: 900 }
+  root = Span { start: 0, end: nested_leaves }
+  var agenda = NestedAgenda.new(2)
+  start = Branch { problem: root, joins: 0 }
+  agenda.record(tree.perform(Job { segment: first_segment, work: :start(start) }, 1))
+
+  first = tree.perform(agenda.next_job() else panic("the first half is ready"), 10_000)
+  second = tree.perform(agenda.next_job() else panic("the second half is on offer"), 10_000)
+  expect first is :progressed(_, :finished(_)) and second is :progressed(_, :too_deep(_))
+
+  (earlier, later) = if first_ends_earlier { (first, second) } else { (second, first) }
+  agenda.record(earlier)
+  agenda.record(later)
+  while agenda.next_job() is some(job) { agenda.record(tree.perform(job, 10_000)) }
+
+  // Stopping partway through a beat isn't a heartbeat.
+  report = agenda.into_report()
+  expect report.result == root and report.sharing.heartbeats == 1
 }

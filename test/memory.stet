@@ -64,6 +64,21 @@ fn check_large_accumulator(runner: Runner) {
   check_peak("a chain with a large accumulator", 200)
 }
 
+// The number of counts is a setting, so this tries one on real threads too.
+fn check_histogram(runner: Runner) {
+  start = Counts { counts: [5, 0, 0, 0, 0, 0, 0] }
+  collected = runner.collect((0, 1_000_000), start, ((first, end), edit out) => {
+    middle = (first + end) / 2
+    if end - first > 1 { return :fork((first, middle), (middle, end)) }
+    out.add(first)
+    :done
+  })
+
+  if collected.counts != [142_863].list() + List.filled(6, 142_857) {
+    fail Wrong { what: "the histogram {collected.counts}" }
+  }
+}
+
 // `spread` has the slow leaves from one number up to another, split in halves.
 type Piece = root | spread(Int, Int) | leaf | endless_tree | endless_chain | left_chain(Int)
 
@@ -111,6 +126,8 @@ fn main() {
   check_large_accumulator(eager)
 
   runner = Runner { threads: 4 }
+  check_histogram(eager)
+  check_histogram(runner)
   for leaves in [500_000, 2_500_000] {
     check_endless(leaves, :endless_tree, runner)
     check_endless(leaves, :endless_chain, runner)
