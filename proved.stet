@@ -52,7 +52,11 @@ fn work_through<P: Owned, R: Owned, A: Accumulator, E>(
 
   proved require started.books().is_sound(), started.running == 0
   proved require every id: SegmentId { not started.books().is_out(id) }
+  proved require started.started() <= 1
   claim result.report() is :unknown or expected.allows(result.report())
+
+  // Holding back never leaves a run stuck, with work left to do but no job to do it.
+  claim expected is :unknown or result.books().is_finished()
 
   var plan = started, running = List<Job<P, R, A>>(), step = 0
   loop {
@@ -60,6 +64,10 @@ fn work_through<P: Owned, R: Owned, A: Accumulator, E>(
 
     // The agenda counts the busy threads rightly, which is how it knows that one is idle.
     invariant plan.running == running.size
+
+    // However long it goes on, only so many segments have been started and not yet rejoined.
+    invariant plan.threads == (old started).threads
+    invariant plan.started() <= max(1, 16 * min(plan.threads, 256))
     invariant expected.allows(verdict(plan.script(), split, join))
 
     choice = choices.get(step) else 0

@@ -86,7 +86,7 @@ pub spec fn Outcome.script(self) -> [Task<P, R, A, F>] {
 // Each segment is in exactly one of `ready`, `offers`, `parked` and `paused`, or else its job is
 // running.
 pub type Agenda<P: Owned, R: Owned, A: Accumulator, F: Owned> {
-  threads: Int,
+  pub readonly threads: Int,
   pub readonly running: Int,
   order: Sequence,
   ready: Deque<Job<P, R, A>>,
@@ -193,6 +193,7 @@ fn Work.perform<P: Owned, R: Owned, A: Accumulator, E>(
 pub fn Agenda.new(threads: Int) -> Agenda<P, R, A, F> {
   claim result.books().is_sound()
   claim every id: SegmentId { result.books().is_out(id) == (id == first_segment) }
+  claim result.threads == threads and result.started() == 1
   claim result.script_before(first_segment).size == 0, result.script_after(first_segment).size == 0
 
   Agenda {
@@ -210,10 +211,7 @@ pub fn Agenda.new(threads: Int) -> Agenda<P, R, A, F> {
   }
 }
 
-// How many segments have been started, and not yet rejoined. Each has an accumulator.
-pub fn Agenda.started(self) -> Int { @running + @ready.size + @parked.size + @paused.size }
-
-// The limit on those, if one more job were running.
+// How many segments may have been started and not yet rejoined, if one more job were running.
 fn Agenda.most_segments(self) -> Int {
   segments_per_thread * min(@running + 1, min(@threads, most_threads))
 }
@@ -221,8 +219,10 @@ fn Agenda.most_segments(self) -> Int {
 // The first segment is rejoined to any part that comes straight after it, so if it's parked, the
 // second has the work that a sequential run would do next.
 fn Agenda.is_ahead(self, segment: SegmentId) -> Bool {
-  previous = @order.before(segment) else return false
-  not (previous == first_segment and @parked.has(previous))
+  claim result == @books().is_ahead(segment)
+
+  if segment == first_segment { return false }
+  not (@parked.has(first_segment) and @order.before(segment) == first_segment)
 }
 
 fn Agenda.job(self, segment: SegmentId, take work: Work<P, R, A>) -> Job<P, R, A> {
@@ -252,7 +252,8 @@ pub fn Agenda.next_job(edit self) -> Job<P, R, A>? {
 
 // Moves the oldest offer, which is likely to be the largest.
 fn Agenda.accept_offer(edit self) -> Job<P, R, A>? {
-  if @offers.is_empty() or @started() >= @most_segments() { return none }
+  started = @running + @ready.size + @parked.size + @paused.size
+  if @offers.is_empty() or started >= @most_segments() { return none }
   while not @offers.has(@offers_from) { @offers_from += 1 }
   segment = @offers_from
   branch = @take_offer(segment)
@@ -270,7 +271,7 @@ pub fn Agenda.record(edit self, take outcome: Outcome<P, R, A, F>) {
   // Nothing but a heartbeat makes an offer, and each heartbeat is counted.
   claim @offers.size <= old @offers.size + Int(is_heartbeat)
   claim @sharing.heartbeats == old @sharing.heartbeats + Int(is_heartbeat)
-  claim @running == old @running - 1
+  claim @running == old @running - 1 and @started() <= (old self).started()
 
   // The outcome takes its segment's place in the run, and a failure ends the run there.
   claim if was.is_sound() and was.is_out(recorded) {
@@ -304,6 +305,7 @@ fn Agenda.abandon_from(edit self, first: SegmentId) {
   claim @order.ids == kept and identical(@ledger, was.ledger) and identical(@failure, old @failure)
   claim if was.is_sound() { @books().has_taken_back(was, first) }
   claim @offers.size <= was.offers.size and @sharing == old @sharing
+  claim @started() <= (old self).started()
 
   spec at = @order.place(first)
   spec var dropped = 0
@@ -320,6 +322,14 @@ fn Agenda.abandon_from(edit self, first: SegmentId) {
       )
     }
 
+    invariant every id: SegmentId {
+      identical(
+        @paused.get(id),
+        if was.order.ids.has(id) and not @order.ids.has(id) { none } else { was.paused.get(id) },
+      )
+    }
+
+    invariant @parked.size <= was.parked.size and @paused.size <= was.paused.size
     invariant @offers.size <= was.offers.size
     invariant every id: SegmentId {
       identical(
@@ -343,7 +353,10 @@ fn Agenda.abandon_from(edit self, first: SegmentId) {
 fn Agenda.beat(edit self, segment: SegmentId, take worker: Box<Worker<P, R, A>>) {
   spec was = (old self).books()
   spec backlog = (old worker).backlog()
-  spec shares = backlog.size > 0 and old (@threads - @running - @ready.size - @offers.size) >= 2
+  spec most_offers = 16 * min(min(old @running + 1, old @threads), 256)
+  spec skips = was.is_ahead(segment) and was.offers.size >= most_offers
+  spec shares =
+    backlog.size > 0 and old (@threads - @running - @ready.size - @offers.size) >= 2 and not skips
 
   // It offers the worker's oldest branch and no other, and the worker carries on with the rest.
   claim if shares {
@@ -366,6 +379,8 @@ fn Agenda.beat(edit self, segment: SegmentId, take worker: Box<Worker<P, R, A>>)
     @books().has_taken_back(was, segment) and identical(@script(), (old self).script())
   }
 
+  claim @started() == (old self).started() + 1
+
   spec whole = worker.script<F>()
   @sharing.heartbeats += 1
 
@@ -374,6 +389,7 @@ fn Agenda.beat(edit self, segment: SegmentId, take worker: Box<Worker<P, R, A>>)
 
   // Offers pile up if `threads` is more than can run. That's harmless unless they come from ahead.
   has_room = @offers.size < @most_segments() or not @is_ahead(segment)
+  prove has_room == not skips
   if has_idle_thread and has_room and worker.share_oldest() is some(branch) {
     prove identical(whole, worker.script<F>() + branch.script<R, A, F>())
     added = @cut(segment, proof_only(worker.script<F>()), proof_only(branch.script<R, A, F>()))
@@ -385,6 +401,12 @@ fn Agenda.beat(edit self, segment: SegmentId, take worker: Box<Worker<P, R, A>>)
 
 // Pauses a worker that's too deep, unless the work before it was finished while its job ran.
 fn Agenda.hold_back(edit self, segment: SegmentId, take worker: Box<Worker<P, R, A>>) {
+  spec was = (old self).books()
+
+  claim identical(self, Agenda { ..old self, paused: @paused, ready: @ready })
+  claim if was.has_lent(segment, worker.script<F>()) { @books().has_taken_back(was, segment) }
+  claim @started() <= (old self).started() + 1
+
   if @is_ahead(segment) {
     @pause(segment, worker)
   } else {
@@ -402,6 +424,7 @@ fn Agenda.settle(edit self, segment: SegmentId, take part: Part<R, A>) {
   }
 
   claim @offers.size <= was.offers.size and @sharing == old @sharing
+  claim @started() <= (old self).started() + 1
 
   // A part that owes joins has to be joined to earlier parts before it can meet later ones.
   after = if part.joins_owed == 0 { @order.after(segment) } else { none }
@@ -458,6 +481,7 @@ fn Agenda.merge(edit self, earlier: SegmentId, later: SegmentId, take work: Work
   spec are_out = was.is_sound() and was.is_out(earlier) and was.is_out(later)
 
   claim identical(self, Agenda { ..old self, order: @order, ledger: @ledger, ready: @ready })
+  claim @ready.size == was.ready.size + 1
   claim if are_out and was.order.next(earlier) == later and identical(work.script<F>(), whole) {
     @books().has_merged(was, earlier, later) and identical(@script(), (old self).script())
   }

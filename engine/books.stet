@@ -8,12 +8,23 @@ pub spec data Books<P: Owned, R: Owned, A: Accumulator, F> {
   ready: List<Job<P, R, A>>,
   offers: Map<SegmentId, Branch<P>>,
   parked: Map<SegmentId, Part<R, A>>,
+  paused: Map<SegmentId, Box<Worker<P, R, A>>>,
   ledger: Ledger<P, R, A, F>,
 }
 
 pub spec fn Agenda.books(self) -> Books<P, R, A, F> {
-  Books { order: @order, ready: @ready.items(), offers: @offers, parked: @parked, ledger: @ledger }
+  Books {
+    order: @order,
+    ready: @ready.items(),
+    offers: @offers,
+    parked: @parked,
+    paused: @paused,
+    ledger: @ledger,
+  }
 }
+
+// How many segments have been started, and not yet rejoined. Each has an accumulator.
+pub spec fn Agenda.started(self) -> Int { @running + @ready.size + @parked.size + @paused.size }
 
 // The whole run: each segment in order, and then the failure that comes after them all, if any.
 pub spec fn Agenda.script(self) -> [Task<P, R, A, F>] { @ledger.script(@order.ids) + @ending() }
@@ -40,7 +51,7 @@ spec fn Agenda.ending(self) -> [Task<P, R, A, F>] {
 pub spec fn Books.is_sound(self) -> Bool {
   opaque
 
-  @holds_each_once() and @matches_ledger() and @rejoins_promptly()
+  @holds_each_once() and @matches_ledger() and @rejoins_promptly() and @keeps_going()
 }
 
 spec fn Books.holds_each_once(self) -> Bool {
@@ -48,7 +59,10 @@ spec fn Books.holds_each_once(self) -> Bool {
 }
 
 spec fn Books.holders(self, id: SegmentId) -> Int {
-  @ready.count(job => job.segment == id) + Int(@offers.has(id)) + Int(@parked.has(id))
+  @ready.count(job => job.segment == id)
+    + Int(@offers.has(id))
+    + Int(@parked.has(id))
+    + Int(@paused.has(id))
 }
 
 spec fn Books.matches_ledger(self) -> Bool {
@@ -61,13 +75,37 @@ spec fn Books.matches_ledger(self) -> Bool {
     and (every id: SegmentId {
       if @parked.get(id) is some(part) { identical(@ledger.script_of(id), part.script<P, F>()) }
     })
+    and (every id: SegmentId {
+      if @paused.get(id) is some(worker) { identical(@ledger.script_of(id), worker.script<F>()) }
+    })
 }
 
 // Two neighbors that could be rejoined are never both left parked.
 spec fn Books.rejoins_promptly(self) -> Bool {
   every id: SegmentId {
-    if @is_open(id) and @order.next(id) is some(next) { not @parked.has(next) }
+    if @parked.get(id) is some(part)
+        and @order.next(id) is some(next)
+        and @parked.get(next) is some(later) {
+      not can_meet(id, part, later)
+    }
   }
+}
+
+// Holding back never stops the work that a sequential run would do next. That's the first
+// segment's, or once that's done, the second's.
+spec fn Books.keeps_going(self) -> Bool {
+  (@order.ids.size == 0 or @order.ids[0] == first_segment)
+    and not @is_held_back(first_segment)
+    and (if @is_open(first_segment) and @order.next(first_segment) is some(second) {
+      not @is_held_back(second)
+    })
+}
+
+// Whether the segment may have to wait, even though a thread is idle.
+spec fn Books.is_held_back(self, id: SegmentId) -> Bool { @offers.has(id) or @paused.has(id) }
+
+spec fn Books.is_ahead(self, id: SegmentId) -> Bool {
+  id != first_segment and not (@parked.has(first_segment) and @order.next(first_segment) == id)
 }
 
 spec fn Books.is_open(self, id: SegmentId) -> Bool { @parked.get(id)?.joins_owed == 0 }
@@ -81,7 +119,10 @@ pub spec fn Books.is_out(self, id: SegmentId) -> Bool {
   @order.ids.has(id) and @holders(id) == 0
 }
 
-pub spec fn Books.has_no_job(self) -> Bool { @ready.size == 0 and @offers.size == 0 }
+// Whether all that's left of the run is its first segment's finished part, if even that.
+pub spec fn Books.is_finished(self) -> Bool {
+  every id in @order.ids { id == first_segment and @parked.has(id) }
+}
 
 // Whether the books are sound, and this segment is out, and stands for `script`.
 pub spec fn Books.has_lent(self, id: SegmentId, script: [Task<P, R, A, F>]) -> Bool {

@@ -37,21 +37,27 @@ pub spec fn Agenda.report(self) -> Machine<R, A.ProofUnit, F> {
   }
 }
 
-// Once every segment is parked, at most one is left, since any two would have been rejoined. So no
-// join is left unmade that could have failed before the failure that's reported.
+// Once no job is ready or running, the first segment is parked, since it's never held back. Any
+// second would have been rejoined to it, or be at work. So nothing is left stuck, and no join is
+// left unmade that could have failed before the failure that's reported.
 pub proof fn report_is_verdict<P: Owned, R: Owned, A: Accumulator, E>(
   done: Agenda<P, R, A, E>,
   split: Split<P, R, A, E>,
   join: Join<R, E>,
 ) {
-  require done.books().is_sound(), done.books().has_no_job()
+  require done.books().is_sound(), done.books().ready.size == 0
   require every id: SegmentId { not done.books().is_out(id) }
   claim done.report() is :unknown or verdict(done.script(), split, join).allows(done.report())
+  claim verdict(done.script(), split, join) is :unknown or done.books().is_finished()
 
   books = done.books()
   ids = done.order.ids
   unfold books.is_sound()
-  prove every id in ids { books.parked.has(id) } by { unfold books.is_out(id) }
+  prove every id in ids { books.parked.has(id) or books.is_held_back(id) } by {
+    unfold books.is_out(id)
+  }
+
+  prove ids.size == 0 or books.parked.has(ids[0])
   unfold done.ledger.script(ids)
   if ids.size > 0 and done.parked.get(ids[0]) is some(first) {
     prove identical(done.ledger.script_of(ids[0]), first.script<P, E>())

@@ -17,6 +17,7 @@ fn Agenda.dequeue(edit self) -> Job<P, R, A>? {
 
   claim identical(self, Agenda { ..old self, ready: @ready })
   claim if result is none { identical(@books(), was) and @ready.size == 0 }
+  claim @ready.size == was.ready.size - Int(result is not none)
   claim if was.is_sound() and result is some(job) {
     @books().has_moved(was, job.segment) and @books().has_lent(job.segment, job.script<F>())
   }
@@ -38,13 +39,24 @@ fn Agenda.take_offer(edit self, segment: SegmentId) -> Branch<P> {
 
 fn Agenda.park(edit self, segment: SegmentId, take part: Part<R, A>) {
   spec was = (old self).books()
-  spec joins_owed = (old part).joins_owed
-  spec can_meet_next =
-    joins_owed == 0 and was.order.next(segment) is some(next) and was.parked.has(next)
-  spec can_meet_previous = any id: SegmentId { was.order.next(id) == segment and was.is_open(id) }
+  spec can_meet_next = was.order.next(segment) is some(next)
+    and was.parked.get(next) is some(later)
+    and can_meet(segment, old part, later)
+  spec can_meet_previous = any id: SegmentId {
+    was.order.next(id) == segment
+      and was.parked.get(id) is some(earlier)
+      and can_meet(id, earlier, old part)
+  }
+
+  spec strands_next = segment == first_segment
+    and (old part).joins_owed == 0
+    and was.order.next(segment) is some(next)
+    and was.is_held_back(next)
 
   claim identical(self, Agenda { ..old self, parked: @parked })
+  claim @parked.size <= was.parked.size + 1
   claim if was.has_lent(segment, part.script<P, F>())
+      and not strands_next
       and not can_meet_next
       and not can_meet_previous {
     @books().has_moved(was, segment)
@@ -58,6 +70,7 @@ fn Agenda.unpark(edit self, segment: SegmentId) -> Part<R, A>? {
 
   claim identical(self, Agenda { ..old self, parked: @parked })
   claim identical(result, was.parked.get(segment))
+  claim @parked.size == was.parked.size - Int(result is not none)
   claim if result is none { identical(self, old self) }
   claim if was.is_sound() and result is some(part) {
     @books().has_moved(was, segment) and @books().has_lent(segment, part.script<P, F>())
@@ -67,10 +80,28 @@ fn Agenda.unpark(edit self, segment: SegmentId) -> Part<R, A>? {
 }
 
 fn Agenda.pause(edit self, segment: SegmentId, take worker: Box<Worker<P, R, A>>) {
+  spec was = (old self).books()
+
+  claim identical(self, Agenda { ..old self, paused: @paused })
+  claim @paused.size <= was.paused.size + 1
+  claim if was.has_lent(segment, worker.script<F>()) and was.is_ahead(segment) {
+    @books().has_moved(was, segment)
+  }
+
   @paused[segment] = worker
 }
 
 fn Agenda.unpause(edit self, segment: SegmentId) -> Box<Worker<P, R, A>>? {
+  spec was = (old self).books()
+
+  claim identical(self, Agenda { ..old self, paused: @paused })
+  claim identical(result, was.paused.get(segment)) and not @paused.has(segment)
+  claim @paused.size == was.paused.size - Int(result is not none)
+  claim if result is none { identical(self, old self) }
+  claim if was.is_sound() and result is some(worker) {
+    @books().has_moved(was, segment) and @books().has_lent(segment, worker.script<F>())
+  }
+
   @paused.swap_remove(segment)
 }
 
@@ -86,7 +117,9 @@ fn Agenda.offer(edit self, segment: SegmentId, take branch: Branch<P>) {
   }
 
   claim @sharing.heartbeats == old @sharing.heartbeats
-  claim if was.has_lent(segment, branch.script<R, A, F>()) { @books().has_moved(was, segment) }
+  claim if was.has_lent(segment, branch.script<R, A, F>()) and was.is_ahead(segment) {
+    @books().has_moved(was, segment)
+  }
 
   @offers[segment] = branch
   @sharing.offered += 1
@@ -128,7 +161,7 @@ fn Agenda.cut(
 
   claim identical(self, Agenda { ..old self, order: @order, ledger: @ledger })
   claim not was.order.has_used(result) and not was.order.ids.has(result) and result != segment
-  claim @order.has_used(result)
+  claim @order.has_used(result) and @order.next(segment) == result
   claim every id: SegmentId {
     (if was.has_dropped(id) { @books().has_dropped(id) })
       and (id == segment
@@ -137,7 +170,9 @@ fn Agenda.cut(
   }
 
   claim if was.has_lent(segment, earlier + later) {
-    @books().has_lent(segment, earlier) and @books().has_lent(result, later)
+    @books().has_lent(segment, earlier)
+      and @books().has_lent(result, later)
+      and @books().is_ahead(result)
   }
 
   claim if was.is_sound() {
@@ -161,6 +196,8 @@ fn Agenda.cut(
     if was.is_out(segment) {
       prove was.holders(segment) == 0
       prove @books().matches_ledger()
+      prove @books().rejoins_promptly()
+      prove @books().keeps_going()
     }
   }
 
@@ -204,6 +241,7 @@ fn Agenda.mend(edit self, earlier: SegmentId, later: SegmentId) {
     }
 
     prove @books().rejoins_promptly()
+    prove @books().keeps_going()
   }
 }
 
@@ -229,6 +267,13 @@ proof fn abandoning_is_sound<P: Owned, R: Owned, A: Accumulator, F>(
     )
   }
 
+  require every id: SegmentId {
+    identical(
+      now.paused.get(id),
+      if was.order.ids.has(id) and not now.order.ids.has(id) { none } else { was.paused.get(id) },
+    )
+  }
+
   require identical(now.ready, was.ready.filter(job => now.order.has(job.segment)))
   claim now.has_taken_back(was, first)
 
@@ -247,5 +292,7 @@ proof fn abandoning_is_sound<P: Owned, R: Owned, A: Accumulator, F>(
   }
 
   prove now.matches_ledger()
+  prove now.rejoins_promptly()
+  prove now.keeps_going()
   prove now.is_sound() by { unfold now.is_sound() }
 }
