@@ -65,8 +65,10 @@ fn work_through<P: Owned, R: Owned, A: Accumulator, E>(
     // The agenda counts the busy threads rightly, which is how it knows that one is idle.
     invariant plan.running == running.size
 
-    // However long it goes on, only so many segments have been started and not yet rejoined.
+    // Its number of threads never changes.
     invariant plan.threads == (old started).threads
+
+    // However long it goes on, only so many segments have been started and not yet rejoined.
     invariant plan.started() <= max(1, 16 * min(plan.threads, 256))
     invariant expected.allows(verdict(plan.script(), split, join))
 

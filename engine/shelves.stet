@@ -277,11 +277,6 @@ proof fn abandoning_is_sound<P: Owned, R: Owned, A: Accumulator, F>(
   require identical(now.ready, was.ready.filter(job => now.order.has(job.segment)))
   claim now.has_taken_back(was, first)
 
-  unfold was.is_sound()
-  prove every id: SegmentId {
-    if now.order.ids.has(id) { was.order.ids.has(id) and id != first }
-  }
-
   prove every id: SegmentId {
     now.holders(id) == if now.order.ids.has(id) { was.holders(id) } else { 0 }
   }
