@@ -1,7 +1,7 @@
 # Notes
 
 ## Open questions
-- **Should threads stop running ahead when that takes too much memory?** SPEC.md has an offer at every heartbeat, so here they never do. A chain that leans left keeps a result and an accumulator for each branch that moves. A branch that forks forever grows until an earlier failure is met, and breaks rule 6 if it fills memory first. A limit would cure both, but would leave threads idle.
+- **Should the limit on running ahead count what's inside an accumulator?** Here it counts results, accumulators and branches, and not their size. So a huge balanced branch after a failure still adds to its list until that failure is met. A limit on items would slow a large `collect` that splits in halves, which has to stay as fast as it is.
 
 ## Rules that must always hold
 1. I get the result that a sequential run would give, however the work was shared.
@@ -11,6 +11,8 @@
 5. My accumulator is split and rejoined only when a branch really moves, and a fork that isn't shared costs me almost nothing. A run may also make one spare accumulator, but none on one thread or before its first heartbeat.
 6. If a sequential run would end, mine does.
 7. An accumulator of my own ends as it would on one thread, with its settings, and with what it started with counted once.
+8. Running ahead holds only a bounded number of results, accumulators and branches, however long it goes on. README.md gives the limits.
+9. Holding back never stops the work that a sequential run would do next.
 
 A panic isn't a failure. Rules 3 and 6 are for problems where each single call of the user's code returns or fails, even in branches after a failure.
 
@@ -22,4 +24,5 @@ A panic isn't a failure. Rules 3 and 6 are for problems where each single call o
 - A run that fails returns no accumulator, not even the part that came before the failure.
 - A failure of `join` counts where a sequential run would make that join, which is straight after both of its branches.
 - A worker that runs out of work takes back an offer that no thread has taken, and that branch hasn't moved.
+- A pause for being too far ahead isn't a heartbeat, and offers nothing. The worker starts a whole new beat when it goes on.
 - A run doesn't wait, so a cancel or a deadline doesn't end it early.

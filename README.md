@@ -40,8 +40,8 @@ demo/main.stet has a search, a text and a failure.
 - **Joins are grouped exactly as the forks were.** So a merge sort keeps its cost, and even a sum of floats is the same on every run.
 - **`split` and `join` are pure, and may fail.** They can read whatever they capture. A problem can't borrow, so let it hold indexes, an owned subtree or a `Frozen`.
 - **A heartbeat comes every 16,384 calls of `split`.** If one call takes more than a microsecond or so, ask for a shorter beat, down to `Runner { threads, beat: 1 }`.
-- **Split near the middle.** A tree that's one long chain works at any depth, but gains little or nothing from threads. If it leans left, as with `:fork(rest, last)`, every branch that moves keeps its result and its accumulator until the ones before it are done. With large ones, that can take gigabytes.
-- **Branches after a failure may be started,** and run until the first heartbeat after it's met. So don't rely on a failure to guard later branches. If one of them panics, fills memory or has a call that never returns, so does your program.
+- **Split near the middle.** A tree that's one long chain works at any depth, but gains little or nothing from threads. It soon meets the limits on running ahead, which are below.
+- **Branches after a failure may be started,** and run until the first heartbeat after it's met. So don't rely on a failure to guard later branches. If a single call of your code there panics, fills memory or never returns, so does your program. One that forks forever is just paused.
 - **A run stays on one thread** in a test, in a server's request, on a page and in a library for another language.
 
 ### An accumulator of your own
@@ -87,6 +87,21 @@ fn main() {
 - **`empty` is called once for each branch that moves, and once for a spare** that those are made from. The spare is made from your accumulator at the first heartbeat, so `add` mustn't change a setting. A run with `threads: 1`, or one that ends before then, has no spare.
 - **If `append` just copies items to the end,** as a List's does, add `fn only_concatenates() -> Bool { true }`, so that each item is copied once at most.
 
+### How far threads run ahead
+A branch that has moved is *ahead* until all that comes before it is done. A run on one thread wouldn't hold its results yet, so there are limits, and you set none of them.
+
+| What | At most |
+|-|-|
+| Stretches of work that are started and not yet rejoined | 16 for each thread at work, and 4,096 in all. After that, no branch moves. |
+| Results and waiting branches in a stretch that's ahead | 256. Its worker pauses there, even partway through a beat, until it's no longer ahead. |
+| Accumulators in a stretch that's ahead | One, or 256 pieces of a List, a Text or another that `only_concatenates`. |
+| Offers from workers that are ahead, which no thread has taken | As many as there may be stretches. After that, those workers skip their offers. |
+
+So on four threads, a chain that leans left, as with `:fork(rest, last)`, keeps at most 64 of its leaves' results and accumulators, however long it is. With 800 KB in each, it peaks at about 60 MB.
+
+- **The work that a sequential run would do next has no limit,** so a tree may be as deep as you like, and the answer never changes. Other threads may be idle meanwhile.
+- **The limits count values, and not their bytes.** A branch that's ahead keeps all that it adds to a list, even if an earlier one then fails.
+
 ## Speed
 A fork that isn't shared costs about what recursion does, and at most 1 or 2 ns more. A run that ends before its first heartbeat never touches a thread, and takes about 10 ns to set up. These are the best times from bench/main.stet on four cores, with every problem split down to single items. To run it, use `stet build bench/main.stet -o tmp/bench && tmp/bench`.
 
@@ -120,9 +135,15 @@ That's `run_in_any_order` in proved.stet, and "plain recursion" is `plain` in en
 - **Both sides add through `Output.add`.** That this passes each item on is only tested, apart from that example.
 
 **A worker shares only its oldest branch, and only at a heartbeat.**
-- At a heartbeat, if a thread is counted as idle and a branch is waiting, the worker offers the oldest branch on its stack and keeps all the others. Otherwise it offers nothing.
+- At a heartbeat, if a thread is counted as idle and a branch is waiting, the worker offers the oldest branch on its stack and keeps all the others, unless it's ahead and offers are at their limit. Otherwise it offers nothing.
 - That branch is the last of the worker's remaining work in the sequential order. A dive loses no waiting branch, and hands them to the stack oldest first.
 - A run never has more branches on offer or moved than it has had heartbeats.
+
+**Running ahead is held back, and that never leaves a run stuck.** The first three have choices in place of threads too.
+- No branch moves if that would make more than 16 stretches for each running job, and a run never has more than 16 for each of your `threads`, or 4,096 in all.
+- The work that a sequential run would do next is never left paused or on offer.
+- If plain recursion ends, a run with no job running and none to start has no work left.
+- A worker never goes deeper than the limit that it's given, and stops partway through a beat only when it's within six levels of that. Rejoining two parts when a join is due leaves no more results than the first had. That each stretch is given the right limit, and so keeps to 256, is only tested.
 
 **The parts that those rest on.**
 - The links between a run's segments keep their order, and no id is used twice.
@@ -132,10 +153,12 @@ That's `run_in_any_order` in proved.stet, and "plain recursion" is `plain` in en
 
 ## What's only tested
 - The public calls match plain recursion, for Lists, Texts and other accumulators. The tests compare the two on generated trees, with the jobs ending in generated orders, and test/threads.stet checks trees of up to five million leaves on real threads.
-- Heartbeats come at exactly the `beat` that you ask for, and a worker makes an offer for each of your other `threads`, and no more. Branches really move, even with just two threads.
+- Heartbeats come at exactly the `beat` that you ask for, and the first worker makes an offer for each of your other `threads`, and no more. Branches really move, even with just two threads.
 - An accumulator of your own keeps its settings, and what it started with is counted once.
 - An accumulator is split and rejoined once for each branch that moves, and at no other time, apart from the spare. Rejoining copies a list's or a text's items once at most.
 - A run ends if plain recursion would, unless a branch after a failure goes wrong as described above. A failure stops later branches, even ones that fork forever.
+- A stretch that's ahead keeps to its limits. The tests draw trees made of chains, and keep the earliest job waiting for as long as any other can run. test/memory.stet checks the peak on real threads.
+- The other threads keep busy during a slow leaf, if what follows it splits in halves.
 - A run stays quick if you ask for far more threads than can really run.
 
 That a run ends with every part rejoined is checked on each call. That an unshared fork costs almost nothing is only measured, by the benchmark.
@@ -143,7 +166,7 @@ That a run ends with every part rejoined is checked on each call. That an unshar
 ## How it works
 engine/worker.stet has the hot loop, engine/dive.stet keeps the newest frames of its stack in registers, and engine/agenda.stet decides what each thread does next, by the small moves in engine/shelves.stet.
 
-The proof gives each worker, part and job a *script*, which is what a sequential machine would do in its place. A job leaves a script that does the same, and the agenda only cuts scripts apart and puts them together in order. None of this costs anything at run time. `stet doc FILE --code` prints a file without it, and proving it all from scratch takes about eight minutes on four cores.
+The proof gives each worker, part and job a *script*, which is what a sequential machine would do in its place. A job leaves a script that does the same, and the agenda only cuts scripts apart and puts them together in order. None of this costs anything at run time. `stet doc FILE --code` prints a file without it, and proving it all from scratch takes about ten minutes on four cores.
 
 | In engine/ | What it has |
 |-|-|

@@ -7,7 +7,7 @@ I read the spec, the engine and the claims, and called the package from a fresh 
 **Time grew with the square of the input when `threads` was far more than could run.** With `Runner { threads: Int.max_value(), beat: 1 }` on one core, a left-leaning chain of 200,000 leaves took 37 s. It should be about as quick as with `threads: 4`, which takes 0.03 s. It now takes 0.13 s.
 
 ### For the owner to decide
-NOTES.md has the question behind each of the first three.
+The owner has since settled all four, and NOTES.md has the rules.
 1. **A branch after a failure can bring the run down.** In each case below, one thread reports the failure.
    - Leaf 4,999,999 of 10 million fails, and the next divides by zero. On four threads the program panics.
    - If that next leaf loops forever, the run hangs.

@@ -53,7 +53,7 @@ pub type Sharing = agenda.Sharing
 // the results of a fork's two branches, in order.
 //
 // Careful: `split` and `join` may also be called for branches that come after a failure, and if
-// those calls panic, fill memory or never return, so does this.
+// one of those calls panics, fills memory or never returns, so does this.
 pub fn Runner.run<P: Owned, R: Owned, E>(
   self,
   take problem: P,
