@@ -493,7 +493,8 @@ fn Agenda.merge(edit self, earlier: SegmentId, later: SegmentId, take work: Work
 // Call this once no job is running, and `next_job` has no more.
 pub fn Agenda.into_report<P: Owned, R: Owned, A: Accumulator, F>(take self) -> Report<R, A>
     fails F {
-  require @running == 0, @failure is not none or @parked.size == 1
+  require @running == 0, @offers.is_empty(), @paused.is_empty()
+  require @failure is not none or @parked.size == 1
   claim if fails failure { identical(@report(), :failed(failure)) }
   claim if succeeds {
     identical(@report(), :going([result.result], result.collected.proof_units()))
