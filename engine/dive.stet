@@ -76,6 +76,12 @@ pub inline fn walk<P: Owned, R: Owned, A: Accumulator, E>(
     expected.allows(unwind(frames, plain(next, split, join).after(out.units()), split, join))
   }
 
+  // It takes a call of `split` to go down each level.
+  claim splits >= old splits
+  claim if succeeds and are_vacant(old frames) and frames[levels - 1] is not :vacant {
+    splits >= old splits + levels
+  }
+
   two_levels(
     problem,
     0,
@@ -152,6 +158,11 @@ inline fn level<P: Owned, R: Owned, A: Accumulator, E>(
     expected.allows(
       unwind(frames[depth..], plain(next, split, join).after(out.units()), split, join)
     )
+  }
+
+  claim splits >= old splits
+  claim if succeeds and are_vacant(old frames) and frames[levels - 1] is not :vacant {
+    splits >= old splits + levels - depth
   }
 
   splits += 1

@@ -160,11 +160,24 @@ pub fn Worker.advance<P: Owned, R: Owned, A: Accumulator, E>(
   var waiting = take @waiting, results = take @results, out = Output.new(take @gathered)
   var splits_left = beat, frames = dive.vacant_frames<P, R>()
   proof may_pause(course.at(results, problem, joins, waiting.items(), out.units()), split, join)
-  while splits_left > 0 and results.size + waiting.size() + dive.levels <= most_depth {
+  var next_check = beat
+  loop {
     invariant course.at(results, problem, joins, waiting.items(), out.units())
       .is_on_course(split, join)
     invariant are_vacant(frames)
     invariant results.size + waiting.items().size <= max((old self).depth(), most_depth)
+    invariant if splits_left > next_check {
+      next_check >= 0
+        and results.size + waiting.items().size + dive.levels + (splits_left - next_check - 1)
+          <= most_depth
+    }
+
+    // Each call of `split` goes at most one level deeper, so the depth seldom has to be looked at.
+    if splits_left <= next_check {
+      depth = results.size + waiting.size() + dive.levels
+      if splits_left <= 0 or depth > most_depth { break }
+      next_check = max(splits_left - 1 - (most_depth - depth), 0)
+    }
 
     spec here = course.at(results, problem, joins, waiting.items(), out.units())
     proof may_fail(here.pile, start, course.held, here.expected(split, join), split, join)
@@ -303,7 +316,7 @@ inline fn push_frames<P: Owned, R: Owned>(
 
   // The stack gets every frame, oldest first.
   claim identical(Pile.of(results, joins, waiting.items()), pushed)
-  claim are_vacant(frames)
+  claim are_vacant(frames) and (old frames)[dive.levels - 1] is not :vacant
   claim results.size + waiting.items().size
     == old (results.size + waiting.items().size) + dive.levels
 
