@@ -201,6 +201,8 @@ pub proof fn replaces_within<P: Owned, R: Owned, A: Accumulator, E>(
 
     // The new script is cut in the same places.
     follows_in_turn(machine, earlier + after, later, split, join)
+
+    // Its middle stretch starts where the old one's did.
     follows_in_turn(machine, earlier, after, split, join)
   }
 }

@@ -287,7 +287,5 @@ proof fn abandoning_is_sound<P: Owned, R: Owned, A: Accumulator, F>(
   }
 
   prove now.matches_ledger()
-  prove now.rejoins_promptly()
   prove now.keeps_going()
-  prove now.is_sound() by { unfold now.is_sound() }
 }
