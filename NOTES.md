@@ -1,7 +1,7 @@
 # Notes
 
 ## Open questions
-- **Should the limit on running ahead count what's inside an accumulator?** Here it counts results, accumulators and branches, and not their size. So a huge balanced branch after a failure still adds to its list until that failure is met. A limit on items would slow a large `collect` that splits in halves, which has to stay as fast as it is.
+None.
 
 ## Rules that must always hold
 1. I get the result that a sequential run would give, however the work was shared.
@@ -11,13 +11,20 @@
 5. My accumulator is split and rejoined only when a branch really moves, and a fork that isn't shared costs me almost nothing. A run may also make one spare accumulator, but none on one thread or before its first heartbeat.
 6. If a sequential run would end, mine does.
 7. An accumulator of my own ends as it would on one thread, with its settings, and with what it started with counted once.
-8. Running ahead holds only a bounded number of results, accumulators and branches, however long it goes on. README.md gives the limits.
+8. Running ahead holds only a bounded number of results, accumulators and branches, however long it goes on. README.md gives the limits, which count values and not bytes.
 9. Holding back never stops the work that a sequential run would do next.
+10. The clock decides only when heartbeats come. Whether it stands still, crawls or leaps, I get the result, the accumulator and the failure that a sequential run would give.
+11. A paced worker never makes more than 16,384 calls of `split` in one beat.
+12. A paced run that's over within 20 microseconds and 16,384 calls has no heartbeat.
 
-A panic isn't a failure. Rules 3 and 6 are for problems where each single call of the user's code returns or fails, even in branches after a failure.
+Rules 1 to 9 hold for both runners. A panic isn't a failure. Rules 3 and 6 are for problems where each single call of the user's code returns or fails, even in branches after a failure.
 
 ## Other rules
-- `beat` counts calls of `split`, which is SPEC.md's "fixed amount of work".
+- `beat` counts calls of `split`, which is SPEC.md's "fixed amount of work". Only a `Runner` has a fixed one.
+- A paced run that has taken a millisecond by the end of its nth call, joins included, has its first heartbeat by the end of call 2n, unless it ends by then.
+- The way that a paced run begins doesn't fix its pace. A slow start doesn't make cheap work slow, and a slow branch that moves is itself shared.
+- Looking at the clock isn't a heartbeat, and isn't counted as one.
+- A `Runner` never reads the clock. Nor does a paced run with `threads: 1`, which is just like a `Runner`'s at the default beat.
 - A heartbeat with no branch waiting isn't saved for later. So a chain of leaves that leans right shares nothing if the beat is even.
 - Users may be made to add the package as `trusted`.
 - For the spare accumulator, "one thread" means `threads: 1`. A run that asks for more makes its spare even if they never come, as in a test.
