@@ -2,7 +2,7 @@
 // worker recurses on a stack of its own, and at every heartbeat offers its oldest waiting branch
 // to idle threads. However the work is shared, a run ends as plain recursion would.
 //
-//     runner = heartbeat.Runner { threads: cores.count() }
+//     runner = heartbeat.PacedRunner { threads: cores.count() }
 //     fib = runner.run(
 //       40,
 //       n => if n < 2 { :done(n) } else { :fork(n - 1, n - 2) },
@@ -12,18 +12,27 @@
 pub module
 
 import parallel
-import ./engine/agenda { Agenda }
-import ./engine/dive
+import ./engine/agenda { Agenda, Outcome }
+import ./engine/dive { Join, Split }
 import ./engine/output { Discarded }
+import ./engine/pace { longest_beat }
 
 pub type Count = Int where it >= 1
 
+// Finds its own beat, whether calls of `split` are cheap, slow or both. It reads the monotonic
+// clock to learn when a run is worth sharing, unless `threads` is 1.
+pub data PacedRunner {
+  // How many threads may work at once. To use every core, pass `cores.count()`.
+  threads: Count,
+}
+
+// Keeps to a fixed beat, and never reads the clock.
 pub data Runner {
   // How many threads may work at once. To use every core, pass `cores.count()`.
   threads: Count,
   // How many times a worker calls `split` between heartbeats. The default suits calls that take
   // up to a microsecond or so. A run with fewer calls than this stays on one thread.
-  beat: Count = 16_384,
+  beat: Count = longest_beat,
 }
 
 // What `split` returns: `:done(result)`, or `:fork(first, second)` for two smaller problems.
@@ -75,10 +84,7 @@ pub fn Runner.collect<P: Owned, A: Accumulator, E>(
   report = @run_and_collect<P, (), A, E>(
     problem,
     start,
-    (piece, edit out) => match visit(piece, edit out) {
-      :done => :done(())
-      :fork(first, second) => :fork(first, second)
-    },
+    (piece, edit out) => as_step(visit(piece, edit out)),
     (_, _) => (),
   )
 
@@ -94,14 +100,75 @@ pub fn Runner.run_and_collect<P: Owned, R: Owned, A: Accumulator, E>(
   join: pure fn(take R, take R) -> R fails E,
 ) -> Report<R, A> fails E uses parallel.AgendaSlots {
   agenda.solve<P, R, A, E>(problem, start, @threads, @beat, split, join, (first_beat, spare) => {
-    var started = Agenda<P, R, A, E>.new(@threads)
-    started.record(first_beat)
-    parallel.work_through(
-      started,
-      at_once: @threads,
-      next: plan => plan.next_job(),
-      run: job => job.perform(@beat, spare, split, join),
-      finish: (plan, outcome) => plan.record(outcome),
-    )
+    work_through(Agenda<P, R, A, E>.new(@threads), first_beat, @beat, spare, split, join)
   })
+}
+
+// As `Runner.run`, with the same care needed over branches after a failure.
+pub fn PacedRunner.run<P: Owned, R: Owned, E>(
+  self,
+  take problem: P,
+  split: pure fn(take P) -> Step<P, R> fails E,
+  join: pure fn(take R, take R) -> R fails E,
+) -> R fails E uses parallel.AgendaSlots, Clock.monotonic {
+  report = @run_and_collect(problem, Discarded {}, (piece, _) => split(piece), join)
+  report.result
+}
+
+// As `Runner.collect`.
+pub fn PacedRunner.collect<P: Owned, A: Accumulator, E>(
+  self,
+  take problem: P,
+  take start: A,
+  visit: pure fn(take P, edit Output<A>) -> Visit<P> fails E,
+) -> A fails E uses parallel.AgendaSlots, Clock.monotonic {
+  report = @run_and_collect<P, (), A, E>(
+    problem,
+    start,
+    (piece, edit out) => as_step(visit(piece, edit out)),
+    (_, _) => (),
+  )
+
+  report.collected
+}
+
+// As `Runner.run_and_collect`.
+pub fn PacedRunner.run_and_collect<P: Owned, R: Owned, A: Accumulator, E>(
+  self,
+  take problem: P,
+  take start: A,
+  split: pure fn(take P, edit Output<A>) -> Step<P, R> fails E,
+  join: pure fn(take R, take R) -> R fails E,
+) -> Report<R, A> fails E uses parallel.AgendaSlots, Clock.monotonic {
+  agenda.solve_paced<P, R, A, E>(problem, start, @threads, split, join, (first_beat, spare) => {
+    work_through(Agenda<P, R, A, E>.new(@threads), first_beat, longest_beat, spare, split, join)
+  })
+}
+
+inline fn as_step<P: Owned>(take visit: Visit<P>) -> Step<P, ()> {
+  match take visit {
+    :done => :done(())
+    :fork(first, second) => :fork(first, second)
+  }
+}
+
+// Does the rest of a run on threads, after its first heartbeat.
+inline fn work_through<P: Owned, R: Owned, A: Accumulator, E>(
+  take fresh: Agenda<P, R, A, E>,
+  take first_beat: Outcome<P, R, A, E>,
+  beat: Int,
+  spare: A?,
+  split: Split<P, R, A, E>,
+  join: Join<R, E>,
+) -> Agenda<P, R, A, E> {
+  var started = fresh
+  started.record(first_beat)
+  threads = started.threads
+  parallel.work_through(
+    started,
+    at_once: threads,
+    next: plan => plan.next_job(),
+    run: job => job.perform(beat, spare, split, join),
+    finish: (plan, outcome) => plan.record(outcome),
+  )
 }

@@ -13,6 +13,7 @@ part books, recording, shelves
 import ./dive { Join, Split }
 import ./ledger { Ledger }
 import ./output { Accumulator }
+import ./pace
 import ./script { Machine, Task, can_fail, can_replace, verdict }
 import ./sequence { SegmentId, Sequence, first_segment }
 import ./worker { Branch, Part, Progress, Worker, may_fail_to_rejoin, may_rejoin }
@@ -123,7 +124,28 @@ pub inline fn solve<P: Owned, R: Owned, A: Accumulator, E>(
   carry_on: fn(take Outcome<P, R, A, E>, A?) -> Agenda<P, R, A, E>,
 ) -> Report<R, A> fails E {
   first = Worker<P, R, A>.new(Branch { problem, joins: 0 }, start)
-  match first.advance(beat, Int.max_value(), split, join) {
+  conclude(first.advance(beat, Int.max_value(), split, join), threads, carry_on)
+}
+
+// The same for a paced run, whose first beat may be ended by the clock.
+pub inline fn solve_paced<P: Owned, R: Owned, A: Accumulator, E>(
+  take problem: P,
+  take start: A,
+  threads: Int,
+  split: Split<P, R, A, E>,
+  join: Join<R, E>,
+  carry_on: fn(take Outcome<P, R, A, E>, A?) -> Agenda<P, R, A, E>,
+) -> Report<R, A> fails E {
+  first = Worker<P, R, A>.new(Branch { problem, joins: 0 }, start)
+  conclude(pace.first_beat(first, threads, split, join), threads, carry_on)
+}
+
+inline fn conclude<P: Owned, R: Owned, A: Accumulator, E>(
+  take first_beat: Progress<P, R, A>,
+  threads: Int,
+  carry_on: fn(take Outcome<P, R, A, E>, A?) -> Agenda<P, R, A, E>,
+) -> Report<R, A> fails E {
+  match take first_beat {
     :finished(whole) => Report.of(whole, Sharing {})
     :too_deep(_) => panic("no stack can be that deep")
     :heartbeat(worker) => {
