@@ -12,7 +12,7 @@
 pub module
 
 import parallel
-import ./engine/agenda { Agenda, Outcome }
+import ./engine/agenda { Agenda }
 import ./engine/dive { Join, Split }
 import ./engine/output { Discarded }
 import ./engine/pace { longest_beat }
@@ -100,7 +100,9 @@ pub fn Runner.run_and_collect<P: Owned, R: Owned, A: Accumulator, E>(
   join: pure fn(take R, take R) -> R fails E,
 ) -> Report<R, A> fails E uses parallel.AgendaSlots {
   agenda.solve<P, R, A, E>(problem, start, @threads, @beat, split, join, (first_beat, spare) => {
-    work_through(Agenda<P, R, A, E>.new(@threads), first_beat, @beat, spare, split, join)
+    var started = Agenda<P, R, A, E>.new(@threads)
+    started.record(first_beat)
+    work_through(started, @beat, spare, split, join)
   })
 }
 
@@ -140,8 +142,8 @@ pub fn PacedRunner.run_and_collect<P: Owned, R: Owned, A: Accumulator, E>(
   split: pure fn(take P, edit Output<A>) -> Step<P, R> fails E,
   join: pure fn(take R, take R) -> R fails E,
 ) -> Report<R, A> fails E uses parallel.AgendaSlots, Clock.monotonic {
-  agenda.solve_paced<P, R, A, E>(problem, start, @threads, split, join, (first_beat, spare) => {
-    work_through(Agenda<P, R, A, E>.new(@threads), first_beat, longest_beat, spare, split, join)
+  agenda.solve_paced<P, R, A, E>(problem, start, @threads, split, join, (started, spare) => {
+    work_through(started, longest_beat, spare, split, join)
   })
 }
 
@@ -154,21 +156,18 @@ inline fn as_step<P: Owned>(take visit: Visit<P>) -> Step<P, ()> {
 
 // Does the rest of a run on threads, after its first heartbeat.
 inline fn work_through<P: Owned, R: Owned, A: Accumulator, E>(
-  take fresh: Agenda<P, R, A, E>,
-  take first_beat: Outcome<P, R, A, E>,
-  beat: Int,
+  take started: Agenda<P, R, A, E>,
+  fixed_beat: Int,
   spare: A?,
   split: Split<P, R, A, E>,
   join: Join<R, E>,
 ) -> Agenda<P, R, A, E> {
-  var started = fresh
-  started.record(first_beat)
   threads = started.threads
   parallel.work_through(
     started,
     at_once: threads,
     next: plan => plan.next_job(),
-    run: job => job.perform(beat, spare, split, join),
+    run: job => job.perform(fixed_beat, spare, split, join),
     finish: (plan, outcome) => plan.record(outcome),
   )
 }

@@ -13,7 +13,7 @@ part books, recording, shelves
 import ./dive { Join, Split }
 import ./ledger { Ledger }
 import ./output { Accumulator }
-import ./pace
+import ./pace { Beat, Offer, Pacer }
 import ./script { Machine, Task, can_fail, can_replace, verdict }
 import ./sequence { SegmentId, Sequence, first_segment }
 import ./worker { Branch, Part, Progress, Worker, may_fail_to_rejoin, may_rejoin }
@@ -51,6 +51,8 @@ pub type Job<P: Owned, R: Owned, A: Accumulator> {
   work: Work<P, R, A>,
   // Whether its segment was ahead when the job was made.
   is_ahead: Bool = false,
+  // In a paced run, the beat that was chosen for it.
+  paced_beat: Beat? = none,
 }
 
 pub type Outcome<P: Owned, R: Owned, A: Accumulator, F: Owned> =
@@ -101,6 +103,8 @@ pub type Agenda<P: Owned, R: Owned, A: Accumulator, F: Owned> {
   // It comes after every segment that's still in `order`, so any new failure replaces it.
   failure: F?,
   sharing: Sharing,
+  // A run with a fixed beat has none.
+  pacer: Pacer?,
   // Each segment's script, including those whose jobs are running.
   ledger: ProofOnly<Ledger<P, R, A, F>>,
 }
@@ -127,17 +131,28 @@ pub inline fn solve<P: Owned, R: Owned, A: Accumulator, E>(
   conclude(first.advance(beat, Int.max_value(), split, join), threads, carry_on)
 }
 
-// The same for a paced run, whose first beat may be ended by the clock.
+// The same for a paced run, except that `carry_on` is given the agenda.
 pub inline fn solve_paced<P: Owned, R: Owned, A: Accumulator, E>(
   take problem: P,
   take start: A,
   threads: Int,
   split: Split<P, R, A, E>,
   join: Join<R, E>,
-  carry_on: fn(take Outcome<P, R, A, E>, A?) -> Agenda<P, R, A, E>,
+  carry_on: fn(take Agenda<P, R, A, E>, A?) -> Agenda<P, R, A, E>,
 ) -> Report<R, A> fails E {
+  // One thread has nothing to share, so it needs neither the clock nor a pacer.
+  began: MonotonicTime? = if threads > 1 { Clock.monotonic() } else { none }
   first = Worker<P, R, A>.new(Branch { problem, joins: 0 }, start)
-  conclude(pace.first_beat(first, threads, split, join), threads, carry_on)
+  progress = pace.first_beat(first, began, split, join)
+  conclude<P, R, A, E>(progress, threads, (first_beat, spare) => {
+    var started = Agenda<P, R, A, E>.new(threads, is_paced: began is not none)
+    if began is some(time) and pace.is_slow(time) and edit started.pacer is some(pacer) {
+      pacer.note_slowness(threads)
+    }
+
+    started.record(first_beat)
+    carry_on(started, spare)
+  })
 }
 
 inline fn conclude<P: Owned, R: Owned, A: Accumulator, E>(
@@ -157,10 +172,11 @@ inline fn conclude<P: Owned, R: Owned, A: Accumulator, E>(
   }
 }
 
-// Does one job. This is the only part of a run that threads do at the same time.
+// Does one job. This is the only part of a run that threads do at the same time. `fixed_beat` is
+// for a job that has no beat of its own.
 pub fn Job.perform<P: Owned, R: Owned, A: Accumulator, E>(
   take self,
-  beat: Int,
+  fixed_beat: Int,
   spare: A?,
   split: Split<P, R, A, E>,
   join: Join<R, E>,
@@ -171,6 +187,7 @@ pub fn Job.perform<P: Owned, R: Owned, A: Accumulator, E>(
   spec start = @script<E>()
   segment = @segment
   is_first = segment == first_segment
+  beat: Int = @paced_beat else fixed_beat
   most_depth = if @is_ahead { most_held } else { Int.max_value() }
   progress = @work.perform(is_first, beat, most_depth, spare, split, join) catch failure {
     proof script.fails_alike(failure, start, split, join)
@@ -212,7 +229,7 @@ fn Work.perform<P: Owned, R: Owned, A: Accumulator, E>(
 }
 
 // An agenda starts with one job running, which is the first beat of the first segment.
-pub fn Agenda.new(threads: Int) -> Agenda<P, R, A, F> {
+pub fn Agenda.new(threads: Int, is_paced: Bool = false) -> Agenda<P, R, A, F> {
   claim result.books().is_sound()
   claim every id: SegmentId { result.books().is_out(id) == (id == first_segment) }
   claim result.threads == threads and result.started() == 1
@@ -229,6 +246,7 @@ pub fn Agenda.new(threads: Int) -> Agenda<P, R, A, F> {
     paused: Map(),
     failure: none,
     sharing: Sharing {},
+    pacer: if is_paced { Pacer.new() } else { none },
     ledger: proof_only(Ledger {}),
   }
 }
@@ -248,7 +266,7 @@ fn Agenda.is_ahead(self, segment: SegmentId) -> Bool {
 }
 
 fn Agenda.job(self, segment: SegmentId, take work: Work<P, R, A>) -> Job<P, R, A> {
-  Job { segment, work, is_ahead: @is_ahead(segment) }
+  Job { segment, work, is_ahead: @is_ahead(segment), paced_beat: @pacer?.beat_of(segment) }
 }
 
 // Returns a job for a thread that has none. An offer moves only if there's nothing else to do, and
@@ -280,6 +298,7 @@ fn Agenda.accept_offer(edit self) -> Job<P, R, A>? {
   segment = @offers_from
   branch = @take_offer(segment)
   @sharing.moved += 1
+  if edit @pacer is some(pacer) { pacer.note_move(segment) }
   @job(segment, :start(branch))
 }
 
@@ -366,6 +385,7 @@ fn Agenda.abandon_from(edit self, first: SegmentId) {
     _ = @parked.swap_remove(segment)
     _ = @paused.swap_remove(segment)
     _ = @offers.swap_remove(segment)
+    if edit @pacer is some(pacer) { pacer.forget(segment) }
   }
 
   @ready.retain(job => @order.has(job.segment))
@@ -412,12 +432,15 @@ fn Agenda.beat(edit self, segment: SegmentId, take worker: Box<Worker<P, R, A>>)
   // Offers pile up if `threads` is more than can run. That's harmless unless they come from ahead.
   has_room = @offers.size < @most_segments() or not @is_ahead(segment)
   prove has_room == not skips
+  var offer: Offer? = none
   if has_idle_thread and has_room and worker.share_oldest() is some(branch) {
     prove identical(whole, worker.script<F>() + branch.script<R, A, F>())
     added = @cut(segment, proof_only(worker.script<F>()), proof_only(branch.script<R, A, F>()))
     @offer(added, branch)
+    offer = Offer { segment: added, is_only_one: @offers.size == 1 }
   }
 
+  if edit @pacer is some(pacer) { pacer.note_heartbeat(segment, offer) }
   @enqueue(@job(segment, :advance(worker)))
 }
 
@@ -509,6 +532,7 @@ fn Agenda.merge(edit self, earlier: SegmentId, later: SegmentId, take work: Work
   }
 
   @mend(earlier, later)
+  if edit @pacer is some(pacer) { pacer.note_merge(earlier, later) }
   @enqueue(@job(earlier, work))
 }
 

@@ -3,11 +3,19 @@
 import random
 import ./dive { Step }
 import ./output { Output }
+import ../tests/clocks { SteppingClock }
 import ../tests/samples { Fault, Sample, Shape, Solved, Span, ending }
 
 table Stretch | splits: Int {
   short       | 0
   long        | 70
+}
+
+// How a paced run's clock goes.
+table Time      | step_ms: Int | still_for: Int {
+  still         | 0            | 0
+  leaping       | 1000         | 0
+  leaping_later | 1000         | 4
 }
 
 data Schedule {
@@ -18,6 +26,8 @@ data Schedule {
   // How often in four an idle thread is too slow to ask for a job before the next one ends.
   slowness: Int where 0 <= it <= 4,
   seed: u8,
+  // With a clock, the run is paced, and has no use for `beat` or `stretch`.
+  paced: Time? = none,
 }
 
 // Runs an agenda to its end. `record` has to pass each outcome on to the agenda.
@@ -29,27 +39,47 @@ fn Schedule.play<P: Owned, R: Owned, A: Accumulator, E>(
   join: Join<R, E>,
   record: fn(edit Agenda<P, R, A, E>, take Outcome<P, R, A, E>),
 ) -> Report<R, A> fails E {
+  if @paced is some(time) {
+    return with Clock = SteppingClock { step_ms: time.step_ms, still_for: time.still_for } {
+      solve_paced<P, R, A, E>(problem, start, @threads, split, join, (started, spare) => {
+        @work_through(started, pace.longest_beat, spare, split, join, record)
+      })
+    }
+  }
+
   beat = @beat + @stretch.splits
   solve<P, R, A, E>(problem, start, @threads, beat, split, join, (first_beat, spare) => {
-    var agenda = Agenda<P, R, A, E>.new(@threads)
-    var running = List<Job<P, R, A>>(), rng = random.new(@seed)
-    record(edit agenda, first_beat)
-    loop {
-      while running.is_empty() or (running.size < @threads and rng.below(4) >= @slowness) {
-        started = agenda.next_job() else break
-        expect agenda.order.has(started.segment)  // No work starts after a failure that's known.
-        running.push(started)
-      }
-
-      if running.is_empty() {
-        expect agenda.paused.is_empty()
-        return agenda
-      }
-
-      job = running.swap_remove(rng.below(running.size))
-      record(edit agenda, job.perform(beat, spare, split, join))
-    }
+    var started = Agenda<P, R, A, E>.new(@threads)
+    record(edit started, first_beat)
+    @work_through(started, beat, spare, split, join, record)
   })
+}
+
+fn Schedule.work_through<P: Owned, R: Owned, A: Accumulator, E>(
+  self,
+  take begun: Agenda<P, R, A, E>,
+  beat: Int,
+  spare: A?,
+  split: Split<P, R, A, E>,
+  join: Join<R, E>,
+  record: fn(edit Agenda<P, R, A, E>, take Outcome<P, R, A, E>),
+) -> Agenda<P, R, A, E> {
+  var agenda = begun, running = List<Job<P, R, A>>(), rng = random.new(@seed)
+  loop {
+    while running.is_empty() or (running.size < @threads and rng.below(4) >= @slowness) {
+      started = agenda.next_job() else break
+      expect agenda.order.has(started.segment)  // No work starts after a failure that's known.
+      running.push(started)
+    }
+
+    if running.is_empty() {
+      expect agenda.paused.is_empty()
+      return agenda
+    }
+
+    job = running.swap_remove(rng.below(running.size))
+    record(edit agenda, job.perform(beat, spare, split, join))
+  }
 }
 
 fn Schedule.run<P: Owned, R: Owned, A: Accumulator, E>(
@@ -309,8 +339,12 @@ Histogram is Accumulator {
 }
 
 // Adds 0 to 999,999 to `start`, split in halves.
-fn collect_million<A: Accumulator>(take start: A, add: pure fn(edit Output<A>, Int)) -> A {
-  report = Schedule { threads: 4, beat: 1, stretch: :long, slowness: 0, seed: 0 }.run(
+fn collect_million<A: Accumulator>(
+  take start: A,
+  add: pure fn(edit Output<A>, Int),
+  paced: Time? = none,
+) -> A {
+  report = Schedule { threads: 4, beat: 1, stretch: :long, slowness: 0, seed: 0, paced }.run(
     Span { start: 0, end: 1_000_000 },
     start,
     (span, edit out) => {
@@ -612,7 +646,9 @@ fn has_work_before(agenda: NestedAgenda, segment: SegmentId) -> Bool {
 // Runs as far ahead as it can, since the job that a sequential run would do next ends only when no
 // other is running. It checks README.md's limits at every step, and the answer at the end.
 fn Schedule.expect_limits(self, tree: Nested, asks_for_more_threads: Bool) {
-  var agenda = NestedAgenda.new(if asks_for_more_threads { Int.max_value() } else { @threads })
+  threads = if asks_for_more_threads { Int.max_value() } else { @threads }
+  var agenda = NestedAgenda.new(threads, is_paced: @paced is not none)
+  if @paced is some(:leaping) and edit agenda.pacer is some(pacer) { pacer.note_slowness(threads) }
   var rng = random.new(@seed)
   root = Span { start: 0, end: nested_leaves }
   var running = [
@@ -665,6 +701,11 @@ test "running ahead keeps to its limits in any tree, and the run still ends" (
 test "running ahead keeps to its limits in chains of every kind, and in trees of them" {
   tree = Nested { outer: each(Lean.all), inner: each(Lean.all), block: each(9, 600) }
   Schedule { threads: 4, beat: 1, slowness: 0, seed: 0 }.expect_limits(tree, each(false, true))
+}
+
+test "a paced run keeps to those limits too" {
+  tree = Nested { outer: each(Lean.all), inner: each(Lean.all), block: each(9, 600) }
+  paced_schedule(:leaping).expect_limits(tree, each(false, true))
 }
 
 // `work_through` takes as many jobs as `threads` says, and queues those that it has no thread for.
@@ -785,4 +826,98 @@ test "a worker that's too deep goes on, whether the work before it ends earlier 
   // Stopping partway through a beat isn't a heartbeat.
   report = agenda.into_report()
   expect report.result == root and report.sharing.heartbeats == 1
+}
+
+fn paced_schedule(time: Time, slowness: Int = 0, seed: u8 = 0) -> Schedule {
+  Schedule { threads: 4, beat: 1, slowness, seed, paced: time }
+}
+
+fn halve(span: Span) -> Step<Span, Int> {
+  middle = (span.start + span.end) / 2
+  if middle == span.start { return :done(span.start) }
+  :fork(Span { ..span, end: middle }, Span { ..span, start: middle })
+}
+
+test "under any clock, joins are grouped as the forks were" {
+  report = paced_schedule(each(Time.all), each(0..=4), u8(each(0..10))).run(
+    Span { start: 0, end: 8 },
+    Copied {},
+    (span, _) => match halve(span) {
+      :done(n) => :done(n * n * n)
+      :fork(first, second) => :fork(first, second)
+    },
+    (a, b) => a - b,
+  )
+
+  expect report.result == -48
+}
+
+test "under any clock, my accumulator keeps its setting and what it started with" {
+  start = Best { k: 3, kept: [2_000_000] }
+  best = collect_million(start, (edit out, n) => out.add(n), each(Time.all))
+  expect best.kept == [2_000_000, 999_999, 999_998]
+}
+
+data BadLeaf { at: Int }
+
+test "under any clock, the earlier of two failures is reported" {
+  expect paced_schedule(each(Time.all), each(0..=4), u8(each(0..10))).run(
+    Span { start: 0, end: 2000 },
+    Copied {},
+    (span, _) => match halve(span) {
+      :done(n) if n is 999 | 1000 => fail BadLeaf { at: n }
+      step => step
+    },
+    (a, b) => a + b,
+  ) fails BadLeaf { at: 999 }
+}
+
+type HalvesAgenda = Agenda<Span, Int, Copied, Sprung>
+
+fn Schedule.sum_halves(
+  self,
+  leaves: Int,
+  record: fn(edit HalvesAgenda, take Outcome<Span, Int, Copied, Sprung>),
+) -> Sharing {
+  root = Span { start: 0, end: leaves }
+  report = @play(root, Copied {}, (span, _) => halve(span), (a, b) => a + b, record)
+  expect report.result == leaves * (leaves - 1) / 2
+  report.sharing
+}
+
+test "a branch that moves has a heartbeat after one call, however the run began" {
+  var moves = 0
+  _ = paced_schedule(each(Time.all), each(0, 3)).sum_halves(500_000, (edit agenda, outcome) => {
+    agenda.record(outcome)
+    var emptied = copy agenda
+    while emptied.next_job() is some(job) {
+      expect job.paced_beat is some(beat) and (beat == 1 or job.work is not :start(_))
+      moves += Int(job.work is :start(_))
+    }
+  })
+
+  expect moves > 3
+}
+
+test "a slow start doesn't keep beats short, whether or not threads come" {
+  schedule = paced_schedule(:leaping, each(0, 4))
+  sharing = schedule.sum_halves(4_000_000, (edit agenda, outcome) => agenda.record(outcome))
+
+  // The 8 million calls need 488 beats, and the slow start pays for about 2,000 more.
+  expect 488 <= sharing.heartbeats < 5000
+}
+
+test "a cheap chain doesn't go from thread to thread at every link" {
+  report = paced_schedule(each(Time.all)).run(
+    Span { start: 0, end: 900_000 },
+    Copied {},
+    (span, _) => if span.end - span.start > 3 {
+      :fork(Span { ..span, end: span.start + 3 }, Span { ..span, start: span.start + 3 })
+    } else {
+      halve(span)
+    },
+    (a, b) => a + b,
+  )
+
+  expect 0 < report.sharing.moved <= report.sharing.heartbeats < 1500
 }

@@ -1,27 +1,47 @@
 // Chooses the beats of a paced run.
+//
+// Only the caller's thread may read the clock, and not once it's inside `parallel.work_through`. So
+// later beats are chosen by counting. One that's too long leaves threads idle if its calls are
+// slow, and one that's too short wastes a microsecond if they're cheap. So beats start short and
+// grow, and a budget limits how many are short.
 
 import ./dive { Join, Split }
 import ./output { Accumulator }
+import ./sequence { SegmentId, first_segment }
 import ./worker { Progress, Worker }
 
 // In calls of `split`. It's also the default for a fixed beat.
 pub const longest_beat = 16_384
 
-// A run that's over within this time would lose more by sharing than it could gain.
-const time_alone = 100us
+pub type Beat = Int where 1 <= it <= longest_beat
 
-// Runs a worker up to its run's first heartbeat. With `threads` of 1, that's a whole longest beat.
+// A run that's over within this time would lose more by sharing than it could gain.
+const time_alone = 500us
+
+// Credit is counted in calls, and each call earns one. These are the prices of going back to a beat
+// of 1, and of growing slowly for one beat.
+const restart_price = 65_536
+const step_price = 8192
+
+// A run that the clock finds slow is given this many restarts' worth for each thread, up to a limit
+// on those, since `threads` may be far more than can really run.
+const restarts_per_thread = 64
+const most_threads = 32
+
+// In a tree that splits near the middle, each generation of offers halves the work, so few get this
+// far. A chain has one for each link, and would go from thread to thread at every call.
+const free_generations = 32
+
+pub fn is_slow(began: MonotonicTime) -> Bool { Clock.monotonic() - began > time_alone }
+
+// Runs a worker up to its run's first heartbeat. If `began` is none, it doesn't read the clock.
 pub fn first_beat<P: Owned, R: Owned, A: Accumulator, E>(
   take first: Worker<P, R, A>,
-  threads: Int,
+  began: MonotonicTime?,
   split: Split<P, R, A, E>,
   join: Join<R, E>,
 ) -> Progress<P, R, A> fails E {
-  if threads <= 1 {
-    return first.advance(longest_beat, Int.max_value(), split, join)
-  }
-
-  began = Clock.monotonic()
+  some(time) = began else return first.advance(longest_beat, Int.max_value(), split, join)
   var worker = first, calls = 0
   loop {
     look = next_look(calls)
@@ -29,9 +49,7 @@ pub fn first_beat<P: Owned, R: Owned, A: Accumulator, E>(
     calls = look
     match take progress {
       :heartbeat(paused) => {
-        if calls == longest_beat or Clock.monotonic() - began > time_alone {
-          return :heartbeat(paused)
-        }
+        if calls == longest_beat or is_slow(time) { return :heartbeat(paused) }
 
         worker = take paused.value
       }
@@ -51,4 +69,71 @@ fn next_look(calls: Int) -> Int {
   claim every n in calls + 1..=result { result <= 2 * n }
 
   min(2 * (calls + 1), longest_beat)
+}
+
+// `generation` counts the offers that led from the whole problem to this segment's branch.
+data Pace { beat: Beat = 1, generation: Int = 0 }
+
+// Keeps the next beat of each segment in a run. Whatever it chooses, the run's answer is the same.
+pub type Pacer { paces: Map<SegmentId, Pace>, credit: Int }
+
+pub fn Pacer.new() -> Pacer {
+  Pacer { paces: Map.of_pairs([(first_segment, Pace {})]), credit: 0 }
+}
+
+pub fn Pacer.beat_of(self, segment: SegmentId) -> Beat { @pace_of(segment).beat }
+
+fn Pacer.pace_of(self, segment: SegmentId) -> Pace {
+  @paces.get(segment) else panic("every segment has a pace")
+}
+
+// Slow calls earn too little to pay for their own sharing. This is a fixed sum and not a rate, so
+// it can't make cheap work after them slow.
+pub fn Pacer.note_slowness(edit self, threads: Int) {
+  @credit += restarts_per_thread * min(threads, most_threads) * restart_price
+}
+
+// An offer that this heartbeat made, and whether no other is standing.
+pub data Offer { segment: SegmentId, is_only_one: Bool }
+
+// Chooses a worker's next beat, and the one that it will have if it takes its offer back.
+pub fn Pacer.note_heartbeat(edit self, segment: SegmentId, offer: Offer?) {
+  Pace { beat, generation } = @pace_of(segment)
+  @credit += beat
+
+  // An offer means that a thread was idle, and may soon be again.
+  next = if offer is not none and @spend(restart_price) {
+    1
+  } else if beat < longest_beat and @spend(step_price) {
+    min(beat + beat / 2 + 1, longest_beat)
+  } else {
+    min(8 * beat, longest_beat)
+  }
+
+  @paces[segment] = Pace { beat: next, generation }
+  some(made) = offer else return
+
+  // If no thread comes, every offer is taken back. Restarting them all would keep beats short.
+  restarts = generation < free_generations and (made.is_only_one or beat == longest_beat)
+  @paces[made.segment] = Pace { beat: if restarts { 1 } else { next }, generation: generation + 1 }
+}
+
+// Nothing is known of a branch that moves, so it's shared from its first call, in case it's slow.
+pub fn Pacer.note_move(edit self, segment: SegmentId) {
+  generation = @pace_of(segment).generation
+  if generation <= free_generations { @paces[segment] = Pace { beat: 1, generation } }
+}
+
+// Any calls that the two segments have left to make are the later one's.
+pub fn Pacer.note_merge(edit self, earlier: SegmentId, later: SegmentId) {
+  @paces[earlier] = @pace_of(later)
+  @forget(later)
+}
+
+pub fn Pacer.forget(edit self, segment: SegmentId) { _ = @paces.swap_remove(segment) }
+
+fn Pacer.spend(edit self, price: Int) -> Bool {
+  if @credit < price { return false }
+  @credit -= price
+  true
 }
