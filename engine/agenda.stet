@@ -146,13 +146,35 @@ pub inline fn solve_paced<P: Owned, R: Owned, A: Accumulator, E>(
   progress = pace.first_beat(first, began, split, join)
   conclude<P, R, A, E>(progress, threads, (first_beat, spare) => {
     var started = Agenda<P, R, A, E>.new(threads, is_paced: began is not none)
-    if began is some(time) and pace.is_slow(time) and edit started.pacer is some(pacer) {
-      pacer.note_slowness(threads)
+    if began is some(time) {
+      started.work_alone(first_beat, time, spare, split, join)
+    } else {
+      started.record(first_beat)
     }
 
-    started.record(first_beat)
     carry_on(started, spare)
   })
+}
+
+// Records a paced run's first beat, and then does its jobs on the caller's thread until it's worth
+// sharing. Offers stand meanwhile, and may be taken back.
+fn Agenda.work_alone<P: Owned, R: Owned, A: Accumulator, F>(
+  edit self,
+  take first_beat: Outcome<P, R, A, F>,
+  began: MonotonicTime,
+  spare: A?,
+  split: Split<P, R, A, F>,
+  join: Join<R, F>,
+) {
+  var outcome = first_beat
+  loop {
+    edit pacer = @pacer else panic("a run that reads the clock is paced")
+    needs_threads = pacer.needs_threads(pace.is_slow(began), @threads)
+    @record(outcome)
+    if needs_threads { return }
+    job = @next_job() else return
+    outcome = job.perform(pace.longest_beat, spare, split, join)
+  }
 }
 
 inline fn conclude<P: Owned, R: Owned, A: Accumulator, E>(

@@ -921,3 +921,50 @@ test "a cheap chain doesn't go from thread to thread at every link" {
 
   expect 0 < report.sharing.moved <= report.sharing.heartbeats < 1500
 }
+
+// A beat that's cut short by the end of its branch isn't counted, so the run makes more than that.
+test "a cheap run needs no other thread until its whole beats come to 131,072 calls" {
+  schedule = paced_schedule(:still)
+  short = schedule.sum_halves(65_536, (edit agenda, outcome) => agenda.record(outcome))
+  expect short.heartbeats >= 7 and short.moved == 0
+  expect schedule.sum_halves(200_000, (edit agenda, outcome) => agenda.record(outcome)).moved > 0
+}
+
+// Each block is taken back in turn, and the last is one that the clock finds slow.
+test "a run that turns slow while it's alone calls in the other threads, which share what's left" {
+  blocks = each(1, 2, 6)
+  var still = SteppingClock { step_ms: 0 }
+  with Clock = edit still { _ = share_after_blocks(blocks, 1) }
+
+  // The first run's readings all came before the last branch's second call.
+  with Clock = SteppingClock { step_ms: 1000, still_for: still.readings } {
+    expect share_after_blocks(blocks, 32).moved >= 3
+  }
+}
+
+// A chain of blocks of 10,000 leaves, and then one of `last` leaves.
+fn share_after_blocks(blocks: Int, last: Int) -> Sharing {
+  report = solve_paced<Span, Int, Copied, Sprung>(
+    Span { start: 0, end: blocks * 10_000 + last },
+    Copied {},
+    4,
+    (span, _) => split_blocks(span),
+    (a, b) => a + b,
+    (started, spare) => paced_schedule(:still).work_through(
+      started,
+      pace.longest_beat,
+      spare,
+      (span, _) => split_blocks(span),
+      (a, b) => a + b,
+      (edit agenda, outcome) => agenda.record(outcome),
+    ),
+  )
+
+  report.sharing
+}
+
+fn split_blocks(span: Span) -> Step<Span, Int> {
+  middle = span.start + 10_000
+  if middle >= span.end { return halve(span) }
+  :fork(Span { ..span, end: middle }, Span { ..span, start: middle })
+}

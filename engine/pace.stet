@@ -15,8 +15,11 @@ pub const longest_beat = 16_384
 
 pub type Beat = Int where 1 <= it <= longest_beat
 
-// A run that's over within this time would lose more by sharing than it could gain.
+// Sharing by short beats costs about 100 microseconds, however little there is to share. So a run
+// stays on the caller's thread until it has taken this time, or its whole beats after the first
+// come to this many calls.
 const time_alone = 500us
+const calls_alone = 8 * longest_beat
 
 // Credit is counted in calls, and each call earns one. These are the prices of going back to a beat
 // of 1, and of growing slowly for one beat.
@@ -75,16 +78,25 @@ fn next_look(calls: Int) -> Int {
 data Pace { beat: Beat = 1, generation: Int = 0 }
 
 // Keeps the next beat of each segment in a run. Whatever it chooses, the run's answer is the same.
-pub type Pacer { paces: Map<SegmentId, Pace>, credit: Int }
-
-pub fn Pacer.new() -> Pacer {
-  Pacer { paces: Map.of_pairs([(first_segment, Pace {})]), credit: 0 }
+pub type Pacer {
+  paces: Map<SegmentId, Pace>,
+  // The calls in all the beats that it has been told of.
+  calls: Int = 0,
+  credit: Int = 0,
 }
+
+pub fn Pacer.new() -> Pacer { Pacer { paces: Map.of_pairs([(first_segment, Pace {})]) } }
 
 pub fn Pacer.beat_of(self, segment: SegmentId) -> Beat { @pace_of(segment).beat }
 
 fn Pacer.pace_of(self, segment: SegmentId) -> Pace {
   @paces.get(segment) else panic("every segment has a pace")
+}
+
+// Whether a run that's still on the caller's thread should now call in the others.
+pub fn Pacer.needs_threads(edit self, is_late: Bool, threads: Int) -> Bool {
+  if is_late { @note_slowness(threads) }
+  is_late or @calls >= calls_alone
 }
 
 // Slow calls earn too little to pay for their own sharing. This is a fixed sum and not a rate, so
@@ -99,6 +111,7 @@ pub data Offer { segment: SegmentId, is_only_one: Bool }
 // Chooses a worker's next beat, and the one that it will have if it takes its offer back.
 pub fn Pacer.note_heartbeat(edit self, segment: SegmentId, offer: Offer?) {
   Pace { beat, generation } = @pace_of(segment)
+  @calls += beat
   @credit += beat
 
   // An offer means that a thread was idle, and may soon be again.
