@@ -968,3 +968,16 @@ fn split_blocks(span: Span) -> Step<Span, Int> {
   if middle >= span.end { return halve(span) }
   :fork(Span { ..span, end: middle }, Span { ..span, start: middle })
 }
+
+test "cheap work isn't cut into tiny pieces if any number of jobs can be taken at once" {
+  var agenda = HalvesAgenda.new(Int.max_value(), is_paced: true)
+  var queue = Deque<Job<Span, Int, Copied>>()
+  root = Branch { problem: Span { start: 0, end: 500_000 }, joins: 0 }
+  queue.push_back(Job { segment: first_segment, work: :start(root) })
+  while queue.pop_front() is some(job) {
+    agenda.record(job.perform(1, Copied {}, (span, _) => halve(span), (a, b) => a + b))
+    while agenda.next_job() is some(next) { queue.push_back(next) }
+  }
+
+  expect agenda.into_report().sharing.heartbeats < 3000
+}

@@ -35,6 +35,10 @@ const most_threads = 32
 // far. A chain has one for each link, and would go from thread to thread at every call.
 const free_generations = 32
 
+// If `threads` is far more than can run, every offer moves, and free restarts would multiply. So
+// they stop while a run has more segments than this.
+const free_segments = 128
+
 pub fn is_slow(began: MonotonicTime) -> Bool { Clock.monotonic() - began > time_alone }
 
 // Runs a worker up to its run's first heartbeat. If `began` is none, it doesn't read the clock.
@@ -127,14 +131,18 @@ pub fn Pacer.note_heartbeat(edit self, segment: SegmentId, offer: Offer?) {
   some(made) = offer else return
 
   // If no thread comes, every offer is taken back. Restarting them all would keep beats short.
-  restarts = generation < free_generations and (made.is_only_one or beat == longest_beat)
+  restarts = @restarts_freely(generation + 1) and (made.is_only_one or beat == longest_beat)
   @paces[made.segment] = Pace { beat: if restarts { 1 } else { next }, generation: generation + 1 }
 }
 
 // Nothing is known of a branch that moves, so it's shared from its first call, in case it's slow.
 pub fn Pacer.note_move(edit self, segment: SegmentId) {
   generation = @pace_of(segment).generation
-  if generation <= free_generations { @paces[segment] = Pace { beat: 1, generation } }
+  if @restarts_freely(generation) { @paces[segment] = Pace { beat: 1, generation } }
+}
+
+fn Pacer.restarts_freely(self, generation: Int) -> Bool {
+  generation <= free_generations and @paces.size <= free_segments
 }
 
 // Any calls that the two segments have left to make are the later one's.
