@@ -1,8 +1,9 @@
 // Checks on four real threads that running ahead doesn't fill memory. A process's peak never falls,
 // so the cases with the lowest limit come first.
 
-import heartbeat { Accumulator, Runner }
+import heartbeat { Accumulator, PacedRunner, Runner }
 import unix
+import ../bench/either { Either }
 
 data Wrong { what: Text }
 
@@ -26,7 +27,7 @@ fn add_by_place(edit totals: [Int], more: [Int]) {
   for at, count in more { totals[at] += count }
 }
 
-fn check_large_results(leaves: Int, runner: Runner) {
+fn check_large_results(leaves: Int, runner: Either) {
   totals = runner.run(
     leaves,
     n => if n > 1 { :fork(n - 1, 1) } else { :done(List.filled(places, 1)) },
@@ -50,7 +51,7 @@ Counts is Accumulator {
   fn append(edit self, take later: Counts) { add_by_place(edit @counts, later.counts) }
 }
 
-fn check_large_accumulator(runner: Runner) {
+fn check_large_accumulator(runner: Either) {
   start = Counts { counts: List.filled(places, 0) }
   collected = runner.collect((0, 4000), start, ((first, end), edit out) => {
     if end - first > 1 { return :fork((first, end - 1), (end - 1, end)) }
@@ -65,7 +66,7 @@ fn check_large_accumulator(runner: Runner) {
 }
 
 // The number of counts is a setting, so this tries one on real threads too.
-fn check_histogram(runner: Runner) {
+fn check_histogram(runner: Either) {
   start = Counts { counts: [5, 0, 0, 0, 0, 0, 0] }
   collected = runner.collect((0, 1_000_000), start, ((first, end), edit out) => {
     middle = (first + end) / 2
@@ -85,7 +86,7 @@ type Piece = root | spread(Int, Int) | leaf | endless_tree | endless_chain | lef
 data BadLeaf {}
 
 // Counts some slow leaves and then those of `second`. Returns none if it meets leaf number `bad`.
-fn count_leaves(slow: Int, bad: Int?, second: Piece, runner: Runner) -> Int? {
+fn count_leaves(slow: Int, bad: Int?, second: Piece, runner: Either, rounds: Int = 1000) -> Int? {
   runner.run<Piece, Int, BadLeaf>(
     Piece.root,
     piece => match piece {
@@ -94,7 +95,7 @@ fn count_leaves(slow: Int, bad: Int?, second: Piece, runner: Runner) -> Int? {
         middle = (start + end) / 2
         :fork(:spread(start, middle), :spread(middle, end))
       }
-      :spread(at, _) => if at == bad { fail BadLeaf {} } else { :done(slow_one(at, 1000)) }
+      :spread(at, _) => if at == bad { fail BadLeaf {} } else { :done(slow_one(at, rounds)) }
       :leaf | :left_chain(1) => :done(1)
       :endless_tree => :fork(:endless_tree, :endless_tree)
       :endless_chain => :fork(:leaf, :endless_chain)
@@ -106,33 +107,41 @@ fn count_leaves(slow: Int, bad: Int?, second: Piece, runner: Runner) -> Int? {
   }
 }
 
-fn check_endless(leaves: Int, endless: Piece, runner: Runner) {
+fn check_endless(leaves: Int, endless: Piece, runner: Either, rounds: Int = 1000) {
   what = "{endless} after {leaves} leaves"
-  if count_leaves(leaves, leaves - 1, endless, runner) is not none { fail Wrong { what } }
+  if count_leaves(leaves, leaves - 1, endless, runner, rounds) is not none { fail Wrong { what } }
   check_peak(what, 300)
 }
 
 // This comes last, since even one thread needs a deep stack for it.
-fn check_deep_chain(runner: Runner) {
+fn check_deep_chain(runner: Either) {
   if count_leaves(500_000, none, :left_chain(5_000_000), runner) != 5_500_000 {
     fail Wrong { what: "the count of a deep chain" }
   }
 }
 
 fn main() {
-  eager = Runner { threads: 4, beat: 1 }
+  eager = Either.fixed(Runner { threads: 4, beat: 1 })
+  paced = Either.paced(PacedRunner { threads: 4 })
   check_large_results(4000, eager)
   check_large_results(16_000, eager)
   check_large_accumulator(eager)
+  check_large_results(4000, paced)
+  check_large_accumulator(paced)
 
-  runner = Runner { threads: 4 }
+  runner = Either.fixed(Runner { threads: 4 })
   check_histogram(eager)
   check_histogram(runner)
+  check_histogram(paced)
   for leaves in [500_000, 2_500_000] {
     check_endless(leaves, :endless_tree, runner)
     check_endless(leaves, :endless_chain, runner)
   }
 
-  check_endless(100_000, :endless_tree, Runner { threads: Int.max_value(), beat: 1 })
+  check_endless(2000, :endless_tree, paced, rounds: 200_000)
+  check_endless(500_000, :endless_chain, paced)
+  check_endless(100_000, :endless_tree, :fixed(Runner { threads: Int.max_value(), beat: 1 }))
+  check_endless(100_000, :endless_tree, :paced(PacedRunner { threads: Int.max_value() }))
   check_deep_chain(runner)
+  check_deep_chain(paced)
 }

@@ -1,7 +1,8 @@
 // Tests run on one thread, so this script is what tries the package on real ones.
 
 import cores
-import heartbeat { Output, Runner, Step }
+import heartbeat { Output, PacedRunner, Runner, Step }
+import ../bench/either { Either }
 
 data Span { start: Int, end: Int }
 type Shape = balanced | leaning_left | leaning_right | ragged
@@ -39,7 +40,7 @@ fn Tree.join(self, first: Span, second: Span) -> Span {
   whole
 }
 
-fn Tree.solve(self, leaves: Int, runner: Runner) -> heartbeat.Report<Span, List<Int>> {
+fn Tree.solve(self, leaves: Int, runner: Either) -> heartbeat.Report<Span, List<Int>> {
   runner.run_and_collect(
     Span { start: 0, end: leaves },
     List<Int>(),
@@ -49,7 +50,7 @@ fn Tree.solve(self, leaves: Int, runner: Runner) -> heartbeat.Report<Span, List<
 }
 
 // Returns the number of branches that moved.
-fn check_order(shape: Shape, leaves: Int, runner: Runner) -> Int {
+fn check_order(shape: Shape, leaves: Int, runner: Either) -> Int {
   report = Tree { shape, first_bad: leaves }.solve(leaves, runner)
   if report.result != Span { start: 0, end: leaves } { fail Wrong { what: "{shape} result" } }
   if report.collected != List.filled_by(leaves, i => i) { fail Wrong { what: "{shape} list" } }
@@ -58,7 +59,7 @@ fn check_order(shape: Shape, leaves: Int, runner: Runner) -> Int {
 }
 
 // Returns the number of branches that moved.
-fn check_text(shape: Shape, leaves: Int, runner: Runner) -> Int {
+fn check_text(shape: Shape, leaves: Int, runner: Either) -> Int {
   tree = Tree { shape, first_bad: leaves }
   report = runner.run_and_collect(
     Span { start: 0, end: leaves },
@@ -77,7 +78,7 @@ fn check_text(shape: Shape, leaves: Int, runner: Runner) -> Int {
   report.sharing.moved
 }
 
-fn check_failure(shape: Shape, leaves: Int, runner: Runner) {
+fn check_failure(shape: Shape, leaves: Int, runner: Either) {
   first_bad = leaves / 3
   _ = Tree { shape, first_bad }.solve(leaves, runner) catch bad {
     if bad.at != first_bad {
@@ -102,7 +103,7 @@ fn until_moved(what: Str, check: fn() -> Int fails Wrong | BadLeaf) {
 type Trap = root | countdown(Int) | endless | leaf
 
 // A sequential run fails before it comes to the branch that never ends, so this has to end too.
-fn check_endless(runner: Runner) {
+fn check_endless(runner: Either) {
   _ = runner.run(
     Trap.root,
     trap => match trap {
@@ -120,30 +121,52 @@ fn check_endless(runner: Runner) {
   fail Wrong { what: "the run before an endless branch didn't fail" }
 }
 
+fn check_paced(shape: Shape, threads: Int) {
+  runner = Either.paced(PacedRunner { threads })
+  for leaves in [1, 2, 100, 8192, 8193, 50_000, 300_000, 5_000_000] {
+    _ = check_order(shape, leaves, runner)
+    check_failure(shape, leaves, runner)
+  }
+
+  _ = check_text(shape, 1_000_000, runner)
+
+  // A chain may have nothing to share.
+  if threads > 1 and shape is :balanced | :ragged {
+    until_moved("{shape} paced", () => check_order(shape, 1_000_000, runner))
+    until_moved("{shape} paced text", () => check_text(shape, 1_000_000, runner))
+  }
+}
+
 fn main() {
   threads = cores.count()
-  for beat in [1, 101, 16_384] { check_endless(Runner { threads, beat }) }
+  for beat in [1, 101, 16_384] { check_endless(:fixed(Runner { threads, beat })) }
+  check_endless(:paced(PacedRunner { threads }))
   for shape in Shape.all {
+    check_paced(shape, threads)
     var moved = 0
     for beat in [1, 2, 7, 100] {
       for leaves in 1..3000 by 97 {
-        moved += check_order(shape, leaves, Runner { threads, beat })
-        check_failure(shape, leaves, Runner { threads, beat })
+        moved += check_order(shape, leaves, :fixed(Runner { threads, beat }))
+        check_failure(shape, leaves, :fixed(Runner { threads, beat }))
       }
     }
 
-    moved += check_order(shape, 5_000_000, Runner { threads })
-    check_failure(shape, 5_000_000, Runner { threads })
+    moved += check_order(shape, 5_000_000, :fixed(Runner { threads }))
+    check_failure(shape, 5_000_000, :fixed(Runner { threads }))
     if threads > 1 and moved == 0 { fail Wrong { what: "{shape} moved nothing" } }
     if threads > 1 {
-      until_moved("{shape} text", () => check_text(shape, 1_000_000, Runner { threads, beat: 101 }))
-      until_moved("{shape} on two threads", () => check_order(shape, 1_000_000, Runner {
+      until_moved("{shape} text", () => check_text(shape, 1_000_000, :fixed(Runner {
+        threads,
+        beat: 101,
+      })))
+
+      until_moved("{shape} on two threads", () => check_order(shape, 1_000_000, :fixed(Runner {
         threads: 2,
         beat: 101,
-      }))
+      })))
     }
 
-    if check_order(shape, 100_000, Runner { threads: 1 }) != 0 {
+    if check_order(shape, 100_000, :fixed(Runner { threads: 1 })) != 0 {
       fail Wrong { what: "{shape} moved a branch on one thread" }
     }
 

@@ -1,0 +1,42 @@
+// Lets the benchmark and the scripts write a job once, and try it on both runners.
+
+import heartbeat { Accumulator, Output, PacedRunner, Report, Runner, Step, Visit }
+
+pub type Either = fixed(Runner) | paced(PacedRunner)
+
+pub inline fn Either.run<P: Owned, R: Owned, E>(
+  self,
+  take problem: P,
+  split: pure fn(take P) -> Step<P, R> fails E,
+  join: pure fn(take R, take R) -> R fails E,
+) -> R fails E {
+  match self {
+    :fixed(runner) => runner.run(problem, split, join)
+    :paced(runner) => runner.run(problem, split, join)
+  }
+}
+
+pub inline fn Either.collect<P: Owned, A: Accumulator, E>(
+  self,
+  take problem: P,
+  take start: A,
+  visit: pure fn(take P, edit Output<A>) -> Visit<P> fails E,
+) -> A fails E {
+  match self {
+    :fixed(runner) => runner.collect(problem, start, visit)
+    :paced(runner) => runner.collect(problem, start, visit)
+  }
+}
+
+pub inline fn Either.run_and_collect<P: Owned, R: Owned, A: Accumulator, E>(
+  self,
+  take problem: P,
+  take start: A,
+  split: pure fn(take P, edit Output<A>) -> Step<P, R> fails E,
+  join: pure fn(take R, take R) -> R fails E,
+) -> Report<R, A> fails E {
+  match self {
+    :fixed(runner) => runner.run_and_collect(problem, start, split, join)
+    :paced(runner) => runner.run_and_collect(problem, start, split, join)
+  }
+}
