@@ -1,6 +1,7 @@
 // The benchmark's jobs, written as a caller would write them. Each is split down to single items.
 
-import heartbeat { Runner, Visit }
+import heartbeat { Visit }
+import ./either { Either }
 
 data Span { start: Int, end: Int }
 
@@ -11,11 +12,11 @@ fn Span.halves(self) -> (Span, Span) {
   (Span { start: @start, end: middle }, Span { start: middle, end: @end })
 }
 
-pub fn fib(n: Int, runner: Runner) -> Int {
+pub fn fib(n: Int, runner: Either) -> Int {
   runner.run(n, k => if k < 2 { :done(k) } else { :fork(k - 1, k - 2) }, (a, b) => a + b)
 }
 
-pub fn sum(numbers: [Int], runner: Runner) -> Int {
+pub fn sum(numbers: [Int], runner: Either) -> Int {
   runner.run(
     Span { start: 0, end: numbers.size },
     span => {
@@ -27,7 +28,7 @@ pub fn sum(numbers: [Int], runner: Runner) -> Int {
   )
 }
 
-pub fn filter(numbers: [Int], runner: Runner) -> List<Int> {
+pub fn filter(numbers: [Int], runner: Either) -> List<Int> {
   runner.collect(Span { start: 0, end: numbers.size }, List<Int>(), (span, edit out) => {
     if span.size() > 1 {
       (first, second) = span.halves()
@@ -39,7 +40,7 @@ pub fn filter(numbers: [Int], runner: Runner) -> List<Int> {
   })
 }
 
-pub fn rows(count: Int, runner: Runner) -> Text {
+pub fn rows(count: Int, runner: Either) -> Text {
   runner.collect(Span { start: 0, end: count }, Text(""), (span, edit out) => {
     if span.size() > 1 {
       (first, second) = span.halves()
@@ -51,7 +52,7 @@ pub fn rows(count: Int, runner: Runner) -> Text {
   })
 }
 
-pub fn sort(numbers: [Int], runner: Runner) -> List<Int> {
+pub fn sort(numbers: [Int], runner: Either) -> List<Int> {
   runner.run(
     Span { start: 0, end: numbers.size },
     span => {
@@ -94,7 +95,7 @@ pub fn Board.branch(self, columns: u64) -> Visit<Board> {
   )
 }
 
-pub fn queens(size: Int, runner: Runner) -> Int {
+pub fn queens(size: Int, runner: Either) -> Int {
   columns = (u64(1) << size) - 1
   runner.run(
     Board { untried: columns },
@@ -107,10 +108,46 @@ pub fn queens(size: Int, runner: Runner) -> Int {
 }
 
 // Counts the leaves of a tree that's one long chain, which is too deep for plain recursion.
-pub fn chain(leaves: Int, leans_left: Bool, runner: Runner) -> Int {
+pub fn chain(leaves: Int, leans_left: Bool, runner: Either) -> Int {
   runner.run(
     leaves,
     n => if n == 1 { :done(1) } else if leans_left { :fork(n - 1, 1) } else { :fork(1, n - 1) },
+    (a, b) => a + b,
+  )
+}
+
+// Takes about 1.4 ns for each round, and is always 1.
+pub fn slow_one(seed: Int, rounds: Int) -> Int {
+  var state = u64(seed) | 1
+  for _ in 0..rounds { state = (state ^ (state >> 29)) *% 0xbf58_476d_1ce4_e5b9 }
+  Int(state != 0)
+}
+
+// A leaf or a join with this many takes about 0.4 ms.
+pub const slow_rounds = 280_000
+
+// Some leaves that split in halves, and take `rounds` each.
+pub data Leaves { count: Int, rounds: Int = 0 }
+
+pub fn Leaves.halves(self) -> (Leaves, Leaves) {
+  (Leaves { ..self, count: @count / 2 }, Leaves { ..self, count: @count - @count / 2 })
+}
+
+// Counts the leaves of `first`, and then those of any `second`.
+pub fn count_leaves(first: Leaves, second: Leaves?, runner: Either) -> Int {
+  // A count of 0 stands for the pair.
+  runner.run(
+    if second is none { first } else { Leaves { count: 0 } },
+    leaves => {
+      if leaves.count == 1 { return :done(slow_one(1, leaves.rounds)) }
+      (left, right) = if leaves.count == 0 and second is some(rest) {
+        (first, rest)
+      } else {
+        leaves.halves()
+      }
+
+      :fork(left, right)
+    },
     (a, b) => a + b,
   )
 }

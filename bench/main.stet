@@ -1,12 +1,13 @@
-// Times plain recursion against this package, on one thread and on all of them.
+// Times plain recursion against this package, on one thread and on all of them, paced and not.
 //
 //     bench            every job, in every way
 //     bench JOB        one job, in every way
 //     bench JOB WAY    one job in one way, as for measuring its memory
 
 import cores
-import heartbeat { Runner }
-import ./jobs
+import heartbeat { PacedRunner, Runner }
+import ./either { Either }
+import ./jobs { Leaves, slow_rounds }
 import ./plain
 
 type Job =
@@ -16,12 +17,14 @@ type Job =
   | rows
   | sort
   | queens
+  | slow_leaves
+  | mixed
   | medium_sums
   | small_sums
   | single_sums
   | chains
 
-type Way = recursion | one_thread | all_threads
+type Way = recursion | one_thread | all_threads | paced
 
 table count_of_numbers(job: Job) -> Size {
   :sum or :filter                             => 200_000_000
@@ -30,11 +33,18 @@ table count_of_numbers(job: Job) -> Size {
   else                                        => 0
 }
 
+const slow_leaves = Leaves { count: 2000, rounds: slow_rounds }
+
 // `digest` stands for the answer, so that a large one needn't be kept while the next is made.
 data Timing { best: Duration, digest: u64 }
 
 fn Job.time(self, numbers: [Int], way: Way) -> Timing {
-  runner = Runner { threads: if way == :all_threads { cores.count() } else { 1 } }
+  runner: Either = match way {
+    :recursion | :one_thread => :fixed(Runner { threads: 1 })
+    :all_threads => :fixed(Runner { threads: cores.count() })
+    :paced => :paced(PacedRunner { threads: cores.count() })
+  }
+
   is_plain = way == :recursion
   match self {
     :fib => time_number(() => if is_plain { plain.fib(44) } else { jobs.fib(44, runner) })
@@ -46,6 +56,8 @@ fn Job.time(self, numbers: [Int], way: Way) -> Timing {
     :sort =>
       time_list(() => if is_plain { plain.sort(numbers) } else { jobs.sort(numbers, runner) })
     :queens => time_number(() => if is_plain { plain.queens(14) } else { jobs.queens(14, runner) })
+    :slow_leaves => time_leaves(slow_leaves, none, is_plain, runner)
+    :mixed => time_leaves(Leaves { count: 100_000_000 }, slow_leaves, is_plain, runner)
     :medium_sums => time_sums(numbers, 20_000, 50_000, is_plain, runner)
     :small_sums => time_sums(numbers, 5_000_000, 20, is_plain, runner)
     :single_sums => time_sums(numbers, 5_000_000, 1, is_plain, runner)
@@ -58,7 +70,7 @@ fn Job.time(self, numbers: [Int], way: Way) -> Timing {
 }
 
 // Makes `count` sums one after another, each of the `size` numbers that start one further on.
-fn time_sums(numbers: [Int], count: Int, size: Int, is_plain: Bool, runner: Runner) -> Timing {
+fn time_sums(numbers: [Int], count: Int, size: Int, is_plain: Bool, runner: Either) -> Timing {
   time_number(() => {
     var total = 0
     for start in 0..count {
@@ -67,6 +79,14 @@ fn time_sums(numbers: [Int], count: Int, size: Int, is_plain: Bool, runner: Runn
     }
 
     total
+  })
+}
+
+fn time_leaves(first: Leaves, second: Leaves?, is_plain: Bool, runner: Either) -> Timing {
+  time_number(() => if is_plain {
+    plain.count_leaves(first) + (second.map(rest => plain.count_leaves(rest)) else 0)
+  } else {
+    jobs.count_leaves(first, second, runner)
   })
 }
 

@@ -1,6 +1,6 @@
 // The benchmark's jobs by plain recursion, for their answers and their times.
 
-import ./jobs { Board, merge }
+import ./jobs { Board, Leaves, merge, slow_one }
 
 // allow(may-not-terminate): n falls with each call, and starts small.
 pub fn fib(n: Int) -> Int {
@@ -65,4 +65,11 @@ fn count_boards(board: Board, columns: u64) -> Int {
     :done => Int(board.taken == columns)
     :fork(first, second) => count_boards(first, columns) + count_boards(second, columns)
   }
+}
+
+// allow(may-not-terminate): each call halves the count.
+pub fn count_leaves(leaves: Leaves) -> Int {
+  if leaves.count == 1 { return slow_one(1, leaves.rounds) }
+  (first, second) = leaves.halves()
+  count_leaves(first) + count_leaves(second)
 }

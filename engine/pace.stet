@@ -49,25 +49,21 @@ pub fn first_beat<P: Owned, R: Owned, A: Accumulator, E>(
   join: Join<R, E>,
 ) -> Progress<P, R, A> fails E {
   some(time) = began else return first.advance(longest_beat, Int.max_value(), split, join)
-  var worker = first, calls = 0
-  loop {
-    look = next_look(calls)
-    progress = worker.advance(look - calls, Int.max_value(), split, join)
-    calls = look
-    match take progress {
-      :heartbeat(paused) => {
-        if calls == longest_beat or is_slow(time) { return :heartbeat(paused) }
+  var beat = next_look(0)
+  first.advance_and_extend(beat, Int.max_value(), split, join, calls_left => {
+    calls = beat - calls_left
 
-        worker = take paused.value
-      }
-      :too_deep(paused) => return :too_deep(paused)
-      :finished(whole) => return :finished(whole)
-    }
-  }
+    // Once looks are far enough apart, each comes a little early, so that the dives never stop.
+    is_due = calls_left == 0 or calls >= 2 * dive.most_splits
+    if not is_due or beat == longest_beat or is_slow(time) { return 0 }
+    more = next_look(calls) - beat
+    beat += more
+    more
+  })
 }
 
-// How many calls a run will have made at its next look at the clock, if it has just looked after
-// `calls`. A look costs as much as a hundred cheap calls, so they're as far apart as they may be.
+// How many calls a run may make before its next look at the clock, if it has just looked after
+// `calls`. A look costs as much as fifty cheap calls, so they're as far apart as they may be.
 fn next_look(calls: Int) -> Int {
   require 0 <= calls < longest_beat
 

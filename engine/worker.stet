@@ -136,14 +136,27 @@ pub fn Worker.share_oldest(edit self) -> Branch<P>? {
   @waiting.take_oldest()
 }
 
-// Calls `split` up to `beat` times, and makes the joins that fall due. This is the hot loop, so
-// the worker is taken apart into locals, which can stay in registers.
+// Calls `split` up to `beat` times, and makes the joins that fall due.
 pub fn Worker.advance<P: Owned, R: Owned, A: Accumulator, E>(
   take self,
   beat: Int,
   most_depth: Int,
   split: Split<P, R, A, E>,
   join: Join<R, E>,
+) -> Progress<P, R, A> fails E {
+  @advance_and_extend(beat, most_depth, split, join, _ => 0)
+}
+
+// The same, but whenever the beat has too few calls left for a dive, `extend` is told how many, and
+// says how many to add. This is the hot loop, so the worker is taken apart into locals, which can
+// stay in registers.
+pub fn Worker.advance_and_extend<P: Owned, R: Owned, A: Accumulator, E>(
+  take self,
+  beat: Int,
+  most_depth: Int,
+  split: Split<P, R, A, E>,
+  join: Join<R, E>,
+  extend: fn(Int) -> Size,
 ) -> Progress<P, R, A> fails E {
   spec start = (old self).script<E>()
 
@@ -170,6 +183,12 @@ pub fn Worker.advance<P: Owned, R: Owned, A: Accumulator, E>(
       next_check >= 0
         and results.size + waiting.items().size + dive.levels + (splits_left - next_check - 1)
           <= most_depth
+    }
+
+    if splits_left < dive.most_splits {
+      more = extend(splits_left)
+      splits_left += more
+      next_check += more
     }
 
     // Each call of `split` goes at most one level deeper, so the depth seldom has to be looked at.

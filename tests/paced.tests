@@ -2,7 +2,7 @@
 
 import heartbeat { Accumulator, PacedRunner, Runner, Sharing }
 import ./clocks { SteppingClock }
-import ./samples { Sample, Span, ending }
+import ./samples { Sample, Shape, Span, ending }
 
 type Few = Int where 1 <= it <= 9
 
@@ -52,26 +52,46 @@ test "a run that's over within 20 microseconds has no heartbeat" {
 
 data Stopped {}
 
-// How often a run reads the clock before its call number `call` ends.
-fn readings_before(call: Int) -> Int {
-  var still = SteppingClock { step_ms: 0 }
-  with Clock = edit still {
-    expect runner.run<Int, (), Stopped>(
-      1,
-      n => if n == call { fail Stopped {} } else { :fork(n + 1, 0) },
-      (_, _) => (),
-    ) fails Stopped {}
-  }
+// Counts a run's heartbeats, or fails at its call number `stop`. A problem is the number of its own
+// call, and how many leaves it has.
+fn heartbeats_in(shape: Shape, leaves: Int, stop: Int?) -> Int fails Stopped {
+  report = runner.run_and_collect(
+    (1, leaves),
+    Text(""),
+    ((call, size), _) => {
+      if call == stop { fail Stopped {} }
+      if size == 1 { return :done(()) }
+      first = match shape {
+        :balanced => size / 2
+        :leaning_left => size - 1
+        :leaning_right => 1
+        :ragged => 1 + call * 7919 % (size - 1)
+      }
 
-  still.readings
+      :fork((call + 1, first), (call + 2 * first, size - first))
+    },
+    (_, _) => (),
+  )
+
+  report.sharing.heartbeats
 }
 
 test "if call n ends after a millisecond, there's a heartbeat by the end of call 2n" {
-  for n in List.filled_by(300, i => i + 1) + [510, 511, 1023, 2047, 4095, 8190, 8191, 16_383] {
-    with Clock = SteppingClock { step_ms: 1, still_for: readings_before(n) } {
-      expect share(runner, n + 1, Text("")).heartbeats >= 1
+  shape = each(Shape.all)
+  for n in List.filled_by(700, i => i + 1) + [1023, 2047, 4095, 7777, 8190, 8191, 16_383] {
+    // It finds how often the clock is read before then, and has it move on just after that.
+    var still = SteppingClock { step_ms: 0 }
+    with Clock = edit still { expect heartbeats_in(shape, n + 1, n) fails Stopped {} }
+    with Clock = SteppingClock { step_ms: 1, still_for: still.readings } {
+      expect heartbeats_in(shape, n + 1, none) >= 1
     }
   }
+}
+
+test "the first beat has 16,384 calls at most, in trees of every shape"
+    with Clock = SteppingClock { step_ms: 0 } {
+  shape = each(Shape.all)
+  expect heartbeats_in(shape, 8192, none) == 0 and heartbeats_in(shape, 8193, none) == 1
 }
 
 test "on one thread it has the default beat, and never reads the clock"

@@ -1,0 +1,107 @@
+// Checks how quick a paced run is. It needs four cores to itself, so the gate doesn't run it.
+//
+//     stet build slow/times.stet -o tmp/times && tmp/times
+
+import heartbeat { PacedRunner, Runner, Step }
+import ../bench/either { Either }
+import ../bench/jobs { Leaves, count_leaves, slow_one, slow_rounds }
+
+data Wrong { what: Text }
+
+const paced = Either.paced(PacedRunner { threads: 4 })
+const alone = Either.paced(PacedRunner { threads: 1 })
+const fixed = Either.fixed(Runner { threads: 4 })
+
+// The best of a few tries on the paced runner and on `other`, taken in turn.
+fn best_times(what: Str, other: Either, is_right: fn(Either) -> Bool) -> [Duration; 2] {
+  var best = [24h, 24h]
+  for _ in 0..5 {
+    for at, runner in [paced, other] {
+      began = Clock.monotonic()
+      if not is_right(runner) { fail Wrong { what: "the answer to {what}" } }
+      best[at] = min(best[at], Clock.monotonic() - began)
+    }
+  }
+
+  Console.print("{what}: {best[0].ms()} ms against {best[1].ms()} ms")
+  best
+}
+
+fn check(what: Str, most_percent: Int, other: Either, is_right: fn(Either) -> Bool) {
+  best = best_times(what, other, is_right)
+  if best[0] * 100 >= best[1] * most_percent { fail Wrong { what: "the time for {what}" } }
+}
+
+// Each leaf gives its number.
+inline fn halve(span: (Int, Int), rounds: Int) -> Step<(Int, Int), Int> {
+  (start, end) = span
+  middle = (start + end) / 2
+  if middle > start { return :fork((start, middle), (middle, end)) }
+  :done(start * slow_one(start, rounds))
+}
+
+fn add_numbers(count: Int, rounds: Int, runner: Either) -> Int {
+  runner.run((0, count), span => halve(span, rounds), (a, b) => a + b)
+}
+
+fn list_numbers(count: Int, runner: Either) -> List<Int> {
+  runner.collect((0, count), List<Int>(), (span, edit out) => match halve(span, slow_rounds) {
+    :fork(first, second) => :fork(first, second)
+    :done(number) => {
+      out.add(number)
+      :done
+    }
+  })
+}
+
+fn join_slowly(count: Int, runner: Either) -> Int {
+  runner.run(
+    count,
+    n => if n == 1 { :done(1) } else { :fork(n / 2, n - n / 2) },
+    (a, b) => a + b * slow_one(a, slow_rounds),
+  )
+}
+
+// These are as cheap as leaves can be, so that what pacing adds is at its largest.
+fn count_often(times: Int, count: Int, runner: Either) -> Bool {
+  var total = 0
+  for _ in 0..times {
+    total += runner.run(
+      count,
+      n => if n == 1 { :done(1) } else { :fork(n / 2, n - n / 2) },
+      (a, b) => a + b,
+    )
+  }
+
+  total == times * count
+}
+
+fn check_pair(what: Str, most_percent: Int, other: Either, first: Leaves, second: Leaves) {
+  check(what, most_percent, other, runner => {
+    count_leaves(first, second, runner) == first.count + second.count
+  })
+}
+
+fn main() {
+  check("slow leaves", 40, alone, runner => add_numbers(2000, slow_rounds, runner) == 1_999_000)
+  check("a list", 40, alone, runner => list_numbers(2000, runner) == List.filled_by(2000, i => i))
+  check("32 slower leaves", 50, alone, runner => add_numbers(32, 75 * slow_rounds, runner) == 496)
+  check("slow joins", 40, alone, runner => join_slowly(2000, runner) == 2000)
+
+  (slow, cheap) = (Leaves { count: 2000, rounds: slow_rounds }, Leaves { count: 100_000_000 })
+  check("cheap leaves", 133, fixed, runner => count_often(1, cheap.count, runner))
+  check_pair("a slow start", 133, fixed, Leaves { count: 1, rounds: 25 * slow_rounds }, cheap)
+  check_pair("slow and then cheap", 50, alone, slow, cheap)
+  check_pair("cheap and then slow", 50, alone, cheap, slow)
+  check_pair("a few cheap and then slow", 50, alone, Leaves { count: 10_000 }, slow)
+  check("medium runs", 150, alone, runner => count_often(2000, 50_000, runner))
+
+  if best_times("small runs", fixed, runner => count_often(1_000_000, 20, runner))[0] >= 1s {
+    fail Wrong { what: "the time for small runs" }
+  }
+
+  // These are the longest that have no heartbeat, and so look at the clock most often.
+  runs = 20_000
+  best = best_times("runs of 8,192 leaves", fixed, runner => count_often(runs, 8192, runner))
+  if best[0] - best[1] >= runs * 1us { fail Wrong { what: "the cost of looking at the clock" } }
+}
