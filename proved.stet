@@ -4,6 +4,7 @@
 import ./engine/agenda { Agenda, Books, Job, Report }
 import ./engine/dive { Join, Split, Step }
 import ./engine/output { Accumulator, Discarded, Output }
+import ./engine/pace { longest_beat }
 import ./engine/recursion { joined, plain, turn }
 import ./engine/script { Machine, Task, verdict }
 import ./engine/sequence { SegmentId }
@@ -40,6 +41,33 @@ pub fn run_in_any_order<P: Owned, R: Owned, A: Accumulator, E>(
   })
 }
 
+// The same for `PacedRunner.run_and_collect`. It reads the real Clock, of which the prover assumes
+// nothing, so this holds whether that stands still, crawls or leaps.
+pub fn run_paced_in_any_order<P: Owned, R: Owned, A: Accumulator, E>(
+  take problem: P,
+  take start: A,
+  threads: Int,
+  choices: [Int],
+  split: Split<P, R, A, E>,
+  join: Join<R, E>,
+) -> Report<R, A> fails E {
+  spec expected = plain(old problem, split, join).after((old start).proof_units())
+
+  require threads >= 1
+  claim if succeeds {
+    expected.allows(:gave(result.result, result.collected.proof_units()))
+  }
+
+  claim if fails failure { expected.allows(:failed(failure)) }
+
+  spec whole = [Task<P, R, A, E>.holds([], start.proof_units()), :solve(problem, 0)]
+  proof whole_is_plain(problem, start.proof_units(), split, join)
+  agenda.solve_paced<P, R, A, E>(problem, start, threads, split, join, (started, spare) => {
+    prove verdict(whole, split, join).allows(verdict(started.script(), split, join))
+    work_through(started, longest_beat, spare, choices, split, join)
+  })
+}
+
 fn work_through<P: Owned, R: Owned, A: Accumulator, E>(
   take started: Agenda<P, R, A, E>,
   beat: Int,
@@ -52,7 +80,7 @@ fn work_through<P: Owned, R: Owned, A: Accumulator, E>(
 
   proved require started.books().is_sound(), started.running == 0
   proved require every id: SegmentId { not started.books().is_out(id) }
-  proved require started.started() <= 1
+  proved require started.started() <= max(1, 16 * min(started.threads, 256))
   claim result.report() is :unknown or expected.allows(result.report())
 
   // Holding back never leaves a run stuck, with work left to do but no job to do it.

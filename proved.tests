@@ -1,3 +1,4 @@
+import ./tests/clocks { SteppingClock }
 import ./tests/samples { Sample, Span, ending }
 
 type Choice = Int where -2 <= it <= 3
@@ -35,4 +36,39 @@ test "the run that's proved ends" (sample: Sample, choices: List<Choice>, thread
 test "the run that's proved can move branches" {
   sample = Sample { forks: 100, shape: :balanced, seed: 0, faults: 0 }
   expect sample.run_in_order_of([-1, -1, 1, -1, -1, 0], 4, 3) > 0
+}
+
+// The clock leaps after its first reading.
+fn Sample.run_paced_in_order_of(self, choices: [Int], threads: Int) -> Int {
+  var moved = 0
+  got = with Clock = SteppingClock { step_ms: 1000 } {
+    ending(() => {
+      report = run_paced_in_any_order(
+        @root(),
+        List<Span>(),
+        threads,
+        choices,
+        (span, edit out) => {
+          out.add(span)
+          @split(span)
+        },
+        (first, second) => @join(first, second),
+      )
+
+      moved = report.sharing.moved
+      (report.result, report.collected)
+    })
+  }
+
+  expect got == @expected()
+  moved
+}
+
+test "the paced run that's proved ends" (sample: Sample, choices: List<Choice>, threads: Few) {
+  _ = sample.run_paced_in_order_of(choices.map(choice => Int(choice)), threads)
+}
+
+test "the paced run that's proved can move branches" {
+  sample = Sample { forks: 100, shape: :balanced, seed: 0, faults: 0 }
+  expect sample.run_paced_in_order_of([-1, -1, 1, -1, -1, 0], 4) > 0
 }

@@ -166,14 +166,31 @@ fn Agenda.work_alone<P: Owned, R: Owned, A: Accumulator, F>(
   split: Split<P, R, A, F>,
   join: Join<R, F>,
 ) {
+  spec expected = verdict((old self).script_with(old first_beat), split, join)
+
+  proved require @books().is_sound(), @running == 1, @started() == 1
+  proved require every id: SegmentId { @books().is_out(id) == (id == first_beat.id()) }
+
+  // Wherever the clock stops it, it leaves the rest of the same run, with no job under way.
+  claim expected.allows(verdict(@script(), split, join))
+  claim @books().is_sound() and @running == 0
+  claim every id: SegmentId { not @books().is_out(id) }
+  claim @threads == old @threads and @started() <= 16
+
   var outcome = first_beat
   loop {
+    invariant @books().is_sound() and @running == 1
+    invariant every id: SegmentId { @books().is_out(id) == (id == outcome.id()) }
+    invariant @threads == old @threads and @started() <= 16
+    invariant expected.allows(verdict(@script_with(outcome), split, join))
+
     edit pacer = @pacer else panic("a run that reads the clock is paced")
     needs_threads = pacer.needs_threads(pace.is_slow(began), @threads)
     @record(outcome)
     if needs_threads { return }
     job = @next_job() else return
     outcome = job.perform(pace.longest_beat, spare, split, join)
+    proof recording_keeps_verdict(self, outcome, split, join)
   }
 }
 
@@ -547,7 +564,14 @@ fn Agenda.merge(edit self, earlier: SegmentId, later: SegmentId, take work: Work
   spec whole = was.ledger.script_of(earlier) + was.ledger.script_of(later)
   spec are_out = was.is_sound() and was.is_out(earlier) and was.is_out(later)
 
-  claim identical(self, Agenda { ..old self, order: @order, ledger: @ledger, ready: @ready })
+  claim identical(self, Agenda {
+    ..old self,
+    order: @order,
+    ledger: @ledger,
+    ready: @ready,
+    pacer: @pacer,
+  })
+
   claim @ready.size == was.ready.size + 1
   claim if are_out and was.order.next(earlier) == later and identical(work.script<F>(), whole) {
     @books().has_merged(was, earlier, later) and identical(@script(), (old self).script())

@@ -7,6 +7,7 @@
 
 import ./dive { Join, Split }
 import ./output { Accumulator }
+import ./script { can_fail, can_replace }
 import ./sequence { SegmentId, first_segment }
 import ./worker { Progress, Worker }
 
@@ -48,9 +49,17 @@ pub fn first_beat<P: Owned, R: Owned, A: Accumulator, E>(
   split: Split<P, R, A, E>,
   join: Join<R, E>,
 ) -> Progress<P, R, A> fails E {
+  spec start = (old first).script<E>()
+
+  // Whatever the clock says, it does just what a sequential run would have done.
+  claim if succeeds { can_replace(result.script<E>(), start, split, join) }
+  claim if fails failure { can_fail(failure, start, split, join) }
+
   some(time) = began else return first.advance(longest_beat, Int.max_value(), split, join)
   var beat = next_look(0)
   first.advance_and_extend(beat, Int.max_value(), split, join, calls_left => {
+    invariant 1 <= beat <= 16_384
+
     calls = beat - calls_left
 
     // Once looks are far enough apart, each comes a little early, so that the dives never stop.
