@@ -127,7 +127,7 @@ pub fn Pacer.note_heartbeat(edit self, segment: SegmentId, offer: Offer?) {
   next = if offer is not none and @spend(restart_price) {
     1
   } else if beat < longest_beat and @spend(step_price) {
-    min(beat + beat / 2 + 1, longest_beat)
+    min(beat + beat / 8 + 1, longest_beat)
   } else {
     min(8 * beat, longest_beat)
   }

@@ -11,13 +11,13 @@ fn Pacer.ramp(edit self) -> List<Int> {
   beats
 }
 
-test "beats grow eightfold with no credit, and by half with it" {
+test "beats grow eightfold with no credit, and by an eighth with it" {
   var pacer = Pacer.new()
   expect pacer.ramp() == [1, 8, 64, 512, 4096, 16_384]
 
   pacer = Pacer.new()
   pacer.note_slowness(4)
-  expect pacer.ramp()[..7] == [1, 2, 4, 7, 11, 17, 26]
+  expect pacer.ramp()[..13] == [1, 2, 3, 4, 5, 6, 7, 8, 10, 12, 14, 16, 19]
 }
 
 test "a worker that makes an offer restarts, once cheap work has paid for that" {
