@@ -1,7 +1,8 @@
 # Notes
 
 ## Open questions
-None.
+- **Should a slow branch that moves be shared even far along a cheap chain?** Threads can't read the clock, so it looks just like the chain's next link. Starting every link at a beat of 1 would move a cheap chain from thread to thread at each call. So here that's done for the first 32 links, and after that only as cheap work pays for it, since a chain may gain nothing. README.md has the rule.
+- **May the clock also decide when the other threads are called in?** Here a paced run keeps to the caller's thread, heartbeats and all, for 500 microseconds or a count of calls. Without that, runs of 50,000 cheap leaves took twice as long as on one thread. I read rule 10 as being about the answer, which this never changes.
 
 ## Rules that must always hold
 1. I get the result that a sequential run would give, however the work was shared.
@@ -22,10 +23,10 @@ Rules 1 to 9 hold for both runners. A panic isn't a failure. Rules 3 and 6 are f
 ## Other rules
 - `beat` counts calls of `split`, which is SPEC.md's "fixed amount of work". Only a `Runner` has a fixed one.
 - A paced run that has taken a millisecond by the end of its nth call, joins included, has its first heartbeat by the end of call 2n, unless it ends by then.
-- The way that a paced run begins doesn't fix its pace. A slow start doesn't make cheap work slow, and a slow branch that moves is itself shared.
+- The way that a paced run begins doesn't fix its pace. A slow start doesn't make cheap work slow, and a slow branch that moves is itself shared, within the limits in README.md.
 - Looking at the clock isn't a heartbeat, and isn't counted as one.
 - A `Runner` never reads the clock. Nor does a paced run with `threads: 1`, which is just like a `Runner`'s at the default beat.
-- A heartbeat with no branch waiting isn't saved for later. So a chain of leaves that leans right shares nothing if the beat is even.
+- A heartbeat with no branch waiting isn't saved for later. So a chain of leaves that leans right shares nothing if a fixed beat is even.
 - Users may be made to add the package as `trusted`.
 - For the spare accumulator, "one thread" means `threads: 1`. A run that asks for more makes its spare even if they never come, as in a test.
 - A run that fails returns no accumulator, not even the part that came before the failure.

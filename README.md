@@ -1,16 +1,16 @@
 # heartbeat
 
-Fork-join for Stet, with no grain size to guess. Say how a problem splits, right down to single items if you like, and how two results join. Each worker recurses on a stack of its own, and at every heartbeat offers its oldest waiting branch to idle threads. However the work is shared, you get the result, the list or text, and the error that plain recursion would give.
+Fork-join for Stet, with no grain size to guess. Say how a problem splits, right down to single items if you like, and how two results join. Each worker recurses on a stack of its own, and at every heartbeat offers its oldest waiting branch to idle threads. A `PacedRunner` finds its own beat, whether your leaves are cheap, slow or both. However the work is shared, you get the result, the list or text, and the error that plain recursion would give.
 
 ## Using it
-In your project, run `stet add PATH/TO/THIS/FOLDER you/heartbeat`. Then, in package.stet, put the word `trusted` at the end of the package's line. That's because its threads come from `parallel.work_through`, which no narrower grant covers. The `uses` lists in heartbeat.stet show that it reaches nothing else.
+In your project, run `stet add PATH/TO/THIS/FOLDER you/heartbeat`. Then, in package.stet, put the word `trusted` at the end of the package's line. That's because its threads come from `parallel.work_through`, which no narrower grant covers. The `uses` lists in heartbeat.stet show that it reaches nothing else, except that a paced run reads the monotonic clock.
 
 ```stet
 import cores
-import you/heartbeat { Runner }
+import you/heartbeat { PacedRunner }
 
 fn main() {
-  runner = Runner { threads: cores.count() }
+  runner = PacedRunner { threads: cores.count() }
 
   fib = runner.run(
     35,
@@ -35,21 +35,41 @@ fn main() {
 | `collect(problem, start, visit)` | `start`, with all that `visit` added. It's a List, a Text or an `Accumulator` of your own. |
 | `run_and_collect(problem, start, split, join)` | Both, and how many heartbeats, offers and moves there were. |
 
-demo/main.stet has a search, a text and a failure.
+A `Runner`, which has [a fixed beat](#when-a-fixed-beat-is-better), has the same three calls. demo/main.stet uses one for a search, a text and a failure.
 
 - **Joins are grouped exactly as the forks were.** So a merge sort keeps its cost, and even a sum of floats is the same on every run.
 - **`split` and `join` are pure, and may fail.** They can read whatever they capture. A problem can't borrow, so let it hold indexes, an owned subtree or a `Frozen`.
-- **A heartbeat comes every 16,384 calls of `split`.** If one call takes more than a microsecond or so, ask for a shorter beat, down to `Runner { threads, beat: 1 }`.
 - **Split near the middle.** A tree that's one long chain works at any depth, but gains little or nothing from threads. It soon meets the limits on running ahead, which are below.
 - **Branches after a failure may be started,** and run until the first heartbeat after it's met. So don't rely on a failure to guard later branches. If a single call of your code there panics, fills memory or never returns, so does your program. One that forks forever is just paused.
 - **A run stays on one thread** in a test, in a server's request, on a page and in a library for another language.
+
+### How a paced run chooses its beats
+A *call* is one call of `split`, and a beat has from 1 to 16,384 of them. With `threads: 1`, every beat has 16,384, and the clock is never read. Otherwise:
+
+1. **The first heartbeat** comes after 16,384 calls, or sooner if a look at the clock shows that the run has taken over 500 µs. It looks after calls 2, 6, 14 and so on. So if call n ends after that time, joins included, the heartbeat comes by the end of call 2n.
+2. **The run stays on your thread** until it has taken 500 µs, or the beats that it has completed since the first come to 131,072 calls. Meanwhile it looks at the clock between beats, and its offers stand until they're taken back. Then it calls in the other threads, which can't read the clock, and it doesn't look again.
+3. **A branch that moves starts with a beat of 1.** So does one that's taken back, if it was the only offer when it was made, or was made after a beat of 16,384. That holds for branches up to 32 offers away from the whole problem, while the run has at most 128 stretches and offers. Any other starts with the next beat of the worker that offered it.
+4. **Each beat is eight times the last,** counting the run's first as 1, unless the run has the credit for a shorter one. For 65,536, a worker that has just made an offer goes back to 1. Failing that, for 8,192, the beat grows by only an eighth and one call.
+5. **Each call in those beats earns 1 credit.** If it was the time that called in the threads, the run also gets enough to go back to 1 another 64 times for each thread, up to 32 threads.
+
+These are its limits:
+- **Slow calls that turn up in the middle of a long cheap stretch may go unshared until that beat ends,** which can be 16,384 calls later.
+- **A chain may gain nothing from threads.** Nor may a slow branch that's more than 32 links along a cheap one. A cheap chain that leans right can take over half as long again as on one thread.
+
+### When a fixed beat is better
+`Runner { threads }` has a heartbeat every 16,384 calls, or you can give it a `beat`, down to 1. Choose it if:
+- **You make very many runs of cheap calls, each under a millisecond.** A paced run spends 50 to 300 ns on the clock, and then up to half as long again as one thread would. A fixed beat gains from threads after about 50,000 leaves, and a paced one after about 300,000.
+- **Your code mustn't read the clock,** or you want heartbeats at exact counts.
+- **You know that you'll meet one of those limits,** as with a long chain of slow leaves, which needs `beat: 1`.
+
+The default suits calls of up to a microsecond or so.
 
 ### An accumulator of your own
 It has `empty`, `add` and `append`. This one keeps the largest `k` numbers, and `k` is a setting that's chosen at run time.
 
 ```stet
 import cores
-import you/heartbeat { Accumulator, Runner }
+import you/heartbeat { Accumulator, PacedRunner }
 
 data Best { k: Size, kept: List<Int> = [] }
 
@@ -71,7 +91,7 @@ Best is Accumulator {
 }
 
 fn main() {
-  runner = Runner { threads: cores.count() }
+  runner = PacedRunner { threads: cores.count() }
   best = runner.collect((0, 1_000_000), Best { k: 3 }, ((start, end), edit out) => {
     middle = (start + end) / 2
     if end - start > 1 { return :fork((start, middle), (middle, end)) }
@@ -103,32 +123,36 @@ So on four threads, a chain that leans left, as with `:fork(rest, last)`, keeps 
 - **The limits count values, and not their bytes.** A branch that's ahead keeps all that it adds to a list, even if an earlier one then fails.
 
 ## Speed
-A fork that isn't shared costs about what recursion does, and at most 1 or 2 ns more. A run that ends before its first heartbeat never touches a thread, and takes about 10 ns to set up. These are the best times from bench/main.stet on four cores, with every problem split down to single items. To run it, use `stet build bench/main.stet -o tmp/bench && tmp/bench`.
+A fork that isn't shared costs about what recursion does, and at most 1 or 2 ns more. A run that ends before its first heartbeat never touches a thread, and takes about 10 ns to set up, apart from any looks at the clock. These are the best times from bench/main.stet on four cores, with every problem split down to single items. The fixed beat is the default, and a slow leaf takes 0.4 ms. To run it, use `stet build bench/main.stet -o tmp/bench && tmp/bench`.
 
-| Problem | Plain recursion | 1 thread | 4 threads |
-|-|-:|-:|-:|
-| fib(44) | 1,984 ms | 1,257 ms | 379 ms |
-| Sum of 200 million numbers | 349 ms | 363 ms | 106 ms |
-| Filter of 200 million numbers | 611 ms | 563 ms | 171 ms |
-| Text of 40 million rows | 290 ms | 536 ms | 216 ms |
-| Merge sort of 20 million numbers | 1,426 ms | 1,460 ms | 488 ms |
-| Count of the ways to place 14 queens | 188 ms | 227 ms | 76 ms |
-| 20,000 sums of 50,000 numbers | 1,193 ms | 1,593 ms | 1,168 ms |
-| 5 million sums of 20 numbers | 131 ms | 153 ms | 151 ms |
+| Problem | Plain recursion | 1 thread | 4 threads, paced | 4 threads, fixed |
+|-|-:|-:|-:|-:|
+| fib(44) | 1,717 ms | 1,024 ms | 322 ms | 316 ms |
+| Sum of 200 million numbers | 292 ms | 276 ms | 82 ms | 78 ms |
+| Filter of 200 million numbers | 447 ms | 438 ms | 135 ms | 137 ms |
+| Text of 40 million rows | 281 ms | 489 ms | 157 ms | 166 ms |
+| Merge sort of 20 million numbers | 1,351 ms | 1,348 ms | 462 ms | 434 ms |
+| Count of the ways to place 14 queens | 201 ms | 226 ms | 65 ms | 68 ms |
+| 2,000 slow leaves | 807 ms | 803 ms | 201 ms | 788 ms |
+| 100 million cheap leaves, and then 2,000 slow ones | 983 ms | 990 ms | 269 ms | 793 ms |
+| 20,000 sums of 50,000 numbers | 1,290 ms | 1,262 ms | 1,632 ms | 1,063 ms |
+| 5 million sums of 20 numbers | 143 ms | 124 ms | 821 ms | 121 ms |
 
 - **The text is slower** because `out.add("row {n}")` builds each row before it adds it, where a plain Text appends the parts directly.
-- **A run of only a few beats gains little from threads,** since it shares one branch at each. For the sums of 50,000 numbers, a beat of 8,192 is about a fifth faster.
-- **Each call in your program adds 10 to 30 KB of machine code,** or more if the compiler inlines a large `split` or `join`.
+- **A run of only a few beats gains little from threads,** since it shares one branch at each. For the sums of 50,000 numbers, a fixed beat of 8,192 is about a fifth faster.
+- **Each call in your program adds 10 to 30 KB of machine code,** or more if the compiler inlines a large `split` or `join`. A paced call has a second copy of the hot loop, for its first beat.
 - **On several threads, a list or a text needs room for its largest moved piece twice.** The 490 MB text above peaks at about 640 MB.
 
 ## What's proved
-**A run ends as plain recursion would.** In whatever order its jobs start and end, and for any `split`, `join`, beat and number of threads:
+All of this covers both runners, apart from the part that's just about paced runs.
+
+**A run ends as plain recursion would.** In whatever order its jobs start and end, and for any `split`, `join`, beat and number of threads, and whatever the clock says:
 - It gives the same result, with the joins grouped in the same way.
 - A List or a Text has what it started with, and then all that plain recursion would add, once each and in order.
 - It fails only if plain recursion would, and then with the failure that plain recursion would meet first.
 
-That's `run_in_any_order` in proved.stet, and "plain recursion" is `plain` in engine/recursion.stet. The proof stops here:
-- **It has a list of choices in place of threads.** It runs the real engine, but not `parallel.work_through` or the three short methods in heartbeat.stet, which are only tested.
+That's `run_in_any_order` and `run_paced_in_any_order` in proved.stet, and "plain recursion" is `plain` in engine/recursion.stet. The proof stops here:
+- **It has a list of choices in place of threads.** It runs the real engine, but not `parallel.work_through` or the short functions in heartbeat.stet, which are only tested.
 - **It's about runs that return or fail.** It says nothing about one that panics or never ends, or about a problem on which plain recursion would.
 - **It takes it that `split` does the same whatever its Output already holds.** An Output can't be read, so that's always so, but it's only proved for one small example.
 - **It can't see into an accumulator of your own,** so with one of those it covers just the result and the failure. It also needs an empty one to try `split` on. It holds whichever one a type's `proof_empty` names, and that changes no code, so yours needn't name one.
@@ -145,6 +169,8 @@ That's `run_in_any_order` in proved.stet, and "plain recursion" is `plain` in en
 - If plain recursion ends, a run with no job running and none to start has no work left.
 - A worker never goes deeper than the limit that it's given, and stops partway through a beat only when it's within six levels of that. Rejoining two parts when a join is due leaves no more results than the first had. That each stretch is given the right limit, and so keeps to 256, is only tested.
 
+**A paced run's first beat has its limits.** It's never given more than 16,384 calls. After a look at the clock, it's never given more than twice the number of its next call. That a worker makes no more calls than it's given is only tested, and so is all else about when heartbeats come.
+
 **The parts that those rest on.**
 - The links between a run's segments keep their order, and no id is used twice.
 - A worker's stack loses nothing, and gives up its oldest and newest items in the right order.
@@ -153,6 +179,8 @@ That's `run_in_any_order` in proved.stet, and "plain recursion" is `plain` in en
 
 ## What's only tested
 - The public calls match plain recursion, for Lists, Texts and other accumulators. The tests compare the two on generated trees, with the jobs ending in generated orders, and test/threads.stet checks trees of up to five million leaves on real threads.
+- A paced run has no heartbeat within 20 µs and 16,384 calls, and has one by call 2n if call n ends after a millisecond. On one thread, it never reads the clock. The tests use clocks that stand still or leap, and trees of four shapes.
+- A paced run's later beats follow the rule above. A branch that moves starts at 1, and neither a slow start nor a chain keeps beats short.
 - Heartbeats come at exactly the `beat` that you ask for, and the first worker makes an offer for each of your other `threads`, and no more. Branches really move, even with just two threads.
 - An accumulator of your own keeps its settings, and what it started with is counted once.
 - An accumulator is split and rejoined once for each branch that moves, and at no other time, apart from the spare. Rejoining copies a list's or a text's items once at most.
@@ -161,10 +189,10 @@ That's `run_in_any_order` in proved.stet, and "plain recursion" is `plain` in en
 - The other threads keep busy during a slow leaf, if what follows it splits in halves.
 - A run stays quick if you ask for far more threads than can really run.
 
-That a run ends with every part rejoined is checked on each call. That an unshared fork costs almost nothing is only measured, by the benchmark.
+That a run ends with every part rejoined is checked on each call. A type keeps each later paced beat from 1 to 16,384, and the `uses` lists keep a `Runner` from the clock. That an unshared fork costs almost nothing is only measured, by the benchmark. slow/times.stet checks a paced run's times, and is run by hand, since it needs four cores to itself.
 
 ## How it works
-engine/worker.stet has the hot loop, engine/dive.stet keeps the newest frames of its stack in registers, and engine/agenda.stet decides what each thread does next, by the small moves in engine/shelves.stet.
+engine/worker.stet has the hot loop, engine/dive.stet keeps the newest frames of its stack in registers, and engine/agenda.stet decides what each thread does next, by the small moves in engine/shelves.stet. engine/pace.stet chooses a paced run's beats.
 
 The proof gives each worker, part and job a *script*, which is what a sequential machine would do in its place. A job leaves a script that does the same, and the agenda only cuts scripts apart and puts them together in order. None of this costs anything at run time. `stet doc FILE --code` prints a file without it, and proving it all from scratch takes about ten minutes on four cores.
 
