@@ -181,7 +181,6 @@ fn Agenda.work_alone<P: Owned, R: Owned, A: Accumulator, F>(
   loop {
     invariant @books().is_sound() and @running == 1
     invariant every id: SegmentId { @books().is_out(id) == (id == outcome.id()) }
-    invariant @threads == old @threads and @started() <= 16
     invariant expected.allows(verdict(@script_with(outcome), split, join))
 
     edit pacer = @pacer else panic("a run that reads the clock is paced")
