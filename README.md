@@ -169,7 +169,7 @@ That's `run_in_any_order` and `run_paced_in_any_order` in proved.stet, and "plai
 - If plain recursion ends, a run with no job running and none to start has no work left.
 - A worker never goes deeper than the limit that it's given, and stops partway through a beat only when it's within six levels of that. Rejoining two parts when a join is due leaves no more results than the first had. That each stretch is given the right limit, and so keeps to 256, is only tested.
 
-**A paced run's first beat has its limits.** It's never given more than 16,384 calls. After a look at the clock, it's never given more than twice the number of its next call. That a worker makes no more calls than it's given is only tested, and so is all else about when heartbeats come.
+**A paced run's first beat has its limits.** It's never given more than 16,384 calls. The function that spaces its looks at the clock always puts one between call n and call 2n, or else ends the beat there. That a worker keeps to those counts is only tested, and so is all else about when heartbeats come.
 
 **The parts that those rest on.**
 - The links between a run's segments keep their order, and no id is used twice.
