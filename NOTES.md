@@ -1,8 +1,7 @@
 # Notes
 
 ## Open questions
-- **Should a slow branch that moves be shared even far along a cheap chain?** Threads can't read the clock, so it looks just like the chain's next link. Starting every link at a beat of 1 would move a cheap chain from thread to thread at each call. So here that's done for the first 32 links, and after that only as cheap work pays for it, since a chain may gain nothing. README.md has the rule.
-- **May the clock also decide when the other threads are called in?** Here a paced run keeps to the caller's thread, heartbeats and all, for 500 microseconds or a count of calls. Without that, runs of 50,000 cheap leaves took twice as long as on one thread. I read rule 10 as being about the answer, which this never changes.
+- **How many calls does a problem that fails need?** Here it's those that a sequential run would make up to its first failure, including a `split` that fails. So a failure beyond the limit is never reported, even if a thread has met it, and one within the limit always is, however many calls the other threads have made. Otherwise the answer would depend on timing.
 
 ## Rules that must always hold
 1. I get the result that a sequential run would give, however the work was shared.
@@ -14,11 +13,13 @@
 7. An accumulator of my own ends as it would on one thread, with its settings, and with what it started with counted once.
 8. Running ahead holds only a bounded number of results, accumulators and branches, however long it goes on. README.md gives the limits, which count values and not bytes.
 9. Holding back never stops the work that a sequential run would do next.
-10. The clock decides only when heartbeats come. Whether it stands still, crawls or leaps, I get the result, the accumulator and the failure that a sequential run would give.
+10. The clock decides only when heartbeats come, and when the other threads are called in. Whether it stands still, crawls or leaps, I get the result, the accumulator and the failure that a sequential run would give.
 11. A paced worker never makes more than 16,384 calls of `split` in one beat.
 12. A paced run that's over within 20 microseconds and 16,384 calls has no heartbeat.
+13. A run with a limit always ends, so long as each single split and join does.
+14. A limit that's large enough changes nothing in my result or my accumulator.
 
-Rules 1 to 9 hold for both runners. A panic isn't a failure. Rules 3 and 6 are for problems where each single call of the user's code returns or fails, even in branches after a failure.
+Rules 1 to 9, 13 and 14 hold for both runners. Rules 1 to 3, 7 and 10 are for runs that don't give up. A panic isn't a failure. Rules 3 and 6 are for problems where each single call of the user's code returns or fails, even in branches after a failure.
 
 ## Other rules
 - `beat` counts calls of `split`, which is SPEC.md's "fixed amount of work". Only a `Runner` has a fixed one.
@@ -33,4 +34,9 @@ Rules 1 to 9 hold for both runners. A panic isn't a failure. Rules 3 and 6 are f
 - A failure of `join` counts where a sequential run would make that join, which is straight after both of its branches.
 - A worker that runs out of work takes back an offer that no thread has taken, and that branch hasn't moved.
 - A pause for being too far ahead isn't a heartbeat, and offers nothing. The worker starts a whole new beat when it goes on.
+- A limit counts calls of `split`, from 0 up, and each run has the whole of it. A run gives up just if a sequential run would need more, whatever the threads, the beat and the clock.
+- A run that gives up returns no result and no accumulator, and that isn't a failure.
+- On one thread, a run never makes more calls than its limit. It does make the joins that follow its last call, and reports one that fails.
+- A limit that isn't reached leaves a run about as quick, and as well shared, as it would be with none.
+- Stopping at the limit isn't a heartbeat, so it offers nothing and makes no spare.
 - A run doesn't wait, so a cancel or a deadline doesn't end it early.
