@@ -55,9 +55,10 @@ pub type Job<P: Owned, R: Owned, A: Accumulator> {
   paced_beat: Beat? = none,
 }
 
+// How a job ended, and how many calls of `split` it made.
 pub type Outcome<P: Owned, R: Owned, A: Accumulator, F: Owned> =
-  | progressed(SegmentId, Progress<P, R, A>)
-  | failed(SegmentId, F)
+  | progressed(SegmentId, Progress<P, R, A>, Int)
+  | failed(SegmentId, F, Int)
 
 pub spec fn Job.id(self) -> SegmentId { @segment }
 
@@ -75,14 +76,14 @@ spec fn Work.script<P: Owned, R: Owned, A: Accumulator, E>(self) -> [Task<P, R, 
 
 pub spec fn Outcome.id(self) -> SegmentId {
   match self {
-    :progressed(id, _) | :failed(id, _) => id
+    :progressed(id, _, _) | :failed(id, _, _) => id
   }
 }
 
 pub spec fn Outcome.script(self) -> [Task<P, R, A, F>] {
   match self {
-    :progressed(_, progress) => progress.script<F>()
-    :failed(_, failure) => [:ends(:failed(failure), 0)]
+    :progressed(_, progress, _) => progress.script<F>()
+    :failed(_, failure, _) => [:ends(:failed(failure), 0)]
   }
 }
 
@@ -128,7 +129,9 @@ pub inline fn solve<P: Owned, R: Owned, A: Accumulator, E>(
   carry_on: fn(take Outcome<P, R, A, E>, A?) -> Agenda<P, R, A, E>,
 ) -> Report<R, A> fails E {
   first = Worker<P, R, A>.new(Branch { problem, joins: 0 }, start)
-  conclude(first.advance(beat, Int.max_value(), split, join), threads, carry_on)
+  var calls = 0
+  progress = first.advance(beat, edit calls, Int.max_value(), split, join)
+  conclude(progress, calls, threads, carry_on)
 }
 
 // The same for a paced run, except that `carry_on` is given the agenda.
@@ -143,8 +146,9 @@ pub inline fn solve_paced<P: Owned, R: Owned, A: Accumulator, E>(
   // One thread has nothing to share, so it needs neither the clock nor a pacer.
   began: MonotonicTime? = if threads > 1 { Clock.monotonic() } else { none }
   first = Worker<P, R, A>.new(Branch { problem, joins: 0 }, start)
-  progress = pace.first_beat(first, began, split, join)
-  conclude<P, R, A, E>(progress, threads, (first_beat, spare) => {
+  var calls = 0
+  progress = pace.first_beat(first, began, edit calls, split, join)
+  conclude<P, R, A, E>(progress, calls, threads, (first_beat, spare) => {
     var started = Agenda<P, R, A, E>.new(threads, is_paced: began is not none)
     if began is some(time) {
       started.work_alone(first_beat, time, spare, split, join)
@@ -195,6 +199,7 @@ fn Agenda.work_alone<P: Owned, R: Owned, A: Accumulator, F>(
 
 inline fn conclude<P: Owned, R: Owned, A: Accumulator, E>(
   take first_beat: Progress<P, R, A>,
+  calls: Int,
   threads: Int,
   carry_on: fn(take Outcome<P, R, A, E>, A?) -> Agenda<P, R, A, E>,
 ) -> Report<R, A> fails E {
@@ -205,7 +210,7 @@ inline fn conclude<P: Owned, R: Owned, A: Accumulator, E>(
       // When a branch moves, the accumulator that it came from is in use on another thread. So its
       // settings are kept in a spare, which all threads can read.
       spare: A? = if threads > 1 { worker.empty_accumulator() } else { none }
-      carry_on(:progressed(first_segment, :heartbeat(worker)), spare).into_report()
+      carry_on(:progressed(first_segment, :heartbeat(worker), calls), spare).into_report()
     }
   }
 }
@@ -227,18 +232,28 @@ pub fn Job.perform<P: Owned, R: Owned, A: Accumulator, E>(
   is_first = segment == first_segment
   beat: Int = @paced_beat else fixed_beat
   most_depth = if @is_ahead { most_held } else { Int.max_value() }
-  progress = @work.perform(is_first, beat, most_depth, spare, split, join) catch failure {
+  var calls = 0
+  progress = @work.perform(
+    is_first,
+    beat,
+    edit calls,
+    most_depth,
+    spare,
+    split,
+    join,
+  ) catch failure {
     proof script.fails_alike(failure, start, split, join)
-    return :failed(segment, failure)
+    return :failed(segment, failure, calls)
   }
 
-  :progressed(segment, progress)
+  :progressed(segment, progress, calls)
 }
 
 fn Work.perform<P: Owned, R: Owned, A: Accumulator, E>(
   take self,
   is_first: Bool,
   beat: Int,
+  edit calls: Int,
   most_depth: Int,
   spare: A?,
   split: Split<P, R, A, E>,
@@ -253,9 +268,10 @@ fn Work.perform<P: Owned, R: Owned, A: Accumulator, E>(
     :start(branch) => {
       proof script.may_start(branch.problem, branch.joins, split, join)
       some(settings) = spare else panic("no branch moves on one thread")
-      Worker<P, R, A>.new(branch, settings.empty()).advance(beat, most_depth, split, join)
+      Worker<P, R, A>.new(branch, settings.empty())
+        .advance(beat, edit calls, most_depth, split, join)
     }
-    :advance(worker) => (take worker.value).advance(beat, most_depth, split, join)
+    :advance(worker) => (take worker.value).advance(beat, edit calls, most_depth, split, join)
     :rejoin(earlier, later) => {
       spec (first, second) = (earlier.value, later.value)
       proof may_fail_to_rejoin(first, second, split, join)
@@ -345,7 +361,8 @@ fn Agenda.accept_offer(edit self) -> Job<P, R, A>? {
 pub fn Agenda.record(edit self, take outcome: Outcome<P, R, A, F>) {
   spec was = (old self).books()
   spec recorded = (old outcome).id()
-  spec is_heartbeat = old outcome is :progressed(paused, :heartbeat(_)) and (old @order).has(paused)
+  spec is_heartbeat =
+    old outcome is :progressed(paused, :heartbeat(_), _) and (old @order).has(paused)
 
   // Nothing but a heartbeat makes an offer, and each heartbeat is counted.
   claim @offers.size <= old @offers.size + Int(is_heartbeat)
@@ -362,14 +379,14 @@ pub fn Agenda.record(edit self, take outcome: Outcome<P, R, A, F>) {
   }
 
   @running -= 1
-  (:progressed(id, _) | :failed(id, _)) = outcome
+  (:progressed(id, _, _) | :failed(id, _, _)) = outcome
   if not @order.has(id) { return }
   @rewrite(id, proof_only(outcome.script()))
   match take outcome {
-    :progressed(segment, :heartbeat(worker)) => @beat(segment, worker)
-    :progressed(segment, :too_deep(worker)) => @hold_back(segment, worker)
-    :progressed(segment, :finished(part)) => @settle(segment, part)
-    :failed(segment, failure) => {
+    :progressed(segment, :heartbeat(worker), _) => @beat(segment, worker)
+    :progressed(segment, :too_deep(worker), _) => @hold_back(segment, worker)
+    :progressed(segment, :finished(part), _) => @settle(segment, part)
+    :failed(segment, failure, _) => {
       @failure = failure
       @abandon_from(segment)
     }

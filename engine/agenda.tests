@@ -208,7 +208,7 @@ test "a long beat has its exact length too" {
 test "a heartbeat offers the oldest branch and no other" (drawn: Sample, schedule: Schedule) {
   _ = schedule.watch(Sample { ..drawn, faults: 0 }, (edit agenda, outcome) => {
     offers_before = agenda.offers.size
-    waiting = if outcome is :progressed(_, :heartbeat(worker)) {
+    waiting = if outcome is :progressed(_, :heartbeat(worker), _) {
       waiting_spans(worker.value)
     } else {
       []
@@ -496,7 +496,7 @@ test "the first failure is reported even if later ones were recorded before it" 
     schedule = Schedule { threads: 8, beat: 1, slowness: seed % 2, seed: u8(seed) }
     got = ending(() => {
       report = schedule.watch(sample, (edit agenda, outcome) => {
-        if agenda.failure is not none and outcome is :failed(id, _) and agenda.order.has(id) {
+        if agenda.failure is not none and outcome is :failed(id, _, _) and agenda.order.has(id) {
           overtaken += 1
         }
 
@@ -663,7 +663,7 @@ fn Schedule.expect_limits(self, tree: Nested, asks_for_more_threads: Bool) {
     if not has_work_before(agenda, running[chosen].segment) { chosen = (chosen + 1) % running.size }
     is_ahead = has_work_before(agenda, running[chosen].segment)
     outcome = tree.perform(running.swap_remove(chosen), @beat + @stretch.splits)
-    if is_ahead and outcome is :progressed(_, progress) {
+    if is_ahead and outcome is :progressed(_, progress, _) {
       match progress {
         :heartbeat(worker) | :too_deep(worker) => expect worker.depth() <= 256
         :finished(part) => expect part.depth() <= 256 and part.pieces() <= 256
@@ -816,7 +816,7 @@ test "a worker that's too deep goes on, whether the work before it ends earlier 
 
   first = tree.perform(agenda.next_job() else panic("the first half is ready"), 10_000)
   second = tree.perform(agenda.next_job() else panic("the second half is on offer"), 10_000)
-  expect first is :progressed(_, :finished(_)) and second is :progressed(_, :too_deep(_))
+  expect first is :progressed(_, :finished(_), _) and second is :progressed(_, :too_deep(_), _)
 
   (earlier, later) = if first_ends_earlier { (first, second) } else { (second, first) }
   agenda.record(earlier)

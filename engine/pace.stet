@@ -42,10 +42,12 @@ const free_segments = 128
 
 pub fn is_slow(began: MonotonicTime) -> Bool { Clock.monotonic() - began > time_alone }
 
-// Runs a worker up to its run's first heartbeat. If `began` is none, it doesn't read the clock.
+// Runs a worker up to its run's first heartbeat, and sets `made` to how many calls that took. If
+// `began` is none, it doesn't read the clock.
 pub fn first_beat<P: Owned, R: Owned, A: Accumulator, E>(
   take first: Worker<P, R, A>,
   began: MonotonicTime?,
+  edit made: Int,
   split: Split<P, R, A, E>,
   join: Join<R, E>,
 ) -> Progress<P, R, A> fails E {
@@ -55,9 +57,10 @@ pub fn first_beat<P: Owned, R: Owned, A: Accumulator, E>(
   claim if succeeds { can_replace(result.script<E>(), start, split, join) }
   claim if fails failure { can_fail(failure, start, split, join) }
 
-  some(time) = began else return first.advance(longest_beat, Int.max_value(), split, join)
+  some(time) =
+    began else return first.advance(longest_beat, edit made, Int.max_value(), split, join)
   var beat = next_look(0)
-  first.advance_and_extend(beat, Int.max_value(), split, join, calls_left => {
+  first.advance_and_extend(beat, edit made, Int.max_value(), split, join, calls_left => {
     invariant 1 <= beat <= 16_384
 
     calls = beat - calls_left

@@ -21,7 +21,7 @@ pub proof fn recording_keeps_verdict<P: Owned, R: Owned, A: Accumulator, E>(
   job = was.ledger.script_of(id)
   prove identical(was.script(), earlier + job + later)
   script.replaces_within(earlier, outcome.script(), job, later, split, join)
-  if outcome is :failed(_, _) {
+  if outcome is :failed(_, _, _) {
     script.failure_ends_it(earlier, outcome.script(), later, split, join)
   }
 }

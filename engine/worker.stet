@@ -136,15 +136,17 @@ pub fn Worker.share_oldest(edit self) -> Branch<P>? {
   @waiting.take_oldest()
 }
 
-// Calls `split` up to `beat` times, and makes the joins that fall due.
+// Calls `split` up to `beat` times, and makes the joins that fall due. Sets `calls` to how many it
+// made, even if it fails.
 pub fn Worker.advance<P: Owned, R: Owned, A: Accumulator, E>(
   take self,
   beat: Int,
+  edit calls: Int,
   most_depth: Int,
   split: Split<P, R, A, E>,
   join: Join<R, E>,
 ) -> Progress<P, R, A> fails E {
-  @advance_and_extend(beat, most_depth, split, join, _ => 0)
+  @advance_and_extend(beat, edit calls, most_depth, split, join, _ => 0)
 }
 
 // The same, but whenever the beat has too few calls left for a dive, `extend` is told how many, and
@@ -153,6 +155,7 @@ pub fn Worker.advance<P: Owned, R: Owned, A: Accumulator, E>(
 pub fn Worker.advance_and_extend<P: Owned, R: Owned, A: Accumulator, E>(
   take self,
   beat: Int,
+  edit calls: Int,
   most_depth: Int,
   split: Split<P, R, A, E>,
   join: Join<R, E>,
@@ -174,6 +177,9 @@ pub fn Worker.advance_and_extend<P: Owned, R: Owned, A: Accumulator, E>(
   var splits_left = beat, frames = dive.vacant_frames<P, R>()
   proof may_pause(course.at(results, problem, joins, waiting.items(), out.units()), split, join)
   var next_check = beat
+
+  // The whole beat is counted at once, and each way out takes off what's left of it.
+  calls = beat
   loop {
     invariant course.at(results, problem, joins, waiting.items(), out.units())
       .is_on_course(split, join)
@@ -189,6 +195,7 @@ pub fn Worker.advance_and_extend<P: Owned, R: Owned, A: Accumulator, E>(
       more = extend(splits_left)
       splits_left += more
       next_check += more
+      calls += more
     }
 
     // Each call of `split` goes at most one level deeper, so the depth seldom has to be looked at.
@@ -202,7 +209,11 @@ pub fn Worker.advance_and_extend<P: Owned, R: Owned, A: Accumulator, E>(
     proof may_fail(here.pile, start, course.held, here.expected(split, join), split, join)
     value = if splits_left >= dive.most_splits {
       var splits = 0
-      reach = dive.walk(problem, edit frames, edit splits, edit out, split, join)
+      reach = dive.walk(problem, edit frames, edit splits, edit out, split, join) catch failure {
+        calls -= splits_left - splits
+        fail failure
+      }
+
       splits_left -= splits
       match take reach {
         :solved(solved) => solved
@@ -216,7 +227,12 @@ pub fn Worker.advance_and_extend<P: Owned, R: Owned, A: Accumulator, E>(
     } else {
       // A dive could overrun the beat, so its last few calls are made one at a time.
       splits_left -= 1
-      match split_once(problem, edit out, split, join) {
+      step = split_once(problem, edit out, split, join) catch failure {
+        calls -= splits_left
+        fail failure
+      }
+
+      match take step {
         :done(solved) => solved
         :fork(first, second) => {
           proof may_descend(here, [:waiting(second)], first, out.units(), split, join)
@@ -231,9 +247,14 @@ pub fn Worker.advance_and_extend<P: Owned, R: Owned, A: Accumulator, E>(
     spec unjoined = value
     proof may_solve(here, unjoined, out.units(), split, join)
     proof may_fail_to_join(here.pile, start, course.held, unjoined, out.units(), split, join)
-    newest = join_due(edit results, value, edit joins, join)
+    newest = join_due(edit results, value, edit joins, join) catch failure {
+      calls -= splits_left
+      fail failure
+    }
+
     proof may_go_on(here, unjoined, out.units(), results, newest, joins, split, join)
     next = waiting.take_newest() else {
+      calls -= splits_left
       gathered = out.into_gathered()
       return :finished(Part { results, newest, joins_owed: joins, held: @held, gathered })
     }
@@ -243,6 +264,7 @@ pub fn Worker.advance_and_extend<P: Owned, R: Owned, A: Accumulator, E>(
     problem = next.problem
   }
 
+  calls -= splits_left
   proof may_pause(course.at(results, problem, joins, waiting.items(), out.units()), split, join)
   worker = Box.of(Worker {
     current: Branch { problem, joins },

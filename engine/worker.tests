@@ -8,8 +8,19 @@ fn Sample.advance(
   take worker: SampleWorker,
   beat: Int,
 ) -> Progress<Span, Solved, List<Span>> {
+  var calls = 0
+  @advance_and_count(worker, beat, edit calls)
+}
+
+fn Sample.advance_and_count(
+  self,
+  take worker: SampleWorker,
+  beat: Int,
+  edit calls: Int,
+) -> Progress<Span, Solved, List<Span>> {
   worker.advance(
     beat,
+    edit calls,
     Int.max_value(),
     (span, edit out) => {
       out.add(span)
@@ -96,11 +107,13 @@ fn Sample.advance_plainly(
   self,
   take start: SampleWorker,
   beat: Int,
+  edit calls: Int,
 ) -> Progress<Span, Solved, List<Span>> {
   var worker = start
   for _ in 0..beat {
     Branch { problem, joins } = worker.current
     worker.gathered.push(problem)
+    calls += 1
     match @split(problem) {
       :fork(first, second) => {
         worker.waiting.push(Branch { problem: second, joins: joins + 1 })
@@ -126,12 +139,14 @@ fn Sample.advance_plainly(
   :heartbeat(Box.of(worker))
 }
 
-// Compares the two after every beat, or up to their failure.
+// Compares the two, and their counts of calls, after every beat, or up to their failure.
 fn Sample.expect_plain_beats(self, beat: Int, shares: Bool) {
   var worker = SampleWorker.new(Branch { problem: @root(), joins: 0 }, [])
   loop {
-    expected = ending(() => @advance_plainly(worker, beat))
-    expect ending(() => @advance(worker, beat)) == expected
+    var calls = 0, plain_calls = 0
+    expected = ending(() => @advance_plainly(worker, beat, edit plain_calls))
+    expect ending(() => @advance_and_count(worker, beat, edit calls)) == expected
+    expect calls == plain_calls
     :gave(:heartbeat(paused)) = expected else return
     worker = paused.value
     if shares { _ = worker.share_oldest() }
