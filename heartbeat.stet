@@ -14,10 +14,14 @@ pub module
 import parallel
 import ./engine/agenda { Agenda }
 import ./engine/dive { Join, Split }
+import ./engine/meter
 import ./engine/output { Discarded }
 import ./engine/pace { longest_beat }
 
 pub type Count = Int where it >= 1
+
+// The most calls of `split` that a problem is worth, from 0 up. Joins don't count.
+pub type Limit = meter.Limit
 
 // Finds its own beat, whether calls of `split` are cheap, slow or both. It reads the monotonic
 // clock to learn when a run is worth sharing, unless `threads` is 1.
@@ -99,11 +103,79 @@ pub fn Runner.run_and_collect<P: Owned, R: Owned, A: Accumulator, E>(
   split: pure fn(take P, edit Output<A>) -> Step<P, R> fails E,
   join: pure fn(take R, take R) -> R fails E,
 ) -> Report<R, A> fails E uses parallel.AgendaSlots {
-  agenda.solve<P, R, A, E>(problem, start, @threads, @beat, split, join, (first_beat, spare) => {
-    var started = Agenda<P, R, A, E>.new(@threads)
-    started.record(first_beat)
-    work_through(started, @beat, spare, split, join)
-  })
+  @solve(none, problem, start, split, join) else panic("a run with no limit never gives up")
+}
+
+// As `run`, but it gives up and returns none if plain recursion would make more than `limit` calls
+// of `split` before it returned or failed.
+//
+// Careful: on several threads, `split` and `join` may also be called for branches beyond the limit,
+// which needs the same care as for those after a failure.
+pub fn Runner.run_within<P: Owned, R: Owned, E>(
+  self,
+  limit: Limit,
+  take problem: P,
+  split: pure fn(take P) -> Step<P, R> fails E,
+  join: pure fn(take R, take R) -> R fails E,
+) -> R? fails E uses parallel.AgendaSlots {
+  report =
+    try @run_and_collect_within(limit, problem, Discarded {}, (piece, _) => split(piece), join)
+  some(report.result)
+}
+
+// As `collect`, with a limit as for `run_within`.
+pub fn Runner.collect_within<P: Owned, A: Accumulator, E>(
+  self,
+  limit: Limit,
+  take problem: P,
+  take start: A,
+  visit: pure fn(take P, edit Output<A>) -> Visit<P> fails E,
+) -> A? fails E uses parallel.AgendaSlots {
+  report = try @run_and_collect_within<P, (), A, E>(
+    limit,
+    problem,
+    start,
+    (piece, edit out) => as_step(visit(piece, edit out)),
+    (_, _) => (),
+  )
+
+  report.collected
+}
+
+// As `run_and_collect`, with a limit as for `run_within`.
+pub fn Runner.run_and_collect_within<P: Owned, R: Owned, A: Accumulator, E>(
+  self,
+  limit: Limit,
+  take problem: P,
+  take start: A,
+  split: pure fn(take P, edit Output<A>) -> Step<P, R> fails E,
+  join: pure fn(take R, take R) -> R fails E,
+) -> Report<R, A>? fails E uses parallel.AgendaSlots {
+  @solve(limit, problem, start, split, join)
+}
+
+inline fn Runner.solve<P: Owned, R: Owned, A: Accumulator, E>(
+  self,
+  limit: Limit?,
+  take problem: P,
+  take start: A,
+  split: Split<P, R, A, E>,
+  join: Join<R, E>,
+) -> Report<R, A>? fails E {
+  agenda.solve<P, R, A, E>(
+    problem,
+    start,
+    @threads,
+    @beat,
+    limit,
+    split,
+    join,
+    (first_beat, spare) => {
+      var started = Agenda<P, R, A, E>.new(@threads, limit: limit)
+      started.record(first_beat)
+      work_through(started, @beat, spare, split, join)
+    },
+  )
 }
 
 // As `Runner.run`, with the same care needed over branches after a failure.

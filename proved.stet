@@ -3,42 +3,56 @@
 
 import ./engine/agenda { Agenda, Books, Job, Report }
 import ./engine/dive { Join, Split, Step }
+import ./engine/meter { Limit }
 import ./engine/output { Accumulator, Discarded, Output }
 import ./engine/pace { longest_beat }
 import ./engine/recursion { joined, plain, turn }
 import ./engine/script { Machine, Task, verdict }
 import ./engine/sequence { SegmentId }
 
-// This is `Runner.run_and_collect` with `choices` in place of threads, since the prover can't
-// follow those. Each choice ends the running job at that index, or if there's none, asks for
-// another job. So they can make any order of events that threads could.
+// This is `Runner.solve`, which all of its calls go through, with `choices` in place of threads,
+// since the prover can't follow those. Each choice ends the running job at that index, or if
+// there's none, asks for another job. So they can make any order of events that threads could.
 pub fn run_in_any_order<P: Owned, R: Owned, A: Accumulator, E>(
   take problem: P,
   take start: A,
   threads: Int,
   beat: Int,
+  limit: Limit?,
   choices: [Int],
   split: Split<P, R, A, E>,
   join: Join<R, E>,
-) -> Report<R, A> fails E {
+) -> Report<R, A>? fails E {
   spec expected = plain(old problem, split, join).after((old start).proof_units())
 
   // I get the result that plain recursion would, and all that it would add, in the same order.
-  claim if succeeds {
-    expected.allows(:gave(result.result, result.collected.proof_units()))
+  claim if succeeds and result is some(report) {
+    expected.allows(:gave(report.result, report.collected.proof_units()))
   }
+
+  // Only a run with a limit gives up.
+  claim if succeeds and result is none { limit is not none }
 
   // I get a failure only if plain recursion would, and it's the one that it would meet first.
   claim if fails failure { expected.allows(:failed(failure)) }
 
   spec whole = [Task<P, R, A, E>.holds([], start.proof_units()), :solve(problem, 0)]
   proof whole_is_plain(problem, start.proof_units(), split, join)
-  agenda.solve<P, R, A, E>(problem, start, threads, beat, split, join, (first_beat, spare) => {
-    var started = Agenda<P, R, A, E>.new(threads)
-    started.record(first_beat)
-    prove verdict(whole, split, join).allows(verdict(started.script(), split, join))
-    work_through(started, beat, spare, choices, split, join)
-  })
+  agenda.solve<P, R, A, E>(
+    problem,
+    start,
+    threads,
+    beat,
+    limit,
+    split,
+    join,
+    (first_beat, spare) => {
+      var started = Agenda<P, R, A, E>.new(threads, limit: limit)
+      started.record(first_beat)
+      prove verdict(whole, split, join).allows(verdict(started.script(), split, join))
+      work_through(started, beat, spare, choices, split, join)
+    },
+  )
 }
 
 // The same for `PacedRunner.run_and_collect`. It reads the real Clock, of which the prover assumes

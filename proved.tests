@@ -13,13 +13,14 @@ fn Sample.run_in_order_of(self, choices: [Int], threads: Int, beat: Int) -> Int 
       List<Span>(),
       threads,
       beat,
+      none,
       choices,
       (span, edit out) => {
         out.add(span)
         @split(span)
       },
       (first, second) => @join(first, second),
-    )
+    ) else panic("it has no limit")
 
     moved = report.sharing.moved
     (report.result, report.collected)

@@ -12,6 +12,7 @@ part books, recording, shelves
 
 import ./dive { Join, Split }
 import ./ledger { Ledger }
+import ./meter { Limit, Meter, shorten }
 import ./output { Accumulator }
 import ./pace { Beat, Offer, Pacer }
 import ./script { Machine, Task, can_fail, can_replace, verdict }
@@ -53,6 +54,8 @@ pub type Job<P: Owned, R: Owned, A: Accumulator> {
   is_ahead: Bool = false,
   // In a paced run, the beat that was chosen for it.
   paced_beat: Beat? = none,
+  // In a run with a limit, the most calls that it may make.
+  calls_left: Int? = none,
 }
 
 // How a job ended, and how many calls of `split` it made.
@@ -103,9 +106,13 @@ pub type Agenda<P: Owned, R: Owned, A: Accumulator, F: Owned> {
   paused: Map<SegmentId, Box<Worker<P, R, A>>>,
   // It comes after every segment that's still in `order`, so any new failure replaces it.
   failure: F?,
+  // Whether segments were dropped for being over the limit. Any new failure comes before those.
+  has_given_up: Bool,
   sharing: Sharing,
   // A run with a fixed beat has none.
   pacer: Pacer?,
+  // A run with no limit has none.
+  meter: Meter?,
   // Each segment's script, including those whose jobs are running.
   ledger: ProofOnly<Ledger<P, R, A, F>>,
 }
@@ -118,20 +125,22 @@ pub type Agenda<P: Owned, R: Owned, A: Accumulator, F: Owned> {
 
 // Does a run's first beat on the caller's thread, so that a small run needs no agenda. Otherwise
 // `carry_on` has to record that beat's outcome in a new agenda, and work through it. It's also
-// given the run's spare accumulator, which it has to pass to each job.
+// given the run's spare accumulator, which it has to pass to each job. It returns none if the run
+// gives up.
 pub inline fn solve<P: Owned, R: Owned, A: Accumulator, E>(
   take problem: P,
   take start: A,
   threads: Int,
   beat: Int,
+  limit: Limit?,
   split: Split<P, R, A, E>,
   join: Join<R, E>,
   carry_on: fn(take Outcome<P, R, A, E>, A?) -> Agenda<P, R, A, E>,
-) -> Report<R, A> fails E {
+) -> Report<R, A>? fails E {
   first = Worker<P, R, A>.new(Branch { problem, joins: 0 }, start)
   var calls = 0
-  progress = first.advance(beat, edit calls, Int.max_value(), split, join)
-  conclude(progress, calls, threads, carry_on)
+  progress = first.advance(shorten(beat, limit), edit calls, Int.max_value(), split, join)
+  conclude(progress, calls, threads, limit, carry_on)
 }
 
 // The same for a paced run, except that `carry_on` is given the agenda.
@@ -148,7 +157,7 @@ pub inline fn solve_paced<P: Owned, R: Owned, A: Accumulator, E>(
   first = Worker<P, R, A>.new(Branch { problem, joins: 0 }, start)
   var calls = 0
   progress = pace.first_beat(first, began, edit calls, split, join)
-  conclude<P, R, A, E>(progress, calls, threads, (first_beat, spare) => {
+  report = conclude<P, R, A, E>(progress, calls, threads, none, (first_beat, spare) => {
     var started = Agenda<P, R, A, E>.new(threads, is_paced: began is not none)
     if began is some(time) {
       started.work_alone(first_beat, time, spare, split, join)
@@ -158,6 +167,8 @@ pub inline fn solve_paced<P: Owned, R: Owned, A: Accumulator, E>(
 
     carry_on(started, spare)
   })
+
+  report else panic("a run with no limit never gives up")
 }
 
 // Records a paced run's first beat, and then does its jobs on the caller's thread until it's worth
@@ -201,11 +212,13 @@ inline fn conclude<P: Owned, R: Owned, A: Accumulator, E>(
   take first_beat: Progress<P, R, A>,
   calls: Int,
   threads: Int,
+  limit: Limit?,
   carry_on: fn(take Outcome<P, R, A, E>, A?) -> Agenda<P, R, A, E>,
-) -> Report<R, A> fails E {
+) -> Report<R, A>? fails E {
   match take first_beat {
     :finished(whole) => Report.of(whole, Sharing {})
     :too_deep(_) => panic("no stack can be that deep")
+    :heartbeat(_) if calls == limit => none
     :heartbeat(worker) => {
       // When a branch moves, the accumulator that it came from is in use on another thread. So its
       // settings are kept in a spare, which all threads can read.
@@ -230,7 +243,7 @@ pub fn Job.perform<P: Owned, R: Owned, A: Accumulator, E>(
   spec start = @script<E>()
   segment = @segment
   is_first = segment == first_segment
-  beat: Int = @paced_beat else fixed_beat
+  beat = shorten(@paced_beat else fixed_beat, @calls_left)
   most_depth = if @is_ahead { most_held } else { Int.max_value() }
   var calls = 0
   progress = @work.perform(
@@ -283,7 +296,11 @@ fn Work.perform<P: Owned, R: Owned, A: Accumulator, E>(
 }
 
 // An agenda starts with one job running, which is the first beat of the first segment.
-pub fn Agenda.new(threads: Int, is_paced: Bool = false) -> Agenda<P, R, A, F> {
+pub fn Agenda.new(
+  threads: Int,
+  is_paced: Bool = false,
+  limit: Limit? = none,
+) -> Agenda<P, R, A, F> {
   claim result.books().is_sound()
   claim every id: SegmentId { result.books().is_out(id) == (id == first_segment) }
   claim result.threads == threads and result.started() == 1
@@ -299,8 +316,10 @@ pub fn Agenda.new(threads: Int, is_paced: Bool = false) -> Agenda<P, R, A, F> {
     parked: Map(),
     paused: Map(),
     failure: none,
+    has_given_up: false,
     sharing: Sharing {},
     pacer: if is_paced { Pacer.new() } else { none },
+    meter: limit.map(most => Meter.new(most)),
     ledger: proof_only(Ledger {}),
   }
 }
@@ -320,7 +339,13 @@ fn Agenda.is_ahead(self, segment: SegmentId) -> Bool {
 }
 
 fn Agenda.job(self, segment: SegmentId, take work: Work<P, R, A>) -> Job<P, R, A> {
-  Job { segment, work, is_ahead: @is_ahead(segment), paced_beat: @pacer?.beat_of(segment) }
+  Job {
+    segment,
+    work,
+    is_ahead: @is_ahead(segment),
+    paced_beat: @pacer?.beat_of(segment),
+    calls_left: @meter?.calls_left(segment),
+  }
 }
 
 // Returns a job for a thread that has none. An offer moves only if there's nothing else to do, and
@@ -379,18 +404,39 @@ pub fn Agenda.record(edit self, take outcome: Outcome<P, R, A, F>) {
   }
 
   @running -= 1
-  (:progressed(id, _, _) | :failed(id, _, _)) = outcome
+  (:progressed(id, _, calls) | :failed(id, _, calls)) = outcome
   if not @order.has(id) { return }
+  is_over_limit = @is_over_limit(outcome)
+  if edit @meter is some(counts) { counts.note_calls(id, calls) }
   @rewrite(id, proof_only(outcome.script()))
+  if is_over_limit { return @give_up_from(id) }
   match take outcome {
     :progressed(segment, :heartbeat(worker), _) => @beat(segment, worker)
     :progressed(segment, :too_deep(worker), _) => @hold_back(segment, worker)
     :progressed(segment, :finished(part), _) => @settle(segment, part)
     :failed(segment, failure, _) => {
       @failure = failure
+      @has_given_up = false
+      if edit @meter is some(counts) { counts.note_failure(segment) }
       @abandon_from(segment)
     }
   }
+}
+
+// Whether a job shows that a sequential run couldn't get to the end of its segment within the
+// limit. A failure is judged at the end of the run, when the calls before it are all known.
+fn Agenda.is_over_limit(self, outcome: Outcome<P, R, A, F>) -> Bool {
+  :progressed(segment, progress, calls) = outcome else return false
+  calls_left = @meter?.calls_left(segment) else return false
+
+  // A worker that hasn't finished needs at least one more call.
+  if progress is :finished(_) { calls > calls_left } else { calls >= calls_left }
+}
+
+// The run will give up, unless an earlier segment fails within the limit.
+fn Agenda.give_up_from(edit self, segment: SegmentId) {
+  @has_given_up = true
+  @abandon_from(segment)
 }
 
 // Drops a segment and all later ones. Earlier ones carry on, since one of them may yet fail.
@@ -441,6 +487,7 @@ fn Agenda.abandon_from(edit self, first: SegmentId) {
     _ = @paused.swap_remove(segment)
     _ = @offers.swap_remove(segment)
     if edit @pacer is some(pacer) { pacer.forget(segment) }
+    if edit @meter is some(counts) { counts.forget(segment) }
   }
 
   @ready.retain(job => @order.has(job.segment))
@@ -586,6 +633,7 @@ fn Agenda.merge(edit self, earlier: SegmentId, later: SegmentId, take work: Work
     ledger: @ledger,
     ready: @ready,
     pacer: @pacer,
+    meter: @meter,
   })
 
   claim @ready.size == was.ready.size + 1
@@ -595,20 +643,26 @@ fn Agenda.merge(edit self, earlier: SegmentId, later: SegmentId, take work: Work
 
   @mend(earlier, later)
   if edit @pacer is some(pacer) { pacer.note_merge(earlier, later) }
+  if edit @meter is some(counts) { counts.note_merge(earlier, later) }
   @enqueue(@job(earlier, work))
 }
 
-// Call this once no job is running, and `next_job` has no more.
-pub fn Agenda.into_report<P: Owned, R: Owned, A: Accumulator, F>(take self) -> Report<R, A>
+// Call this once no job is running, and `next_job` has no more. It's none if the run gave up.
+pub fn Agenda.into_report<P: Owned, R: Owned, A: Accumulator, F>(take self) -> Report<R, A>?
     fails F {
   require @running == 0, @offers.is_empty(), @paused.is_empty()
-  require @failure is not none or @parked.size == 1
+  require @has_given_up or @failure is not none or @parked.size == 1
   claim if fails failure { identical(@report(), :failed(failure)) }
-  claim if succeeds {
-    identical(@report(), :going([result.result], result.collected.proof_units()))
+  claim if succeeds and result is some(report) {
+    identical(@report(), :going([report.result], report.collected.proof_units()))
   }
 
-  if @failure.take() is some(failure) { fail failure }
+  if @has_given_up { return none }
+  if @failure.take() is some(failure) {
+    if @meter is some(counts) and counts.is_failure_too_late() { return none }
+    fail failure
+  }
+
   whole = @parked.swap_remove(first_segment) else panic("every part is rejoined to the first")
   Report.of(whole, @sharing)
 }

@@ -30,7 +30,6 @@ data Schedule {
   paced: Time? = none,
 }
 
-// Runs an agenda to its end. `record` has to pass each outcome on to the agenda.
 fn Schedule.play<P: Owned, R: Owned, A: Accumulator, E>(
   self,
   take problem: P,
@@ -39,6 +38,19 @@ fn Schedule.play<P: Owned, R: Owned, A: Accumulator, E>(
   join: Join<R, E>,
   record: fn(edit Agenda<P, R, A, E>, take Outcome<P, R, A, E>),
 ) -> Report<R, A> fails E {
+  @play_within(none, problem, start, split, join, record) else panic("it has no limit")
+}
+
+// Runs an agenda to its end. `record` has to pass each outcome on to the agenda.
+fn Schedule.play_within<P: Owned, R: Owned, A: Accumulator, E>(
+  self,
+  limit: Limit?,
+  take problem: P,
+  take start: A,
+  split: Split<P, R, A, E>,
+  join: Join<R, E>,
+  record: fn(edit Agenda<P, R, A, E>, take Outcome<P, R, A, E>),
+) -> Report<R, A>? fails E {
   if @paced is some(time) {
     return with Clock = SteppingClock { step_ms: time.step_ms, still_for: time.still_for } {
       solve_paced<P, R, A, E>(problem, start, @threads, split, join, (started, spare) => {
@@ -48,8 +60,8 @@ fn Schedule.play<P: Owned, R: Owned, A: Accumulator, E>(
   }
 
   beat = @beat + @stretch.splits
-  solve<P, R, A, E>(problem, start, @threads, beat, split, join, (first_beat, spare) => {
-    var started = Agenda<P, R, A, E>.new(@threads)
+  solve<P, R, A, E>(problem, start, @threads, beat, limit, split, join, (first_beat, spare) => {
+    var started = Agenda<P, R, A, E>.new(@threads, limit: limit)
     record(edit started, first_beat)
     @work_through(started, beat, spare, split, join, record)
   })
@@ -586,7 +598,7 @@ test "offers that have piled up are dealt with quickly, whatever becomes of them
   if leaves_fail {
     expect agenda.into_report() fails Sprung {}
   } else {
-    expect agenda.into_report().result == offers + 1
+    expect agenda.into_report()?.result == offers + 1
   }
 }
 
@@ -686,7 +698,7 @@ fn Schedule.expect_limits(self, tree: Nested, asks_for_more_threads: Bool) {
       <= 16 * @threads
   }
 
-  report = agenda.into_report()
+  report = agenda.into_report() else panic("it has no limit")
   expect report.result == root and report.collected == List.filled_by(nested_leaves, i => i)
 }
 
@@ -764,7 +776,7 @@ fn work_during_slow_leaf(leaves: Int, threads: Int, look: fn(ChainAgenda)) -> In
   expect agenda.offers.is_empty() and agenda.paused.is_empty()  // Nothing is left to split.
   agenda.record(perform_after_leaf(slow, leaves))
   while agenda.next_job() is some(job) { agenda.record(perform_after_leaf(job, leaves)) }
-  report = agenda.into_report()
+  report = agenda.into_report() else panic("it has no limit")
   expect report.result == leaves + 1 and report.collected.size == leaves + 1
   rounds
 }
@@ -824,7 +836,7 @@ test "a worker that's too deep goes on, whether the work before it ends earlier 
   while agenda.next_job() is some(job) { agenda.record(tree.perform(job, 10_000)) }
 
   // Stopping partway through a beat isn't a heartbeat.
-  report = agenda.into_report()
+  report = agenda.into_report() else panic("it has no limit")
   expect report.result == root and report.sharing.heartbeats == 1
 }
 
@@ -979,5 +991,46 @@ test "cheap work isn't cut into tiny pieces if any number of jobs can be taken a
     while agenda.next_job() is some(next) { queue.push_back(next) }
   }
 
-  expect agenda.into_report().sharing.heartbeats < 3000
+  expect agenda.into_report() is some(report) and report.sharing.heartbeats < 3000
+}
+
+fn Schedule.expect_ending_within(self, sample: Sample, limit: Limit) {
+  got = ending(() => {
+    report = try @play_within(
+      limit,
+      sample.root(),
+      List<Span>(),
+      (span, edit out) => {
+        out.add(span)
+        sample.split(span)
+      },
+      (first, second) => sample.join(first, second),
+      (edit agenda, outcome) => agenda.record(outcome),
+    )
+
+    some((report.result, report.collected))
+  })
+
+  expect got == sample.expected_within(limit)
+}
+
+test "any schedule gives up just if a sequential run needs more calls than the limit" (
+  sample: Sample,
+  drawn: Schedule,
+  other: u8,
+) {
+  schedule = Schedule { ..drawn, paced: none }
+  for limit in [sample.calls() - 1, sample.calls(), other, Int.max_value()] {
+    schedule.expect_ending_within(sample, limit)
+  }
+}
+
+// Here threads often meet failures beyond the limit, and often use it up before one within it.
+test "every limit has the sequential ending, in trees of every shape" {
+  shape = each(Shape.all)
+  for seed in 0..30 {
+    sample = Sample { forks: 40, shape, seed: u8(seed), faults: u8(seed % 5) }
+    schedule = Schedule { threads: 8, beat: 1 + seed % 3, slowness: seed % 2, seed: u8(seed) }
+    for limit in 0..=82 { schedule.expect_ending_within(sample, limit) }
+  }
 }

@@ -68,3 +68,19 @@ pub fn Sample.expected(self) -> Ending<(Solved, List<Span>)> {
   solved = @recurse(@root(), edit visited) catch fault { return :failed(fault) }
   :gave((solved, visited))
 }
+
+// How many calls of `split` the sequential run makes, up to its end or its failure.
+pub fn Sample.calls(self) -> Int {
+  var visited = List<Span>()
+  _ = ending(() => @recurse(@root(), edit visited))
+  visited.size
+}
+
+// It gives none if it needs more calls than `limit`.
+pub fn Sample.expected_within(self, limit: Int) -> Ending<(Solved, List<Span>)?> {
+  if @calls() > limit { return :gave(none) }
+  match @expected() {
+    :gave(answer) => :gave(answer)
+    :failed(fault) => :failed(fault)
+  }
+}
