@@ -214,7 +214,62 @@ pub fn PacedRunner.run_and_collect<P: Owned, R: Owned, A: Accumulator, E>(
   split: pure fn(take P, edit Output<A>) -> Step<P, R> fails E,
   join: pure fn(take R, take R) -> R fails E,
 ) -> Report<R, A> fails E uses parallel.AgendaSlots, Clock.monotonic {
-  agenda.solve_paced<P, R, A, E>(problem, start, @threads, split, join, (started, spare) => {
+  @solve(none, problem, start, split, join) else panic("a run with no limit never gives up")
+}
+
+// As `Runner.run_within`, with the same care needed over branches beyond the limit.
+pub fn PacedRunner.run_within<P: Owned, R: Owned, E>(
+  self,
+  limit: Limit,
+  take problem: P,
+  split: pure fn(take P) -> Step<P, R> fails E,
+  join: pure fn(take R, take R) -> R fails E,
+) -> R? fails E uses parallel.AgendaSlots, Clock.monotonic {
+  report =
+    try @run_and_collect_within(limit, problem, Discarded {}, (piece, _) => split(piece), join)
+  some(report.result)
+}
+
+// As `Runner.collect_within`.
+pub fn PacedRunner.collect_within<P: Owned, A: Accumulator, E>(
+  self,
+  limit: Limit,
+  take problem: P,
+  take start: A,
+  visit: pure fn(take P, edit Output<A>) -> Visit<P> fails E,
+) -> A? fails E uses parallel.AgendaSlots, Clock.monotonic {
+  report = try @run_and_collect_within<P, (), A, E>(
+    limit,
+    problem,
+    start,
+    (piece, edit out) => as_step(visit(piece, edit out)),
+    (_, _) => (),
+  )
+
+  report.collected
+}
+
+// As `Runner.run_and_collect_within`.
+pub fn PacedRunner.run_and_collect_within<P: Owned, R: Owned, A: Accumulator, E>(
+  self,
+  limit: Limit,
+  take problem: P,
+  take start: A,
+  split: pure fn(take P, edit Output<A>) -> Step<P, R> fails E,
+  join: pure fn(take R, take R) -> R fails E,
+) -> Report<R, A>? fails E uses parallel.AgendaSlots, Clock.monotonic {
+  @solve(limit, problem, start, split, join)
+}
+
+inline fn PacedRunner.solve<P: Owned, R: Owned, A: Accumulator, E>(
+  self,
+  limit: Limit?,
+  take problem: P,
+  take start: A,
+  split: Split<P, R, A, E>,
+  join: Join<R, E>,
+) -> Report<R, A>? fails E {
+  agenda.solve_paced<P, R, A, E>(problem, start, @threads, limit, split, join, (started, spare) => {
     work_through(started, longest_beat, spare, split, join)
   })
 }

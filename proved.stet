@@ -55,28 +55,30 @@ pub fn run_in_any_order<P: Owned, R: Owned, A: Accumulator, E>(
   )
 }
 
-// The same for `PacedRunner.run_and_collect`. It reads the real Clock, of which the prover assumes
+// The same for `PacedRunner.solve`. It reads the real Clock, of which the prover assumes
 // nothing, so this holds whether that stands still, crawls or leaps.
 pub fn run_paced_in_any_order<P: Owned, R: Owned, A: Accumulator, E>(
   take problem: P,
   take start: A,
   threads: Int,
+  limit: Limit?,
   choices: [Int],
   split: Split<P, R, A, E>,
   join: Join<R, E>,
-) -> Report<R, A> fails E {
+) -> Report<R, A>? fails E {
   spec expected = plain(old problem, split, join).after((old start).proof_units())
 
   require threads >= 1
-  claim if succeeds {
-    expected.allows(:gave(result.result, result.collected.proof_units()))
+  claim if succeeds and result is some(report) {
+    expected.allows(:gave(report.result, report.collected.proof_units()))
   }
 
+  claim if succeeds and result is none { limit is not none }
   claim if fails failure { expected.allows(:failed(failure)) }
 
   spec whole = [Task<P, R, A, E>.holds([], start.proof_units()), :solve(problem, 0)]
   proof whole_is_plain(problem, start.proof_units(), split, join)
-  agenda.solve_paced<P, R, A, E>(problem, start, threads, split, join, (started, spare) => {
+  agenda.solve_paced<P, R, A, E>(problem, start, threads, limit, split, join, (started, spare) => {
     prove verdict(whole, split, join).allows(verdict(started.script(), split, join))
     work_through(started, longest_beat, spare, choices, split, join)
   })

@@ -48,13 +48,14 @@ fn Sample.run_paced_in_order_of(self, choices: [Int], threads: Int) -> Int {
         @root(),
         List<Span>(),
         threads,
+        none,
         choices,
         (span, edit out) => {
           out.add(span)
           @split(span)
         },
         (first, second) => @join(first, second),
-      )
+      ) else panic("it has no limit")
 
       moved = report.sharing.moved
       (report.result, report.collected)

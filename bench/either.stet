@@ -1,6 +1,6 @@
-// Lets the benchmark and the scripts write a job once, and try it on both runners.
+// Lets the benchmark, the scripts and tests write a job once, and try it on both runners.
 
-import heartbeat { Accumulator, Output, PacedRunner, Report, Runner, Step, Visit }
+import heartbeat { Accumulator, Limit, Output, PacedRunner, Report, Runner, Step, Visit }
 
 pub type Either = fixed(Runner) | paced(PacedRunner)
 
@@ -38,5 +38,31 @@ pub inline fn Either.run_and_collect<P: Owned, R: Owned, A: Accumulator, E>(
   match self {
     :fixed(runner) => runner.run_and_collect(problem, start, split, join)
     :paced(runner) => runner.run_and_collect(problem, start, split, join)
+  }
+}
+
+pub inline fn Either.run_within<P: Owned, R: Owned, E>(
+  self,
+  limit: Limit,
+  take problem: P,
+  split: pure fn(take P) -> Step<P, R> fails E,
+  join: pure fn(take R, take R) -> R fails E,
+) -> R? fails E {
+  match self {
+    :fixed(runner) => runner.run_within(limit, problem, split, join)
+    :paced(runner) => runner.run_within(limit, problem, split, join)
+  }
+}
+
+pub inline fn Either.collect_within<P: Owned, A: Accumulator, E>(
+  self,
+  limit: Limit,
+  take problem: P,
+  take start: A,
+  visit: pure fn(take P, edit Output<A>) -> Visit<P> fails E,
+) -> A? fails E {
+  match self {
+    :fixed(runner) => runner.collect_within(limit, problem, start, visit)
+    :paced(runner) => runner.collect_within(limit, problem, start, visit)
   }
 }

@@ -148,17 +148,18 @@ pub inline fn solve_paced<P: Owned, R: Owned, A: Accumulator, E>(
   take problem: P,
   take start: A,
   threads: Int,
+  limit: Limit?,
   split: Split<P, R, A, E>,
   join: Join<R, E>,
   carry_on: fn(take Agenda<P, R, A, E>, A?) -> Agenda<P, R, A, E>,
-) -> Report<R, A> fails E {
+) -> Report<R, A>? fails E {
   // One thread has nothing to share, so it needs neither the clock nor a pacer.
   began: MonotonicTime? = if threads > 1 { Clock.monotonic() } else { none }
   first = Worker<P, R, A>.new(Branch { problem, joins: 0 }, start)
   var calls = 0
-  progress = pace.first_beat(first, began, edit calls, split, join)
-  report = conclude<P, R, A, E>(progress, calls, threads, none, (first_beat, spare) => {
-    var started = Agenda<P, R, A, E>.new(threads, is_paced: began is not none)
+  progress = pace.first_beat(first, began, limit, edit calls, split, join)
+  conclude<P, R, A, E>(progress, calls, threads, limit, (first_beat, spare) => {
+    var started = Agenda<P, R, A, E>.new(threads, is_paced: began is not none, limit: limit)
     if began is some(time) {
       started.work_alone(first_beat, time, spare, split, join)
     } else {
@@ -167,8 +168,6 @@ pub inline fn solve_paced<P: Owned, R: Owned, A: Accumulator, E>(
 
     carry_on(started, spare)
   })
-
-  report else panic("a run with no limit never gives up")
 }
 
 // Records a paced run's first beat, and then does its jobs on the caller's thread until it's worth

@@ -53,7 +53,7 @@ fn Schedule.play_within<P: Owned, R: Owned, A: Accumulator, E>(
 ) -> Report<R, A>? fails E {
   if @paced is some(time) {
     return with Clock = SteppingClock { step_ms: time.step_ms, still_for: time.still_for } {
-      solve_paced<P, R, A, E>(problem, start, @threads, split, join, (started, spare) => {
+      solve_paced<P, R, A, E>(problem, start, @threads, limit, split, join, (started, spare) => {
         @work_through(started, pace.longest_beat, spare, split, join, record)
       })
     }
@@ -960,6 +960,7 @@ fn share_after_blocks(blocks: Int, last: Int) -> Sharing {
     Span { start: 0, end: blocks * 10_000 + last },
     Copied {},
     4,
+    none,
     (span, _) => split_blocks(span),
     (a, b) => a + b,
     (started, spare) => paced_schedule(:still).work_through(
@@ -970,7 +971,7 @@ fn share_after_blocks(blocks: Int, last: Int) -> Sharing {
       (a, b) => a + b,
       (edit agenda, outcome) => agenda.record(outcome),
     ),
-  )
+  ) else panic("it has no limit")
 
   report.sharing
 }
@@ -1016,10 +1017,9 @@ fn Schedule.expect_ending_within(self, sample: Sample, limit: Limit) {
 
 test "any schedule gives up just if a sequential run needs more calls than the limit" (
   sample: Sample,
-  drawn: Schedule,
+  schedule: Schedule,
   other: u8,
 ) {
-  schedule = Schedule { ..drawn, paced: none }
   for limit in [sample.calls() - 1, sample.calls(), other, Int.max_value()] {
     schedule.expect_ending_within(sample, limit)
   }
@@ -1028,9 +1028,74 @@ test "any schedule gives up just if a sequential run needs more calls than the l
 // Here threads often meet failures beyond the limit, and often use it up before one within it.
 test "every limit has the sequential ending, in trees of every shape" {
   shape = each(Shape.all)
+  paced: Time? = if each(false, true) { :leaping } else { none }
   for seed in 0..30 {
     sample = Sample { forks: 40, shape, seed: u8(seed), faults: u8(seed % 5) }
-    schedule = Schedule { threads: 8, beat: 1 + seed % 3, slowness: seed % 2, seed: u8(seed) }
+    schedule = Schedule {
+      threads: 8,
+      beat: 1 + seed % 3,
+      slowness: seed % 2,
+      seed: u8(seed),
+      paced,
+    }
+
     for limit in 0..=82 { schedule.expect_ending_within(sample, limit) }
   }
+}
+
+test "a limit that's just enough leaves the work shared as it was" (
+  drawn: Sample,
+  schedule: Schedule,
+) {
+  sample = Sample { ..drawn, faults: 0 }
+  limited = schedule.play_within(
+    sample.calls(),
+    sample.root(),
+    Visited {},
+    (span, _) => sample.split(span),
+    (first, second) => sample.join(first, second),
+    (edit agenda, outcome) => agenda.record(outcome),
+  )
+
+  expect limited?.sharing == schedule.solve(sample).sharing
+}
+
+type Search = both(Lean) | leaves(Span) | endless(Lean) | leaf
+
+fn Search.split(self, bad: Int?) -> Step<Search, Int> fails BadLeaf {
+  match self {
+    :both(lean) => :fork(:leaves(Span { start: 0, end: 500 }), :endless(lean))
+    :leaves(span) => match halve(span) {
+      :done(n) => if n == bad { fail BadLeaf { at: n } } else { :done(1) }
+      :fork(first, second) => :fork(:leaves(first), :leaves(second))
+    }
+    :endless(:even) => :fork(self, self)
+    :endless(:left) => :fork(self, :leaf)
+    :endless(:right) => :fork(:leaf, self)
+    :endless(:zigzag) => :fork(:leaves(Span { start: 1000, end: 1300 }), self)
+    :leaf => :done(1)
+  }
+}
+
+// Leaf 499 is call number 1,000, and what comes after it would never end.
+fn Schedule.search(self, limit: Limit, lean: Lean, bad: Int?) -> Int? fails BadLeaf {
+  report = try @play_within(
+    limit,
+    Search.both(lean),
+    Copied {},
+    (search, _) => search.split(bad),
+    (a, b) => a + b,
+    (edit agenda, outcome) => agenda.record(outcome),
+  )
+
+  report.result
+}
+
+test "an endless branch neither outlasts the limit nor uses it up before a failure" (
+  schedule: Schedule,
+  lean: Lean,
+) {
+  expect schedule.search(3000, lean, none) is none
+  expect schedule.search(999, lean, 499) is none
+  expect schedule.search(1000, lean, 499) fails BadLeaf { at: 499 }
 }

@@ -6,6 +6,7 @@
 // grow, and a budget limits how many are short.
 
 import ./dive { Join, Split }
+import ./meter { Limit, shorten }
 import ./output { Accumulator }
 import ./script { can_fail, can_replace }
 import ./sequence { SegmentId, first_segment }
@@ -42,11 +43,12 @@ const free_segments = 128
 
 pub fn is_slow(began: MonotonicTime) -> Bool { Clock.monotonic() - began > time_alone }
 
-// Runs a worker up to its run's first heartbeat, and sets `made` to how many calls that took. If
-// `began` is none, it doesn't read the clock.
+// Runs a worker up to its run's first heartbeat or its limit, and sets `made` to how many calls
+// that took. If `began` is none, it doesn't read the clock.
 pub fn first_beat<P: Owned, R: Owned, A: Accumulator, E>(
   take first: Worker<P, R, A>,
   began: MonotonicTime?,
+  limit: Limit?,
   edit made: Int,
   split: Split<P, R, A, E>,
   join: Join<R, E>,
@@ -57,18 +59,18 @@ pub fn first_beat<P: Owned, R: Owned, A: Accumulator, E>(
   claim if succeeds { can_replace(result.script<E>(), start, split, join) }
   claim if fails failure { can_fail(failure, start, split, join) }
 
-  some(time) =
-    began else return first.advance(longest_beat, edit made, Int.max_value(), split, join)
-  var beat = next_look(0)
+  most_calls = shorten(longest_beat, limit)
+  some(time) = began else return first.advance(most_calls, edit made, Int.max_value(), split, join)
+  var beat = min(next_look(0), most_calls)
   first.advance_and_extend(beat, edit made, Int.max_value(), split, join, calls_left => {
-    invariant 1 <= beat <= 16_384
+    invariant min(1, most_calls) <= beat <= most_calls <= 16_384
 
     calls = beat - calls_left
 
     // Once looks are far enough apart, each comes a little early, so that the dives never stop.
     is_due = calls_left == 0 or calls >= 2 * dive.most_splits
-    if not is_due or beat == longest_beat or is_slow(time) { return 0 }
-    more = next_look(calls) - beat
+    if not is_due or beat == most_calls or is_slow(time) { return 0 }
+    more = min(next_look(calls), most_calls) - beat
     beat += more
     more
   })

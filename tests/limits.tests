@@ -1,7 +1,9 @@
 // A limit on a run's calls, as a user sees it. engine/agenda.tests has it with jobs in other
 // orders.
 
-import heartbeat { Runner }
+import heartbeat { Accumulator, PacedRunner, Runner, Step }
+import ../bench/either { Either }
+import ./clocks { SteppingClock }
 import ./samples { Sample, Span, ending }
 
 type Few = Int where 1 <= it <= 9
@@ -46,4 +48,100 @@ test "a text within the limit keeps what it started with" {
   })
 
   expect if limit == 5 { text == "calls: 3 2 1 0 1" } else { text is none }
+}
+
+// In a test, each of these has just one real thread.
+const runners: List<Either> = [
+  :fixed(Runner { threads: 1 }),
+  :fixed(Runner { threads: 4 }),
+  :fixed(Runner { threads: 1, beat: 1 }),
+  :fixed(Runner { threads: 4, beat: 1 }),
+  :fixed(Runner { threads: 1, beat: 100 }),
+  :fixed(Runner { threads: 4, beat: 100 }),
+  :paced(PacedRunner { threads: 1 }),
+  :paced(PacedRunner { threads: 4 }),
+]
+
+fn fib(runner: Either, limit: Int, n: Int) -> Int? {
+  runner.run_within(
+    limit,
+    n,
+    k => if k < 2 { :done(k) } else { :fork(k - 1, k - 2) },
+    (a, b) => a + b,
+  )
+}
+
+test "each run has the whole limit, and no more"
+    with Clock = SteppingClock { step_ms: each(0, 1000) } {
+  for runner in runners {
+    expect fib(runner, 21_891, 20) == 6765
+    expect fib(runner, 21_891, 20) == 6765
+    expect fib(runner, 21_890, 20) is none
+  }
+}
+
+test "the smallest and largest limits work" {
+  for runner in runners {
+    expect fib(runner, 1, 1) == 1 and fib(runner, Int.max_value(), 1) == 1
+    expect fib(runner, Int.max_value(), 20) == 6765
+    expect runner.run_within(0, (1, 1), piece => split_up_to(0, piece), (a, b) => a + b) is none
+  }
+}
+
+// A problem is the number of its own call, and how many leaves it has.
+fn split_up_to(limit: Int, problem: (Int, Int)) -> Step<(Int, Int), Int> {
+  (call, size) = problem
+  if call > limit { panic("call {call} is beyond the limit") }
+  if size == 1 {
+    :done(1)
+  } else {
+    :fork((call + 1, size / 2), (call + 2 * (size / 2), size - size / 2))
+  }
+}
+
+test "on one thread, no call is made beyond the limit"
+    with Clock = SteppingClock { step_ms: each(0, 1000) } {
+  for runner in runners {
+    // The eighth call is leaf 3.
+    expect runner.run_within(7, (1, 8), piece => split_up_to(7, piece), (a, b) => a + b) is none
+    for limit in List.filled_by(300, i => i) + [16_383, 16_384, 16_385, 32_768, 39_998] {
+      expect runner.run_within(
+        limit,
+        (1, 20_000),
+        piece => split_up_to(limit, piece),
+        (a, b) => a + b,
+      ) is none
+    }
+  }
+}
+
+data BadJoin {}
+
+test "a join that fails after the last call is reported" {
+  for runner in runners {
+    expect runner.run_within(3, (1, 4), piece => split_up_to(3, piece), (_, _) => fail BadJoin {})
+      is none
+    expect runner.run_within(
+      4,
+      (1, 4),
+      piece => split_up_to(4, piece),
+      (_, _) => fail BadJoin {},
+    ) fails BadJoin {}
+  }
+}
+
+// It can't be split, so a run that makes a spare panics.
+data Whole {}
+
+Whole is Accumulator {
+  Item = ()
+  fn empty(self) -> Whole { panic("this run should make no spare") }
+  fn add(edit self, take _item: ()) {}
+  fn append(edit self, take _later: Whole) {}
+}
+
+test "stopping at the limit isn't a heartbeat, and makes no spare"
+    with Clock = SteppingClock { step_ms: 0 } {
+  runner = each(Either.fixed(Runner { threads: 4 }), :paced(PacedRunner { threads: 4 }))
+  expect runner.collect_within(each(0, 1, 1000), 0, Whole {}, (n, _) => :fork(n, n)) is none
 }
