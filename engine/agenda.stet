@@ -31,6 +31,10 @@ const most_threads = 256
 // accumulator.
 const most_held = 256
 
+// Once a run has made more calls than its limit, this many jobs are enough. If `threads` is far
+// more than can really run, thousands would each use up the limit while the earliest one did.
+const most_jobs_past_limit = 32
+
 // How a run's work was shared. Unlike its result, this differs from one run to the next.
 pub data Sharing {
   heartbeats: Int = 0,
@@ -102,7 +106,7 @@ pub type Agenda<P: Owned, R: Owned, A: Accumulator, F: Owned> {
   // Each new offer has the next id, so the oldest is the first from here on.
   offers_from: SegmentId,
   parked: Map<SegmentId, Part<R, A>>,
-  // Workers that can go no deeper while they're ahead.
+  // Workers that can go no further while they're ahead.
   paused: Map<SegmentId, Box<Worker<P, R, A>>>,
   // It comes after every segment that's still in `order`, so any new failure replaces it.
   failure: F?,
@@ -402,14 +406,17 @@ pub fn Agenda.record(edit self, take outcome: Outcome<P, R, A, F>) {
     identical(@books(), was) and identical(@script(), (old self).script())
   }
 
+  is_crowded = @is_crowded()
   @running -= 1
   (:progressed(id, _, calls) | :failed(id, _, calls)) = outcome
   if not @order.has(id) { return }
   is_over_limit = @is_over_limit(outcome)
+  must_wait = is_crowded and @is_ahead(id)
   if edit @meter is some(counts) { counts.note_calls(id, calls) }
   @rewrite(id, proof_only(outcome.script()))
   if is_over_limit { return @give_up_from(id) }
   match take outcome {
+    :progressed(segment, :heartbeat(worker), _) if must_wait => @hold_back(segment, worker)
     :progressed(segment, :heartbeat(worker), _) => @beat(segment, worker)
     :progressed(segment, :too_deep(worker), _) => @hold_back(segment, worker)
     :progressed(segment, :finished(part), _) => @settle(segment, part)
@@ -430,6 +437,10 @@ fn Agenda.is_over_limit(self, outcome: Outcome<P, R, A, F>) -> Bool {
 
   // A worker that hasn't finished needs at least one more call.
   if progress is :finished(_) { calls > calls_left } else { calls >= calls_left }
+}
+
+fn Agenda.is_crowded(self) -> Bool {
+  @running > most_jobs_past_limit and @meter is some(counts) and counts.is_spent()
 }
 
 // The run will give up, unless an earlier segment fails within the limit.
@@ -545,7 +556,8 @@ fn Agenda.beat(edit self, segment: SegmentId, take worker: Box<Worker<P, R, A>>)
   @enqueue(@job(segment, :advance(worker)))
 }
 
-// Pauses a worker that's too deep, unless the work before it was finished while its job ran.
+// Pauses a worker that has gone far enough, unless the work before it was finished while its job
+// ran.
 fn Agenda.hold_back(edit self, segment: SegmentId, take worker: Box<Worker<P, R, A>>) {
   spec was = (old self).books()
 

@@ -1099,3 +1099,62 @@ test "an endless branch neither outlasts the limit nor uses it up before a failu
   expect schedule.search(999, lean, 499) is none
   expect schedule.search(1000, lean, 499) fails BadLeaf { at: 499 }
 }
+
+// The jobs take turns, as they do if `threads` is far more than can really run.
+test "a run gives up soon even if any number of jobs can be taken at once" {
+  limit = 100_000
+  var agenda = ChainAgenda.new(Int.max_value(), limit: limit), queue = Deque<ChainJob>(), made = 0
+  queue.push_back(ChainJob {
+    segment: first_segment,
+    work: :start(Branch { problem: 90, joins: 0 }),
+  })
+
+  while queue.pop_front() is some(job) {
+    outcome: Outcome<Int, Int, List<Int>, Sprung> = job.perform(
+      100,
+      List<Int>(),
+      (n, _) => if n < 2 { :done(n) } else { :fork(n - 1, n - 2) },
+      (a, b) => a + b,
+    )
+
+    (:progressed(_, _, calls) | :failed(_, _, calls)) = outcome
+    made += calls
+    agenda.record(outcome)
+    while agenda.next_job() is some(next) { queue.push_back(next) }
+  }
+
+  // There's the limit itself, that again for each of 32 jobs, and a beat for each of the others.
+  expect agenda.into_report() is none and made <= 33 * limit + 4096 * 100
+}
+
+// The second half uses up the limit, so most of the first half's workers have to wait their turn.
+test "a failure within the limit is met even if workers before it had to wait" {
+  limit = each(3999, 4000)
+  var agenda = Agenda<Span, Int, Copied, BadLeaf>.new(Int.max_value(), limit: limit)
+  var queue = Deque<Job<Span, Int, Copied>>(), most_paused = 0
+  root = Branch { problem: Span { start: 0, end: 4000 }, joins: 0 }
+  queue.push_back(Job { segment: first_segment, work: :start(root) })
+  while queue.pop_front() is some(job) {
+    agenda.record(
+      job.perform(
+        5,
+        Copied {},
+        (span, _) => match halve(span) {
+          :done(1999) => fail BadLeaf { at: 1999 }
+          step => step
+        },
+        (a, b) => a + b,
+      )
+    )
+
+    most_paused = max(most_paused, agenda.paused.size)
+    while agenda.next_job() is some(next) { queue.push_back(next) }
+  }
+
+  expect most_paused > 0
+  if limit == 4000 {
+    expect agenda.into_report() fails BadLeaf { at: 1999 }
+  } else {
+    expect agenda.into_report() is none
+  }
+}

@@ -11,9 +11,11 @@ pub type Limit = Int where it >= 0
 pub type Meter {
   limit: Limit,
   // A segment that has made no calls may have no entry.
-  calls: Map<SegmentId, Size> = Map(),
+  calls: Map<SegmentId, Int> = Map(),
   // The count of the earliest segment that has failed.
-  failed_after: Size = 0,
+  failed_after: Int = 0,
+  // The calls of all segments, even those that have been dropped.
+  total: Int = 0,
 }
 
 pub fn Meter.new(limit: Limit) -> Meter { Meter { limit } }
@@ -30,14 +32,18 @@ pub fn Meter.calls_left(self, segment: SegmentId) -> Int {
   @limit - earlier - @calls_of(segment)
 }
 
-fn Meter.calls_of(self, segment: SegmentId) -> Size { @calls.get(segment) else 0 }
+fn Meter.calls_of(self, segment: SegmentId) -> Int { @calls.get(segment) else 0 }
 
 pub fn Meter.note_calls(edit self, segment: SegmentId, calls: Int) {
   @calls[segment] = @calls_of(segment) + calls
+  @total += calls
 }
 
+// If so, the run can only fail or give up.
+pub fn Meter.is_spent(self) -> Bool { @total > @limit }
+
 pub fn Meter.note_merge(edit self, earlier: SegmentId, later: SegmentId) {
-  @note_calls(earlier, @calls_of(later))
+  @calls[earlier] = @calls_of(earlier) + @calls_of(later)
   @forget(later)
 }
 

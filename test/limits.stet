@@ -104,7 +104,7 @@ fn check_failure(runner: Either) {
 }
 
 fn main() {
-  for threads in [1, 4] {
+  for threads in [1, 4, Int.max_value()] {
     usual = [Either.fixed(Runner { threads }), :paced(PacedRunner { threads })]
     eager = [Either.fixed(Runner { threads, beat: 1 }), :fixed(Runner { threads, beat: 100 })]
     for runner in usual[..] + eager {
