@@ -1,4 +1,5 @@
-// Checks how quick a paced run is. It needs four cores to itself, so the gate doesn't run it.
+// Checks how quick a paced run is, and one with a limit. It needs four cores to itself, so the gate
+// doesn't run it.
 //
 //     stet build slow/times.stet -o tmp/times && tmp/times
 
@@ -14,11 +15,16 @@ const fixed = Either.fixed(Runner { threads: 4 })
 
 // The best of a few tries on the paced runner and on `other`, taken in turn.
 fn best_times(what: Str, other: Either, is_right: fn(Either) -> Bool) -> [Duration; 2] {
+  best_of_each(what, is_first => is_right(if is_first { paced } else { other }))
+}
+
+// `is_right` is told whether to try the first of two ways, or the second.
+fn best_of_each(what: Str, is_right: fn(Bool) -> Bool) -> [Duration; 2] {
   var best = [24h, 24h]
   for _ in 0..5 {
-    for at, runner in [paced, other] {
+    for at in 0..2 {
       began = Clock.monotonic()
-      if not is_right(runner) { fail Wrong { what: "the answer to {what}" } }
+      if not is_right(at == 0) { fail Wrong { what: "the answer to {what}" } }
       best[at] = min(best[at], Clock.monotonic() - began)
     }
   }
@@ -82,6 +88,28 @@ fn check_pair(what: Str, most_percent: Int, other: Either, first: Leaves, second
   })
 }
 
+// Compares a run that needs the whole of its limit with one on `other` that has none.
+fn check_limit(what: Str, most_percent: Int, limited: Either, other: Either, leaves: Leaves) {
+  root = (0, leaves.count)
+  limit = 2 * leaves.count - 1
+  best = best_of_each(what, has_limit => if has_limit {
+    limited.run_within(limit, root, span => count_one(span, leaves.rounds), (a, b) => a + b)
+      == leaves.count
+  } else {
+    other.run(root, span => count_one(span, leaves.rounds), (a, b) => a + b) == leaves.count
+  })
+
+  if best[0] * 100 >= best[1] * most_percent { fail Wrong { what: "the time for {what}" } }
+}
+
+// Each leaf gives 1.
+inline fn count_one(span: (Int, Int), rounds: Int) -> Step<(Int, Int), Int> {
+  match halve(span, 0) {
+    :done(number) => :done(slow_one(number, rounds))
+    step => step
+  }
+}
+
 fn main() {
   check("slow leaves", 40, alone, runner => add_numbers(2000, slow_rounds, runner) == 1_999_000)
   check("a list", 40, alone, runner => list_numbers(2000, runner) == List.filled_by(2000, i => i))
@@ -94,6 +122,9 @@ fn main() {
   check_pair("slow and then cheap", 50, alone, slow, cheap)
   check_pair("cheap and then slow", 50, alone, cheap, slow)
   check_pair("a few cheap and then slow", 50, alone, Leaves { count: 10_000 }, slow)
+  check_limit("cheap leaves, paced with a limit", 125, paced, paced, cheap)
+  check_limit("cheap leaves, fixed with a limit", 125, fixed, fixed, cheap)
+  check_limit("slow leaves with a limit", 40, paced, alone, slow)
   check("medium runs", 150, alone, runner => count_often(2000, 50_000, runner))
 
   if best_times("small runs", fixed, runner => count_often(1_000_000, 20, runner))[0] >= 1s {
