@@ -58,8 +58,8 @@ pub type Job<P: Owned, R: Owned, A: Accumulator> {
   is_ahead: Bool = false,
   // In a paced run, the beat that was chosen for it.
   paced_beat: Beat? = none,
-  // In a run with a limit, the most calls that it may make.
-  calls_left: Int? = none,
+  // The most calls that the run's limit lets it make.
+  calls_left: Int = Int.max_value(),
 }
 
 // How a job ended, and how many calls of `split` it made.
@@ -246,7 +246,7 @@ pub fn Job.perform<P: Owned, R: Owned, A: Accumulator, E>(
   spec start = @script<E>()
   segment = @segment
   is_first = segment == first_segment
-  beat = shorten(@paced_beat else fixed_beat, @calls_left)
+  beat = min(@paced_beat else fixed_beat, @calls_left)
   most_depth = if @is_ahead { most_held } else { Int.max_value() }
   var calls = 0
   progress = @work.perform(
@@ -341,13 +341,13 @@ fn Agenda.is_ahead(self, segment: SegmentId) -> Bool {
   not (@parked.has(first_segment) and @order.before(segment) == first_segment)
 }
 
-fn Agenda.job(self, segment: SegmentId, take work: Work<P, R, A>) -> Job<P, R, A> {
+inline fn Agenda.job(self, segment: SegmentId, take work: Work<P, R, A>) -> Job<P, R, A> {
   Job {
     segment,
     work,
     is_ahead: @is_ahead(segment),
     paced_beat: @pacer?.beat_of(segment),
-    calls_left: @meter?.calls_left(segment),
+    calls_left: @meter?.calls_left(segment) else Int.max_value(),
   }
 }
 
@@ -504,7 +504,7 @@ fn Agenda.abandon_from(edit self, first: SegmentId) {
   proof if was.is_sound() { abandoning_is_sound(was, @books(), first) }
 }
 
-fn Agenda.beat(edit self, segment: SegmentId, take worker: Box<Worker<P, R, A>>) {
+inline fn Agenda.beat(edit self, segment: SegmentId, take worker: Box<Worker<P, R, A>>) {
   spec was = (old self).books()
   spec backlog = (old worker).backlog()
   spec most_offers = 16 * min(min(old @running + 1, old @threads), 256)
