@@ -48,7 +48,9 @@ pub fn run_in_any_order<P: Owned, R: Owned, A: Accumulator, E>(
     join,
     (first_beat, spare) => {
       var started = Agenda<P, R, A, E>.new(threads, limit: limit)
+      spec left = first_beat.script()
       started.record(first_beat)
+      prove identical(started.script(), left)
       prove verdict(whole, split, join).allows(verdict(started.script(), split, join))
       work_through(started, beat, spare, choices, split, join)
     },
@@ -98,6 +100,7 @@ fn work_through<P: Owned, R: Owned, A: Accumulator, E>(
   proved require every id: SegmentId { not started.books().is_out(id) }
   proved require started.started() <= max(1, 16 * min(started.threads, 256))
   claim result.report() is :unknown or expected.allows(result.report())
+  claim result.has_limit() == (old started).has_limit()
 
   // Holding back never leaves a run stuck, with work left to do but no job to do it.
   claim expected is :unknown or result.books().is_finished()
@@ -109,8 +112,9 @@ fn work_through<P: Owned, R: Owned, A: Accumulator, E>(
     // The agenda counts the busy threads rightly, which is how it knows that one is idle.
     invariant plan.running == running.size
 
-    // Its number of threads never changes.
+    // Its number of threads never changes, and it never gains a limit.
     invariant plan.threads == (old started).threads
+      and plan.has_limit() == (old started).has_limit()
 
     // However long it goes on, only so many segments have been started and not yet rejoined.
     invariant plan.started() <= max(1, 16 * min(plan.threads, 256))

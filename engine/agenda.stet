@@ -119,7 +119,10 @@ pub type Agenda<P: Owned, R: Owned, A: Accumulator, F: Owned> {
   meter: Meter?,
   // Each segment's script, including those whose jobs are running.
   ledger: ProofOnly<Ledger<P, R, A, F>>,
+  // The scripts of the segments that it has given up on.
+  skipped: ProofOnly<List<Task<P, R, A, F>>>,
 }
+  claim if @has_given_up { @meter is not none } else { @skipped.size == 0 }
   claim @sharing.moved + @offers.size <= @sharing.offered <= @sharing.heartbeats
   // No offer is ever passed over.
   claim @order.has_used(@offers_from)
@@ -194,10 +197,11 @@ fn Agenda.work_alone<P: Owned, R: Owned, A: Accumulator, F>(
   claim @books().is_sound() and @running == 0
   claim every id: SegmentId { not @books().is_out(id) }
   claim @threads == old @threads and @started() <= 16
+  claim @has_limit() == (old self).has_limit()
 
   var outcome = first_beat
   loop {
-    invariant @books().is_sound() and @running == 1
+    invariant @books().is_sound() and @running == 1 and @has_limit() == (old self).has_limit()
     invariant every id: SegmentId { @books().is_out(id) == (id == outcome.id()) }
     invariant expected.allows(verdict(@script_with(outcome), split, join))
 
@@ -307,6 +311,7 @@ pub fn Agenda.new(
   claim result.books().is_sound()
   claim every id: SegmentId { result.books().is_out(id) == (id == first_segment) }
   claim result.threads == threads and result.started() == 1
+  claim result.has_limit() == (limit is not none)
   claim result.script_before(first_segment).size == 0, result.script_after(first_segment).size == 0
 
   Agenda {
@@ -324,6 +329,7 @@ pub fn Agenda.new(
     pacer: if is_paced { Pacer.new() } else { none },
     meter: limit.map(most => Meter.new(most)),
     ledger: proof_only(Ledger {}),
+    skipped: proof_only([]),
   }
 }
 
@@ -389,13 +395,16 @@ fn Agenda.accept_offer(edit self) -> Job<P, R, A>? {
 pub fn Agenda.record(edit self, take outcome: Outcome<P, R, A, F>) {
   spec was = (old self).books()
   spec recorded = (old outcome).id()
-  spec is_heartbeat =
-    old outcome is :progressed(paused, :heartbeat(_), _) and (old @order).has(paused)
+  spec is_heartbeat = old outcome is :progressed(paused, :heartbeat(_), _)
+    and (old @order).has(paused)
+    and not (old self).is_over_limit(old outcome)
+    and not ((old self).is_crowded() and was.is_ahead(recorded))
 
   // Nothing but a heartbeat makes an offer, and each heartbeat is counted.
   claim @offers.size <= old @offers.size + Int(is_heartbeat)
   claim @sharing.heartbeats == old @sharing.heartbeats + Int(is_heartbeat)
   claim @running == old @running - 1 and @started() <= (old self).started()
+  claim @has_limit() == (old self).has_limit()
 
   // The outcome takes its segment's place in the run, and a failure ends the run there.
   claim if was.is_sound() and was.is_out(recorded) {
@@ -423,6 +432,7 @@ pub fn Agenda.record(edit self, take outcome: Outcome<P, R, A, F>) {
     :failed(segment, failure, _) => {
       @failure = failure
       @has_given_up = false
+      @skipped = proof_only([])
       if edit @meter is some(counts) { counts.note_failure(segment) }
       @abandon_from(segment)
     }
@@ -445,6 +455,19 @@ fn Agenda.is_crowded(self) -> Bool {
 
 // The run will give up, unless an earlier segment fails within the limit.
 fn Agenda.give_up_from(edit self, segment: SegmentId) {
+  spec was = (old self).books()
+  spec at = was.order.place(segment)
+
+  proved require @has_limit()
+
+  // What it drops still counts for proofs, so an earlier failure is still known to be the first.
+  claim identical(@script(), (old self).script())
+  claim if was.is_sound() { @books().has_taken_back(was, segment) }
+  claim @offers.size <= was.offers.size and @sharing == old @sharing
+  claim @started() <= (old self).started() and @has_limit()
+
+  proof ledger.splits_anywhere(@ledger, @order.ids, at)
+  @skipped = proof_only(@ledger.script(@order.ids[at..]) + @skipped)
   @has_given_up = true
   @abandon_from(segment)
 }
@@ -457,7 +480,7 @@ fn Agenda.abandon_from(edit self, first: SegmentId) {
   claim @order.ids == kept and identical(@ledger, was.ledger) and identical(@failure, old @failure)
   claim if was.is_sound() { @books().has_taken_back(was, first) }
   claim @offers.size <= was.offers.size and @sharing == old @sharing
-  claim @started() <= (old self).started()
+  claim @started() <= (old self).started() and @has_limit() == (old self).has_limit()
 
   spec at = @order.place(first)
   spec var dropped = 0
@@ -482,7 +505,7 @@ fn Agenda.abandon_from(edit self, first: SegmentId) {
     }
 
     invariant @parked.size <= was.parked.size and @paused.size <= was.paused.size
-    invariant @offers.size <= was.offers.size
+    invariant @offers.size <= was.offers.size and @has_limit() == (old self).has_limit()
     invariant every id: SegmentId {
       identical(
         @offers.get(id),
@@ -582,7 +605,7 @@ fn Agenda.settle(edit self, segment: SegmentId, take part: Part<R, A>) {
   }
 
   claim @offers.size <= was.offers.size and @sharing == old @sharing
-  claim @started() <= (old self).started() + 1
+  claim @started() <= (old self).started() + 1 and @has_limit() == (old self).has_limit()
 
   // A part that owes joins has to be joined to earlier parts before it can meet later ones.
   after = if part.joins_owed == 0 { @order.after(segment) } else { none }
@@ -647,7 +670,7 @@ fn Agenda.merge(edit self, earlier: SegmentId, later: SegmentId, take work: Work
     meter: @meter,
   })
 
-  claim @ready.size == was.ready.size + 1
+  claim @ready.size == was.ready.size + 1 and @has_limit() == (old self).has_limit()
   claim if are_out and was.order.next(earlier) == later and identical(work.script<F>(), whole) {
     @books().has_merged(was, earlier, later) and identical(@script(), (old self).script())
   }
@@ -667,6 +690,8 @@ pub fn Agenda.into_report<P: Owned, R: Owned, A: Accumulator, F>(take self) -> R
   claim if succeeds and result is some(report) {
     identical(@report(), :going([report.result], report.collected.proof_units()))
   }
+
+  claim if succeeds and result is none { @has_limit() }
 
   if @has_given_up { return none }
   if @failure.take() is some(failure) {

@@ -26,7 +26,7 @@ pub spec fn Agenda.books(self) -> Books<P, R, A, F> {
 // How many segments have been started, and not yet rejoined. Each has an accumulator.
 pub spec fn Agenda.started(self) -> Int { @running + @ready.size + @parked.size + @paused.size }
 
-// The whole run: each segment in order, and then the failure that comes after them all, if any.
+// The whole run: each segment in order, any that were given up on, and then any failure.
 pub spec fn Agenda.script(self) -> [Task<P, R, A, F>] { @ledger.script(@order.ids) + @ending() }
 
 pub spec fn Agenda.script_before(self, id: SegmentId) -> [Task<P, R, A, F>] {
@@ -44,8 +44,10 @@ pub spec fn Agenda.script_with(self, outcome: Outcome<P, R, A, F>) -> [Task<P, R
 }
 
 spec fn Agenda.ending(self) -> [Task<P, R, A, F>] {
-  if @failure is some(failure) { [:ends(:failed(failure), 0)] } else { [] }
+  if @failure is some(failure) { @skipped + [:ends(:failed(failure), 0)] } else { @skipped }
 }
+
+pub spec fn Agenda.has_limit(self) -> Bool { @meter is not none }
 
 // Every call keeps this, as long as each job that's handed out is recorded just once.
 pub spec fn Books.is_sound(self) -> Bool {

@@ -64,6 +64,15 @@ pub proof fn change_is_local<P, R, A: Accumulator, E>(
   agree(ledger, changed, ids[at + 1..])
 }
 
+pub proof fn splits_anywhere<P, R, A: Accumulator, E>(
+  ledger: Ledger<P, R, A, E>,
+  ids: [SegmentId],
+  at: Int,
+) {
+  require 0 <= at <= ids.size
+  claim identical(ledger.script(ids), ledger.script(ids[..at]) + ledger.script(ids[at..]))
+}
+
 // Cutting a segment in two, or merging two, leaves the whole script as it was.
 pub proof fn cut_is_seamless<P, R, A: Accumulator, E>(
   whole: Ledger<P, R, A, E>,

@@ -26,8 +26,9 @@ pub proof fn recording_keeps_verdict<P: Owned, R: Owned, A: Accumulator, E>(
   }
 }
 
-// What `into_report` will say.
+// What `into_report` will say, unless it gives up.
 pub spec fn Agenda.report(self) -> Machine<R, A.ProofUnit, F> {
+  if @has_given_up { return :unknown }
   if @failure is some(failure) { return :failed(failure) }
   whole = @parked.get(first_segment) else return :unknown
   if @parked.size == 1 and whole.script<P, F>() is [:holds(results, units)] {
