@@ -39,4 +39,4 @@ Rules 1 to 9, 13 and 14 hold for both runners. Rules 1 to 3, 7 and 10 are for ru
 - On one thread, a run never makes more calls than its limit. It does make the joins that follow its last call, and reports one that fails.
 - A limit that isn't reached leaves a run about as quick, and as well shared, as it would be with none.
 - Stopping at the limit isn't a heartbeat, so it offers nothing and makes no spare.
-- A run doesn't wait, so a cancel or a deadline doesn't end it early.
+- A run doesn't wait, so a cancel or a deadline doesn't end it early. A limit is the way to do that.

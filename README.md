@@ -35,7 +35,7 @@ fn main() {
 | `collect(problem, start, visit)` | `start`, with all that `visit` added. It's a List, a Text or an `Accumulator` of your own. |
 | `run_and_collect(problem, start, split, join)` | Both, and how many heartbeats, offers and moves there were. |
 
-A `Runner`, which has [a fixed beat](#when-a-fixed-beat-is-better), has the same three calls. demo/main.stet uses one for a search, a text and a failure.
+A `Runner`, which has [a fixed beat](#when-a-fixed-beat-is-better), has the same three calls, and on either runner each can [take a limit](#a-limit-on-a-runs-calls). demo/main.stet uses one for a search, a text and a failure.
 
 - **Joins are grouped exactly as the forks were.** So a merge sort keeps its cost, and even a sum of floats is the same on every run.
 - **`split` and `join` are pure, and may fail.** They can read whatever they capture. A problem can't borrow, so let it hold indexes, an owned subtree or a `Frozen`.
@@ -43,8 +43,38 @@ A `Runner`, which has [a fixed beat](#when-a-fixed-beat-is-better), has the same
 - **Branches after a failure may be started,** and run until the first heartbeat after it's met. So don't rely on a failure to guard later branches. If a single call of your code there panics, fills memory or never returns, so does your program. One that forks forever is just paused.
 - **A run stays on one thread** in a test, in a server's request, on a page and in a library for another language.
 
+### A limit on a run's calls
+`run_within`, `collect_within` and `run_and_collect_within` first take a *limit*, which is a number of calls from 0 up. A *call* is one call of `split`, and joins don't count. If your problem needs more, the run *gives up* and returns `none`. A failure of your own is still a failure.
+
+```stet
+import cores
+import you/heartbeat { PacedRunner }
+
+fn main() {
+  runner = PacedRunner { threads: cores.count() }
+  for size in [20, 90] {
+    answer = runner.run_within(
+      1_000_000,
+      size,
+      n => if n < 2 { :done(n) } else { :fork(n - 1, n - 2) },
+      (a, b) => a + b,
+    )
+
+    match answer {
+      some(fib) => Console.print("{fib}")  // 6765
+      none => Console.print("gave up on {size}")  // gave up on 90
+    }
+  }
+}
+```
+
+- **The calls that count are those that plain recursion would make,** up to its end or its first failure. So whether a run gives up never depends on the threads, the beat or the clock. You get a failure that's within the limit, and never one that's beyond it.
+- **Each run has the whole limit.** One that needs no more ends as it would with none, and is about as quick and as well shared.
+- **On one thread, no call is made beyond the limit.** On several, branches beyond it may be started, just like those after a failure. So don't rely on a limit to guard a call that would panic or never return.
+- **Giving up may take as long as the limit's calls would on one thread,** since the other threads may all be working beyond it. It can take several times that if `threads` is more than you have cores. Once a run has made more calls than its limit, workers that are [ahead](#how-far-threads-run-ahead) pause at the end of their beats, until only 32 jobs are running.
+
 ### How a paced run chooses its beats
-A *call* is one call of `split`, and a beat has from 1 to 16,384 of them. With `threads: 1`, every beat has 16,384, and the clock is never read. Otherwise:
+A beat has from 1 to 16,384 calls. With `threads: 1`, every beat has 16,384, and the clock is never read. Otherwise:
 
 1. **The first heartbeat** comes after 16,384 calls, or sooner if a look at the clock shows that the run has taken over 500 µs. It looks after calls 2, 6, 14 and so on. So if call n ends after that time, joins included, the heartbeat comes by the end of call 2n.
 2. **The run stays on your thread** until it has taken 500 µs, or the beats that it has completed since the first come to 131,072 calls. Meanwhile it looks at the clock between beats, and its offers stand until they're taken back. Then it calls in the other threads, which can't read the clock, and it doesn't look again.
@@ -146,13 +176,15 @@ A fork that isn't shared costs about what recursion does, and at most 1 or 2 ns 
 ## What's proved
 All of this covers both runners, apart from the part that's just about paced runs.
 
-**A run ends as plain recursion would.** In whatever order its jobs start and end, and for any `split`, `join`, beat and number of threads, and whatever the clock says:
+**A run ends as plain recursion would, unless it gives up.** In whatever order its jobs start and end, and for any `split`, `join`, beat, limit and number of threads, and whatever the clock says:
 - It gives the same result, with the joins grouped in the same way.
 - A List or a Text has what it started with, and then all that plain recursion would add, once each and in order.
 - It fails only if plain recursion would, and then with the failure that plain recursion would meet first.
+- It gives up only if it has a limit. No limit, large or small, changes a result, a List, a Text or a failure that you do get.
 
 That's `run_in_any_order` and `run_paced_in_any_order` in proved.stet, and "plain recursion" is `plain` in engine/recursion.stet. The proof stops here:
 - **It has a list of choices in place of threads.** It runs the real engine, but not `parallel.work_through` or the short functions in heartbeat.stet, which are only tested.
+- **It doesn't count calls.** That a run with a limit gives up when it should, and only then, is only tested.
 - **It's about runs that return or fail.** It says nothing about one that panics or never ends, or about a problem on which plain recursion would.
 - **It takes it that `split` does the same whatever its Output already holds.** An Output can't be read, so that's always so, but it's only proved for one small example.
 - **It can't see into an accumulator of your own,** so with one of those it covers just the result and the failure. It also needs an empty one to try `split` on. It holds whichever one a type's `proof_empty` names, and that changes no code, so yours needn't name one.
@@ -166,7 +198,7 @@ That's `run_in_any_order` and `run_paced_in_any_order` in proved.stet, and "plai
 **Running ahead is held back, and that never leaves a run stuck.** The first three have choices in place of threads too.
 - No branch moves if that would make more than 16 stretches for each running job, and a run never has more than 16 for each of your `threads`, or 4,096 in all.
 - The work that a sequential run would do next is never left paused or on offer.
-- If plain recursion ends, a run with no job running and none to start has no work left.
+- If plain recursion ends, a run with no job running and none to start has no work left, apart from any that it has given up on.
 - A worker never goes deeper than the limit that it's given, and stops partway through a beat only when it's within six levels of that. Rejoining two parts when a join is due leaves no more results than the first had. That each stretch is given the right limit, and so keeps to 256, is only tested.
 
 **A paced run's first beat has its limits.** It's never given more than 16,384 calls. The function that spaces its looks at the clock always puts one between call n and call 2n, or else ends the beat there. That a worker keeps to those counts is only tested, and so is all else about when heartbeats come.
@@ -179,6 +211,8 @@ That's `run_in_any_order` and `run_paced_in_any_order` in proved.stet, and "plai
 
 ## What's only tested
 - The public calls match plain recursion, for Lists, Texts and other accumulators. The tests compare the two on generated trees, with the jobs ending in generated orders, and test/threads.stet checks trees of up to five million leaves on real threads.
+- A run gives up just if plain recursion needs more calls than the limit. The tests try every limit on small trees with failures, with the jobs ending in generated orders, and test/limits.stet tries real threads.
+- A run with a limit ends, even if its problem forks forever. On one thread it makes no call beyond the limit, and a limit that's just enough leaves the work shared as it was.
 - A paced run has no heartbeat within 20 µs and 16,384 calls, and has one by call 2n if call n ends after a millisecond. On one thread, it never reads the clock. The tests use clocks that stand still or leap, and trees of four shapes.
 - A paced run's later beats follow the rule above. A branch that moves starts at 1, and neither a slow start nor a chain keeps beats short.
 - Heartbeats come at exactly the `beat` that you ask for, and the first worker makes an offer for each of your other `threads`, and no more. Branches really move, even with just two threads.
@@ -189,10 +223,10 @@ That's `run_in_any_order` and `run_paced_in_any_order` in proved.stet, and "plai
 - The other threads keep busy during a slow leaf, if what follows it splits in halves.
 - A run stays quick if you ask for far more threads than can really run.
 
-That a run ends with every part rejoined is checked on each call. A type keeps each later paced beat from 1 to 16,384, and the `uses` lists keep a `Runner` from the clock. That an unshared fork costs almost nothing is only measured, by the benchmark. slow/times.stet checks a paced run's times, and is run by hand, since it needs four cores to itself.
+That a run ends with every part rejoined is checked on each call. A type keeps each later paced beat from 1 to 16,384, and the `uses` lists keep a `Runner` from the clock. That an unshared fork costs almost nothing is only measured, by the benchmark. slow/times.stet checks the times of paced runs and of those with a limit, and is run by hand, since it needs four cores to itself.
 
 ## How it works
-engine/worker.stet has the hot loop, engine/dive.stet keeps the newest frames of its stack in registers, and engine/agenda.stet decides what each thread does next, by the small moves in engine/shelves.stet. engine/pace.stet chooses a paced run's beats.
+engine/worker.stet has the hot loop, engine/dive.stet keeps the newest frames of its stack in registers, and engine/agenda.stet decides what each thread does next, by the small moves in engine/shelves.stet. engine/pace.stet chooses a paced run's beats, and engine/meter.stet counts calls against a limit.
 
 The proof gives each worker, part and job a *script*, which is what a sequential machine would do in its place. A job leaves a script that does the same, and the agenda only cuts scripts apart and puts them together in order. None of this costs anything at run time. `stet doc FILE --code` prints a file without it, and proving it all from scratch takes about ten minutes on four cores.
 
