@@ -71,7 +71,7 @@ fn main() {
 - **The calls that count are those that plain recursion would make,** up to its end or its first failure. So whether a run gives up never depends on the threads, the beat or the clock. You get a failure that's within the limit, and never one that's beyond it.
 - **Each run has the whole limit.** One that needs no more ends as it would with none, and is about as quick and as well shared.
 - **On one thread, no call is made beyond the limit.** On several, branches beyond it may be started, just like those after a failure. So don't rely on a limit to guard a call that would panic or never return.
-- **Giving up may take as long as the limit's calls would on one thread,** since the other threads may all be working beyond it. It can take several times that if `threads` is more than you have cores. Once a run has made more calls than its limit, workers that are [ahead](#how-far-threads-run-ahead) pause at the end of their beats, until only 32 jobs are running.
+- **Giving up may take as long as the limit's calls would on one thread,** since the other threads may all be working beyond it. It takes longer if `threads` is more than you have cores: about 14 times as long with `Int.max_value()` on four. Once a run has made more calls than its limit, workers that are [ahead](#how-far-threads-run-ahead) pause at the end of their beats, until only 32 jobs are running.
 
 ### How a paced run chooses its beats
 A beat has from 1 to 16,384 calls. With `threads: 1`, every beat has 16,384, and the clock is never read. Otherwise:

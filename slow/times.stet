@@ -110,6 +110,19 @@ inline fn count_one(span: (Int, Int), rounds: Int) -> Step<(Int, Int), Int> {
   }
 }
 
+fn check_giving_up(runner: Either) {
+  began = Clock.monotonic()
+  answer = runner.run_within(
+    100_000_000,
+    90,
+    n => if n < 2 { :done(n) } else { :fork(n - 1, n - 2) },
+    (a, b) => a + b,
+  )
+  took = Clock.monotonic() - began
+  Console.print("giving up with far too many threads: {took.ms()} ms")
+  if answer is not none or took >= 2s { fail Wrong { what: "giving up on {runner}" } }
+}
+
 fn main() {
   check("slow leaves", 40, alone, runner => add_numbers(2000, slow_rounds, runner) == 1_999_000)
   check("a list", 40, alone, runner => list_numbers(2000, runner) == List.filled_by(2000, i => i))
@@ -125,6 +138,8 @@ fn main() {
   check_limit("cheap leaves, paced with a limit", 125, paced, paced, cheap)
   check_limit("cheap leaves, fixed with a limit", 125, fixed, fixed, cheap)
   check_limit("slow leaves with a limit", 40, paced, alone, slow)
+  check_giving_up(:paced(PacedRunner { threads: Int.max_value() }))
+  check_giving_up(:fixed(Runner { threads: Int.max_value() }))
   check("medium runs", 150, alone, runner => count_often(2000, 50_000, runner))
 
   if best_times("small runs", fixed, runner => count_often(1_000_000, 20, runner))[0] >= 1s {

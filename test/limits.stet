@@ -45,11 +45,11 @@ fn check_list(runner: Either) {
   check("a list over its limit", list_leaves(runner, 1_999_998, 1_000_000) is none)
 }
 
-fn check_huge(runner: Either) {
+fn check_huge(runner: Either, is_timed: Bool) {
   began = Clock.monotonic()
   check("fib(90)", fib(runner, 100_000_000, 90) is none)
   took = Clock.monotonic() - began
-  check("fib(90) took {took} on {runner}", took < 2s)
+  check("fib(90) took {took} on {runner}", took < 2s or not is_timed)
 }
 
 fn check_endless(runner: Either) {
@@ -114,7 +114,8 @@ fn main() {
       check_failure(runner)
     }
 
-    for runner in usual { check_huge(runner) }
+    // More threads than that need the cores to themselves, so slow/times.stet times those.
+    for runner in usual { check_huge(runner, is_timed: threads <= 4) }
   }
 
   :ok(_, _, bytes) = Process.resource_usage() else fail Wrong { what: "the peak is unknown" }
