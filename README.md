@@ -228,7 +228,7 @@ That a run ends with every part rejoined is checked on each call. A type keeps e
 ## How it works
 engine/worker.stet has the hot loop, engine/dive.stet keeps the newest frames of its stack in registers, and engine/agenda.stet decides what each thread does next, by the small moves in engine/shelves.stet. engine/pace.stet chooses a paced run's beats, and engine/meter.stet counts calls against a limit.
 
-The proof gives each worker, part and job a *script*, which is what a sequential machine would do in its place. A job leaves a script that does the same, and the agenda only cuts scripts apart and puts them together in order. None of this costs anything at run time. `stet doc FILE --code` prints a file without it, and proving it all from scratch takes about ten minutes on four cores.
+The proof gives each worker, part and job a *script*, which is what a sequential machine would do in its place. A job leaves a script that does the same, and the agenda only cuts scripts apart and puts them together in order. None of this costs anything at run time. `stet doc FILE --code` prints a file without it, and proving it all from scratch takes about a quarter of an hour on four cores.
 
 | In engine/ | What it has |
 |-|-|
