@@ -174,40 +174,43 @@ A fork that isn't shared costs about what recursion does, and at most 1 or 2 ns 
 - **On several threads, a list or a text needs room for its largest moved piece twice.** The 490 MB text above peaks at about 640 MB.
 
 ## What's proved
-All of this covers both runners, apart from the part that's just about paced runs.
+All of this covers both runners, apart from the part that's just about paced runs. The proofs run the real engine, with its jobs starting and ending in any order. A *stretch* is a part of the work, cut off when a branch is offered. A *job* is one beat of a stretch, or the rejoining of two.
 
-**A run ends as plain recursion would, unless it gives up.** In whatever order its jobs start and end, and for any `split`, `join`, beat, limit and number of threads, and whatever the clock says:
+Three things are only tested, for every rule below:
+- **The real threads,** which are `parallel.work_through` and the short functions in heartbeat.stet that call the engine.
+- **That a run ends, and doesn't panic.** Nothing is proved about how long it takes, or how soon it stops after a failure or at its limit.
+- **The counting of calls.** So it isn't proved that a run gives up just when it needs more than its limit, or that heartbeats come on time.
+
+**A run ends as plain recursion would, unless it gives up.** For any `split`, `join`, beat, limit and number of threads, and whatever the clock says:
 - It gives the same result, with the joins grouped in the same way.
 - A List or a Text has what it started with, and then all that plain recursion would add, once each and in order.
 - It fails only if plain recursion would, and then with the failure that plain recursion would meet first.
-- It gives up only if it has a limit. No limit, large or small, changes a result, a List, a Text or a failure that you do get.
+- A run with no limit never gives up. The proof would let one with a limit give up, however large the limit is.
 
 That's `run_in_any_order` and `run_paced_in_any_order` in proved.stet, and "plain recursion" is `plain` in engine/recursion.stet. The proof stops here:
-- **It has a list of choices in place of threads.** It runs the real engine, but not `parallel.work_through` or the short functions in heartbeat.stet, which are only tested.
-- **It doesn't count calls.** That a run with a limit gives up when it should, and only then, is only tested.
-- **It's about runs that return or fail.** It says nothing about one that panics or never ends, or about a problem on which plain recursion would.
-- **It takes it that `split` does the same whatever its Output already holds.** An Output can't be read, so that's always so, but it's only proved for one small example.
-- **It can't see into an accumulator of your own,** so with one of those it covers just the result and the failure. It also needs an empty one to try `split` on. It holds whichever one a type's `proof_empty` names, and that changes no code, so yours needn't name one.
-- **Both sides add through `Output.add`.** That this passes each item on is only tested, apart from that example.
+- **It's about problems on which plain recursion returns or fails,** and not those on which it would panic or fork forever.
+- **With an accumulator of your own, it covers just the result and the failure,** and not what the accumulator holds.
+- **It assumes that `split` does the same whatever its Output already holds.** An Output can't be read, so that's always so, but it's only proved for one small example.
+- **That `Output.add` passes each item on is only tested,** apart from that example, since plain recursion adds through it too.
 
 **A worker shares only its oldest branch, and only at a heartbeat.**
-- At a heartbeat, if a thread is counted as idle and a branch is waiting, the worker offers the oldest branch on its stack and keeps all the others, unless it's ahead and offers are at their limit. Otherwise it offers nothing.
-- That branch is the last of the worker's remaining work in the sequential order. A dive loses no waiting branch, and hands them to the stack oldest first.
+- At a heartbeat, if a thread is idle and a branch is waiting, the worker offers its oldest branch and keeps all the others, unless it's [ahead](#how-far-threads-run-ahead) and too many offers are already waiting. Otherwise it offers nothing.
+- That branch is the last of the worker's remaining work in the sequential order.
 - A run never has more branches on offer or moved than it has had heartbeats.
 
-**Running ahead is held back, and that never leaves a run stuck.** The first three have choices in place of threads too.
+**Running ahead is held back, and that never leaves a run stuck.**
 - No branch moves if that would make more than 16 stretches for each running job, and a run never has more than 16 for each of your `threads`, or 4,096 in all.
 - The work that a sequential run would do next is never left paused or on offer.
-- If plain recursion ends, a run with no job running and none to start has no work left, apart from any that it has given up on.
-- A worker never goes deeper than the limit that it's given, and stops partway through a beat only when it's within six levels of that. Rejoining two parts when a join is due leaves no more results than the first had. That each stretch is given the right limit, and so keeps to 256, is only tested.
+- If plain recursion ends, a run never stops with work left to do, apart from any that it has given up on.
+- A worker that's told how many results and waiting branches it may hold never grows beyond that, and pauses for room only when it's within six of that number. Rejoining two stretches when a join is due leaves no more results than the first had. That a stretch that's ahead is told 256, and keeps to the limits on accumulators, is only tested.
 
-**A paced run's first beat has its limits.** It's never given more than 16,384 calls. The function that spaces its looks at the clock always puts one between call n and call 2n, or else ends the beat there. That a worker keeps to those counts is only tested, and so is all else about when heartbeats come.
+**A paced run's first beat has its limits.** On several threads, the length that's worked out for it is never more than 16,384 calls. Its looks at the clock are planned so that one comes between call n and call 2n, unless the beat ends there. That a worker keeps to that plan is only tested.
 
 **The parts that those rest on.**
-- The links between a run's segments keep their order, and no id is used twice.
-- A worker's stack loses nothing, and gives up its oldest and newest items in the right order.
-- With choices in place of threads, the count of running jobs is always right.
-- Rejoining holds a piece back only if its accumulator says `only_concatenates`.
+- A run's stretches stay in their order, and no two are given the same id.
+- A worker's stack loses no waiting branch, and keeps them in order from oldest to newest.
+- The count of running jobs, which tells whether a thread is idle, is always right.
+- Rejoining puts off appending a piece of an accumulator only if that says `only_concatenates`.
 
 ## What's only tested
 - The public calls match plain recursion, for Lists, Texts and other accumulators. The tests compare the two on generated trees, with the jobs ending in generated orders, and test/threads.stet checks trees of up to five million leaves on real threads.
