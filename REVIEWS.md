@@ -1,5 +1,43 @@
 # Reviews
 
+## 2027-01-08: a third review, of what problems hold and where runs are made
+The code is as the second review found it, so that review's bug and four items are still open. From fresh projects on four cores, I tried:
+- **Problems** that hold a `Frozen`, an owned tree, a list or a 256 KB array, and 27 shapes of tree, timed on 1 to 16 threads.
+- **Accumulators of my own** that have a setting and depend on order, which the proof leaves out. 15,000 runs on real threads, with 3.5 million moves, matched plain recursion. Their trees had chains on both sides of 256 deep, and their limits were just enough or one short.
+- **Other places to make a run:** a server's requests, a JavaScript library whose clock leaps or runs backward, `cores.map`, `cores.each`, tasks, a passed deadline, and `tasks.isolated` with a panic or a limit on memory.
+- **Long and crowded use:** 6,000 runs in one process that return, fail or give up (a peak of 99 MB), and more threads or processes than cores.
+- **A user's** `stet prove`, `stet prove deps` and `stet release`, which all passed.
+
+No run gave a wrong answer, and none panicked unless my code did.
+
+### Two bugs
+In both, the answer is right, but four threads should take about as long as one, or less.
+
+**1. A paced run over a grid takes over a minute where one thread takes 0.1 s, if its accumulator is a large histogram.** The grid has 10,000 rows of 1,000 cells. The rows split in halves, and a single row forks into its first cell and the rest. Each cell adds 1 to a bin. The histogram is a List of Ints, whose `empty` makes zeros and whose `append` adds bin to bin.
+
+| Bins | 1 thread | 4 threads, paced | 4 threads, default fixed beat |
+|-|-:|-:|-:|
+| 1,000,000 | 0.11 s | 63 s, 74 s (over 50,000 moves) | 0.9 s (985 moves) |
+| 65,536 | 0.11 s | 3.1 s, 3.3 s (over 30,000 moves) | 0.19 s (1,026 moves) |
+
+With a million bins, it took 1.6 s on two paced threads, and under 0.1 s on four if a row splits in halves too. README.md leads with the paced runner, and the worst that it says of cheap chains is that they gain nothing, or take "over half as long again". The second review's item 3 is the same kind of slowness, at 20 times. This is about 600 times, on an ordinary way to walk an image.
+
+**2. A problem that holds a `Frozen`, as README.md suggests, can be 8 to 14 times slower on four threads than on one.** The problem is `Piece { items: Frozen<List<Int>>, start, end }`, and it forks into `Piece { ..p, end: middle }` and `Piece { ..p, start: middle }`.
+
+| Problem | 1 thread | 4 threads, paced |
+|-|-:|-:|
+| The sum of 50 million items | 0.33 s | 4.6 s |
+| The sum of the products of all pairs of 40,000 items, with a leaf for each pair | 17 s | 131 s |
+
+The first takes 0.36 s by plain recursion, 3.5 s on two threads and 4.3 s on four at the default fixed beat. If `split` captures the list instead, four threads take 0.035 s. A tree of `Frozen` nodes whose two children are the same node, 26 deep, also goes from 1.4 s to 9.9 s, though one with separate nodes does gain from threads. README.md says "let it hold indexes, an owned subtree or a `Frozen`", with no warning, and SPEC.md says that unshared forks must cost almost nothing.
+
+### For the owner to decide
+1. **A balanced tree gains little or nothing from threads if it ends in chains of more than about 256.** Take 1,000 rows that split as in bug 1, with cells of 5 to 15 µs and nothing collected. README.md's table of limits implies this, but its advice warns only of "a tree that's one long chain".
+   - Rows of 200 take 3.0 s on one thread, and 0.76 s on four, paced.
+   - Rows of 300 take 4.6 s and 3.4 s.
+   - Rows of 1,000 take 4.8 s on both, and at the default fixed beat. With `beat: 1`, which README.md suggests for chains, they take 3.4 s.
+2. **A run inside `tasks.isolated` stays on one thread.** fib(44) with `threads: 4` takes 1.3 s there, and 0.39 s outside. README.md's list of such places leaves it out, and it's what a user would reach for to survive a panic in a later branch, or to limit a run's time or memory.
+
 ## 2027-01-08: a second review, of paced runs and limits
 I called the package from a fresh project, on four cores, two and one. About 100,000 runs on random trees of eight shapes, with failing splits and joins and some slow leaves, were compared with plain recursion. They used both runners, `threads` and `beat` from 1 to `Int.max_value()`, and limits at, just under and just over the calls needed. None gave a wrong result, list or failure, or gave up when it shouldn't have. I also tried README.md's examples, problems that fork forever, optional problems and results, giving up on an owned chain three million deep, deep recursion inside `split`, and sets and histograms as accumulators.
 
