@@ -1,7 +1,7 @@
 # Notes
 
 ## Open questions
-- **How many calls does a problem that fails need?** Here it's those that a sequential run would make up to its first failure, including a `split` that fails. So a failure beyond the limit is never reported, even if a thread has met it, and one within the limit always is, however many calls the other threads have made. Otherwise the answer would depend on timing.
+None.
 
 ## Rules that must always hold
 1. I get the result that a sequential run would give, however the work was shared.
@@ -35,6 +35,7 @@ Rules 1 to 9, 13 and 14 hold for both runners. Rules 1 to 3, 7 and 10 are for ru
 - A worker that runs out of work takes back an offer that no thread has taken, and that branch hasn't moved.
 - A pause for being too far ahead isn't a heartbeat, and offers nothing. The worker starts a whole new beat when it goes on.
 - A limit counts calls of `split`, from 0 up, and each run has the whole of it. A run gives up just if a sequential run would need more, whatever the threads, the beat and the clock.
+- A problem that fails needs the calls up to its first failure, including a `split` that fails. So a failure beyond the limit is never reported, and one within it always is.
 - A run that gives up returns no result and no accumulator, and that isn't a failure.
 - On one thread, a run never makes more calls than its limit. It does make the joins that follow its last call, and reports one that fails.
 - A limit that isn't reached leaves a run about as quick, and as well shared, as it would be with none.
