@@ -64,8 +64,10 @@ pub type Job<P: Owned, R: Owned, A: Accumulator> {
 
 // How a job ended, and how many calls of `split` it made.
 pub type Outcome<P: Owned, R: Owned, A: Accumulator, F: Owned> =
-  | progressed(SegmentId, Progress<P, R, A>, Int)
-  | failed(SegmentId, F, Int)
+  | progressed(SegmentId, Progress<P, R, A>, Calls)
+  | failed(SegmentId, F, Calls)
+
+pub type Calls = Int where it >= 0
 
 pub spec fn Job.id(self) -> SegmentId { @segment }
 
@@ -113,6 +115,8 @@ pub type Agenda<P: Owned, R: Owned, A: Accumulator, F: Owned> {
   // Whether segments were dropped for being over the limit. Any new failure comes before those.
   has_given_up: Bool,
   sharing: Sharing,
+  // The calls of all jobs that have ended, even in segments that have been dropped.
+  calls: Calls,
   // A run with a fixed beat has none.
   pacer: Pacer?,
   // A run with no limit has none.
@@ -124,6 +128,10 @@ pub type Agenda<P: Owned, R: Owned, A: Accumulator, F: Owned> {
 }
   claim if @has_given_up { @meter is not none } else { @skipped.size == 0 }
   claim @sharing.moved + @offers.size <= @sharing.offered <= @sharing.heartbeats
+  // Whatever the tree, a paced run's moves are limited by its threads and the calls that it has made.
+  claim if @pacer is not none and @threads >= 1 {
+    @sharing.moved <= 64 * min(@threads, 32) + @calls / 16_384
+  }
   // No offer is ever passed over.
   claim @order.has_used(@offers_from)
   claim every id: SegmentId {
@@ -326,6 +334,7 @@ pub fn Agenda.new(
     failure: none,
     has_given_up: false,
     sharing: Sharing {},
+    calls: 0,
     pacer: if is_paced { Pacer.new() } else { none },
     meter: limit.map(most => Meter.new(most)),
     ledger: proof_only(Ledger {}),
@@ -418,6 +427,7 @@ pub fn Agenda.record(edit self, take outcome: Outcome<P, R, A, F>) {
   is_crowded = @is_crowded()
   @running -= 1
   (:progressed(id, _, calls) | :failed(id, _, calls)) = outcome
+  @calls += calls
   if not @order.has(id) { return }
   is_over_limit = @is_over_limit(outcome)
   must_wait = is_crowded and @is_ahead(id)
@@ -450,7 +460,7 @@ fn Agenda.is_over_limit(self, outcome: Outcome<P, R, A, F>) -> Bool {
 }
 
 fn Agenda.is_crowded(self) -> Bool {
-  @running > most_jobs_past_limit and @meter is some(counts) and counts.is_spent()
+  @running > most_jobs_past_limit and @meter is some(counts) and counts.is_spent(@calls)
 }
 
 // The run will give up, unless an earlier segment fails within the limit.

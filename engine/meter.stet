@@ -14,8 +14,6 @@ pub type Meter {
   calls: Map<SegmentId, Int> = Map(),
   // The count of the earliest segment that has failed.
   failed_after: Int = 0,
-  // The calls of all segments, even those that have been dropped.
-  total: Int = 0,
 }
 
 pub fn Meter.new(limit: Limit) -> Meter { Meter { limit } }
@@ -36,11 +34,10 @@ fn Meter.calls_of(self, segment: SegmentId) -> Int { @calls.get(segment) else 0 
 
 pub fn Meter.note_calls(edit self, segment: SegmentId, calls: Int) {
   @calls[segment] = @calls_of(segment) + calls
-  @total += calls
 }
 
-// If so, the run can only fail or give up.
-pub fn Meter.is_spent(self) -> Bool { @total > @limit }
+// If so, the run can only fail or give up. `total` has the calls of all threads.
+pub fn Meter.is_spent(self, total: Int) -> Bool { total > @limit }
 
 pub fn Meter.note_merge(edit self, earlier: SegmentId, later: SegmentId) {
   @calls[earlier] = @calls_of(earlier) + @calls_of(later)

@@ -18,6 +18,8 @@ pub data Node { call: Int, leaves: Int }
 
 pub fn Tree.root(self) -> Node { Node { call: 0, leaves: @rows * @row } }
 
+pub fn Tree.calls(self) -> Int { 2 * @rows * @row - 1 }
+
 pub fn Tree.branches(self, node: Node) -> (Node, Node) {
   (unit, percent) = if node.leaves > @row { (@row, @percent) } else { (1, @row_percent) }
   units = node.leaves / unit
