@@ -18,6 +18,7 @@ None.
 12. A paced run that's over within 20 microseconds and 16,384 calls has no heartbeat.
 13. A run with a limit always ends, so long as each single split and join does.
 14. A limit that's large enough changes nothing in my result or my accumulator.
+15. Whatever the tree, a paced run moves at most one branch for each 16,384 calls that it has made, beyond an allowance that depends only on its threads. README.md gives the allowance.
 
 Rules 1 to 9, 13 and 14 hold for both runners. Rules 1 to 3, 7 and 10 are for runs that don't give up. A panic isn't a failure. Rules 3 and 6 are for problems where each single call of the user's code returns or fails, even in branches after a failure.
 

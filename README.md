@@ -39,7 +39,7 @@ A `Runner`, which has [a fixed beat](#when-a-fixed-beat-is-better), has the same
 
 - **Joins are grouped exactly as the forks were.** So a merge sort keeps its cost, and even a sum of floats is the same on every run.
 - **`split` and `join` are pure, and may fail.** They can read whatever they capture. A problem can't borrow, so let it hold indexes, an owned subtree or a `Frozen`.
-- **Split near the middle.** A tree that's one long chain works at any depth, but gains little or nothing from threads. It soon meets the limits on running ahead, which are below.
+- **Split near the middle, all the way down.** A tree that's one long chain works at any depth, but gains little or nothing from threads. It soon meets the limits on running ahead, which are below. So do a grid's rows of more than about 250 cells, if each forks into its first cell and the rest. Such long rows may gain nothing from threads, so split them in halves too.
 - **Branches after a failure may be started,** and run until the first heartbeat after it's met. So don't rely on a failure to guard later branches. If a single call of your code there panics, fills memory or never returns, so does your program. One that forks forever is just paused.
 - **A run stays on one thread** in a test, in a server's request, on a page and in a library for another language.
 
@@ -81,6 +81,8 @@ A beat has from 1 to 16,384 calls. With `threads: 1`, every beat has 16,384, and
 3. **A branch that moves starts with a beat of 1.** So does one that's taken back, if it was the only offer when it was made, or was made after a beat of 16,384. That holds for branches up to 32 offers away from the whole problem, while the run has at most 128 stretches and offers. Any other starts with the next beat of the worker that offered it.
 4. **Each beat is eight times the last,** counting the run's first as 1, unless the run has the credit for a shorter one. For 65,536, a worker that has just made an offer goes back to 1. Failing that, for 8,192, the beat grows by only an eighth and one call.
 5. **Each call in those beats earns 1 credit.** If it was the time that called in the threads, the run also gets enough to go back to 1 another 64 times for each thread, up to 32 threads.
+
+**Its moves are rationed,** since it can't know what one costs. Its *allowance* is 64 moves for each of your `threads`, up to 32 of those, so 256 on four threads and never over 2,048. Beyond that, it moves at most one branch for each 16,384 calls that it has made.
 
 These are its limits:
 - **Slow calls that turn up in the middle of a long cheap stretch may go unshared until that beat ends,** which can be 16,384 calls later.
@@ -136,6 +138,10 @@ fn main() {
 - **Adding items to `empty()` and appending that has to be the same as adding them directly.** Nothing checks this, and if it isn't so, the answer changes when a branch moves.
 - **`empty` is called once for each branch that moves, and once for a spare** that those are made from. The spare is made from your accumulator at the first heartbeat, so `add` mustn't change a setting. A run with `threads: 1`, or one that ends before then, has no spare.
 - **If `append` just copies items to the end,** as a List's does, add `fn only_concatenates() -> Bool { true }`, so that each item is copied once at most.
+
+**A large accumulator can make threads far slower than none,** since each move costs an `empty` and an `append`. For a histogram of a million bins, that's 8 MB and a millisecond or two. Ten million cheap leaves fill one in under 0.1 s, on one thread or split in halves on four. In a grid of long rows, or split 1 to 99, they take 1 to 2 s at the default fixed beat, and 2 to 3.5 s paced.
+
+**Its memory grows with `threads`, even if that's far more than can run.** A run may hold 16 accumulators for each thread, and 4,096 in all. Split in halves, that histogram peaks at 9 MB on one thread, about 100 MB on four, and over 1 GB with `threads: 64`. With `Int.max_value()` it can take over 20 GB, so pass `cores.count()`.
 
 ### How far threads run ahead
 A branch that has moved is *ahead* until all that comes before it is done. A run on one thread wouldn't hold its results yet, so there are limits, and you set none of them.
@@ -204,6 +210,8 @@ That's `run_in_any_order` and `run_paced_in_any_order` in proved.stet, and "plai
 - If plain recursion ends, a run never stops with work left to do, apart from any that it has given up on.
 - A worker that's told how many results and waiting branches it may hold never grows beyond that, and pauses for room only when it's within six of that number. Rejoining two stretches when a join is due leaves no more results than the first had. That a stretch that's ahead is told 256, and keeps to the limits on accumulators, is only tested.
 
+**A paced run keeps to its ration of moves.** Whatever the tree and the clock, it has never moved more branches than its allowance, and one for each 16,384 calls that its jobs have reported. That those reports are right is only tested.
+
 **A paced run's first beat has its limits.** On several threads, the length that's worked out for it is never more than 16,384 calls. Its looks at the clock are planned so that one comes between call n and call 2n, unless the beat ends there. That a worker keeps to that plan is only tested.
 
 **The parts that those rest on.**
@@ -224,7 +232,7 @@ That's `run_in_any_order` and `run_paced_in_any_order` in proved.stet, and "plai
 - A run ends if plain recursion would, unless a branch after a failure goes wrong as described above. A failure stops later branches, even ones that fork forever.
 - A stretch that's ahead keeps to its limits. The tests draw trees made of chains, and keep the earliest job waiting for as long as any other can run. test/memory.stet checks the peak on real threads.
 - The other threads keep busy during a slow leaf, if what follows it splits in halves.
-- A run stays quick if you ask for far more threads than can really run.
+- A run stays quick if you ask for far more threads than can really run, unless its accumulator is large or it has to give up.
 
 That a run ends with every part rejoined is checked on each call. A type keeps each later paced beat from 1 to 16,384, and the `uses` lists keep a `Runner` from the clock. That an unshared fork costs almost nothing is only measured, by the benchmark. slow/times.stet checks the times of paced runs and of those with a limit, and is run by hand, since it needs four cores to itself.
 

@@ -128,7 +128,8 @@ pub type Agenda<P: Owned, R: Owned, A: Accumulator, F: Owned> {
 }
   claim if @has_given_up { @meter is not none } else { @skipped.size == 0 }
   claim @sharing.moved + @offers.size <= @sharing.offered <= @sharing.heartbeats
-  // Whatever the tree, a paced run's moves are limited by its threads and the calls that it has made.
+  // Whatever the tree, a paced run's moves are limited by its threads and the calls that it has
+  // made.
   claim if @pacer is not none and @threads >= 1 {
     @sharing.moved <= 64 * min(@threads, 32) + @calls / 16_384
   }
@@ -367,7 +368,7 @@ inline fn Agenda.job(self, segment: SegmentId, take work: Work<P, R, A>) -> Job<
 }
 
 // Returns a job for a thread that has none. An offer moves only if there's nothing else to do, and
-// there's room for it. Otherwise it stands until there is, or until it's taken back.
+// the run has room for it and a move to spare. Until then it stands, unless it's taken back.
 pub fn Agenda.next_job(edit self) -> Job<P, R, A>? {
   spec was = (old self).books()
 
@@ -391,6 +392,7 @@ pub fn Agenda.next_job(edit self) -> Job<P, R, A>? {
 fn Agenda.accept_offer(edit self) -> Job<P, R, A>? {
   started = @running + @ready.size + @parked.size + @paused.size
   if @offers.is_empty() or started >= @most_segments() { return none }
+  if @pacer is not none and @sharing.moved >= pace.most_moves(@threads, @calls) { return none }
   while not @offers.has(@offers_from) { @offers_from += 1 }
   segment = @offers_from
   branch = @take_offer(segment)

@@ -41,6 +41,14 @@ const free_generations = 32
 // they stop while a run has more segments than this.
 const free_segments = 128
 
+// A move makes an accumulator and appends it, which may cost far more than the branch does. So
+// beyond this allowance for each thread, a run moves no more often than the longest beat would.
+const moves_per_thread = 64
+
+pub fn most_moves(threads: Int, calls: Int) -> Int {
+  moves_per_thread * min(threads, most_threads) + calls / longest_beat
+}
+
 pub fn is_slow(began: MonotonicTime) -> Bool { Clock.monotonic() - began > time_alone }
 
 // Runs a worker up to its run's first heartbeat or its limit, and sets `made` to how many calls

@@ -3,7 +3,7 @@
 //
 //     stet build slow/times.stet -o tmp/times && tmp/times
 
-import heartbeat { PacedRunner, Runner, Step }
+import heartbeat { Accumulator, PacedRunner, Runner, Step }
 import ../bench/either { Either }
 import ../bench/jobs { Leaves, count_leaves, slow_one, slow_rounds }
 
@@ -123,11 +123,57 @@ fn check_giving_up(runner: Either) {
   if answer is not none or took >= 2s { fail Wrong { what: "giving up on {runner}" } }
 }
 
+// Gives the first branch `percent` of the leaves, and at least one.
+fn cut(span: (Int, Int), percent: Int) -> Int { span.0 + max((span.1 - span.0) * percent / 100, 1) }
+
+// Rows of 1,000 split in halves, and a row forks into its first cell and the rest.
+fn cut_grid(span: (Int, Int)) -> Int { span.0 + max((span.1 - span.0) / 2000 * 1000, 1) }
+
+data Histogram { bins: List<Int> }
+
+Histogram is Accumulator {
+  Item = Int
+  fn empty(self) -> Histogram { Histogram { bins: List.filled(@bins.size, 0) } }
+  fn add(edit self, take item: Int) { @bins[item % @bins.size] += 1 }
+
+  fn append(edit self, take later: Histogram) {
+    for at, count in later.bins { @bins[at] += count }
+  }
+}
+
+fn fill_bins(is_grid: Bool, runner: Either) -> Bool {
+  start = Histogram { bins: List.filled(1_000_000, 0) }
+  histogram = runner.collect((0, 10_000_000), start, (span, edit out) => {
+    middle = if is_grid { cut_grid(span) } else { cut(span, 1) }
+    if middle < span.1 { return :fork((span.0, middle), (middle, span.1)) }
+    out.add(span.0)
+    :done
+  })
+
+  histogram.bins.all(count => count == 10)
+}
+
+fn count_lopsided(percent: Int, runner: Either) -> Int {
+  runner.run(
+    (0, 2000),
+    span => {
+      middle = cut(span, percent)
+      if middle < span.1 { return :fork((span.0, middle), (middle, span.1)) }
+      :done(slow_one(span.0, slow_rounds))
+    },
+    (a, b) => a + b,
+  )
+}
+
 fn main() {
   check("slow leaves", 40, alone, runner => add_numbers(2000, slow_rounds, runner) == 1_999_000)
   check("a list", 40, alone, runner => list_numbers(2000, runner) == List.filled_by(2000, i => i))
   check("32 slower leaves", 50, alone, runner => add_numbers(32, 75 * slow_rounds, runner) == 496)
   check("slow joins", 40, alone, runner => join_slowly(2000, runner) == 2000)
+  check("slow leaves split 1 to 9", 45, alone, runner => count_lopsided(10, runner) == 2000)
+  check("slow leaves split 9 to 1", 45, alone, runner => count_lopsided(90, runner) == 2000)
+  check("a grid's histogram", 300, fixed, runner => fill_bins(true, runner))
+  check("a histogram split 1 to 99", 300, fixed, runner => fill_bins(false, runner))
 
   (slow, cheap) = (Leaves { count: 2000, rounds: slow_rounds }, Leaves { count: 100_000_000 })
   check("cheap leaves", 133, fixed, runner => count_often(1, cheap.count, runner))

@@ -93,8 +93,12 @@ fn Play.work_through(self, take started: TreeAgenda) -> TreeAgenda {
   var plan = started, running = List<Running>(), now = 0, rng = random.new(@seed)
   loop {
     while running.size < @threads and plan.next_job() is some(job) {
-      outcome =
-        job.perform(@beat else longest_beat, Discarded {}, (node, _) => @split(node), (a, b) => a + b)
+      outcome = job.perform(
+        @beat else longest_beat,
+        Discarded {},
+        (node, _) => @split(node),
+        (a, b) => a + b,
+      )
       (:progressed(_, _, calls) | :failed(_, _, calls)) = outcome
       running.push(Running { ends: now + calls + rng.below(1000), outcome })
     }
