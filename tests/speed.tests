@@ -7,9 +7,8 @@ type Row = Int where 1 <= it <= 2000
 
 test "a paced run moves a grid's branches, or a lopsided tree's, about as seldom as a fixed beat" {
   tree = each(Tree { rows: 4000, row: 1000 }, Tree { rows: 4_000_000, percent: 1 })
-  paced = Play { tree, starts_slowly: each(false, true) }.run()
-  expect paced.leaves == 4_000_000
-  expect paced.sharing.moved <= 3 * Play { tree, beat: 16_384 }.run().sharing.moved
+  paced = Play { tree, starts_slowly: each(false, true) }
+  expect paced.sharing().moved <= 3 * Play { tree, beat: 16_384 }.sharing().moved
 }
 
 test "whatever the tree, a paced run moves one branch for each 16,384 calls, and its allowance" (
@@ -21,7 +20,24 @@ test "whatever the tree, a paced run moves one branch for each 16,384 calls, and
   seed: u8,
 ) {
   tree = Tree { rows: 150_000 / row, percent, row, row_percent }
-  played = Play { tree, threads, starts_slowly, seed }.run()
-  expect played.leaves == tree.rows * row
-  expect played.sharing.moved <= 64 * min(threads, 32) + tree.calls() / 16_384
+  sharing = Play { tree, threads, starts_slowly, seed }.sharing()
+  expect sharing.moved <= 64 * min(threads, 32) + tree.calls() / 16_384
+}
+
+// A paced run, and the default fixed beat.
+const usual_beats: List<Int?> = [none, 16_384]
+
+test "giving up doesn't wait for slow leaves beyond the limit" {
+  tree = Tree { rows: 100_000_000 }
+  slow = (tree.call_of(50_000_000), tree.calls())
+  played = Play { tree, beat: each(usual_beats), limit: 2_000_000, slow }.run()
+  expect played.ending == :gave_up and played.time < 10_000_000
+}
+
+test "a failure doesn't wait for slow leaves after it" {
+  tree = Tree { rows: 2_000_000 }
+  failing_call = tree.call_of(999_999)
+  slow = (tree.call_of(1_000_000), tree.calls())
+  played = Play { tree, beat: each(usual_beats), failing_call, slow }.run()
+  expect played.ending == :failed(failing_call) and played.time < 10_000_000
 }

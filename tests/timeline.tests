@@ -1,8 +1,9 @@
 // Plays a run on threads that take simulated time, so that its speed can be tested exactly.
 
 import random
-import ../engine/agenda { Agenda, Outcome, Sharing }
+import ../engine/agenda { Agenda, Job, Outcome, Report, Sharing }
 import ../engine/dive { Step }
+import ../engine/meter { Limit }
 import ../engine/output { Discarded }
 import ../engine/pace { longest_beat }
 import ./clocks { SteppingClock }
@@ -20,7 +21,19 @@ pub fn Tree.root(self) -> Node { Node { call: 0, leaves: @rows * @row } }
 
 pub fn Tree.calls(self) -> Int { 2 * @rows * @row - 1 }
 
-pub fn Tree.branches(self, node: Node) -> (Node, Node) {
+// The number of the call that comes to a leaf, where leaves are numbered from 0.
+pub fn Tree.call_of(self, leaf: Int) -> Int {
+  var node = @root(), earlier = leaf
+  while node.leaves > 1 {
+    (first, second) = @branches(node)
+    node = if earlier < first.leaves { first } else { second }
+    if node == second { earlier -= first.leaves }
+  }
+
+  node.call
+}
+
+fn Tree.branches(self, node: Node) -> (Node, Node) {
   (unit, percent) = if node.leaves > @row { (@row, @percent) } else { (1, @row_percent) }
   units = node.leaves / unit
   first = unit * (units * percent / 100).clamp(1, units - 1)
@@ -36,75 +49,102 @@ pub data Play {
   threads: Int = 4,
   beat: Int? = none,
   starts_slowly: Bool = false,
+  limit: Limit? = none,
+  failing_call: Int? = none,
+  // The calls from the first of these up to the second are slow.
+  slow: (Int, Int) = (0, 0),
   seed: u8 = 0,
 }
 
-pub data Played { leaves: Int, sharing: Sharing }
+// Times are in nanoseconds. Other calls take 1, and each job up to 1,000 more. With its fork, a slow
+// leaf takes 0.4 ms.
+pub const slow_call = 200_000
+
+pub type Ending = gave(Int, Sharing) | gave_up | failed(Int)
+
+// The time is counted from when the other threads are called in.
+pub data Played { ending: Ending, time: Int }
+
+// How the work was shared, in a run that has to count every leaf.
+pub fn Play.sharing(self) -> Sharing {
+  :gave(leaves, sharing) = @run().ending else panic("the run should have a result")
+  expect leaves == @tree.root().leaves
+  sharing
+}
 
 type TreeAgenda = Agenda<Node, Int, Discarded, Reached>
+type TreeJob = Job<Node, Int, Discarded>
 
 data Reached { call: Int }
 
 fn Play.split(self, node: Node) -> Step<Node, Int> fails Reached {
+  if node.call == @failing_call { fail Reached { call: node.call } }
   if node.leaves == 1 { return :done(1) }
   (first, second) = @tree.branches(node)
   :fork(first, second)
 }
 
 pub fn Play.run(self) -> Played {
-  ended = with Clock = SteppingClock { step_ms: Int(@starts_slowly) } {
-    if @beat is some(beat) {
-      agenda.solve<Node, Int, Discarded, Reached>(
-        @tree.root(),
-        Discarded {},
-        @threads,
-        beat,
-        none,
-        (node, _) => @split(node),
-        (a, b) => a + b,
-        (first_beat, _) => {
-          var started = TreeAgenda.new(@threads)
-          started.record(first_beat)
-          @work_through(started)
-        },
-      )
-    } else {
+  var time = 0
+  solved = @solve(edit time) catch failure { return Played { ending: :failed(failure.call), time } }
+  report = solved else return Played { ending: :gave_up, time }
+  Played { ending: :gave(report.result, report.sharing), time }
+}
+
+fn Play.solve(self, edit now: Int) -> Report<Int, Discarded>? fails Reached {
+  some(beat) = @beat else {
+    return with Clock = SteppingClock { step_ms: Int(@starts_slowly) } {
       agenda.solve_paced<Node, Int, Discarded, Reached>(
         @tree.root(),
         Discarded {},
         @threads,
-        none,
+        @limit,
         (node, _) => @split(node),
         (a, b) => a + b,
-        (started, _) => @work_through(started),
+        (started, _) => @work_through(started, edit now),
       )
     }
   }
 
-  report = ended else panic("it has no limit")
-  Played { leaves: report.result, sharing: report.sharing }
+  agenda.solve<Node, Int, Discarded, Reached>(
+    @tree.root(),
+    Discarded {},
+    @threads,
+    beat,
+    @limit,
+    (node, _) => @split(node),
+    (a, b) => a + b,
+    (first_beat, _) => {
+      var started = TreeAgenda.new(@threads, limit: @limit)
+      started.record(first_beat)
+      @work_through(started, edit now)
+    },
+  )
 }
 
-// Times are in nanoseconds.
 data Running { ends: Int, outcome: Outcome<Node, Int, Discarded, Reached> }
 
-// A call takes 1 ns, and each job up to a microsecond more.
-fn Play.work_through(self, take started: TreeAgenda) -> TreeAgenda {
-  var plan = started, running = List<Running>(), now = 0, rng = random.new(@seed)
+fn Play.work_through(self, take started: TreeAgenda, edit now: Int) -> TreeAgenda {
+  var plan = started, running = List<Running>(), rng = random.new(@seed)
+  beat = @beat else longest_beat
   loop {
     while running.size < @threads and plan.next_job() is some(job) {
-      outcome = job.perform(
-        @beat else longest_beat,
-        Discarded {},
-        (node, _) => @split(node),
-        (a, b) => a + b,
-      )
+      first = first_call(job) else 0
+      outcome = job.perform(beat, Discarded {}, (node, _) => @split(node), (a, b) => a + b)
       (:progressed(_, _, calls) | :failed(_, _, calls)) = outcome
-      running.push(Running { ends: now + calls + rng.below(1000), outcome })
+      slow_calls = max(min(first + calls, @slow.1) - max(first, @slow.0), 0)
+      running.push(Running { ends: now + calls + slow_calls * slow_call + rng.below(1000), outcome })
     }
 
     next = running.swap_remove(running.find_min_by(job => job.ends) else return plan)
     now = next.ends
     plan.record(next.outcome)
   }
+}
+
+// It's none if the job only rejoins two parts.
+fn first_call(take job: TreeJob) -> Int? {
+  outcome: Outcome<Node, Int, Discarded, Reached> =
+    job.perform(1, Discarded {}, (node, _) => fail Reached { call: node.call }, (a, b) => a + b)
+  if outcome is :failed(_, reached, _) { reached.call } else { none }
 }
