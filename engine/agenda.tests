@@ -1158,3 +1158,66 @@ test "a failure within the limit is met even if workers before it had to wait" {
     expect agenda.into_report() is none
   }
 }
+
+// Any segment that's ahead may turn out not to count, and can't be stopped until its job ends.
+test "in one job, a branch that's ahead makes at most 16 calls, or three times all that it has made" (
+  tree: Nested,
+  schedule: Schedule,
+) {
+  var made = Map<SegmentId, Int>()
+  _ = schedule.play<Span, Span, Copied, Sprung>(
+    Span { start: 0, end: nested_leaves },
+    Copied {},
+    (span, _) => tree.split(span),
+    (first, second) => join_neighbors(first, second),
+    (edit agenda, outcome) => {
+      :progressed(id, progress, calls) = outcome else panic("nothing fails")
+      before = made.get(id) else 0
+      expect calls <= max(16, 3 * before) or not agenda.is_ahead(id)
+      made[id] = if progress is :finished(_) { 0 } else { before + calls }
+      agenda.record(outcome)
+    },
+  )
+}
+
+test "a branch that moves has its heartbeats after exactly 100 calls, 200 and so on" (
+  schedule: Schedule,
+) {
+  var made = Map<SegmentId, Int>()
+  root = Span { start: 0, end: 3000 }
+  report = solve<Span, Int, Copied, Sprung>(
+    root,
+    Copied {},
+    schedule.threads,
+    100,
+    none,
+    (span, _) => halve(span),
+    (a, b) => a + b,
+    (first_beat, spare) => {
+      var started = HalvesAgenda.new(schedule.threads)
+      started.record(first_beat)
+      schedule.work_through(
+        started,
+        100,
+        spare,
+        (span, _) => halve(span),
+        (a, b) => a + b,
+        (edit agenda, outcome) => {
+          :progressed(id, progress, calls) = outcome else panic("nothing fails")
+          (before, was) = (made.get(id) else 0, agenda.sharing)
+          is_finished = progress is :finished(_)
+          made[id] = if is_finished { 0 } else { before + calls }
+          is_due = not is_finished and (before + calls) % 100 == 0
+          agenda.record(outcome)
+
+          // No job runs past a heartbeat, and there are none in between.
+          expect before % 100 + calls <= 100
+          expect agenda.sharing.heartbeats == was.heartbeats + Int(is_due)
+          expect agenda.sharing.offered == was.offered or is_due
+        },
+      )
+    },
+  )
+
+  expect report?.result == 3000 * 2999 / 2
+}

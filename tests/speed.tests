@@ -3,6 +3,7 @@
 import ./timeline { Percent, Play, Tree }
 
 type Threads = Int where 2 <= it <= 40
+type Beat = Int where 1 <= it <= 2000
 type Row = Int where 1 <= it <= 2000
 
 test "a paced run moves a grid's branches, or a lopsided tree's, about as seldom as a fixed beat" {
@@ -31,7 +32,7 @@ test "giving up doesn't wait for slow leaves beyond the limit" {
   tree = Tree { rows: 100_000_000 }
   slow = (tree.call_of(50_000_000), tree.calls())
   played = Play { tree, beat: each(usual_beats), limit: 2_000_000, slow }.run()
-  expect played.ending == :gave_up and played.time < 10_000_000
+  expect played.ending == :gave_up and played.time.whole < 10_000_000
 }
 
 test "a failure doesn't wait for slow leaves after it" {
@@ -39,5 +40,36 @@ test "a failure doesn't wait for slow leaves after it" {
   failing_call = tree.call_of(999_999)
   slow = (tree.call_of(1_000_000), tree.calls())
   played = Play { tree, beat: each(usual_beats), failing_call, slow }.run()
-  expect played.ending == :failed(failing_call) and played.time < 10_000_000
+  expect played.ending == :failed(failing_call) and played.time.whole < 10_000_000
+}
+
+test "whatever the tree, slow work that doesn't count makes a run at most four times as long" (
+  percent: Percent,
+  row: Row,
+  row_percent: Percent,
+  threads: Threads,
+  beat: Beat?,
+  stop_percent: Percent,
+  has_limit: Bool,
+  seed: u8,
+) {
+  // The run stops somewhere in the root's first branch, and all of the second is slow.
+  tree = Tree { rows: 4000 / row, percent, row, row_percent }
+  (_, second) = tree.branches(tree.root())
+  stop = (second.call - 1) * stop_percent / 100
+  played = Play {
+    tree,
+    threads,
+    beat: beat.map(calls => Int(calls)),
+    starts_slowly: true,
+    limit: if has_limit { stop } else { none },
+    failing_call: if has_limit { none } else { stop },
+    slow: (second.call, tree.calls()),
+    seed,
+  }.run()
+
+  expect played.ending == if has_limit { :gave_up } else { :failed(stop) }
+
+  // It has some parts to rejoin too, and a slow branch may have just begun its first 16 calls.
+  expect played.time.whole <= 4 * played.time.needed + 18 * timeline.slow_call
 }

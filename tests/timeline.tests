@@ -33,7 +33,7 @@ pub fn Tree.call_of(self, leaf: Int) -> Int {
   node.call
 }
 
-fn Tree.branches(self, node: Node) -> (Node, Node) {
+pub fn Tree.branches(self, node: Node) -> (Node, Node) {
   (unit, percent) = if node.leaves > @row { (@row, @percent) } else { (1, @row_percent) }
   units = node.leaves / unit
   first = unit * (units * percent / 100).clamp(1, units - 1)
@@ -56,14 +56,17 @@ pub data Play {
   seed: u8 = 0,
 }
 
-// Times are in nanoseconds. Other calls take 1, and each job up to 1,000 more. With its fork, a slow
-// leaf takes 0.4 ms.
+// Times are in nanoseconds. Other calls take 1, and each job up to 1,000 more. With its fork, a
+// slow leaf takes 0.4 ms.
 pub const slow_call = 200_000
 
 pub type Ending = gave(Int, Sharing) | gave_up | failed(Int)
 
-// The time is counted from when the other threads are called in.
-pub data Played { ending: Ending, time: Int }
+// These are counted from when the other threads are called in. `needed` is when the last job ended
+// that had a call which a sequential run would make.
+pub data Times { whole: Int = 0, needed: Int = 0 }
+
+pub data Played { ending: Ending, time: Times }
 
 // How the work was shared, in a run that has to count every leaf.
 pub fn Play.sharing(self) -> Sharing {
@@ -85,25 +88,23 @@ fn Play.split(self, node: Node) -> Step<Node, Int> fails Reached {
 }
 
 pub fn Play.run(self) -> Played {
-  var time = 0
+  var time = Times {}
   solved = @solve(edit time) catch failure { return Played { ending: :failed(failure.call), time } }
   report = solved else return Played { ending: :gave_up, time }
   Played { ending: :gave(report.result, report.sharing), time }
 }
 
-fn Play.solve(self, edit now: Int) -> Report<Int, Discarded>? fails Reached {
-  some(beat) = @beat else {
-    return with Clock = SteppingClock { step_ms: Int(@starts_slowly) } {
-      agenda.solve_paced<Node, Int, Discarded, Reached>(
-        @tree.root(),
-        Discarded {},
-        @threads,
-        @limit,
-        (node, _) => @split(node),
-        (a, b) => a + b,
-        (started, _) => @work_through(started, edit now),
-      )
-    }
+fn Play.solve(self, edit time: Times) -> Report<Int, Discarded>? fails Reached {
+  some(beat) = @beat else return with Clock = SteppingClock { step_ms: Int(@starts_slowly) } {
+    agenda.solve_paced<Node, Int, Discarded, Reached>(
+      @tree.root(),
+      Discarded {},
+      @threads,
+      @limit,
+      (node, _) => @split(node),
+      (a, b) => a + b,
+      (started, _) => @work_through(started, edit time),
+    )
   }
 
   agenda.solve<Node, Int, Discarded, Reached>(
@@ -117,29 +118,35 @@ fn Play.solve(self, edit now: Int) -> Report<Int, Discarded>? fails Reached {
     (first_beat, _) => {
       var started = TreeAgenda.new(@threads, limit: @limit)
       started.record(first_beat)
-      @work_through(started, edit now)
+      @work_through(started, edit time)
     },
   )
 }
 
 data Running { ends: Int, outcome: Outcome<Node, Int, Discarded, Reached> }
 
-fn Play.work_through(self, take started: TreeAgenda, edit now: Int) -> TreeAgenda {
+fn Play.work_through(self, take started: TreeAgenda, edit time: Times) -> TreeAgenda {
   var plan = started, running = List<Running>(), rng = random.new(@seed)
   beat = @beat else longest_beat
   loop {
     while running.size < @threads and plan.next_job() is some(job) {
-      first = first_call(job) else 0
+      first = first_call(job) else @tree.calls()
       outcome = job.perform(beat, Discarded {}, (node, _) => @split(node), (a, b) => a + b)
       (:progressed(_, _, calls) | :failed(_, _, calls)) = outcome
       slow_calls = max(min(first + calls, @slow.1) - max(first, @slow.0), 0)
-      running.push(Running { ends: now + calls + slow_calls * slow_call + rng.below(1000), outcome })
+      ends = time.whole + calls + slow_calls * slow_call + rng.below(1000)
+      if first < @calls_needed() { time.needed = max(time.needed, ends) }
+      running.push(Running { ends, outcome })
     }
 
     next = running.swap_remove(running.find_min_by(job => job.ends) else return plan)
-    now = next.ends
+    time.whole = next.ends
     plan.record(next.outcome)
   }
+}
+
+fn Play.calls_needed(self) -> Int {
+  min(@failing_call.map(call => call + 1) else @tree.calls(), @limit else @tree.calls())
 }
 
 // It's none if the job only rejoins two parts.
