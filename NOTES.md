@@ -19,8 +19,9 @@ None.
 13. A run with a limit always ends, so long as each single split and join does.
 14. A limit that's large enough changes nothing in my result or my accumulator.
 15. Whatever the tree, a paced run moves at most one branch for each 16,384 calls that it has made, beyond an allowance that depends only on its threads. README.md gives the allowance.
+16. Stopping sooner never changes a result, an accumulator, a failure or whether a run gives up.
 
-Rules 1 to 9, 13 and 14 hold for both runners. Rules 1 to 3, 7 and 10 are for runs that don't give up. A panic isn't a failure. Rules 3 and 6 are for problems where each single call of the user's code returns or fails, even in branches after a failure.
+Rules 1 to 9, 13, 14 and 16 hold for both runners. Rules 1 to 3, 7 and 10 are for runs that don't give up. A panic isn't a failure. Rules 3 and 6 are for problems where each single call of the user's code returns or fails, even in branches after a failure.
 
 ## Other rules
 - `beat` counts calls of `split`, which is SPEC.md's "fixed amount of work". Only a `Runner` has a fixed one.
@@ -40,5 +41,6 @@ Rules 1 to 9, 13 and 14 hold for both runners. Rules 1 to 3, 7 and 10 are for ru
 - A run that gives up returns no result and no accumulator, and that isn't a failure.
 - On one thread, a run never makes more calls than its limit. It does make the joins that follow its last call, and reports one that fails.
 - A limit that isn't reached leaves a run about as quick, and as well shared, as it would be with none.
+- A branch that's taken back while it's ahead starts its check-ins afresh, like one that moves.
 - Stopping at the limit isn't a heartbeat, so it offers nothing and makes no spare.
 - A run doesn't wait, so a cancel or a deadline doesn't end it early. A limit is the way to do that.

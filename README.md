@@ -40,7 +40,7 @@ A `Runner`, which has [a fixed beat](#when-a-fixed-beat-is-better), has the same
 - **Joins are grouped exactly as the forks were.** So a merge sort keeps its cost, and even a sum of floats is the same on every run.
 - **`split` and `join` are pure, and may fail.** They can read whatever they capture. A problem can't borrow, so let it hold indexes, an owned subtree or a `Frozen`.
 - **Split near the middle, all the way down.** A tree that's one long chain works at any depth, but gains little or nothing from threads. It soon meets the limits on running ahead, which are below. So do a grid's rows of more than about 250 cells, if each forks into its first cell and the rest. Such long rows may gain nothing from threads, so split them in halves too.
-- **Branches after a failure may be started,** and run until the first heartbeat after it's met. So don't rely on a failure to guard later branches. If a single call of your code there panics, fills memory or never returns, so does your program. One that forks forever is just paused.
+- **Branches after a failure may be started,** and run on [for a few calls](#how-soon-a-run-stops) after it's met. So don't rely on a failure to guard later branches. If a single call of your code there panics, fills memory or never returns, so does your program. One that forks forever is just paused.
 - **A run stays on one thread** in a test, in a server's request, on a page and in a library for another language.
 
 ### A limit on a run's calls
@@ -71,7 +71,15 @@ fn main() {
 - **The calls that count are those that plain recursion would make,** up to its end or its first failure. So whether a run gives up never depends on the threads, the beat or the clock. You get a failure that's within the limit, and never one that's beyond it.
 - **Each run has the whole limit.** One that needs no more ends as it would with none, and is about as quick and as well shared.
 - **On one thread, no call is made beyond the limit.** On several, branches beyond it may be started, just like those after a failure. So don't rely on a limit to guard a call that would panic or never return.
-- **Giving up may take as long as the limit's calls would on one thread,** since the other threads may all be working beyond it. It takes longer if `threads` is more than you have cores: about 14 times as long with `Int.max_value()` on four. Once a run has made more calls than its limit, workers that are [ahead](#how-far-threads-run-ahead) pause at the end of their beats, until only 32 jobs are running.
+
+### How soon a run stops
+A run gives up or fails once the work that plain recursion would do is done, and its other threads have stopped. A branch that's [ahead](#how-far-threads-run-ahead) *checks in*, to learn whether it still counts. **Before its next check-in or heartbeat, it makes at most 16 calls, or three times as many as it has made so far.** So at the default beat, a branch that moves checks in after calls 16, 64, 256, 1,024 and 4,096. A check-in isn't a heartbeat. It offers nothing, reads no clock, and doesn't change when the next heartbeat comes.
+
+- **With a core for each thread and long beats, stopping takes up to about four times as long as on one thread,** plus 16 slow calls. That holds however slow the later branches are, if they're evenly slow from their start. Collecting the primes below 10^15 by trial division gives up at a million calls in 0.07 s on one thread, and in about 0.2 s on four.
+- **A branch that turns slow later may finish its beat,** which is up to 16,384 slow calls by default.
+- **A short beat takes much longer on several threads.** They may all be working beyond the limit, and they take turns at their heartbeats. With `beat: 1`, Fibonacci of 90 gives up at a million calls in 0.14 s on one thread, 1 s on four and 15 to 20 s on 32.
+- **So do more `threads` than you have cores.** At the default beat, cheap calls take up to 14 times as long on four cores. If later branches are slow, the work that counts waits its turn behind them, and that can take minutes. Once a run has made more calls than its limit, workers that are ahead pause until only 32 jobs are running.
+- **Now and then, `parallel.work_through` leaves one thread asleep,** which has the same effect. About one paced run of those primes in ten takes 2 to 20 s. That hasn't been seen at a fixed beat.
 
 ### How a paced run chooses its beats
 A beat has from 1 to 16,384 calls. With `threads: 1`, every beat has 16,384, and the clock is never read. Otherwise:
@@ -180,7 +188,7 @@ A fork that isn't shared costs about what recursion does, and at most 1 or 2 ns 
 - **On several threads, a list or a text needs room for its largest moved piece twice.** The 490 MB text above peaks at about 640 MB.
 
 ## What's proved
-All of this covers both runners, apart from the part that's just about paced runs. The proofs run the real engine, with its jobs starting and ending in any order. A *stretch* is a part of the work, cut off when a branch is offered. A *job* is one beat of a stretch, or the rejoining of two.
+All of this covers both runners, apart from the part that's just about paced runs. The proofs run the real engine, with its jobs starting and ending in any order. A *stretch* is a part of the work, cut off when a branch is offered. A *job* takes a stretch to its next heartbeat or check-in, or rejoins two.
 
 Three things are only tested, for every rule below:
 - **The real threads,** which are `parallel.work_through` and the short functions in heartbeat.stet that call the engine.
@@ -226,7 +234,8 @@ That's `run_in_any_order` and `run_paced_in_any_order` in proved.stet, and "plai
 - A run with a limit ends, even if its problem forks forever. On one thread it makes no call beyond the limit, and a limit that's just enough leaves the work shared as it was.
 - A paced run has no heartbeat within 20 µs and 16,384 calls, and has one by call 2n if call n ends after a millisecond. On one thread, it never reads the clock. The tests use clocks that stand still or leap, and trees of four shapes.
 - A paced run's later beats follow the rule above. A branch that moves starts at 1, and neither a slow start nor a chain keeps beats short.
-- Heartbeats come at exactly the `beat` that you ask for, and the first worker makes an offer for each of your other `threads`, and no more. Branches really move, even with just two threads.
+- A branch that's ahead checks in as often as the rule above says. On threads that take simulated time, slow work after a limit or a failure makes a run at most four times as long, plus those 16 calls.
+- Heartbeats come at exactly the `beat` that you ask for, even in a branch that has moved, and the first worker makes an offer for each of your other `threads`, and no more. Branches really move, even with just two threads.
 - An accumulator of your own keeps its settings, and what it started with is counted once.
 - An accumulator is split and rejoined once for each branch that moves, and at no other time, apart from the spare. Rejoining copies a list's or a text's items once at most.
 - A run ends if plain recursion would, unless a branch after a failure goes wrong as described above. A failure stops later branches, even ones that fork forever.

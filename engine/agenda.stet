@@ -31,6 +31,9 @@ const most_threads = 256
 // accumulator.
 const most_held = 256
 
+// A branch that starts ahead makes this many calls before it first checks in.
+const first_check_in = 16
+
 // Once a run has made more calls than its limit, this many jobs are enough. If `threads` is far
 // more than can really run, thousands would each use up the limit while the earliest one did.
 const most_jobs_past_limit = 32
@@ -58,6 +61,8 @@ pub type Job<P: Owned, R: Owned, A: Accumulator> {
   is_ahead: Bool = false,
   // In a paced run, the beat that was chosen for it.
   paced_beat: Beat? = none,
+  // After a check-in, how many calls its worker has left before its heartbeat.
+  rest_of_beat: Int? = none,
   // The most calls that the run's limit lets it make.
   calls_left: Int = Int.max_value(),
 }
@@ -233,7 +238,7 @@ inline fn conclude<P: Owned, R: Owned, A: Accumulator, E>(
 ) -> Report<R, A>? fails E {
   match take first_beat {
     :finished(whole) => Report.of(whole, Sharing {})
-    :too_deep(_) => panic("no stack can be that deep")
+    :too_deep(_) | :check_in(_, _) => panic("only a worker that's ahead stops early")
     :heartbeat(_) if calls == limit => none
     :heartbeat(worker) => {
       // When a branch moves, the accumulator that it came from is in use on another thread. So its
@@ -259,12 +264,13 @@ pub fn Job.perform<P: Owned, R: Owned, A: Accumulator, E>(
   spec start = @script<E>()
   segment = @segment
   is_first = segment == first_segment
-  beat = min(@paced_beat else fixed_beat, @calls_left)
+  beat = @rest_of_beat else @paced_beat else fixed_beat
+  most_calls = min(if @is_ahead { min(beat, @work.calls_to_check_in()) } else { beat }, @calls_left)
   most_depth = if @is_ahead { most_held } else { Int.max_value() }
   var calls = 0
   progress = @work.perform(
     is_first,
-    beat,
+    most_calls,
     edit calls,
     most_depth,
     spare,
@@ -275,7 +281,17 @@ pub fn Job.perform<P: Owned, R: Owned, A: Accumulator, E>(
     return :failed(segment, failure, calls)
   }
 
-  :progressed(segment, progress, calls)
+  if most_calls == beat { return :progressed(segment, progress, calls) }
+  match take progress {
+    :heartbeat(worker) => :progressed(segment, :check_in(worker, beat - calls), calls)
+    other => :progressed(segment, other, calls)
+  }
+}
+
+// Work that's ahead may turn out not to count, and a job can't be stopped. So each takes its worker
+// to at most four times its age. Doubling would stop it sooner, but slows short runs by a third.
+fn Work.calls_to_check_in(self) -> Int {
+  if self is :advance(worker) { max(3 * worker.age, first_check_in) } else { first_check_in }
 }
 
 fn Work.perform<P: Owned, R: Owned, A: Accumulator, E>(
@@ -437,8 +453,11 @@ pub fn Agenda.record(edit self, take outcome: Outcome<P, R, A, F>) {
   @rewrite(id, proof_only(outcome.script()))
   if is_over_limit { return @give_up_from(id) }
   match take outcome {
-    :progressed(segment, :heartbeat(worker), _) if must_wait => @hold_back(segment, worker)
+    :progressed(segment, :heartbeat(worker) | :check_in(worker, _), _) if must_wait =>
+      @hold_back(segment, worker)
     :progressed(segment, :heartbeat(worker), _) => @beat(segment, worker)
+    :progressed(segment, :check_in(worker, rest_of_beat), _) =>
+      @enqueue(Job { ..@job(segment, :advance(worker)), rest_of_beat })
     :progressed(segment, :too_deep(worker), _) => @hold_back(segment, worker)
     :progressed(segment, :finished(part), _) => @settle(segment, part)
     :failed(segment, failure, _) => {

@@ -677,7 +677,8 @@ fn Schedule.expect_limits(self, tree: Nested, asks_for_more_threads: Bool) {
     outcome = tree.perform(running.swap_remove(chosen), @beat + @stretch.splits)
     if is_ahead and outcome is :progressed(_, progress, _) {
       match progress {
-        :heartbeat(worker) | :too_deep(worker) => expect worker.depth() <= 256
+        :heartbeat(worker) | :too_deep(worker) | :check_in(worker, _) =>
+          expect worker.depth() <= 256
         :finished(part) => expect part.depth() <= 256 and part.pieces() <= 256
       }
     }
@@ -827,7 +828,12 @@ test "a worker that's too deep goes on, whether the work before it ends earlier 
   agenda.record(tree.perform(Job { segment: first_segment, work: :start(start) }, 1))
 
   first = tree.perform(agenda.next_job() else panic("the first half is ready"), 10_000)
-  second = tree.perform(agenda.next_job() else panic("the second half is on offer"), 10_000)
+  var second = tree.perform(agenda.next_job() else panic("the second half is on offer"), 10_000)
+  while second is :progressed(_, :check_in(_, _), _) {
+    agenda.record(second)
+    second = tree.perform(agenda.next_job() else panic("the second half carries on"), 10_000)
+  }
+
   expect first is :progressed(_, :finished(_), _) and second is :progressed(_, :too_deep(_), _)
 
   (earlier, later) = if first_ends_earlier { (first, second) } else { (second, first) }

@@ -22,6 +22,8 @@ pub type Worker<P: Owned, R: Owned, A: Accumulator> {
   // The pieces of the accumulator that come before `gathered`, in order.
   held: List<A>,
   gathered: A,
+  // How many calls it has made since its branch moved or was taken back.
+  pub readonly age: Int = 0,
 }
   // No join falls due before its first branch's result is here, until the last branch is solved.
   claim Pile.of(@results, @current.joins, @waiting.items()).has_room()
@@ -43,6 +45,8 @@ pub type Progress<P: Owned, R: Owned, A: Accumulator> =
   | heartbeat(Box<Worker<P, R, A>>)
   // It stopped partway through its beat, rather than go deeper than it was allowed to.
   | too_deep(Box<Worker<P, R, A>>)
+  // It stopped this many calls before its heartbeat, to learn whether its work still counts.
+  | check_in(Box<Worker<P, R, A>>, Int)
   | finished(Part<R, A>)
 
 pub fn Worker.new(take branch: Branch<P>, take gathered: A) -> Worker<P, R, A> {
@@ -58,7 +62,7 @@ pub fn Part.depth(self) -> Int { @results.size + 1 }
 
 pub fn Progress.depth<P: Owned, R: Owned, A: Accumulator>(self) -> Int {
   match self {
-    :heartbeat(worker) | :too_deep(worker) => worker.depth()
+    :heartbeat(worker) | :too_deep(worker) | :check_in(worker, _) => worker.depth()
     :finished(part) => part.depth()
   }
 }
@@ -109,7 +113,7 @@ pub spec fn Part.is_made_of<R: Owned, A: Accumulator, E>(
 
 pub spec fn Progress.script<P: Owned, R: Owned, A: Accumulator, E>(self) -> [Task<P, R, A, E>] {
   match self {
-    :heartbeat(worker) | :too_deep(worker) => worker.script<E>()
+    :heartbeat(worker) | :too_deep(worker) | :check_in(worker, _) => worker.script<E>()
     :finished(part) => part.script<P, E>()
   }
 }
@@ -272,6 +276,7 @@ pub fn Worker.advance_and_extend<P: Owned, R: Owned, A: Accumulator, E>(
     results,
     held: @held,
     gathered: out.into_gathered(),
+    age: @age + calls,
   })
 
   if splits_left > 0 { :too_deep(worker) } else { :heartbeat(worker) }

@@ -114,6 +114,7 @@ fn Sample.advance_plainly(
     Branch { problem, joins } = worker.current
     worker.gathered.push(problem)
     calls += 1
+    worker.age += 1
     match @split(problem) {
       :fork(first, second) => {
         worker.waiting.push(Branch { problem: second, joins: joins + 1 })

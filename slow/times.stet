@@ -165,6 +165,59 @@ fn count_lopsided(percent: Int, runner: Either) -> Int {
   )
 }
 
+fn check_within(what: Str, most: Duration, is_right: fn(Either) -> Bool) {
+  best = best_times(what, fixed, is_right)
+  if max(best[0], best[1]) >= most { fail Wrong { what: "the time for {what}" } }
+}
+
+fn is_prime(number: Int) -> Bool {
+  var divisor = 2
+  while divisor * divisor <= number and number % divisor != 0 { divisor += 1 }
+  number >= 2 and divisor * divisor > number
+}
+
+fn list_primes(limit: Int, runner: Either) -> List<Int>? {
+  runner.collect_within(limit, (0, 1_000_000_000_000_000), List<Int>(), (span, edit out) => {
+    match halve(span, 0) {
+      :fork(first, second) => :fork(first, second)
+      :done(number) => {
+        if is_prime(number) { out.add(number) }
+        :done
+      }
+    }
+  })
+}
+
+// The leaves from `slow.0` up to `slow.1` are slow.
+inline fn count_some_slowly(span: (Int, Int), slow: (Int, Int)) -> Step<(Int, Int), Int> {
+  count_one(span, if slow.0 <= span.0 < slow.1 { slow_rounds } else { 0 })
+}
+
+fn gives_up_before_slow_leaves(runner: Either) -> Bool {
+  slow = (50_000_000, 100_000_000)
+  runner.run_within(2_000_000, (0, slow.1), span => count_some_slowly(span, slow), (a, b) => a + b)
+    is none
+}
+
+data BadLeaf {}
+
+fn fails_before_slow_leaves(runner: Either) -> Bool {
+  slow = (1_000_000, 2_000_000)
+  _ = runner.run(
+    (0, slow.1),
+    span => if span == (slow.0 - 1, slow.0) {
+      fail BadLeaf {}
+    } else {
+      count_some_slowly(span, slow)
+    },
+    (a, b) => a + b,
+  ) catch BadLeaf {} {
+    return true
+  }
+
+  false
+}
+
 fn main() {
   check("slow leaves", 40, alone, runner => add_numbers(2000, slow_rounds, runner) == 1_999_000)
   check("a list", 40, alone, runner => list_numbers(2000, runner) == List.filled_by(2000, i => i))
@@ -186,6 +239,9 @@ fn main() {
   check_limit("slow leaves with a limit", 40, paced, alone, slow)
   check_giving_up(:paced(PacedRunner { threads: Int.max_value() }))
   check_giving_up(:fixed(Runner { threads: Int.max_value() }))
+  check_within("giving up on primes", 2s, runner => list_primes(1_000_000, runner) is none)
+  check_within("giving up before slow leaves", 300ms, runner => gives_up_before_slow_leaves(runner))
+  check_within("failing before slow leaves", 300ms, runner => fails_before_slow_leaves(runner))
   check("medium runs", 150, alone, runner => count_often(2000, 50_000, runner))
 
   if best_times("small runs", fixed, runner => count_often(1_000_000, 20, runner))[0] >= 1s {
