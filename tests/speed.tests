@@ -73,3 +73,15 @@ test "whatever the tree, slow work that doesn't count makes a run at most four t
   // It has some parts to rejoin too, and a slow branch may have just begun its first 16 calls.
   expect played.time.whole <= 4 * played.time.needed + 18 * timeline.slow_call
 }
+
+// Whether a paced run takes under 60% of the time on one thread, if 2,000 leaves are slow.
+fn shares_slow_leaves(tree: Tree, first_slow: Int, threads: Int, seed: u8) -> Bool {
+  slow = (tree.call_of(first_slow), tree.call_of(first_slow + 2000))
+  played = Play { tree, threads, starts_slowly: first_slow == 0, slow, seed }.run()
+  expect played.ending is :gave(leaves, _) and leaves == tree.root().leaves
+  played.time.whole * 100 < 60 * (tree.calls() + (slow.1 - slow.0) * timeline.slow_call)
+}
+
+test "slow leaves are shared if they begin a large range, or its second half" {
+  expect shares_slow_leaves(Tree { rows: 10_000_000 }, each(0, 5_000_000), 4, 0)
+}
