@@ -4,6 +4,8 @@ import ./timeline { Percent, Play, Tree }
 
 type Threads = Int where 2 <= it <= 40
 type Beat = Int where 1 <= it <= 2000
+type Crew = Int where 4 <= it <= 12
+type NearMiddle = Int where 10 <= it <= 90
 type Row = Int where 1 <= it <= 2000
 
 test "a paced run moves a grid's branches, or a lopsided tree's, about as seldom as a fixed beat" {
@@ -84,4 +86,17 @@ fn shares_slow_leaves(tree: Tree, first_slow: Int, threads: Int, seed: u8) -> Bo
 
 test "slow leaves are shared if they begin a large range, or its second half" {
   expect shares_slow_leaves(Tree { rows: 10_000_000 }, each(0, 5_000_000), 4, 0)
+}
+
+test "slow leaves that begin a run or a branch that moves are shared, however many cheap ones follow" (
+  size: u8,
+  percent: NearMiddle,
+  begin_the_run: Bool,
+  threads: Crew,
+  seed: u8,
+) {
+  // The root's first branch is long enough to call in the threads, so its second moves.
+  tree = Tree { rows: 1_000_000 + Int(size) * 10_000, percent }
+  (first, _) = tree.branches(tree.root())
+  expect shares_slow_leaves(tree, if begin_the_run { 0 } else { first.leaves }, threads, seed)
 }
