@@ -26,7 +26,7 @@ Rules 1 to 9, 13, 14 and 16 hold for both runners. Rules 1 to 3, 7 and 10 are fo
 ## Other rules
 - `beat` counts calls of `split`, which is SPEC.md's "fixed amount of work". Only a `Runner` has a fixed one.
 - A paced run that has taken a millisecond by the end of its nth call, joins included, has its first heartbeat by the end of call 2n, unless it ends by then.
-- The way that a paced run begins doesn't fix its pace. A slow start doesn't make cheap work slow, and a slow branch that moves is itself shared, within the limits in README.md.
+- The way that a paced run begins doesn't fix its pace. A slow start doesn't make cheap work slow, and slow leaves that begin the run, or a branch that moves, are shared however many cheap ones follow, within the limits in README.md.
 - Looking at the clock isn't a heartbeat, and isn't counted as one.
 - A `Runner` never reads the clock. Nor does a paced run with `threads: 1`, which is just like a `Runner`'s at the default beat.
 - A heartbeat with no branch waiting isn't saved for later. So a chain of leaves that leans right shares nothing if a fixed beat is even.

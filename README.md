@@ -89,11 +89,13 @@ A beat has from 1 to 16,384 calls. With `threads: 1`, every beat has 16,384, and
 3. **A branch that moves starts with a beat of 1.** So does one that's taken back, if it was the only offer when it was made, or was made after a beat of 16,384. That holds for branches up to 32 offers away from the whole problem, while the run has at most 128 stretches and offers. Any other starts with the next beat of the worker that offered it.
 4. **Each beat is eight times the last,** counting the run's first as 1, unless the run has the credit for a shorter one. For 65,536, a worker that has just made an offer goes back to 1. Failing that, for 8,192, the beat grows by only an eighth and one call.
 5. **Each call in those beats earns 1 credit.** If it was the time that called in the threads, the run also gets enough to go back to 1 another 64 times for each thread, up to 32 threads.
+6. **A branch that moves has 64 beats in reserve,** for when the run has no credit. So has the whole problem, if it was the time that called in the threads. Each of those is half the last if the worker has just made an offer, and otherwise twice the last. They're used only where rule 3 would start that offer at 1.
 
-**Its moves are rationed,** since it can't know what one costs. Its *allowance* is 64 moves for each of your `threads`, up to 32 of those, so 256 on four threads and never over 2,048. Beyond that, it moves at most one branch for each 16,384 calls that it has made.
+**Its moves are rationed,** since it can't know what one costs. Its *allowance* is 128 moves for each of your `threads` but one, and 4,096 at most, so it's 384 on four threads. Beyond that, it moves at most one branch for each 16,384 calls that it has made.
 
 These are its limits:
-- **Slow calls that turn up in the middle of a long cheap stretch may go unshared until that beat ends,** which can be 16,384 calls later.
+- **Slow calls that come after cheap ones in the same branch may go unshared until that beat ends,** which can be 16,384 calls later. Those that begin the run, or a branch that moves, are shared even if millions of cheap ones follow.
+- **Even those may go unshared** if they're more than about 30 forks down, as in a large range that splits 9 to 1, since the cheap branches beside them then reach the limit on [stretches](#how-far-threads-run-ahead). So may any slow calls once the run has spent its moves, which is likelier with more than eight threads.
 - **A chain may gain nothing from threads.** Nor may a slow branch that's more than 32 links along a cheap one. A cheap chain that leans right can take over half as long again as on one thread.
 
 ### When a fixed beat is better
@@ -147,7 +149,7 @@ fn main() {
 - **`empty` is called once for each branch that moves, and once for a spare** that those are made from. The spare is made from your accumulator at the first heartbeat, so `add` mustn't change a setting. A run with `threads: 1`, or one that ends before then, has no spare.
 - **If `append` just copies items to the end,** as a List's does, add `fn only_concatenates() -> Bool { true }`, so that each item is copied once at most.
 
-**A large accumulator can make threads far slower than none,** since each move costs an `empty` and an `append`. For a histogram of a million bins, that's 8 MB and a millisecond or two. Ten million cheap leaves fill one in under 0.1 s, on one thread or split in halves on four. In a grid of long rows, or split 1 to 99, they take 1 to 2 s at the default fixed beat, and 2 to 3.5 s paced.
+**A large accumulator can make threads far slower than none,** since each move costs an `empty` and an `append`. For a histogram of a million bins, that's 8 MB and a millisecond or two. Ten million cheap leaves fill one in under 0.1 s, on one thread or split in halves on four. In a grid of long rows, or split 1 to 99, they take 1 to 2 s at the default fixed beat, and about twice as long paced.
 
 **Its memory grows with `threads`, even if that's far more than can run.** A run may hold 16 accumulators for each thread, and 4,096 in all. Split in halves, that histogram peaks at 9 MB on one thread, about 100 MB on four, and over 1 GB with `threads: 64`. With `Int.max_value()` it can take over 20 GB, so pass `cores.count()`.
 
@@ -233,7 +235,7 @@ That's `run_in_any_order` and `run_paced_in_any_order` in proved.stet, and "plai
 - A run gives up just if plain recursion needs more calls than the limit. The tests try every limit on small trees with failures, with the jobs ending in generated orders, and test/limits.stet tries real threads.
 - A run with a limit ends, even if its problem forks forever. On one thread it makes no call beyond the limit, and a limit that's just enough leaves the work shared as it was.
 - A paced run has no heartbeat within 20 µs and 16,384 calls, and has one by call 2n if call n ends after a millisecond. On one thread, it never reads the clock. The tests use clocks that stand still or leap, and trees of four shapes.
-- A paced run's later beats follow the rule above. A branch that moves starts at 1, and neither a slow start nor a chain keeps beats short.
+- A paced run's later beats follow the rule above. A branch that moves starts at 1, and neither a slow start nor a chain keeps beats short. On 4 to 8 threads that take simulated time, slow leaves that begin a run or a branch that moves are shared.
 - A branch that's ahead checks in as often as the rule above says. On threads that take simulated time, slow work after a limit or a failure makes a run at most four times as long, plus those 16 calls.
 - Heartbeats come at exactly the `beat` that you ask for, even in a branch that has moved, and the first worker makes an offer for each of your other `threads`, and no more. Branches really move, even with just two threads.
 - An accumulator of your own keeps its settings, and what it started with is counted once.

@@ -136,7 +136,7 @@ pub type Agenda<P: Owned, R: Owned, A: Accumulator, F: Owned> {
   // Whatever the tree, a paced run's moves are limited by its threads and the calls that it has
   // made.
   claim if @pacer is not none and @threads >= 1 {
-    @sharing.moved <= 64 * min(@threads, 32) + @calls / 16_384
+    @sharing.moved <= 128 * min(@threads - 1, 32) + @calls / 16_384
   }
   // No offer is ever passed over.
   claim @order.has_used(@offers_from)

@@ -33,6 +33,10 @@ const step_price = 8192
 const restarts_per_thread = 64
 const most_threads = 32
 
+// Cheap branches can spend all of the credit while a slow one makes a few calls. So a branch that
+// may be slow has this many beats in reserve, which no other can spend.
+const reserve_beats = 64
+
 // In a tree that splits near the middle, each generation of offers halves the work, so few get this
 // far. A chain has one for each link, and would go from thread to thread at every call.
 const free_generations = 32
@@ -42,11 +46,11 @@ const free_generations = 32
 const free_segments = 128
 
 // A move makes an accumulator and appends it, which may cost far more than the branch does. So
-// beyond this allowance for each thread, a run moves no more often than the longest beat would.
-const moves_per_thread = 64
+// beyond this many for each other thread, a run moves no more often than the longest beat would.
+const moves_per_thread = 128
 
 pub fn most_moves(threads: Int, calls: Int) -> Int {
-  moves_per_thread * min(threads, most_threads) + calls / longest_beat
+  moves_per_thread * min(threads - 1, most_threads) + calls / longest_beat
 }
 
 pub fn is_slow(began: MonotonicTime) -> Bool { Clock.monotonic() - began > time_alone }
@@ -97,7 +101,7 @@ fn next_look(calls: Int) -> Int {
 }
 
 // `generation` counts the offers that led from the whole problem to this segment's branch.
-data Pace { beat: Beat = 1, generation: Int = 0 }
+data Pace { beat: Beat = 1, generation: Int = 0, reserve: Int = 0 }
 
 // Keeps the next beat of each segment in a run. Whatever it chooses, the run's answer is the same.
 pub type Pacer {
@@ -125,6 +129,7 @@ pub fn Pacer.needs_threads(edit self, is_late: Bool, threads: Int) -> Bool {
 // it can't make cheap work after them slow.
 pub fn Pacer.note_slowness(edit self, threads: Int) {
   @credit += restarts_per_thread * min(threads, most_threads) * restart_price
+  @paces[first_segment].reserve = reserve_beats
 }
 
 // An offer that this heartbeat made, and whether no other is standing.
@@ -132,7 +137,7 @@ pub data Offer { segment: SegmentId, is_only_one: Bool }
 
 // Chooses a worker's next beat, and the one that it will have if it takes its offer back.
 pub fn Pacer.note_heartbeat(edit self, segment: SegmentId, offer: Offer?) {
-  Pace { beat, generation } = @pace_of(segment)
+  Pace { beat, generation, .. } = @pace_of(segment)
   @calls += beat
   @credit += beat
 
@@ -141,11 +146,13 @@ pub fn Pacer.note_heartbeat(edit self, segment: SegmentId, offer: Offer?) {
     1
   } else if beat < longest_beat and @spend(step_price) {
     min(beat + beat / 8 + 1, longest_beat)
+  } else if @restarts_freely(generation + 1) and @spend_reserve(segment) {
+    if offer is none { min(2 * beat, longest_beat) } else { beat.ceil_div(2) }
   } else {
     min(8 * beat, longest_beat)
   }
 
-  @paces[segment] = Pace { beat: next, generation }
+  @paces[segment].beat = next
   some(made) = offer else return
 
   // If no thread comes, every offer is taken back. Restarting them all would keep beats short.
@@ -156,16 +163,20 @@ pub fn Pacer.note_heartbeat(edit self, segment: SegmentId, offer: Offer?) {
 // Nothing is known of a branch that moves, so it's shared from its first call, in case it's slow.
 pub fn Pacer.note_move(edit self, segment: SegmentId) {
   generation = @pace_of(segment).generation
-  if @restarts_freely(generation) { @paces[segment] = Pace { beat: 1, generation } }
+  if @restarts_freely(generation) {
+    @paces[segment] = Pace { beat: 1, generation, reserve: reserve_beats }
+  }
 }
 
 fn Pacer.restarts_freely(self, generation: Int) -> Bool {
   generation <= free_generations and @paces.size <= free_segments
 }
 
-// Any calls that the two segments have left to make are the later one's.
+// Any calls that the two segments have left to make are the later one's. An offer has no reserve,
+// so a worker that takes one back keeps its own.
 pub fn Pacer.note_merge(edit self, earlier: SegmentId, later: SegmentId) {
-  @paces[earlier] = @pace_of(later)
+  pace = @pace_of(later)
+  @paces[earlier] = Pace { ..pace, reserve: max(pace.reserve, @pace_of(earlier).reserve) }
   @forget(later)
 }
 
@@ -174,5 +185,12 @@ pub fn Pacer.forget(edit self, segment: SegmentId) { _ = @paces.swap_remove(segm
 fn Pacer.spend(edit self, price: Int) -> Bool {
   if @credit < price { return false }
   @credit -= price
+  true
+}
+
+fn Pacer.spend_reserve(edit self, segment: SegmentId) -> Bool {
+  edit pace = @paces[segment]
+  if pace.reserve == 0 { return false }
+  pace.reserve -= 1
   true
 }

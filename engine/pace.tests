@@ -49,3 +49,22 @@ test "the first 32 links of a chain start at a beat of 1 when they move" {
     expect pacer.beat_of(link) == if link <= 32 { 1 } else if link == 33 { 8 } else { 64 }
   }
 }
+
+test "with no credit, a branch that has moved halves its beat at an offer and else doubles it, 64 times" {
+  var pacer = Pacer.new()
+  pacer.note_heartbeat(first_segment, offer)
+  pacer.note_move(offer.segment)
+  for _ in 0..2 { pacer.note_heartbeat(offer.segment, none) }
+  for added in 2..33 {
+    pacer.note_heartbeat(offer.segment, Offer { segment: added, is_only_one: false })
+    expect pacer.beat_of(offer.segment) == 2
+
+    // Taking an offer back neither loses the reserve nor fills it again.
+    if added == 10 { pacer.note_merge(offer.segment, added) }
+    pacer.note_heartbeat(offer.segment, none)
+    expect pacer.beat_of(offer.segment) == 4
+  }
+
+  pacer.note_heartbeat(offer.segment, none)
+  expect pacer.beat_of(offer.segment) == 32
+}

@@ -199,6 +199,25 @@ fn gives_up_before_slow_leaves(runner: Either) -> Bool {
     is none
 }
 
+// Nine tries of ten have to take under 60% of the best time on one thread.
+fn check_slow_start(first_slow: Int) {
+  slow = (first_slow, first_slow + 2000)
+  var times = [List<Duration>(), List<Duration>()]
+  for at, runner in [paced, alone] {
+    for _ in 0..[10, 3][at] {
+      began = Clock.monotonic()
+      count = runner.run((0, 10_000_000), span => count_some_slowly(span, slow), (a, b) => a + b)
+      if count != 10_000_000 { fail Wrong { what: "the count of leaves" } }
+      times[at].push(Clock.monotonic() - began)
+    }
+  }
+
+  (ninth, best_alone) = (times[0].sorted()[8], times[1].sorted()[0])
+  what = "slow leaves from {first_slow}"
+  Console.print("{what}: {ninth.ms()} ms against {best_alone.ms()} ms")
+  if ninth * 100 >= best_alone * 60 { fail Wrong { what: "the time for {what}" } }
+}
+
 data BadLeaf {}
 
 fn fails_before_slow_leaves(runner: Either) -> Bool {
@@ -234,6 +253,8 @@ fn main() {
   check_pair("slow and then cheap", 50, alone, slow, cheap)
   check_pair("cheap and then slow", 50, alone, cheap, slow)
   check_pair("a few cheap and then slow", 50, alone, Leaves { count: 10_000 }, slow)
+  check_slow_start(0)
+  check_slow_start(5_000_000)
   check_limit("cheap leaves, paced with a limit", 125, paced, paced, cheap)
   check_limit("cheap leaves, fixed with a limit", 125, fixed, fixed, cheap)
   check_limit("slow leaves with a limit", 40, paced, alone, slow)

@@ -4,9 +4,13 @@ import ./timeline { Percent, Play, Tree }
 
 type Threads = Int where 2 <= it <= 40
 type Beat = Int where 1 <= it <= 2000
-type Crew = Int where 4 <= it <= 12
-type NearMiddle = Int where 10 <= it <= 90
 type Row = Int where 1 <= it <= 2000
+
+// More threads may spend all of a run's moves on its cheap leaves.
+type Crew = Int where 4 <= it <= 8
+
+// A tree that leans further left soon has more stretches than a run may hold.
+type NearMiddle = Int where 10 <= it <= 70
 
 test "a paced run moves a grid's branches, or a lopsided tree's, about as seldom as a fixed beat" {
   tree = each(Tree { rows: 4000, row: 1000 }, Tree { rows: 4_000_000, percent: 1 })
@@ -24,7 +28,7 @@ test "whatever the tree, a paced run moves one branch for each 16,384 calls, and
 ) {
   tree = Tree { rows: 150_000 / row, percent, row, row_percent }
   sharing = Play { tree, threads, starts_slowly, seed }.sharing()
-  expect sharing.moved <= 64 * min(threads, 32) + tree.calls() / 16_384
+  expect sharing.moved <= 128 * min(threads - 1, 32) + tree.calls() / 16_384
 }
 
 // A paced run, and the default fixed beat.
@@ -86,6 +90,11 @@ fn shares_slow_leaves(tree: Tree, first_slow: Int, threads: Int, seed: u8) -> Bo
 
 test "slow leaves are shared if they begin a large range, or its second half" {
   expect shares_slow_leaves(Tree { rows: 10_000_000 }, each(0, 5_000_000), 4, 0)
+}
+
+test "cheap branches that move from thread to thread leave enough moves for the slow leaves" {
+  tree = Tree { rows: 1_000_000, percent: 63 }
+  expect shares_slow_leaves(tree, 630_000, 12, 0)
 }
 
 test "slow leaves that begin a run or a branch that moves are shared, however many cheap ones follow" (
