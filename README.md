@@ -38,10 +38,34 @@ fn main() {
 A `Runner`, which has [a fixed beat](#when-a-fixed-beat-is-better), has the same three calls, and on either runner each can [take a limit](#a-limit-on-a-runs-calls). demo/main.stet uses one for a search, a text and a failure.
 
 - **Joins are grouped exactly as the forks were.** So a merge sort keeps its cost, and even a sum of floats is the same on every run.
-- **`split` and `join` are pure, and may fail.** They can read whatever they capture. A problem can't borrow, so let it hold indexes, an owned subtree or a `Frozen`.
+- **`split` and `join` are pure, and may fail.** They can read whatever they capture. A problem can't borrow, so let it hold indexes into what they capture, or an owned subtree. [Keep a shared `Frozen` out of it](#reading-a-large-list).
 - **Split near the middle, all the way down.** A tree that's one long chain works at any depth, but gains little or nothing from threads. It soon meets the limits on running ahead, which are below. So do a grid's rows of more than about 250 cells, if each forks into its first cell and the rest. Such long rows may gain nothing from threads, so split them in halves too.
 - **Branches after a failure may be started,** and run on [for a few calls](#how-soon-a-run-stops) after it's met. So don't rely on a failure to guard later branches. If a single call of your code there panics, fills memory or never returns, so does your program. One that forks forever is just paused.
 - **A run stays on one thread** in a test, in a server's request, on a page and in a library for another language.
+
+### Reading a large list
+Let `split` capture the list, whether or not it's frozen, and give the problem just its indexes.
+
+```stet
+import cores
+import you/heartbeat { PacedRunner }
+
+fn main() {
+  numbers = Frozen.of(List.filled_by(50_000_000, i => i))
+  sum = PacedRunner { threads: cores.count() }.run(
+    (0, numbers.size),
+    ((start, end)) => {
+      middle = (start + end) / 2
+      if end - start > 1 { :fork((start, middle), (middle, end)) } else { :done(numbers[start]) }
+    },
+    (a, b) => a + b,
+  )
+
+  Console.print("{sum}")  // 1249999975000000
+}
+```
+
+**If each problem holds the same `Frozen`, threads are far slower than none.** Every fork then copies it, and all the threads fight over its one count of references. The sum above takes 0.06 s on four threads. With the `Frozen` in the problem, it takes 0.5 s on one thread, and 4 s on four. The same goes for a tree whose branches share frozen nodes.
 
 ### A limit on a run's calls
 `run_within`, `collect_within` and `run_and_collect_within` first take a *limit*, which is a number of calls from 0 up. A *call* is one call of `split`, and joins don't count. If your problem needs more, the run *gives up* and returns `none`. A failure of your own is still a failure.

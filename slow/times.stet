@@ -218,6 +218,23 @@ fn check_slow_start(first_slow: Int) {
   if ninth * 100 >= best_alone * 60 { fail Wrong { what: "the time for {what}" } }
 }
 
+// This is how README.md says to read a list.
+fn check_frozen_list() {
+  numbers = Frozen.of(List.filled_by(50_000_000, i => i))
+  check("a frozen list", 100, alone, runner => {
+    sum = runner.run(
+      (0, numbers.size),
+      span => match halve(span, 0) {
+        :done(at) => :done(numbers[at])
+        step => step
+      },
+      (a, b) => a + b,
+    )
+
+    sum == 1_249_999_975_000_000
+  })
+}
+
 data BadLeaf {}
 
 fn fails_before_slow_leaves(runner: Either) -> Bool {
@@ -253,6 +270,7 @@ fn main() {
   check_pair("slow and then cheap", 50, alone, slow, cheap)
   check_pair("cheap and then slow", 50, alone, cheap, slow)
   check_pair("a few cheap and then slow", 50, alone, Leaves { count: 10_000 }, slow)
+  check_frozen_list()
   check_slow_start(0)
   check_slow_start(5_000_000)
   check_limit("cheap leaves, paced with a limit", 125, paced, paced, cheap)
