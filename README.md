@@ -124,7 +124,7 @@ These are its limits:
 
 ### When a fixed beat is better
 `Runner { threads }` has a heartbeat every 16,384 calls, or you can give it a `beat`, down to 1. Choose it if:
-- **You make very many runs of cheap calls, each under a millisecond.** A paced run spends 50 to 300 ns on the clock, and then up to half as long again as one thread would. A fixed beat gains from threads after about 50,000 leaves, and a paced one after about 300,000.
+- **You make very many runs of cheap calls, each under a millisecond.** Before its first heartbeat, a paced run costs up to 3 µs more than a fixed one. That's about 0.3 µs with 20 leaves, and 1 to 2.2 µs with 8,192, which have to read the clock 14 times. After that, it takes up to half as long again as one thread would. A fixed beat gains from threads after about 50,000 leaves, and a paced one after about 300,000.
 - **Your code mustn't read the clock,** or you want heartbeats at exact counts.
 - **You know that you'll meet one of those limits,** as with a long chain of slow leaves, which needs `beat: 1`.
 

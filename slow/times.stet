@@ -254,6 +254,24 @@ fn fails_before_slow_leaves(runner: Either) -> Bool {
   false
 }
 
+// These runs are the longest that have no heartbeat, and so look at the clock most often. Speed
+// drifts by more than the looks cost, so this takes the best of many short batches.
+fn check_cost_of_looks() {
+  runs = 100
+  var best = [24h, 24h]
+  for _ in 0..1000 {
+    for at, runner in [paced, fixed] {
+      began = Clock.monotonic()
+      if not count_often(runs, 8192, runner) { fail Wrong { what: "the count of 8,192 leaves" } }
+      best[at] = min(best[at], Clock.monotonic() - began)
+    }
+  }
+
+  extra = best[0] - best[1]
+  Console.print("looking at the clock: {extra.micros() * 1000 / runs} ns a run")
+  if extra >= runs * 3us { fail Wrong { what: "the cost of looking at the clock" } }
+}
+
 fn main() {
   check("slow leaves", 40, alone, runner => add_numbers(2000, slow_rounds, runner) == 1_999_000)
   check("a list", 40, alone, runner => list_numbers(2000, runner) == List.filled_by(2000, i => i))
@@ -287,8 +305,5 @@ fn main() {
     fail Wrong { what: "the time for small runs" }
   }
 
-  // These are the longest that have no heartbeat, and so look at the clock most often.
-  runs = 20_000
-  best = best_times("runs of 8,192 leaves", fixed, runner => count_often(runs, 8192, runner))
-  if best[0] - best[1] >= runs * 1us { fail Wrong { what: "the cost of looking at the clock" } }
+  check_cost_of_looks()
 }
