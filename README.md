@@ -103,13 +103,13 @@ A run gives up or fails once the work that plain recursion would do is done, and
 - **A branch that turns slow later may finish its beat,** which is up to 16,384 slow calls by default.
 - **A short beat takes much longer on several threads.** They may all be working beyond the limit, and they take turns at their heartbeats. With `beat: 1`, Fibonacci of 90 gives up at a million calls in 0.14 s on one thread, 1 s on four and 15 to 20 s on 32.
 - **So do more `threads` than you have cores.** At the default beat, cheap calls take up to 14 times as long on four cores. If later branches are slow, the work that counts waits its turn behind them, and that can take minutes. Once a run has made more calls than its limit, workers that are ahead pause until only 32 jobs are running.
-- **Now and then, `parallel.work_through` leaves one thread asleep,** which has the same effect. About one paced run of those primes in ten takes 2 to 20 s. That hasn't been seen at a fixed beat.
+- **Rarely, `parallel.work_through` leaves one thread asleep,** which has the same effect. It takes several very short jobs that end together, as when many small branches have just moved.
 
 ### How a paced run chooses its beats
 A beat has from 1 to 16,384 calls. With `threads: 1`, every beat has 16,384, and the clock is never read. Otherwise:
 
 1. **The first heartbeat** comes after 16,384 calls, or sooner if a look at the clock shows that the run has taken over 500 µs. It looks after calls 2, 6, 14 and so on. So if call n ends after that time, joins included, the heartbeat comes by the end of call 2n.
-2. **The run stays on your thread** until it has taken 500 µs, or the beats that it has completed since the first come to 131,072 calls. Meanwhile it looks at the clock between beats, and its offers stand until they're taken back. Then it calls in the other threads, which can't read the clock, and it doesn't look again.
+2. **The run stays on your thread** until it has taken 500 µs, or the beats that it has completed since the first come to 131,072 calls. Meanwhile it looks at the clock between beats, and its offers stand until they're taken back. Then it calls in the other threads, which can't read the clock, and it doesn't look again. The offers that are standing then move one heartbeat apart.
 3. **A branch that moves starts with a beat of 1.** So does one that's taken back, if it was the only offer when it was made, or was made after a beat of 16,384. That holds for branches up to 32 offers away from the whole problem, while the run has at most 128 stretches and offers. Any other starts with the next beat of the worker that offered it.
 4. **Each beat is eight times the last,** counting the run's first as 1, unless the run has the credit for a shorter one. For 65,536, a worker that has just made an offer goes back to 1. Failing that, for 8,192, the beat grows by only an eighth and one call.
 5. **Each call in those beats earns 1 credit.** If it was the time that called in the threads, the run also gets enough to go back to 1 another 64 times for each thread, up to 32 threads.

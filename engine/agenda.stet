@@ -220,7 +220,7 @@ fn Agenda.work_alone<P: Owned, R: Owned, A: Accumulator, F>(
     invariant expected.allows(verdict(@script_with(outcome), split, join))
 
     edit pacer = @pacer else panic("a run that reads the clock is paced")
-    needs_threads = pacer.needs_threads(pace.is_slow(began), @threads)
+    needs_threads = pacer.needs_threads(pace.is_slow(began), @threads, @offers.size)
     @record(outcome)
     if needs_threads { return }
     job = @next_job() else return
@@ -408,7 +408,11 @@ pub fn Agenda.next_job(edit self) -> Job<P, R, A>? {
 fn Agenda.accept_offer(edit self) -> Job<P, R, A>? {
   started = @running + @ready.size + @parked.size + @paused.size
   if @offers.is_empty() or started >= @most_segments() { return none }
-  if @pacer is not none and @sharing.moved >= pace.most_moves(@threads, @calls) { return none }
+  if @pacer is some(pacer) {
+    if @sharing.moved >= pace.most_moves(@threads, @calls) { return none }
+    if @offers.size <= pacer.held_offers { return none }
+  }
+
   while not @offers.has(@offers_from) { @offers_from += 1 }
   segment = @offers_from
   branch = @take_offer(segment)

@@ -1227,3 +1227,14 @@ test "a branch that moves has its heartbeats after exactly 100 calls, 200 and so
 
   expect report?.result == 3000 * 2999 / 2
 }
+
+test "the offers that stood while a paced run was alone move one heartbeat apart" {
+  var jobs_at_once = List<Int>()
+  _ = paced_schedule(:still).sum_halves(1_000_000, (edit agenda, outcome) => {
+    is_first = outcome is :progressed(id, _, _) and id == first_segment
+    if is_first { jobs_at_once.push(agenda.running) }
+    agenda.record(outcome)
+  })
+
+  expect jobs_at_once[..3] == [2, 3, 4]
+}

@@ -109,6 +109,8 @@ pub type Pacer {
   // The calls in all the beats that it has been told of.
   calls: Int = 0,
   credit: Int = 0,
+  // How many offers have to stand for now, even if threads are idle.
+  pub readonly held_offers: Int = 0,
 }
 
 pub fn Pacer.new() -> Pacer { Pacer { paces: Map.of_pairs([(first_segment, Pace {})]) } }
@@ -120,8 +122,13 @@ fn Pacer.pace_of(self, segment: SegmentId) -> Pace {
 }
 
 // Whether a run that's still on the caller's thread should now call in the others.
-pub fn Pacer.needs_threads(edit self, is_late: Bool, threads: Int) -> Bool {
+//
+// The `offers` that are standing then move one heartbeat apart. If several threads start on very
+// short jobs together, `parallel.work_through` can leave one asleep for good, and the work that
+// counts then waits its turn behind slow work that doesn't.
+pub fn Pacer.needs_threads(edit self, is_late: Bool, threads: Int, offers: Int) -> Bool {
   if is_late { @note_slowness(threads) }
+  @held_offers = offers
   is_late or @calls >= calls_alone
 }
 
@@ -140,6 +147,7 @@ pub fn Pacer.note_heartbeat(edit self, segment: SegmentId, offer: Offer?) {
   Pace { beat, generation, .. } = @pace_of(segment)
   @calls += beat
   @credit += beat
+  if @held_offers > 0 and (segment == first_segment or beat == longest_beat) { @held_offers -= 1 }
 
   // An offer means that a thread was idle, and may soon be again.
   next = if offer is not none and @spend(restart_price) {
@@ -178,6 +186,7 @@ pub fn Pacer.note_merge(edit self, earlier: SegmentId, later: SegmentId) {
   pace = @pace_of(later)
   @paces[earlier] = Pace { ..pace, reserve: max(pace.reserve, @pace_of(earlier).reserve) }
   @forget(later)
+  @held_offers = 0
 }
 
 pub fn Pacer.forget(edit self, segment: SegmentId) { _ = @paces.swap_remove(segment) }
