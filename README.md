@@ -99,7 +99,7 @@ fn main() {
 ### How soon a run stops
 A run gives up or fails once the work that plain recursion would do is done, and its other threads have stopped. A branch that's [ahead](#how-far-threads-run-ahead) *checks in*, to learn whether it still counts. **Before its next check-in or heartbeat, it makes at most 16 calls, or three times as many as it has made so far.** So at the default beat, a branch that moves checks in after calls 16, 64, 256, 1,024 and 4,096. A check-in isn't a heartbeat. It offers nothing, reads no clock, and doesn't change when the next heartbeat comes.
 
-- **With a core for each thread and long beats, stopping takes up to about four times as long as on one thread,** plus 16 slow calls. That holds however slow the later branches are, if they're evenly slow from their start. Collecting the primes below 10^15 by trial division gives up at a million calls in 0.07 s on one thread, and in about 0.2 s on four.
+- **With a core for each thread and long beats, stopping takes up to about four times as long as on one thread,** plus 16 slow calls. That holds however slow the later branches are, if they're evenly slow from their start. Cheap forks on the way down to a branch's first leaf count as calls that it has made. Collecting the primes below 10^15 by trial division gives up at a million calls in 0.07 s on one thread, and in about 0.2 s on four.
 - **A branch that turns slow later may finish its beat,** which is up to 16,384 slow calls by default.
 - **A short beat takes much longer on several threads.** They may all be working beyond the limit, and they take turns at their heartbeats. With `beat: 1`, Fibonacci of 90 gives up at a million calls in 0.14 s on one thread, 1 s on four and 15 to 20 s on 32.
 - **So do more `threads` than you have cores.** At the default beat, cheap calls take up to 14 times as long on four cores. If later branches are slow, the work that counts waits its turn behind them, and that can take minutes. Once a run has made more calls than its limit, workers that are ahead pause until only 32 jobs are running.
@@ -209,7 +209,7 @@ A fork that isn't shared costs about what recursion does, and at most 1 or 2 ns 
 | 5 million sums of 20 numbers | 143 ms | 124 ms | 821 ms | 121 ms |
 
 - **The text is slower** because `out.add("row {n}")` builds each row before it adds it, where a plain Text appends the parts directly.
-- **A run of only a few beats gains little from threads,** since it shares one branch at each. For the sums of 50,000 numbers, a fixed beat of 8,192 is about a fifth faster.
+- **A run of only a few beats gains little from threads,** since it shares one branch at each. For the sums of 50,000 numbers, a fixed beat of 8,192 is about a fifth faster. [Check-ins](#how-soon-a-run-stops) add about 10 µs to such a run, or a tenth, which the table's fixed time for those sums leaves out.
 - **Each call in your program adds 10 to 30 KB of machine code,** or more if the compiler inlines a large `split` or `join`. A paced call has a second copy of the hot loop, for its first beat.
 - **On several threads, a list or a text needs room for its largest moved piece twice.** The 490 MB text above peaks at about 640 MB.
 
@@ -244,7 +244,7 @@ That's `run_in_any_order` and `run_paced_in_any_order` in proved.stet, and "plai
 - If plain recursion ends, a run never stops with work left to do, apart from any that it has given up on.
 - A worker that's told how many results and waiting branches it may hold never grows beyond that, and pauses for room only when it's within six of that number. Rejoining two stretches when a join is due leaves no more results than the first had. That a stretch that's ahead is told 256, and keeps to the limits on accumulators, is only tested.
 
-**A paced run keeps to its ration of moves.** Whatever the tree and the clock, it has never moved more branches than its allowance, and one for each 16,384 calls that its jobs have reported. That those reports are right is only tested.
+**A paced run keeps to its ration of moves.** Whatever the tree and the clock, it has never moved more branches than its allowance, and one for each 16,384 calls that its jobs have reported. That those reports are right, and that each move is counted, is only tested.
 
 **A paced run's first beat has its limits.** On several threads, the length that's worked out for it is never more than 16,384 calls. Its looks at the clock are planned so that one comes between call n and call 2n, unless the beat ends there. That a worker keeps to that plan is only tested.
 

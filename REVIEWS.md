@@ -1,4 +1,5 @@
 # Reviews
+These say what each review found on its day. The bugs of the second and third have since been fixed or warned of, and README.md says what holds now.
 
 ## 2027-01-08: a third review, of what problems hold and where runs are made
 The code is as the second review found it, so that review's bug and four items are still open. From fresh projects on four cores, I tried:
