@@ -1,8 +1,9 @@
 // The proof that a run ends as plain recursion would, however its work is shared. This file has no
 // `pub module` line, so the package's users can't import it.
 
-import ./engine/agenda { Agenda, Books, Job, Report }
+import ./engine/agenda { Agenda, Books, Report }
 import ./engine/dive { Join, Split, Step }
+import ./engine/job { Job }
 import ./engine/meter { Limit }
 import ./engine/output { Accumulator, Discarded, Output }
 import ./engine/pace { longest_beat }

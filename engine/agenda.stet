@@ -11,13 +11,14 @@
 part books, recording, shelves
 
 import ./dive { Join, Split }
+import ./job { Calls, Job, Outcome, Work, most_held }
 import ./ledger { Ledger }
 import ./meter { Limit, Meter, shorten }
 import ./output { Accumulator }
-import ./pace { Beat, Offer, Pacer }
-import ./script { Machine, Task, can_fail, can_replace, verdict }
+import ./pace { Offer, Pacer }
+import ./script { Machine, Task, can_replace, verdict }
 import ./sequence { SegmentId, Sequence, first_segment }
-import ./worker { Branch, Part, Progress, Worker, may_fail_to_rejoin, may_rejoin }
+import ./worker { Branch, Part, Progress, Worker }
 
 // How many segments may be started for each thread that's at work. A worker leaves at most one part
 // parked for each level above it, so a tree that splits near the middle seldom needs so many.
@@ -26,13 +27,6 @@ const segments_per_thread = 16
 // `threads` may be far more than can really run, and a job that's queued for one counts as running.
 // So no more than this many threads earn segments.
 const most_threads = 256
-
-// A segment that's ahead may hold this many results and waiting branches, and as many pieces of the
-// accumulator.
-const most_held = 256
-
-// A branch that starts ahead makes this many calls before it first checks in.
-const first_check_in = 16
 
 // Once a run has made more calls than its limit, this many jobs are enough. If `threads` is far
 // more than can really run, thousands would each use up the limit while the earliest one did.
@@ -48,58 +42,6 @@ pub data Sharing {
 }
 
 pub data Report<R, A> { result: R, collected: A, sharing: Sharing }
-
-type Work<P: Owned, R: Owned, A: Accumulator> =
-  | start(Branch<P>)
-  | advance(Box<Worker<P, R, A>>)
-  | rejoin(Box<Part<R, A>>, Box<Part<R, A>>)
-
-pub type Job<P: Owned, R: Owned, A: Accumulator> {
-  segment: SegmentId,
-  work: Work<P, R, A>,
-  // Whether its segment was ahead when the job was made.
-  is_ahead: Bool = false,
-  // In a paced run, the beat that was chosen for it.
-  paced_beat: Beat? = none,
-  // After a check-in, how many calls its worker has left before its heartbeat.
-  rest_of_beat: Int? = none,
-  // The most calls that the run's limit lets it make.
-  calls_left: Int = Int.max_value(),
-}
-
-// How a job ended, and how many calls of `split` it made.
-pub type Outcome<P: Owned, R: Owned, A: Accumulator, F: Owned> =
-  | progressed(SegmentId, Progress<P, R, A>, Calls)
-  | failed(SegmentId, F, Calls)
-
-pub type Calls = Int where it >= 0
-
-pub spec fn Job.id(self) -> SegmentId { @segment }
-
-pub spec fn Job.script<P: Owned, R: Owned, A: Accumulator, E>(self) -> [Task<P, R, A, E>] {
-  @work.script<E>()
-}
-
-spec fn Work.script<P: Owned, R: Owned, A: Accumulator, E>(self) -> [Task<P, R, A, E>] {
-  match self {
-    :start(branch) => branch.script<R, A, E>()
-    :advance(worker) => worker.script<E>()
-    :rejoin(earlier, later) => earlier.script<P, E>() + later.script<P, E>()
-  }
-}
-
-pub spec fn Outcome.id(self) -> SegmentId {
-  match self {
-    :progressed(id, _, _) | :failed(id, _, _) => id
-  }
-}
-
-pub spec fn Outcome.script(self) -> [Task<P, R, A, F>] {
-  match self {
-    :progressed(_, progress, _) => progress.script<F>()
-    :failed(_, failure, _) => [:ends(:failed(failure), 0)]
-  }
-}
 
 // Each segment is in exactly one of `ready`, `offers`, `parked` and `paused`, or else its job is
 // running.
@@ -245,84 +187,6 @@ inline fn conclude<P: Owned, R: Owned, A: Accumulator, E>(
       // settings are kept in a spare, which all threads can read.
       spare: A? = if threads > 1 { worker.empty_accumulator() } else { none }
       carry_on(:progressed(first_segment, :heartbeat(worker), calls), spare).into_report()
-    }
-  }
-}
-
-// Does one job. This is the only part of a run that threads do at the same time. `fixed_beat` is
-// for a job that has no beat of its own.
-pub fn Job.perform<P: Owned, R: Owned, A: Accumulator, E>(
-  take self,
-  fixed_beat: Int,
-  spare: A?,
-  split: Split<P, R, A, E>,
-  join: Join<R, E>,
-) -> Outcome<P, R, A, E> {
-  // It does just what a sequential run would have done with this segment.
-  claim result.id() == @id() and can_replace(result.script(), @script<E>(), split, join)
-
-  spec start = @script<E>()
-  segment = @segment
-  is_first = segment == first_segment
-  beat = @rest_of_beat else @paced_beat else fixed_beat
-  most_calls = min(if @is_ahead { min(beat, @work.calls_to_check_in()) } else { beat }, @calls_left)
-  most_depth = if @is_ahead { most_held } else { Int.max_value() }
-  var calls = 0
-  progress = @work.perform(
-    is_first,
-    most_calls,
-    edit calls,
-    most_depth,
-    spare,
-    split,
-    join,
-  ) catch failure {
-    proof script.fails_alike(failure, start, split, join)
-    return :failed(segment, failure, calls)
-  }
-
-  if most_calls == beat { return :progressed(segment, progress, calls) }
-  match take progress {
-    :heartbeat(worker) => :progressed(segment, :check_in(worker, beat - calls), calls)
-    other => :progressed(segment, other, calls)
-  }
-}
-
-// Work that's ahead may turn out not to count, and a job can't be stopped. So each takes its worker
-// to at most four times its age. Doubling would stop it sooner, but slows short runs by a third.
-fn Work.calls_to_check_in(self) -> Int {
-  if self is :advance(worker) { max(3 * worker.age, first_check_in) } else { first_check_in }
-}
-
-fn Work.perform<P: Owned, R: Owned, A: Accumulator, E>(
-  take self,
-  is_first: Bool,
-  beat: Int,
-  edit calls: Int,
-  most_depth: Int,
-  spare: A?,
-  split: Split<P, R, A, E>,
-  join: Join<R, E>,
-) -> Progress<P, R, A> fails E {
-  spec start = (old self).script<E>()
-
-  claim if succeeds { can_replace(result.script<E>(), start, split, join) }
-  claim if fails failure { can_fail(failure, start, split, join) }
-
-  match take self {
-    :start(branch) => {
-      proof script.may_start(branch.problem, branch.joins, split, join)
-      some(settings) = spare else panic("no branch moves on one thread")
-      Worker<P, R, A>.new(branch, settings.empty())
-        .advance(beat, edit calls, most_depth, split, join)
-    }
-    :advance(worker) => (take worker.value).advance(beat, edit calls, most_depth, split, join)
-    :rejoin(earlier, later) => {
-      spec (first, second) = (earlier.value, later.value)
-      proof may_fail_to_rejoin(first, second, split, join)
-      whole = (take earlier.value).rejoin(take later.value, is_first, join)
-      proof may_rejoin(first, second, whole, split, join)
-      :finished(whole)
     }
   }
 }

@@ -1,8 +1,9 @@
 // Plays a run on threads that take simulated time, so that its speed can be tested exactly.
 
 import random
-import ../engine/agenda { Agenda, Job, Outcome, Report, Sharing }
+import ../engine/agenda { Agenda, Report, Sharing }
 import ../engine/dive { Step }
+import ../engine/job { Job, Outcome }
 import ../engine/meter { Limit }
 import ../engine/output { Discarded }
 import ../engine/pace { longest_beat }
