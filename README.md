@@ -110,7 +110,7 @@ A beat has from 1 to 16,384 calls. With `threads: 1`, every beat has 16,384, and
 
 1. **The first heartbeat** comes after 16,384 calls, or sooner if a look at the clock shows that the run has taken over 500 µs. It looks after calls 2, 6, 14 and so on. So if call n ends after that time, joins included, the heartbeat comes by the end of call 2n.
 2. **The run stays on your thread** until it has taken 500 µs, or the beats that it has completed since the first come to 131,072 calls. Meanwhile it looks at the clock between beats, and its offers stand until they're taken back. Then it calls in the other threads, which can't read the clock, and it doesn't look again. The offers that are standing then move one heartbeat apart.
-3. **A branch that moves starts with a beat of 1.** So does one that's taken back, if it was the only offer when it was made, or was made after a beat of 16,384. That holds for branches up to 32 offers away from the whole problem, while the run has at most 128 stretches and offers. Any other starts with the next beat of the worker that offered it.
+3. **A branch that moves starts with a beat of 1.** So does one that's taken back, if it was the only offer when it was made, or was made after a beat of 16,384. That holds for branches up to 32 offers away from the whole problem, while the run has at most 128 segments and offers. Any other starts with the next beat of the worker that offered it.
 4. **Each beat is eight times the last,** counting the run's first as 1, unless the run has the credit for a shorter one. For 65,536, a worker that has just made an offer goes back to 1. Failing that, for 8,192, the beat grows by only an eighth and one call.
 5. **Each call in those beats earns 1 credit.** If it was the time that called in the threads, the run also gets enough to go back to 1 another 64 times for each thread, up to 32 threads.
 6. **A branch that moves has 64 beats in reserve,** for when the run has no credit. So has the whole problem, if it was the time that called in the threads. Each of those is half the last if the worker has just made an offer, and otherwise twice the last. They're used only where rule 3 would start that offer at 1.
@@ -119,7 +119,7 @@ A beat has from 1 to 16,384 calls. With `threads: 1`, every beat has 16,384, and
 
 These are its limits:
 - **Slow calls that come after cheap ones in the same branch may go unshared until that beat ends,** which can be 16,384 calls later. Those that begin the run, or a branch that moves, are shared even if millions of cheap ones follow.
-- **Even those may go unshared** if they're more than about 30 forks down, as in a large range that splits 9 to 1, since the cheap branches beside them then reach the limit on [stretches](#how-far-threads-run-ahead). So may any slow calls once the run has spent its moves, which is likelier with more than eight threads.
+- **Even those may go unshared** if they're more than about 30 forks down, as in a large range that splits 9 to 1, since the cheap branches beside them then reach the limit on [segments](#how-far-threads-run-ahead). So may any slow calls once the run has spent its moves, which is likelier with more than eight threads.
 - **A chain may gain nothing from threads.** Nor may a slow branch that's more than 32 links along a cheap one. A cheap chain that leans right can take over half as long again as on one thread.
 
 ### When a fixed beat is better
@@ -182,10 +182,10 @@ A branch that has moved is *ahead* until all that comes before it is done. A run
 
 | What | At most |
 |-|-|
-| Stretches of work that are started and not yet rejoined | 16 for each thread at work, and 4,096 in all. After that, no branch moves. |
-| Results and waiting branches in a stretch that's ahead | 256. Its worker pauses there, even partway through a beat, until it's no longer ahead. |
-| Accumulators in a stretch that's ahead | One, or 256 pieces of a List, a Text or another that `only_concatenates`. |
-| Offers from workers that are ahead, which no thread has taken | As many as there may be stretches. After that, those workers skip their offers. |
+| Segments that are started and not yet rejoined | 16 for each thread at work, and 4,096 in all. After that, no branch moves. |
+| Results and waiting branches in a segment that's ahead | 256. Its worker pauses there, even partway through a beat, until it's no longer ahead. |
+| Accumulators in a segment that's ahead | One, or 256 pieces of a List, a Text or another that `only_concatenates`. |
+| Offers from workers that are ahead, which no thread has taken | As many as there may be segments. After that, those workers skip their offers. |
 
 So on four threads, a chain that leans left, as with `:fork(rest, last)`, keeps at most 64 of its leaves' results and accumulators, however long it is. With 800 KB in each, it peaks at about 60 MB.
 
@@ -214,7 +214,7 @@ A fork that isn't shared costs about what recursion does, and at most 1 or 2 ns 
 - **On several threads, a list or a text needs room for its largest moved piece twice.** The 490 MB text above peaks at about 640 MB.
 
 ## What's proved
-All of this covers both runners, apart from the part that's just about paced runs. The proofs run the real engine, with its jobs starting and ending in any order. A *stretch* is a part of the work, cut off when a branch is offered. A *job* takes a stretch to its next heartbeat or check-in, or rejoins two.
+All of this covers both runners, apart from the part that's just about paced runs. The proofs run the real engine, with its jobs starting and ending in any order. A *segment* is a part of the work, cut off when a branch is offered. A *job* takes a segment to its next heartbeat or check-in, or rejoins two.
 
 Three things are only tested, for every rule below:
 - **The real threads,** which are `parallel.work_through` and the short functions in heartbeat.stet that call the engine.
@@ -239,17 +239,17 @@ That's `run_in_any_order` and `run_paced_in_any_order` in proved.stet, and "plai
 - A run never has more branches on offer or moved than it has had heartbeats.
 
 **Running ahead is held back, and that never leaves a run stuck.**
-- No branch moves if that would make more than 16 stretches for each running job, and a run never has more than 16 for each of your `threads`, or 4,096 in all.
+- No branch moves if that would make more than 16 segments for each running job, and a run never has more than 16 for each of your `threads`, or 4,096 in all.
 - The work that a sequential run would do next is never left paused or on offer.
 - If plain recursion ends, a run never stops with work left to do, apart from any that it has given up on.
-- A worker that's told how many results and waiting branches it may hold never grows beyond that, and pauses for room only when it's within six of that number. Rejoining two stretches when a join is due leaves no more results than the first had. That a stretch that's ahead is told 256, and keeps to the limits on accumulators, is only tested.
+- A worker that's told how many results and waiting branches it may hold never grows beyond that, and pauses for room only when it's within six of that number. Rejoining two segments when a join is due leaves no more results than the first had. That a segment that's ahead is told 256, and keeps to the limits on accumulators, is only tested.
 
 **A paced run keeps to its ration of moves.** Whatever the tree and the clock, it has never moved more branches than its allowance, and one for each 16,384 calls that its jobs have reported. That those reports are right, and that each move is counted, is only tested.
 
 **A paced run's first beat has its limits.** On several threads, the length that's worked out for it is never more than 16,384 calls. Its looks at the clock are planned so that one comes between call n and call 2n, unless the beat ends there. That a worker keeps to that plan is only tested.
 
 **The parts that those rest on.**
-- A run's stretches stay in their order, and no two are given the same id.
+- A run's segments stay in their order, and no two are given the same id.
 - A worker's stack loses no waiting branch, and keeps them in order from oldest to newest.
 - The count of running jobs, which tells whether a thread is idle, is always right.
 - Rejoining puts off appending a piece of an accumulator only if that says `only_concatenates`.
@@ -265,7 +265,7 @@ That's `run_in_any_order` and `run_paced_in_any_order` in proved.stet, and "plai
 - An accumulator of your own keeps its settings, and what it started with is counted once.
 - An accumulator is split and rejoined once for each branch that moves, and at no other time, apart from the spare. Rejoining copies a list's or a text's items once at most.
 - A run ends if plain recursion would, unless a branch after a failure goes wrong as described above. A failure stops later branches, even ones that fork forever.
-- A stretch that's ahead keeps to its limits. The tests draw trees made of chains, and keep the earliest job waiting for as long as any other can run. test/memory.stet checks the peak on real threads.
+- A segment that's ahead keeps to its limits. The tests draw trees made of chains, and keep the earliest job waiting for as long as any other can run. test/memory.stet checks the peak on real threads.
 - The other threads keep busy during a slow leaf, if what follows it splits in halves.
 - A run stays quick if you ask for far more threads than can really run, unless its accumulator is large or it has to give up.
 

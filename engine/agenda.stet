@@ -1,9 +1,10 @@
 // Decides what each thread does next. It's a plain state machine, which threads call one at a time,
 // so it never runs the user's code: it hands out jobs, and is told how they ended.
 //
-// A run is cut into *segments*, each a stretch of the sequential order. A worker shares the last
-// stretch of its own, so the new segment goes straight after it. No thread ever waits for a join.
-// It parks its finished part, and whichever thread finishes the neighboring one rejoins the two.
+// A run's work is cut into *segments*, which follow one another in the sequential order. A worker
+// shares the end of its own, so the new segment goes straight after it. No thread ever waits for a
+// join. It parks its finished part, and whichever thread finishes the neighboring one rejoins the
+// two.
 //
 // A segment is *ahead* until all that comes before it is done. What those hold is limited, since a
 // sequential run wouldn't hold it yet, and might fail first. The one that isn't ahead has no limit.
@@ -26,7 +27,7 @@ const segments_per_thread = 16
 
 // `threads` may be far more than can really run, and a job that's queued for one counts as running.
 // So no more than this many threads earn segments.
-const most_threads = 256
+const most_threads_with_segments = 256
 
 // Once a run has made more calls than its limit, this many jobs are enough. If `threads` is far
 // more than can really run, thousands would each use up the limit while the earliest one did.
@@ -63,7 +64,7 @@ pub type Agenda<P: Owned, R: Owned, A: Accumulator, F: Owned> {
   has_given_up: Bool,
   sharing: Sharing,
   // The calls of all jobs that have ended, even in segments that have been dropped.
-  calls: Calls,
+  total_calls: Calls,
   // A run with a fixed beat has none.
   pacer: Pacer?,
   // A run with no limit has none.
@@ -78,7 +79,7 @@ pub type Agenda<P: Owned, R: Owned, A: Accumulator, F: Owned> {
   // Whatever the tree, a paced run's moves are limited by its threads and the calls that it has
   // made.
   claim if @pacer is not none and @threads >= 1 {
-    @sharing.moved <= 128 * min(@threads - 1, 32) + @calls / 16_384
+    @sharing.moved <= 128 * min(@threads - 1, 32) + @total_calls / 16_384
   }
   // No offer is ever passed over.
   claim @order.has_used(@offers_from)
@@ -215,7 +216,7 @@ pub fn Agenda.new(
     failure: none,
     has_given_up: false,
     sharing: Sharing {},
-    calls: 0,
+    total_calls: 0,
     pacer: if is_paced { Pacer.new() } else { none },
     meter: limit.map(most => Meter.new(most)),
     ledger: proof_only(Ledger {}),
@@ -225,7 +226,7 @@ pub fn Agenda.new(
 
 // How many segments may have been started and not yet rejoined, if one more job were running.
 fn Agenda.most_segments(self) -> Int {
-  segments_per_thread * min(@running + 1, min(@threads, most_threads))
+  segments_per_thread * min(@running + 1, min(@threads, most_threads_with_segments))
 }
 
 // The first segment is rejoined to any part that comes straight after it, so if it's parked, the
@@ -273,7 +274,7 @@ fn Agenda.accept_offer(edit self) -> Job<P, R, A>? {
   started = @running + @ready.size + @parked.size + @paused.size
   if @offers.is_empty() or started >= @most_segments() { return none }
   if @pacer is some(pacer) {
-    if @sharing.moved >= pace.most_moves(@threads, @calls) { return none }
+    if @sharing.moved >= pace.most_moves(@threads, @total_calls) { return none }
     if @offers.size <= pacer.held_offers { return none }
   }
 
@@ -313,7 +314,7 @@ pub fn Agenda.record(edit self, take outcome: Outcome<P, R, A, F>) {
   is_crowded = @is_crowded()
   @running -= 1
   (:progressed(id, _, calls) | :failed(id, _, calls)) = outcome
-  @calls += calls
+  @total_calls += calls
   if not @order.has(id) { return }
   is_over_limit = @is_over_limit(outcome)
   must_wait = is_crowded and @is_ahead(id)
@@ -349,7 +350,7 @@ fn Agenda.is_over_limit(self, outcome: Outcome<P, R, A, F>) -> Bool {
 }
 
 fn Agenda.is_crowded(self) -> Bool {
-  @running > most_jobs_past_limit and @meter is some(counts) and counts.is_spent(@calls)
+  @running > most_jobs_past_limit and @meter is some(counts) and counts.is_spent(@total_calls)
 }
 
 // The run will give up, unless an earlier segment fails within the limit.

@@ -6,9 +6,9 @@ import ./output { Output }
 import ../tests/clocks { SteppingClock }
 import ../tests/samples { Fault, Sample, Shape, Solved, Span, ending }
 
-table Stretch | splits: Int {
-  short       | 0
-  long        | 70
+table Padding | calls: Int {
+  unpadded    | 0
+  for_dives   | 70
 }
 
 // How a paced run's clock goes.
@@ -22,11 +22,11 @@ data Schedule {
   threads: Int where 1 <= it <= 8,
   beat: Int where 1 <= it <= 6,
   // This is added to the beat, to make it long enough for dives.
-  stretch: Stretch = :short,
+  padding: Padding = :unpadded,
   // How often in four an idle thread is too slow to ask for a job before the next one ends.
   slowness: Int where 0 <= it <= 4,
   seed: u8,
-  // With a clock, the run is paced, and has no use for `beat` or `stretch`.
+  // With a clock, the run is paced, and has no use for `beat` or `padding`.
   paced: Time? = none,
 }
 
@@ -59,7 +59,7 @@ fn Schedule.play_within<P: Owned, R: Owned, A: Accumulator, E>(
     }
   }
 
-  beat = @beat + @stretch.splits
+  beat = @beat + @padding.calls
   solve<P, R, A, E>(problem, start, @threads, beat, limit, split, join, (first_beat, spare) => {
     var started = Agenda<P, R, A, E>.new(@threads, limit: limit)
     record(edit started, first_beat)
@@ -213,7 +213,7 @@ test "with no idle thread nothing is offered, though the heart beats" {
 }
 
 test "a long beat has its exact length too" {
-  schedule = Schedule { threads: 1, beat: each(1..=6), stretch: :long, slowness: 0, seed: 0 }
+  schedule = Schedule { threads: 1, beat: each(1..=6), padding: :for_dives, slowness: 0, seed: 0 }
   expect schedule.solve(even_tree).sharing.heartbeats == 510 / (70 + schedule.beat)
 }
 
@@ -356,7 +356,7 @@ fn collect_million<A: Accumulator>(
   add: pure fn(edit Output<A>, Int),
   paced: Time? = none,
 ) -> A {
-  report = Schedule { threads: 4, beat: 1, stretch: :long, slowness: 0, seed: 0, paced }.run(
+  report = Schedule { threads: 4, beat: 1, padding: :for_dives, slowness: 0, seed: 0, paced }.run(
     Span { start: 0, end: 1_000_000 },
     start,
     (span, edit out) => {
@@ -485,7 +485,7 @@ test "there's no spare on one thread, or before the first heartbeat" {
   alone = Schedule { threads: 1, beat: 1, slowness: 0, seed: 0 }
   expect alone.descend(even_tree, Descended { refuses: true }).sharing.heartbeats > 0
 
-  brief = Schedule { ..alone, threads: 4, stretch: :long }
+  brief = Schedule { ..alone, threads: 4, padding: :for_dives }
   small_tree = Sample { ..even_tree, forks: 35 }
   expect brief.descend(small_tree, Descended { refuses: true }).sharing.heartbeats == 0
 }
@@ -674,7 +674,7 @@ fn Schedule.expect_limits(self, tree: Nested, asks_for_more_threads: Bool) {
     var chosen = rng.below(running.size)
     if not has_work_before(agenda, running[chosen].segment) { chosen = (chosen + 1) % running.size }
     is_ahead = has_work_before(agenda, running[chosen].segment)
-    outcome = tree.perform(running.swap_remove(chosen), @beat + @stretch.splits)
+    outcome = tree.perform(running.swap_remove(chosen), @beat + @padding.calls)
     if is_ahead and outcome is :progressed(_, progress, _) {
       match progress {
         :heartbeat(worker) | :too_deep(worker) | :check_in(worker, _) =>

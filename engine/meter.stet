@@ -10,8 +10,8 @@ pub type Limit = Int where it >= 0
 
 pub type Meter {
   limit: Limit,
-  // A segment that has made no calls may have no entry.
-  calls: Map<SegmentId, Int> = Map(),
+  // What each segment in the run has made. One that has made none may have no entry.
+  segment_calls: Map<SegmentId, Int> = Map(),
   // The count of the earliest segment that has failed.
   failed_after: Int = 0,
 }
@@ -30,23 +30,23 @@ pub fn Meter.calls_left(self, segment: SegmentId) -> Int {
   @limit - earlier - @calls_of(segment)
 }
 
-fn Meter.calls_of(self, segment: SegmentId) -> Int { @calls.get(segment) else 0 }
+fn Meter.calls_of(self, segment: SegmentId) -> Int { @segment_calls.get(segment) else 0 }
 
 pub fn Meter.note_calls(edit self, segment: SegmentId, calls: Int) {
-  @calls[segment] = @calls_of(segment) + calls
+  @segment_calls[segment] = @calls_of(segment) + calls
 }
 
-// If so, the run can only fail or give up. `total` has the calls of all threads.
-pub fn Meter.is_spent(self, total: Int) -> Bool { total > @limit }
+// If so, the run can only fail or give up. `total_calls` has those of all threads.
+pub fn Meter.is_spent(self, total_calls: Int) -> Bool { total_calls > @limit }
 
 pub fn Meter.note_merge(edit self, earlier: SegmentId, later: SegmentId) {
-  @calls[earlier] = @calls_of(earlier) + @calls_of(later)
+  @segment_calls[earlier] = @calls_of(earlier) + @calls_of(later)
   @forget(later)
 }
 
 pub fn Meter.note_failure(edit self, segment: SegmentId) { @failed_after = @calls_of(segment) }
 
-pub fn Meter.forget(edit self, segment: SegmentId) { _ = @calls.swap_remove(segment) }
+pub fn Meter.forget(edit self, segment: SegmentId) { _ = @segment_calls.swap_remove(segment) }
 
 // Whether a sequential run would reach its limit before the failure. Call this once all that comes
 // before the failure has been rejoined.

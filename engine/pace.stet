@@ -31,7 +31,7 @@ const step_price = 8192
 // A run that the clock finds slow is given this many restarts' worth for each thread, up to a limit
 // on those, since `threads` may be far more than can really run.
 const restarts_per_thread = 64
-const most_threads = 32
+const most_threads_with_restarts = 32
 
 // Cheap branches can spend all of the credit while a slow one makes a few calls. So a branch that
 // may be slow has this many beats in reserve, which no other can spend.
@@ -47,10 +47,12 @@ const free_segments = 128
 
 // A move makes an accumulator and appends it, which may cost far more than the branch does. So
 // beyond this many for each other thread, a run moves no more often than the longest beat would.
+// Like restarts, those are given for only so many threads.
 const moves_per_thread = 128
+const most_threads_with_moves = 32
 
-pub fn most_moves(threads: Int, calls: Int) -> Int {
-  moves_per_thread * min(threads - 1, most_threads) + calls / longest_beat
+pub fn most_moves(threads: Int, total_calls: Int) -> Int {
+  moves_per_thread * min(threads - 1, most_threads_with_moves) + total_calls / longest_beat
 }
 
 pub fn is_slow(began: MonotonicTime) -> Bool { Clock.monotonic() - began > time_alone }
@@ -106,8 +108,8 @@ data Pace { beat: Beat = 1, generation: Int = 0, reserve: Int = 0 }
 // Keeps the next beat of each segment in a run. Whatever it chooses, the run's answer is the same.
 pub type Pacer {
   paces: Map<SegmentId, Pace>,
-  // The calls in all the beats that it has been told of.
-  calls: Int = 0,
+  // The calls in beats that reached their heartbeat, and not in those that were cut short.
+  whole_beat_calls: Int = 0,
   credit: Int = 0,
   // How many offers have to stand for now, even if threads are idle.
   pub readonly held_offers: Int = 0,
@@ -129,13 +131,13 @@ fn Pacer.pace_of(self, segment: SegmentId) -> Pace {
 pub fn Pacer.needs_threads(edit self, is_late: Bool, threads: Int, offers: Int) -> Bool {
   if is_late { @note_slowness(threads) }
   @held_offers = offers
-  is_late or @calls >= calls_alone
+  is_late or @whole_beat_calls >= calls_alone
 }
 
 // Slow calls earn too little to pay for their own sharing. This is a fixed sum and not a rate, so
 // it can't make cheap work after them slow.
 pub fn Pacer.note_slowness(edit self, threads: Int) {
-  @credit += restarts_per_thread * min(threads, most_threads) * restart_price
+  @credit += restarts_per_thread * min(threads, most_threads_with_restarts) * restart_price
   @paces[first_segment].reserve = reserve_beats
 }
 
@@ -145,7 +147,7 @@ pub data Offer { segment: SegmentId, is_only_one: Bool }
 // Chooses a worker's next beat, and the one that it will have if it takes its offer back.
 pub fn Pacer.note_heartbeat(edit self, segment: SegmentId, offer: Offer?) {
   Pace { beat, generation, .. } = @pace_of(segment)
-  @calls += beat
+  @whole_beat_calls += beat
   @credit += beat
   if @held_offers > 0 and (segment == first_segment or beat == longest_beat) { @held_offers -= 1 }
 

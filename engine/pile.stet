@@ -120,7 +120,7 @@ pub spec fn Pile.paused<P, R, A: Accumulator, E>(
   [:holds(@results, units), :solve(problem, @joins)] + to_solve<P, R, A, E>(@waiting)
 }
 
-// The script of a stretch that has been walked.
+// The script of a segment that has been walked.
 pub spec fn walked<P, R, A: Accumulator, E>(
   results: [R],
   newest: R,
@@ -173,7 +173,7 @@ pub proof fn may_end<P: Owned, R: Owned, A: Accumulator, E>(
   claim pile.keeps_to(start, held, actual, split, join)
 }
 
-// If the current problem doesn't give a result, the whole stretch ends as it does.
+// If the current problem doesn't give a result, the whole segment ends as it does.
 pub proof fn may_fail<P: Owned, R: Owned, A: Accumulator, E>(
   pile: Pile<P, R>,
   start: [Task<P, R, A, E>],

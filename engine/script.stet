@@ -1,4 +1,4 @@
-// Scripts, which say for proofs what's left of a stretch of a run. None of this is ever run.
+// Scripts, which say for proofs what's left of a segment of a run. None of this is ever run.
 //
 // A script is a list of tasks for a sequential machine, which has a stack of results and one
 // accumulator. Each worker, part and job stands for a script, and so does a whole agenda. Work is
@@ -179,7 +179,7 @@ pub proof fn follows_in_turn<P: Owned, R: Owned, A: Accumulator, E>(
   }
 }
 
-// A stretch can be replaced in the middle of a longer script.
+// A script can be replaced in the middle of a longer one.
 pub proof fn replaces_within<P: Owned, R: Owned, A: Accumulator, E>(
   earlier: [Task<P, R, A, E>],
   after: [Task<P, R, A, E>],
@@ -195,14 +195,14 @@ pub proof fn replaces_within<P: Owned, R: Owned, A: Accumulator, E>(
     follow(machine, earlier + before + later, split, join)
       .allows(follow(machine, earlier + after + later, split, join))
   } by {
-    // Each script is followed in three stretches, and only the middle ones differ.
+    // Each script is followed in three sections, and only the middle ones differ.
     follows_in_turn(machine, earlier + before, later, split, join)
     follows_in_turn(machine, earlier, before, split, join)
 
     // The new script is cut in the same places.
     follows_in_turn(machine, earlier + after, later, split, join)
 
-    // Its middle stretch starts where the old one's did.
+    // Its middle section starts where the old one's did.
     follows_in_turn(machine, earlier, after, split, join)
   }
 }

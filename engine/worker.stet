@@ -28,7 +28,7 @@ pub type Worker<P: Owned, R: Owned, A: Accumulator> {
   // No join falls due before its first branch's result is here, until the last branch is solved.
   claim Pile.of(@results, @current.joins, @waiting.items()).has_room()
 
-// What's left once a stretch of the sequential order has been walked. If `joins_owed` is 0, its
+// What's left once a segment has been walked. If `joins_owed` is 0, its
 // results wait for later ones. Otherwise it has just one, which waits for that many earlier ones.
 pub type Part<R: Owned, A: Accumulator> {
   // All but the newest result, which is kept apart so that a small run needn't allocate a list.
@@ -167,7 +167,7 @@ pub fn Worker.advance_and_extend<P: Owned, R: Owned, A: Accumulator, E>(
 ) -> Progress<P, R, A> fails E {
   spec start = (old self).script<E>()
 
-  // A beat does just what a sequential run would have done with this stretch.
+  // A beat does just what a sequential run would have done with this segment.
   claim if succeeds { can_replace(result.script<E>(), start, split, join) }
   claim if fails failure { can_fail(failure, start, split, join) }
 

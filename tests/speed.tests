@@ -9,7 +9,7 @@ type Row = Int where 1 <= it <= 2000
 // More threads may spend all of a run's moves on its cheap leaves.
 type Crew = Int where 4 <= it <= 8
 
-// A tree that leans further left soon has more stretches than a run may hold.
+// A tree that leans further left soon has more segments than a run may hold.
 type NearMiddle = Int where 10 <= it <= 70
 
 test "a paced run moves a grid's branches, or a lopsided tree's, about as seldom as a fixed beat" {
