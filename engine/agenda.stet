@@ -162,10 +162,11 @@ fn Agenda.work_alone<P: Owned, R: Owned, A: Accumulator, F>(
     invariant every id: SegmentId { @books().is_out(id) == (id == outcome.id()) }
     invariant expected.allows(verdict(@script_with(outcome), split, join))
 
-    edit pacer = @pacer else panic("a run that reads the clock is paced")
-    needs_threads = pacer.needs_threads(pace.is_slow(began), @threads, @offers.size)
+    is_slow = pace.is_slow(began)
+    is_worth_sharing = is_slow or @has_made_enough_calls()
+    if is_worth_sharing { @prepare_for_threads(is_slow) }
     @record(outcome)
-    if needs_threads { return }
+    if is_worth_sharing { return }
     job = @next_job() else return
     outcome = job.perform(pace.longest_beat, spare, split, join)
     proof recording_keeps_verdict(self, outcome, split, join)
@@ -224,6 +225,19 @@ pub fn Agenda.new(
   }
 }
 
+// Whether a paced run that's still on the caller's thread is worth sharing, even if it's not slow.
+pub fn Agenda.has_made_enough_calls(self) -> Bool {
+  @pacer is some(pacer) and pacer.has_made_enough_calls()
+}
+
+// Call this just before recording the last job that a paced run does alone, so that the heartbeat
+// which ends that job has the new credit, and releases the first offer.
+pub fn Agenda.prepare_for_threads(edit self, is_slow: Bool) {
+  edit pacer = @pacer else panic("only a paced run works alone")
+  if is_slow { pacer.note_slowness(@threads) }
+  pacer.stagger_offers(@offers.size)
+}
+
 // How many segments may have been started and not yet rejoined, if one more job were running.
 fn Agenda.most_segments(self) -> Int {
   segments_per_thread * min(@running + 1, min(@threads, most_threads_with_segments))
@@ -275,7 +289,7 @@ fn Agenda.accept_offer(edit self) -> Job<P, R, A>? {
   if @offers.is_empty() or started >= @most_segments() { return none }
   if @pacer is some(pacer) {
     if @sharing.moved >= pace.most_moves(@threads, @total_calls) { return none }
-    if @offers.size <= pacer.held_offers { return none }
+    if not pacer.stagger.lets_one_move(@offers.size) { return none }
   }
 
   while not @offers.has(@offers_from) { @offers_from += 1 }

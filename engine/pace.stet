@@ -10,6 +10,7 @@ import ./meter { Limit, shorten }
 import ./output { Accumulator }
 import ./script { can_fail, can_replace }
 import ./sequence { SegmentId, first_segment }
+import ./stagger { Stagger }
 import ./worker { Progress, Worker }
 
 // In calls of `split`. It's also the default for a fixed beat.
@@ -111,8 +112,7 @@ pub type Pacer {
   // The calls in beats that reached their heartbeat, and not in those that were cut short.
   whole_beat_calls: Int = 0,
   credit: Int = 0,
-  // How many offers have to stand for now, even if threads are idle.
-  pub readonly held_offers: Int = 0,
+  pub readonly stagger: Stagger = Stagger.new(0),
 }
 
 pub fn Pacer.new() -> Pacer { Pacer { paces: Map.of_pairs([(first_segment, Pace {})]) } }
@@ -123,16 +123,10 @@ fn Pacer.pace_of(self, segment: SegmentId) -> Pace {
   @paces.get(segment) else panic("every segment has a pace")
 }
 
-// Whether a run that's still on the caller's thread should now call in the others.
-//
-// The `offers` that are standing then move one heartbeat apart. If several threads start on very
-// short jobs together, `parallel.work_through` can leave one asleep for good, and the work that
-// counts then waits its turn behind slow work that doesn't.
-pub fn Pacer.needs_threads(edit self, is_late: Bool, threads: Int, offers: Int) -> Bool {
-  if is_late { @note_slowness(threads) }
-  @held_offers = offers
-  is_late or @whole_beat_calls >= calls_alone
-}
+// Whether a run that's still on the caller's thread is worth sharing, whatever the clock says.
+pub fn Pacer.has_made_enough_calls(self) -> Bool { @whole_beat_calls >= calls_alone }
+
+pub fn Pacer.stagger_offers(edit self, offers: Size) { @stagger = Stagger.new(offers) }
 
 // Slow calls earn too little to pay for their own sharing. This is a fixed sum and not a rate, so
 // it can't make cheap work after them slow.
@@ -149,7 +143,7 @@ pub fn Pacer.note_heartbeat(edit self, segment: SegmentId, offer: Offer?) {
   Pace { beat, generation, .. } = @pace_of(segment)
   @whole_beat_calls += beat
   @credit += beat
-  if @held_offers > 0 and (segment == first_segment or beat == longest_beat) { @held_offers -= 1 }
+  @stagger.note_heartbeat(segment == first_segment, beat == longest_beat)
 
   // An offer means that a thread was idle, and may soon be again.
   next = if offer is not none and @spend(restart_price) {
@@ -188,7 +182,7 @@ pub fn Pacer.note_merge(edit self, earlier: SegmentId, later: SegmentId) {
   pace = @pace_of(later)
   @paces[earlier] = Pace { ..pace, reserve: max(pace.reserve, @pace_of(earlier).reserve) }
   @forget(later)
-  @held_offers = 0
+  @stagger.note_merge()
 }
 
 pub fn Pacer.forget(edit self, segment: SegmentId) { _ = @paces.swap_remove(segment) }
