@@ -17,6 +17,7 @@ import ./engine/dive { Join, Split }
 import ./engine/meter
 import ./engine/output { Discarded }
 import ./engine/pace { longest_beat }
+import ./engine/start { solve, solve_paced }
 
 pub type Count = Int where it >= 1
 
@@ -162,7 +163,7 @@ inline fn Runner.solve<P: Owned, R: Owned, A: Accumulator, E>(
   split: Split<P, R, A, E>,
   join: Join<R, E>,
 ) -> Report<R, A>? fails E {
-  agenda.solve<P, R, A, E>(
+  solve<P, R, A, E>(
     problem,
     start,
     @threads,
@@ -170,11 +171,7 @@ inline fn Runner.solve<P: Owned, R: Owned, A: Accumulator, E>(
     limit,
     split,
     join,
-    (first_beat, spare) => {
-      var started = Agenda<P, R, A, E>.new(@threads, limit: limit)
-      started.record(first_beat)
-      work_through(started, @beat, spare, split, join)
-    },
+    (started, spare) => work_through(started, @beat, spare, split, join),
   )
 }
 
@@ -269,7 +266,7 @@ inline fn PacedRunner.solve<P: Owned, R: Owned, A: Accumulator, E>(
   split: Split<P, R, A, E>,
   join: Join<R, E>,
 ) -> Report<R, A>? fails E {
-  agenda.solve_paced<P, R, A, E>(problem, start, @threads, limit, split, join, (started, spare) => {
+  solve_paced<P, R, A, E>(problem, start, @threads, limit, split, join, (started, spare) => {
     work_through(started, longest_beat, spare, split, join)
   })
 }

@@ -10,6 +10,7 @@ import ./engine/pace { longest_beat }
 import ./engine/recursion { joined, plain, turn }
 import ./engine/script { Machine, Task, verdict }
 import ./engine/sequence { SegmentId }
+import ./engine/start { solve, solve_paced }
 
 // This is `Runner.solve`, which all of its calls go through, with `choices` in place of threads,
 // since the prover can't follow those. Each choice ends the running job at that index, or if
@@ -39,23 +40,10 @@ pub fn run_in_any_order<P: Owned, R: Owned, A: Accumulator, E>(
 
   spec whole = [Task<P, R, A, E>.holds([], start.proof_units()), :solve(problem, 0)]
   proof whole_is_plain(problem, start.proof_units(), split, join)
-  agenda.solve<P, R, A, E>(
-    problem,
-    start,
-    threads,
-    beat,
-    limit,
-    split,
-    join,
-    (first_beat, spare) => {
-      var started = Agenda<P, R, A, E>.new(threads, limit: limit)
-      spec left = first_beat.script()
-      started.record(first_beat)
-      prove identical(started.script(), left)
-      prove verdict(whole, split, join).allows(verdict(started.script(), split, join))
-      work_through(started, beat, spare, choices, split, join)
-    },
-  )
+  solve<P, R, A, E>(problem, start, threads, beat, limit, split, join, (started, spare) => {
+    prove verdict(whole, split, join).allows(verdict(started.script(), split, join))
+    work_through(started, beat, spare, choices, split, join)
+  })
 }
 
 // The same for `PacedRunner.solve`. It reads the real Clock, of which the prover assumes
@@ -81,7 +69,7 @@ pub fn run_paced_in_any_order<P: Owned, R: Owned, A: Accumulator, E>(
 
   spec whole = [Task<P, R, A, E>.holds([], start.proof_units()), :solve(problem, 0)]
   proof whole_is_plain(problem, start.proof_units(), split, join)
-  agenda.solve_paced<P, R, A, E>(problem, start, threads, limit, split, join, (started, spare) => {
+  solve_paced<P, R, A, E>(problem, start, threads, limit, split, join, (started, spare) => {
     prove verdict(whole, split, join).allows(verdict(started.script(), split, join))
     work_through(started, longest_beat, spare, choices, split, join)
   })

@@ -14,12 +14,12 @@ part books, recording, shelves
 import ./dive { Join, Split }
 import ./job { Calls, Job, Outcome, Work, most_held }
 import ./ledger { Ledger }
-import ./meter { Limit, Meter, shorten }
+import ./meter { Limit, Meter }
 import ./output { Accumulator }
 import ./pace { Offer, Pacer }
 import ./script { Machine, Task, can_replace, verdict }
 import ./sequence { SegmentId, Sequence, first_segment }
-import ./worker { Branch, Part, Progress, Worker }
+import ./worker { Branch, Part, Worker }
 
 // How many segments may be started for each thread that's at work. A worker leaves at most one part
 // parked for each level above it, so a tree that splits near the middle seldom needs so many.
@@ -86,112 +86,6 @@ pub type Agenda<P: Owned, R: Owned, A: Accumulator, F: Owned> {
   claim every id: SegmentId {
     if @offers.has(id) { @offers_from <= id and @order.has_used(id) }
   }
-
-// Does a run's first beat on the caller's thread, so that a small run needs no agenda. Otherwise
-// `carry_on` has to record that beat's outcome in a new agenda, and work through it. It's also
-// given the run's spare accumulator, which it has to pass to each job. It returns none if the run
-// gives up.
-pub inline fn solve<P: Owned, R: Owned, A: Accumulator, E>(
-  take problem: P,
-  take start: A,
-  threads: Int,
-  beat: Int,
-  limit: Limit?,
-  split: Split<P, R, A, E>,
-  join: Join<R, E>,
-  carry_on: fn(take Outcome<P, R, A, E>, A?) -> Agenda<P, R, A, E>,
-) -> Report<R, A>? fails E {
-  first = Worker<P, R, A>.new(Branch { problem, joins: 0 }, start)
-  var calls = 0
-  progress = first.advance(shorten(beat, limit), edit calls, Int.max_value(), split, join)
-  conclude(progress, calls, threads, limit, carry_on)
-}
-
-// The same for a paced run, except that `carry_on` is given the agenda.
-pub inline fn solve_paced<P: Owned, R: Owned, A: Accumulator, E>(
-  take problem: P,
-  take start: A,
-  threads: Int,
-  limit: Limit?,
-  split: Split<P, R, A, E>,
-  join: Join<R, E>,
-  carry_on: fn(take Agenda<P, R, A, E>, A?) -> Agenda<P, R, A, E>,
-) -> Report<R, A>? fails E {
-  // One thread has nothing to share, so it needs neither the clock nor a pacer.
-  began: MonotonicTime? = if threads > 1 { Clock.monotonic() } else { none }
-  first = Worker<P, R, A>.new(Branch { problem, joins: 0 }, start)
-  var calls = 0
-  progress = pace.first_beat(first, began, limit, edit calls, split, join)
-  conclude<P, R, A, E>(progress, calls, threads, limit, (first_beat, spare) => {
-    var started = Agenda<P, R, A, E>.new(threads, is_paced: began is not none, limit: limit)
-    if began is some(time) {
-      started.work_alone(first_beat, time, spare, split, join)
-    } else {
-      started.record(first_beat)
-    }
-
-    carry_on(started, spare)
-  })
-}
-
-// Records a paced run's first beat, and then does its jobs on the caller's thread until it's worth
-// sharing. Offers stand meanwhile, and may be taken back.
-fn Agenda.work_alone<P: Owned, R: Owned, A: Accumulator, F>(
-  edit self,
-  take first_beat: Outcome<P, R, A, F>,
-  began: MonotonicTime,
-  spare: A?,
-  split: Split<P, R, A, F>,
-  join: Join<R, F>,
-) {
-  spec expected = verdict((old self).script_with(old first_beat), split, join)
-
-  proved require @books().is_sound(), @running == 1, @started() == 1
-  proved require every id: SegmentId { @books().is_out(id) == (id == first_beat.id()) }
-
-  // Wherever the clock stops it, it leaves the rest of the same run, with no job under way.
-  claim expected.allows(verdict(@script(), split, join))
-  claim @books().is_sound() and @running == 0
-  claim every id: SegmentId { not @books().is_out(id) }
-  claim @threads == old @threads and @started() <= 16
-  claim @has_limit() == (old self).has_limit()
-
-  var outcome = first_beat
-  loop {
-    invariant @books().is_sound() and @running == 1 and @has_limit() == (old self).has_limit()
-    invariant every id: SegmentId { @books().is_out(id) == (id == outcome.id()) }
-    invariant expected.allows(verdict(@script_with(outcome), split, join))
-
-    is_slow = pace.is_slow(began)
-    is_worth_sharing = is_slow or @has_made_enough_calls()
-    if is_worth_sharing { @prepare_for_threads(is_slow) }
-    @record(outcome)
-    if is_worth_sharing { return }
-    job = @next_job() else return
-    outcome = job.perform(pace.longest_beat, spare, split, join)
-    proof recording_keeps_verdict(self, outcome, split, join)
-  }
-}
-
-inline fn conclude<P: Owned, R: Owned, A: Accumulator, E>(
-  take first_beat: Progress<P, R, A>,
-  calls: Int,
-  threads: Int,
-  limit: Limit?,
-  carry_on: fn(take Outcome<P, R, A, E>, A?) -> Agenda<P, R, A, E>,
-) -> Report<R, A>? fails E {
-  match take first_beat {
-    :finished(whole) => Report.of(whole, Sharing {})
-    :too_deep(_) | :check_in(_, _) => panic("only a worker that's ahead stops early")
-    :heartbeat(_) if calls == limit => none
-    :heartbeat(worker) => {
-      // When a branch moves, the accumulator that it came from is in use on another thread. So its
-      // settings are kept in a spare, which all threads can read.
-      spare: A? = if threads > 1 { worker.empty_accumulator() } else { none }
-      carry_on(:progressed(first_segment, :heartbeat(worker), calls), spare).into_report()
-    }
-  }
-}
 
 // An agenda starts with one job running, which is the first beat of the first segment.
 pub fn Agenda.new(
@@ -614,10 +508,13 @@ pub fn Agenda.into_report<P: Owned, R: Owned, A: Accumulator, F>(take self) -> R
   }
 
   whole = @parked.swap_remove(first_segment) else panic("every part is rejoined to the first")
-  Report.of(whole, @sharing)
+  report_on(whole, @sharing)
 }
 
-fn Report.of<R: Owned, A: Accumulator>(take whole: Part<R, A>, sharing: Sharing) -> Report<R, A> {
+pub fn report_on<R: Owned, A: Accumulator>(
+  take whole: Part<R, A>,
+  sharing: Sharing,
+) -> Report<R, A> {
   (result, collected) = whole.into_whole()
   Report { result, collected, sharing }
 }

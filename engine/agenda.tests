@@ -3,6 +3,7 @@
 import random
 import ./dive { Step }
 import ./output { Output }
+import ./start { solve, solve_paced }
 import ../tests/clocks { SteppingClock }
 import ../tests/samples { Fault, Sample, Shape, Solved, Span, ending }
 
@@ -41,7 +42,8 @@ fn Schedule.play<P: Owned, R: Owned, A: Accumulator, E>(
   @play_within(none, problem, start, split, join, record) else panic("it has no limit")
 }
 
-// Runs an agenda to its end. `record` has to pass each outcome on to the agenda.
+// Runs an agenda to its end. `record` is given the outcome of each job that ends after the run's
+// start, and has to pass it on to the agenda.
 fn Schedule.play_within<P: Owned, R: Owned, A: Accumulator, E>(
   self,
   limit: Limit?,
@@ -60,9 +62,7 @@ fn Schedule.play_within<P: Owned, R: Owned, A: Accumulator, E>(
   }
 
   beat = @beat + @padding.calls
-  solve<P, R, A, E>(problem, start, @threads, beat, limit, split, join, (first_beat, spare) => {
-    var started = Agenda<P, R, A, E>.new(@threads, limit: limit)
-    record(edit started, first_beat)
+  solve<P, R, A, E>(problem, start, @threads, beat, limit, split, join, (started, spare) => {
     @work_through(started, beat, spare, split, join, record)
   })
 }
@@ -237,6 +237,52 @@ test "a heartbeat offers the oldest branch and no other" (drawn: Sample, schedul
       expect agenda.offers.size <= offers_before
     }
   })
+}
+
+// The first heartbeat is recorded before a schedule can watch, so this looks at what it left.
+test "so does a run's first heartbeat" (drawn: Sample, schedule: Schedule) {
+  sample = Sample { ..drawn, faults: 0 }
+  beat = schedule.beat + schedule.padding.calls
+  var calls = 0
+  progress = Worker<Span, Solved, Visited>.new(
+    Branch { problem: sample.root(), joins: 0 },
+    Visited {},
+  )
+    .advance(
+      beat,
+      edit calls,
+      Int.max_value(),
+      (span, _) => sample.split(span),
+      (a, b) => sample.join(a, b),
+    )
+  :heartbeat(worker) = progress else return
+  oldest = if schedule.threads > 1 {
+    waiting_spans(worker.value).max_by(span => span.end)
+  } else {
+    none
+  }
+
+  _ = solve<Span, Solved, Visited, Fault>(
+    sample.root(),
+    Visited {},
+    schedule.threads,
+    beat,
+    none,
+    (span, _) => sample.split(span),
+    (a, b) => sample.join(a, b),
+    (started, spare) => {
+      expect started.offers.size == Int(oldest is not none)
+      expect started.offers.values().first()?.problem == oldest
+      schedule.work_through(
+        started,
+        beat,
+        spare,
+        (span, _) => sample.split(span),
+        (a, b) => sample.join(a, b),
+        (edit agenda, outcome) => agenda.record(outcome),
+      )
+    },
+  )
 }
 
 fn waiting_spans(worker: Worker<Span, Solved, Visited>) -> List<Span> {
@@ -1199,9 +1245,7 @@ test "a branch that moves has its heartbeats after exactly 100 calls, 200 and so
     none,
     (span, _) => halve(span),
     (a, b) => a + b,
-    (first_beat, spare) => {
-      var started = HalvesAgenda.new(schedule.threads)
-      started.record(first_beat)
+    (started, spare) => {
       schedule.work_through(
         started,
         100,

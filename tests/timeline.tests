@@ -7,6 +7,7 @@ import ../engine/job { Job, Outcome }
 import ../engine/meter { Limit }
 import ../engine/output { Discarded }
 import ../engine/pace { longest_beat }
+import ../engine/start { solve, solve_paced }
 import ./clocks { SteppingClock }
 
 // How much of a fork goes to its first branch. With 0 or 100, the tree is a chain.
@@ -97,7 +98,7 @@ pub fn Play.run(self) -> Played {
 
 fn Play.solve(self, edit time: Times) -> Report<Int, Discarded>? fails Reached {
   some(beat) = @beat else return with Clock = SteppingClock { step_ms: Int(@starts_slowly) } {
-    agenda.solve_paced<Node, Int, Discarded, Reached>(
+    solve_paced<Node, Int, Discarded, Reached>(
       @tree.root(),
       Discarded {},
       @threads,
@@ -108,7 +109,7 @@ fn Play.solve(self, edit time: Times) -> Report<Int, Discarded>? fails Reached {
     )
   }
 
-  agenda.solve<Node, Int, Discarded, Reached>(
+  solve<Node, Int, Discarded, Reached>(
     @tree.root(),
     Discarded {},
     @threads,
@@ -116,11 +117,7 @@ fn Play.solve(self, edit time: Times) -> Report<Int, Discarded>? fails Reached {
     @limit,
     (node, _) => @split(node),
     (a, b) => a + b,
-    (first_beat, _) => {
-      var started = TreeAgenda.new(@threads, limit: @limit)
-      started.record(first_beat)
-      @work_through(started, edit time)
-    },
+    (started, _) => @work_through(started, edit time),
   )
 }
 
