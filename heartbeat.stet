@@ -171,7 +171,7 @@ inline fn Runner.solve<P: Owned, R: Owned, A: Accumulator, E>(
     limit,
     split,
     join,
-    (started, spare) => work_through(started, @beat, spare, split, join),
+    (started, spare) => work_through(started, spare, split, join),
   )
 }
 
@@ -267,7 +267,7 @@ inline fn PacedRunner.solve<P: Owned, R: Owned, A: Accumulator, E>(
   join: Join<R, E>,
 ) -> Report<R, A>? fails E {
   solve_paced<P, R, A, E>(problem, start, @threads, limit, split, join, (started, spare) => {
-    work_through(started, longest_beat, spare, split, join)
+    work_through(started, spare, split, join)
   })
 }
 
@@ -281,7 +281,6 @@ inline fn as_step<P: Owned>(take visit: Visit<P>) -> Step<P, ()> {
 // Does the rest of a run on threads, after its first heartbeat.
 inline fn work_through<P: Owned, R: Owned, A: Accumulator, E>(
   take started: Agenda<P, R, A, E>,
-  fixed_beat: Int,
   spare: A?,
   split: Split<P, R, A, E>,
   join: Join<R, E>,
@@ -291,7 +290,7 @@ inline fn work_through<P: Owned, R: Owned, A: Accumulator, E>(
     started,
     at_once: threads,
     next: plan => plan.next_job(),
-    run: job => job.perform(fixed_beat, spare, split, join),
+    run: job => job.perform(spare, split, join),
     finish: (plan, outcome) => plan.record(outcome),
   )
 }

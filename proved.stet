@@ -6,7 +6,6 @@ import ./engine/dive { Join, Split, Step }
 import ./engine/job { Job }
 import ./engine/meter { Limit }
 import ./engine/output { Accumulator, Discarded, Output }
-import ./engine/pace { longest_beat }
 import ./engine/recursion { joined, plain, turn }
 import ./engine/script { Machine, Task, verdict }
 import ./engine/sequence { SegmentId }
@@ -42,7 +41,7 @@ pub fn run_in_any_order<P: Owned, R: Owned, A: Accumulator, E>(
   proof whole_is_plain(problem, start.proof_units(), split, join)
   solve<P, R, A, E>(problem, start, threads, beat, limit, split, join, (started, spare) => {
     prove verdict(whole, split, join).allows(verdict(started.script(), split, join))
-    work_through(started, beat, spare, choices, split, join)
+    work_through(started, spare, choices, split, join)
   })
 }
 
@@ -71,13 +70,12 @@ pub fn run_paced_in_any_order<P: Owned, R: Owned, A: Accumulator, E>(
   proof whole_is_plain(problem, start.proof_units(), split, join)
   solve_paced<P, R, A, E>(problem, start, threads, limit, split, join, (started, spare) => {
     prove verdict(whole, split, join).allows(verdict(started.script(), split, join))
-    work_through(started, longest_beat, spare, choices, split, join)
+    work_through(started, spare, choices, split, join)
   })
 }
 
 fn work_through<P: Owned, R: Owned, A: Accumulator, E>(
   take started: Agenda<P, R, A, E>,
-  beat: Int,
   spare: A?,
   choices: [Int],
   split: Split<P, R, A, E>,
@@ -114,8 +112,8 @@ fn work_through<P: Owned, R: Owned, A: Accumulator, E>(
     spec was = plan
     spec jobs = running
     if 0 <= choice < running.size {
-      outcome = running.remove(choice).perform(beat, spare, split, join)
-      proof if was.books().is_out(outcome.id()) {
+      outcome = running.remove(choice).perform(spare, split, join)
+      proof if was.books().is_out(outcome.segment) {
         agenda.recording_keeps_verdict(was, outcome, split, join)
       }
 
@@ -137,10 +135,10 @@ spec fn are_running<P: Owned, R: Owned, A: Accumulator, E>(
   books: Books<P, R, A, E>,
 ) -> Bool {
   (every job in jobs {
-    books.has_dropped(job.id()) or books.has_lent(job.id(), job.script<E>())
+    books.has_dropped(job.segment) or books.has_lent(job.segment, job.script<E>())
   })
     and every id: SegmentId {
-      if books.is_out(id) { jobs.count(job => job.id() == id) == 1 }
+      if books.is_out(id) { jobs.count(job => job.segment == id) == 1 }
     }
 }
 
@@ -151,8 +149,8 @@ proof fn one_fewer<P: Owned, R: Owned, A: Accumulator, E>(
   now: Books<P, R, A, E>,
 ) {
   require are_running(jobs, was), 0 <= at < jobs.size
-  require if was.is_out(jobs[at].id()) {
-    now.has_taken_back(was, jobs[at].id())
+  require if was.is_out(jobs[at].segment) {
+    now.has_taken_back(was, jobs[at].segment)
   } else {
     identical(now, was)
   }
@@ -167,11 +165,11 @@ proof fn one_more<P: Owned, R: Owned, A: Accumulator, E>(
   now: Books<P, R, A, E>,
 ) {
   require are_running(jobs, was),
-    now.has_moved(was, job.id()),
-    now.has_lent(job.id(), job.script<E>())
+    now.has_moved(was, job.segment),
+    now.has_lent(job.segment, job.script<E>())
   claim are_running(jobs + [job], now)
 
-  prove every other in jobs { other.id() != job.id() }
+  prove every other in jobs { other.segment != job.segment }
 }
 
 proof fn whole_is_plain<P: Owned, R: Owned, A: Accumulator, E>(

@@ -16,7 +16,7 @@ import ./job { Calls, Job, Outcome, Work, most_held }
 import ./ledger { Ledger }
 import ./meter { Limit, Meter }
 import ./output { Accumulator }
-import ./pace { Offer, Pacer }
+import ./pace { Offer, Tempo }
 import ./script { Machine, Task, can_replace, verdict }
 import ./sequence { SegmentId, Sequence, first_segment }
 import ./worker { Branch, Part, Worker }
@@ -65,8 +65,7 @@ pub type Agenda<P: Owned, R: Owned, A: Accumulator, F: Owned> {
   sharing: Sharing,
   // The calls of all jobs that have ended, even in segments that have been dropped.
   total_calls: Calls,
-  // A run with a fixed beat has none.
-  pacer: Pacer?,
+  tempo: Tempo,
   // A run with no limit has none.
   meter: Meter?,
   // Each segment's script, including those whose jobs are running.
@@ -78,7 +77,7 @@ pub type Agenda<P: Owned, R: Owned, A: Accumulator, F: Owned> {
   claim @sharing.moved + @offers.size <= @sharing.offered <= @sharing.heartbeats
   // Whatever the tree, a paced run's moves are limited by its threads and the calls that it has
   // made.
-  claim if @pacer is not none and @threads >= 1 {
+  claim if @tempo is :paced(_) and @threads >= 1 {
     @sharing.moved <= 128 * min(@threads - 1, 32) + @total_calls / 16_384
   }
   // No offer is ever passed over.
@@ -88,11 +87,7 @@ pub type Agenda<P: Owned, R: Owned, A: Accumulator, F: Owned> {
   }
 
 // An agenda starts with one job running, which is the first beat of the first segment.
-pub fn Agenda.new(
-  threads: Int,
-  is_paced: Bool = false,
-  limit: Limit? = none,
-) -> Agenda<P, R, A, F> {
+pub fn Agenda.new(threads: Int, take tempo: Tempo, limit: Limit? = none) -> Agenda<P, R, A, F> {
   claim result.books().is_sound()
   claim every id: SegmentId { result.books().is_out(id) == (id == first_segment) }
   claim result.threads == threads and result.started() == 1
@@ -112,7 +107,7 @@ pub fn Agenda.new(
     has_given_up: false,
     sharing: Sharing {},
     total_calls: 0,
-    pacer: if is_paced { Pacer.new() } else { none },
+    tempo,
     meter: limit.map(most => Meter.new(most)),
     ledger: proof_only(Ledger {}),
     skipped: proof_only([]),
@@ -121,13 +116,13 @@ pub fn Agenda.new(
 
 // Whether a paced run that's still on the caller's thread is worth sharing, even if it's not slow.
 pub fn Agenda.has_made_enough_calls(self) -> Bool {
-  @pacer is some(pacer) and pacer.has_made_enough_calls()
+  @tempo is :paced(pacer) and pacer.has_made_enough_calls()
 }
 
 // Call this just before recording the last job that a paced run does alone, so that the heartbeat
 // which ends that job has the new credit, and releases the first offer.
 pub fn Agenda.prepare_for_threads(edit self, is_slow: Bool) {
-  edit pacer = @pacer else panic("only a paced run works alone")
+  :paced(pacer) = edit @tempo else panic("only a paced run works alone")
   if is_slow { pacer.note_slowness(@threads) }
   pacer.stagger_offers(@offers.size)
 }
@@ -146,14 +141,15 @@ fn Agenda.is_ahead(self, segment: SegmentId) -> Bool {
   not (@parked.has(first_segment) and @order.before(segment) == first_segment)
 }
 
-inline fn Agenda.job(self, segment: SegmentId, take work: Work<P, R, A>) -> Job<P, R, A> {
-  Job {
-    segment,
-    work,
-    is_ahead: @is_ahead(segment),
-    paced_beat: @pacer?.beat_of(segment),
-    calls_left: @meter?.calls_left(segment) else Int.max_value(),
-  }
+// A job begins a whole beat, unless it's given the rest of one.
+inline fn Agenda.job(
+  self,
+  segment: SegmentId,
+  take work: Work<P, R, A>,
+  rest_of_beat: Int? = none,
+) -> Job<P, R, A> {
+  beat = rest_of_beat else @tempo.beat_of(segment)
+  Job.new(segment, work, beat, @is_ahead(segment), @meter?.calls_left(segment))
 }
 
 // Returns a job for a thread that has none. An offer moves only if there's nothing else to do, and
@@ -169,7 +165,7 @@ pub fn Agenda.next_job(edit self) -> Job<P, R, A>? {
   claim @started() <= max((old self).started(), 16 * min(min(@running, @threads), 256))
 
   claim if was.is_sound() and result is some(job) {
-    @books().has_moved(was, job.id()) and @books().has_lent(job.id(), job.script<F>())
+    @books().has_moved(was, job.segment) and @books().has_lent(job.segment, job.script<F>())
   }
 
   job = @dequeue() else try @accept_offer()
@@ -181,7 +177,7 @@ pub fn Agenda.next_job(edit self) -> Job<P, R, A>? {
 fn Agenda.accept_offer(edit self) -> Job<P, R, A>? {
   started = @running + @ready.size + @parked.size + @paused.size
   if @offers.is_empty() or started >= @most_segments() { return none }
-  if @pacer is some(pacer) {
+  if @tempo is :paced(pacer) {
     if @sharing.moved >= pace.most_moves(@threads, @total_calls) { return none }
     if not pacer.stagger.lets_one_move(@offers.size) { return none }
   }
@@ -190,7 +186,7 @@ fn Agenda.accept_offer(edit self) -> Job<P, R, A>? {
   segment = @offers_from
   branch = @take_offer(segment)
   @sharing.moved += 1
-  if edit @pacer is some(pacer) { pacer.note_move(segment) }
+  if edit @tempo is :paced(pacer) { pacer.note_move(segment) }
   @job(segment, :start(branch))
 }
 
@@ -198,9 +194,10 @@ fn Agenda.accept_offer(edit self) -> Job<P, R, A>? {
 // run would never have done that job, so its outcome is dropped.
 pub fn Agenda.record(edit self, take outcome: Outcome<P, R, A, F>) {
   spec was = (old self).books()
-  spec recorded = (old outcome).id()
-  spec is_heartbeat = old outcome is :progressed(paused, :heartbeat(_), _)
-    and (old @order).has(paused)
+  spec recorded = (old outcome).segment
+  spec is_heartbeat = (old outcome).ending is :progressed(:out_of_calls(_))
+    and (old outcome).rest_of_beat == 0
+    and (old @order).has(recorded)
     and not (old self).is_over_limit(old outcome)
     and not ((old self).is_crowded() and was.is_ahead(recorded))
 
@@ -221,23 +218,24 @@ pub fn Agenda.record(edit self, take outcome: Outcome<P, R, A, F>) {
 
   is_crowded = @is_crowded()
   @running -= 1
-  (:progressed(id, _, calls) | :failed(id, _, calls)) = outcome
+  Outcome { segment, calls, rest_of_beat, .. } = outcome
   @total_calls += calls
-  if not @order.has(id) { return }
+  if not @order.has(segment) { return }
   is_over_limit = @is_over_limit(outcome)
-  must_wait = is_crowded and @is_ahead(id)
-  if edit @meter is some(counts) { counts.note_calls(id, calls) }
-  @rewrite(id, proof_only(outcome.script()))
-  if is_over_limit { return @give_up_from(id) }
-  match take outcome {
-    :progressed(segment, :heartbeat(worker) | :check_in(worker, _), _) if must_wait =>
-      @hold_back(segment, worker)
-    :progressed(segment, :heartbeat(worker), _) => @beat(segment, worker)
-    :progressed(segment, :check_in(worker, rest_of_beat), _) =>
-      @enqueue(Job { ..@job(segment, :advance(worker)), rest_of_beat })
-    :progressed(segment, :too_deep(worker), _) => @hold_back(segment, worker)
-    :progressed(segment, :finished(part), _) => @settle(segment, part)
-    :failed(segment, failure, _) => {
+  must_wait = is_crowded and @is_ahead(segment)
+  if edit @meter is some(counts) { counts.note_calls(segment, calls) }
+  @rewrite(segment, proof_only(outcome.script()))
+  if is_over_limit { return @give_up_from(segment) }
+  match take outcome.ending {
+    :progressed(:out_of_calls(worker)) if must_wait => @hold_back(segment, worker)
+    :progressed(:out_of_calls(worker)) if rest_of_beat == 0 => @beat(segment, worker)
+
+    // Neither the limit nor a heartbeat stopped it, so it has checked in, and its work still
+    // counts.
+    :progressed(:out_of_calls(worker)) => @enqueue(@job(segment, :advance(worker), rest_of_beat))
+    :progressed(:too_deep(worker)) => @hold_back(segment, worker)
+    :progressed(:finished(part)) => @settle(segment, part)
+    :failed(failure) => {
       @failure = failure
       @has_given_up = false
       @skipped = proof_only([])
@@ -250,11 +248,11 @@ pub fn Agenda.record(edit self, take outcome: Outcome<P, R, A, F>) {
 // Whether a job shows that a sequential run couldn't get to the end of its segment within the
 // limit. A failure is judged at the end of the run, when the calls before it are all known.
 fn Agenda.is_over_limit(self, outcome: Outcome<P, R, A, F>) -> Bool {
-  :progressed(segment, progress, calls) = outcome else return false
-  calls_left = @meter?.calls_left(segment) else return false
+  :progressed(progress) = outcome.ending else return false
+  calls_left = @meter?.calls_left(outcome.segment) else return false
 
   // A worker that hasn't finished needs at least one more call.
-  if progress is :finished(_) { calls > calls_left } else { calls >= calls_left }
+  if progress is :finished(_) { outcome.calls > calls_left } else { outcome.calls >= calls_left }
 }
 
 fn Agenda.is_crowded(self) -> Bool {
@@ -327,7 +325,7 @@ fn Agenda.abandon_from(edit self, first: SegmentId) {
     _ = @parked.swap_remove(segment)
     _ = @paused.swap_remove(segment)
     _ = @offers.swap_remove(segment)
-    if edit @pacer is some(pacer) { pacer.forget(segment) }
+    if edit @tempo is :paced(pacer) { pacer.forget(segment) }
     if edit @meter is some(counts) { counts.forget(segment) }
   }
 
@@ -383,7 +381,7 @@ inline fn Agenda.beat(edit self, segment: SegmentId, take worker: Box<Worker<P, 
     offer = Offer { segment: added, is_only_one: @offers.size == 1 }
   }
 
-  if edit @pacer is some(pacer) { pacer.note_heartbeat(segment, offer) }
+  if edit @tempo is :paced(pacer) { pacer.note_heartbeat(segment, offer) }
   @enqueue(@job(segment, :advance(worker)))
 }
 
@@ -474,7 +472,7 @@ fn Agenda.merge(edit self, earlier: SegmentId, later: SegmentId, take work: Work
     order: @order,
     ledger: @ledger,
     ready: @ready,
-    pacer: @pacer,
+    tempo: @tempo,
     meter: @meter,
   })
 
@@ -484,7 +482,7 @@ fn Agenda.merge(edit self, earlier: SegmentId, later: SegmentId, take work: Work
   }
 
   @mend(earlier, later)
-  if edit @pacer is some(pacer) { pacer.note_merge(earlier, later) }
+  if edit @tempo is :paced(pacer) { pacer.note_merge(earlier, later) }
   if edit @meter is some(counts) { counts.note_merge(earlier, later) }
   @enqueue(@job(earlier, work))
 }

@@ -3,6 +3,7 @@
 import random
 import ./dive { Step }
 import ./output { Output }
+import ./pace { Pacer }
 import ./start { solve, solve_paced }
 import ../tests/clocks { SteppingClock }
 import ../tests/samples { Fault, Sample, Shape, Solved, Span, ending }
@@ -56,21 +57,20 @@ fn Schedule.play_within<P: Owned, R: Owned, A: Accumulator, E>(
   if @paced is some(time) {
     return with Clock = SteppingClock { step_ms: time.step_ms, still_for: time.still_for } {
       solve_paced<P, R, A, E>(problem, start, @threads, limit, split, join, (started, spare) => {
-        @work_through(started, pace.longest_beat, spare, split, join, record)
+        @work_through(started, spare, split, join, record)
       })
     }
   }
 
   beat = @beat + @padding.calls
   solve<P, R, A, E>(problem, start, @threads, beat, limit, split, join, (started, spare) => {
-    @work_through(started, beat, spare, split, join, record)
+    @work_through(started, spare, split, join, record)
   })
 }
 
 fn Schedule.work_through<P: Owned, R: Owned, A: Accumulator, E>(
   self,
   take begun: Agenda<P, R, A, E>,
-  beat: Int,
   spare: A?,
   split: Split<P, R, A, E>,
   join: Join<R, E>,
@@ -90,7 +90,7 @@ fn Schedule.work_through<P: Owned, R: Owned, A: Accumulator, E>(
     }
 
     job = running.swap_remove(rng.below(running.size))
-    record(edit agenda, job.perform(beat, spare, split, join))
+    record(edit agenda, job.perform(spare, split, join))
   }
 }
 
@@ -220,7 +220,8 @@ test "a long beat has its exact length too" {
 test "a heartbeat offers the oldest branch and no other" (drawn: Sample, schedule: Schedule) {
   _ = schedule.watch(Sample { ..drawn, faults: 0 }, (edit agenda, outcome) => {
     offers_before = agenda.offers.size
-    waiting = if outcome is :progressed(_, :heartbeat(worker), _) {
+    waiting = if outcome.rest_of_beat == 0
+        and outcome.ending is :progressed(:out_of_calls(worker)) {
       waiting_spans(worker.value)
     } else {
       []
@@ -255,7 +256,7 @@ test "so does a run's first heartbeat" (drawn: Sample, schedule: Schedule) {
       (span, _) => sample.split(span),
       (a, b) => sample.join(a, b),
     )
-  :heartbeat(worker) = progress else return
+  :out_of_calls(worker) = progress else return
   oldest = if schedule.threads > 1 {
     waiting_spans(worker.value).max_by(span => span.end)
   } else {
@@ -275,7 +276,6 @@ test "so does a run's first heartbeat" (drawn: Sample, schedule: Schedule) {
       expect started.offers.values().first()?.problem == oldest
       schedule.work_through(
         started,
-        beat,
         spare,
         (span, _) => sample.split(span),
         (a, b) => sample.join(a, b),
@@ -554,7 +554,9 @@ test "the first failure is reported even if later ones were recorded before it" 
     schedule = Schedule { threads: 8, beat: 1, slowness: seed % 2, seed: u8(seed) }
     got = ending(() => {
       report = schedule.watch(sample, (edit agenda, outcome) => {
-        if agenda.failure is not none and outcome is :failed(id, _, _) and agenda.order.has(id) {
+        if agenda.failure is not none
+            and outcome.ending is :failed(_)
+            and agenda.order.has(outcome.segment) {
           overtaken += 1
         }
 
@@ -592,10 +594,14 @@ test "a failure stops later branches that would never end" (schedule: Schedule) 
 type ChainAgenda = Agenda<Int, Int, List<Int>, Sprung>
 type ChainJob = Job<Int, Int, List<Int>>
 
+// The job that a new agenda takes to be running.
+fn first_job<P: Owned, R: Owned, A: Accumulator>(take problem: P, beat: Int) -> Job<P, R, A> {
+  Job.new(first_segment, :start(Branch { problem, joins: 0 }), beat)
+}
+
 // Does a job in a chain that leans left, whose leaves either all fail or are all counted.
 fn perform_in_chain(take job: ChainJob, leaves_fail: Bool) -> Outcome<Int, Int, List<Int>, Sprung> {
   job.perform(
-    1,
     List<Int>(),
     (n, _) => if n > 1 { :fork(n - 1, 1) } else if leaves_fail { fail Sprung {} } else { :done(1) },
     (a, b) => a + b,
@@ -611,12 +617,8 @@ test "offers that have piled up are dealt with quickly, whatever becomes of them
   leaves_fail = fate is :dropped | :moves_and_fails
   offers = 400_000
 
-  var agenda = ChainAgenda.new(Int.max_value())
-  var first = ChainJob {
-    segment: first_segment,
-    work: :start(Branch { problem: offers + 1, joins: 0 }),
-  }
-
+  var agenda = ChainAgenda.new(Int.max_value(), :fixed(1))
+  var first: ChainJob = first_job(offers + 1, 1)
   for _ in 0..offers {
     agenda.record(perform_in_chain(first, leaves_fail))
     first = agenda.next_job() else panic("the first segment has a leaf left")
@@ -682,10 +684,8 @@ type NestedAgenda = Agenda<Span, Span, List<Int>, Sprung>
 fn Nested.perform(
   self,
   take job: Job<Span, Span, List<Int>>,
-  beat: Int,
 ) -> Outcome<Span, Span, List<Int>, Sprung> {
   job.perform(
-    beat,
     List<Int>(),
     (span, edit out) => {
       if span.end - span.start == 1 { out.add(span.start) }
@@ -705,26 +705,20 @@ fn has_work_before(agenda: NestedAgenda, segment: SegmentId) -> Bool {
 // other is running. It checks README.md's limits at every step, and the answer at the end.
 fn Schedule.expect_limits(self, tree: Nested, asks_for_more_threads: Bool) {
   threads = if asks_for_more_threads { Int.max_value() } else { @threads }
-  var agenda = NestedAgenda.new(threads, is_paced: @paced is not none)
-  if @paced is some(:leaping) and edit agenda.pacer is some(pacer) { pacer.note_slowness(threads) }
-  var rng = random.new(@seed)
+  beat = @beat + @padding.calls
+  var pacer = Pacer.new(), rng = random.new(@seed)
+  if @paced is some(:leaping) { pacer.note_slowness(threads) }
+  var agenda = NestedAgenda.new(threads, if @paced is none { :fixed(beat) } else { :paced(pacer) })
   root = Span { start: 0, end: nested_leaves }
-  var running = [
-    Job<Span, Span, List<Int>> {
-      segment: first_segment,
-      work: :start(Branch { problem: root, joins: 0 }),
-    },
-  ].list()
-
+  var running: List<Job<Span, Span, List<Int>>> = [first_job(root, beat)]
   while not running.is_empty() {
     var chosen = rng.below(running.size)
     if not has_work_before(agenda, running[chosen].segment) { chosen = (chosen + 1) % running.size }
     is_ahead = has_work_before(agenda, running[chosen].segment)
-    outcome = tree.perform(running.swap_remove(chosen), @beat + @padding.calls)
-    if is_ahead and outcome is :progressed(_, progress, _) {
+    outcome = tree.perform(running.swap_remove(chosen))
+    if is_ahead and outcome.ending is :progressed(progress) {
       match progress {
-        :heartbeat(worker) | :too_deep(worker) | :check_in(worker, _) =>
-          expect worker.depth() <= 256
+        :out_of_calls(worker) | :too_deep(worker) => expect worker.depth() <= 256
         :finished(part) => expect part.depth() <= 256 and part.pieces() <= 256
       }
     }
@@ -769,17 +763,14 @@ test "a paced run keeps to those limits too" {
 
 // `work_through` takes as many jobs as `threads` says, and queues those that it has no thread for.
 test "running ahead has a limit even if any number of jobs can be taken at once" {
-  var agenda = ChainAgenda.new(Int.max_value())
+  var agenda = ChainAgenda.new(Int.max_value(), :fixed(1))
   var queue = Deque<ChainJob>()
-  queue.push_back(ChainJob {
-    segment: first_segment,
-    work: :start(Branch { problem: 0, joins: 0 }),
-  })
+  queue.push_back(first_job(0, 1))
 
   var most = 0
   for _ in 0..20_000 {
     job = queue.pop_front() else panic("an endless tree always has a job")
-    agenda.record(job.perform(1, List<Int>(), (n, _) => :fork(n, n), (a, b) => a + b))
+    agenda.record(job.perform(List<Int>(), (n, _) => :fork(n, n), (a, b) => a + b))
     while agenda.next_job() is some(next) { queue.push_back(next) }
     most = max(most, queue.size + agenda.paused.size)
   }
@@ -790,7 +781,6 @@ test "running ahead has a limit even if any number of jobs can be taken at once"
 // Does a job in a tree whose first branch is one leaf, and whose second is split in halves.
 fn perform_after_leaf(take job: ChainJob, leaves: Int) -> Outcome<Int, Int, List<Int>, Sprung> {
   job.perform(
-    1,
     List<Int>(),
     (n, edit out) => {
       if n > 1 {
@@ -807,9 +797,8 @@ fn perform_after_leaf(take job: ChainJob, leaves: Int) -> Outcome<Int, Int, List
 // Does all of the second branch that it can before the first leaf. Each job takes one round, and
 // `look` sees the agenda after each. Returns how many rounds that took.
 fn work_during_slow_leaf(leaves: Int, threads: Int, look: fn(ChainAgenda)) -> Int {
-  var agenda = ChainAgenda.new(threads), rounds = 0
-  root = ChainJob { segment: first_segment, work: :start(Branch { problem: leaves + 1, joins: 0 }) }
-  agenda.record(perform_after_leaf(root, leaves))
+  var agenda = ChainAgenda.new(threads, :fixed(1)), rounds = 0
+  agenda.record(perform_after_leaf(first_job(leaves + 1, 1), leaves))
   slow = agenda.next_job() else panic("the first segment has its leaf left")
   loop {
     var running = List<ChainJob>()
@@ -869,23 +858,22 @@ test "a worker that's too deep goes on, whether the work before it ends earlier 
   first_ends_earlier = each(false, true)
   tree = Nested { outer: :right, inner: :left, block: 900 }
   root = Span { start: 0, end: nested_leaves }
-  var agenda = NestedAgenda.new(2)
-  start = Branch { problem: root, joins: 0 }
-  agenda.record(tree.perform(Job { segment: first_segment, work: :start(start) }, 1))
+  var agenda = NestedAgenda.new(2, :fixed(10_000))
+  agenda.record(tree.perform(first_job(root, 1)))
 
-  first = tree.perform(agenda.next_job() else panic("the first half is ready"), 10_000)
-  var second = tree.perform(agenda.next_job() else panic("the second half is on offer"), 10_000)
-  while second is :progressed(_, :check_in(_, _), _) {
+  first = tree.perform(agenda.next_job() else panic("the first half is ready"))
+  var second = tree.perform(agenda.next_job() else panic("the second half is on offer"))
+  while second.ending is :progressed(:out_of_calls(_)) and second.rest_of_beat > 0 {
     agenda.record(second)
-    second = tree.perform(agenda.next_job() else panic("the second half carries on"), 10_000)
+    second = tree.perform(agenda.next_job() else panic("the second half carries on"))
   }
 
-  expect first is :progressed(_, :finished(_), _) and second is :progressed(_, :too_deep(_), _)
+  expect first.ending is :progressed(:finished(_)) and second.ending is :progressed(:too_deep(_))
 
   (earlier, later) = if first_ends_earlier { (first, second) } else { (second, first) }
   agenda.record(earlier)
   agenda.record(later)
-  while agenda.next_job() is some(job) { agenda.record(tree.perform(job, 10_000)) }
+  while agenda.next_job() is some(job) { agenda.record(tree.perform(job)) }
 
   // Stopping partway through a beat isn't a heartbeat.
   report = agenda.into_report() else panic("it has no limit")
@@ -955,7 +943,7 @@ test "a branch that moves has a heartbeat after one call, however the run began"
     agenda.record(outcome)
     var emptied = copy agenda
     while emptied.next_job() is some(job) {
-      expect job.paced_beat is some(beat) and (beat == 1 or job.work is not :start(_))
+      expect agenda.tempo is :paced(_) and (job.rest_of_beat == 1 or job.work is not :start(_))
       moves += Int(job.work is :start(_))
     }
   })
@@ -1017,7 +1005,6 @@ fn share_after_blocks(blocks: Int, last: Int) -> Sharing {
     (a, b) => a + b,
     (started, spare) => paced_schedule(:still).work_through(
       started,
-      pace.longest_beat,
       spare,
       (span, _) => split_blocks(span),
       (a, b) => a + b,
@@ -1035,12 +1022,11 @@ fn split_blocks(span: Span) -> Step<Span, Int> {
 }
 
 test "cheap work isn't cut into tiny pieces if any number of jobs can be taken at once" {
-  var agenda = HalvesAgenda.new(Int.max_value(), is_paced: true)
+  var agenda = HalvesAgenda.new(Int.max_value(), :paced(Pacer.new()))
   var queue = Deque<Job<Span, Int, Copied>>()
-  root = Branch { problem: Span { start: 0, end: 500_000 }, joins: 0 }
-  queue.push_back(Job { segment: first_segment, work: :start(root) })
+  queue.push_back(first_job(Span { start: 0, end: 500_000 }, 1))
   while queue.pop_front() is some(job) {
-    agenda.record(job.perform(1, Copied {}, (span, _) => halve(span), (a, b) => a + b))
+    agenda.record(job.perform(Copied {}, (span, _) => halve(span), (a, b) => a + b))
     while agenda.next_job() is some(next) { queue.push_back(next) }
   }
 
@@ -1155,22 +1141,19 @@ test "an endless branch neither outlasts the limit nor uses it up before a failu
 // The jobs take turns, as they do if `threads` is far more than can really run.
 test "a run gives up soon even if any number of jobs can be taken at once" {
   limit = 100_000
-  var agenda = ChainAgenda.new(Int.max_value(), limit: limit), queue = Deque<ChainJob>(), made = 0
-  queue.push_back(ChainJob {
-    segment: first_segment,
-    work: :start(Branch { problem: 90, joins: 0 }),
-  })
+  var agenda = ChainAgenda.new(Int.max_value(), :fixed(100), limit)
+  var queue = Deque<ChainJob>()
+  var made = 0
+  queue.push_back(first_job(90, 100))
 
   while queue.pop_front() is some(job) {
     outcome: Outcome<Int, Int, List<Int>, Sprung> = job.perform(
-      100,
       List<Int>(),
       (n, _) => if n < 2 { :done(n) } else { :fork(n - 1, n - 2) },
       (a, b) => a + b,
     )
 
-    (:progressed(_, _, calls) | :failed(_, _, calls)) = outcome
-    made += calls
+    made += outcome.calls
     agenda.record(outcome)
     while agenda.next_job() is some(next) { queue.push_back(next) }
   }
@@ -1182,14 +1165,12 @@ test "a run gives up soon even if any number of jobs can be taken at once" {
 // The second half uses up the limit, so most of the first half's workers have to wait their turn.
 test "a failure within the limit is met even if workers before it had to wait" {
   limit = each(3999, 4000)
-  var agenda = Agenda<Span, Int, Copied, BadLeaf>.new(Int.max_value(), limit: limit)
+  var agenda = Agenda<Span, Int, Copied, BadLeaf>.new(Int.max_value(), :fixed(5), limit)
   var queue = Deque<Job<Span, Int, Copied>>(), most_paused = 0
-  root = Branch { problem: Span { start: 0, end: 4000 }, joins: 0 }
-  queue.push_back(Job { segment: first_segment, work: :start(root) })
+  queue.push_back(first_job(Span { start: 0, end: 4000 }, 5))
   while queue.pop_front() is some(job) {
     agenda.record(
       job.perform(
-        5,
         Copied {},
         (span, _) => match halve(span) {
           :done(1999) => fail BadLeaf { at: 1999 }
@@ -1223,7 +1204,8 @@ test "in one job, a branch that's ahead makes at most 16 calls, or three times a
     (span, _) => tree.split(span),
     (first, second) => join_neighbors(first, second),
     (edit agenda, outcome) => {
-      :progressed(id, progress, calls) = outcome else panic("nothing fails")
+      Outcome { segment: id, calls, .. } = outcome
+      :progressed(progress) = outcome.ending else panic("nothing fails")
       before = made.get(id) else 0
       expect calls <= max(16, 3 * before) or not agenda.is_ahead(id)
       made[id] = if progress is :finished(_) { 0 } else { before + calls }
@@ -1248,12 +1230,12 @@ test "a branch that moves has its heartbeats after exactly 100 calls, 200 and so
     (started, spare) => {
       schedule.work_through(
         started,
-        100,
         spare,
         (span, _) => halve(span),
         (a, b) => a + b,
         (edit agenda, outcome) => {
-          :progressed(id, progress, calls) = outcome else panic("nothing fails")
+          Outcome { segment: id, calls, .. } = outcome
+          :progressed(progress) = outcome.ending else panic("nothing fails")
           (before, was) = (made.get(id) else 0, agenda.sharing)
           is_finished = progress is :finished(_)
           made[id] = if is_finished { 0 } else { before + calls }
@@ -1275,7 +1257,7 @@ test "a branch that moves has its heartbeats after exactly 100 calls, 200 and so
 test "the offers that stood while a paced run was alone move one heartbeat apart" {
   var jobs_at_once = List<Int>()
   _ = paced_schedule(:still).sum_halves(1_000_000, (edit agenda, outcome) => {
-    is_first = outcome is :progressed(id, _, _) and id == first_segment
+    is_first = outcome.segment == first_segment
     if is_first { jobs_at_once.push(agenda.running) }
     agenda.record(outcome)
   })

@@ -39,8 +39,8 @@ pub spec fn Agenda.script_after(self, id: SegmentId) -> [Task<P, R, A, F>] {
 
 // The run with `outcome` in its segment's place. A failure ends it there.
 pub spec fn Agenda.script_with(self, outcome: Outcome<P, R, A, F>) -> [Task<P, R, A, F>] {
-  so_far = @script_before(outcome.id()) + outcome.script()
-  if outcome is :failed(_, _, _) { so_far } else { so_far + @script_after(outcome.id()) }
+  so_far = @script_before(outcome.segment) + outcome.script()
+  if outcome.ending is :failed(_) { so_far } else { so_far + @script_after(outcome.segment) }
 }
 
 spec fn Agenda.ending(self) -> [Task<P, R, A, F>] {

@@ -2,8 +2,8 @@
 // little further, or rejoins two parts. Only jobs run on several threads at once.
 
 import ./dive { Join, Split }
+import ./meter { shorten }
 import ./output { Accumulator }
-import ./pace { Beat }
 import ./script { Task, can_fail, can_replace }
 import ./sequence { SegmentId, first_segment }
 import ./worker { Branch, Part, Progress, Worker, may_fail_to_rejoin, may_rejoin }
@@ -20,27 +20,29 @@ pub type Work<P: Owned, R: Owned, A: Accumulator> =
   | advance(Box<Worker<P, R, A>>)
   | rejoin(Box<Part<R, A>>, Box<Part<R, A>>)
 
-pub data Job<P: Owned, R: Owned, A: Accumulator> {
-  segment: SegmentId,
-  work: Work<P, R, A>,
-  // Whether its segment was ahead when the job was made.
-  is_ahead: Bool = false,
-  // In a paced run, the beat that was chosen for it.
-  paced_beat: Beat? = none,
-  // After a check-in, how many calls its worker has left before its heartbeat.
-  rest_of_beat: Int? = none,
-  // The most calls that the run's limit lets it make.
-  calls_left: Int = Int.max_value(),
+pub type Job<P: Owned, R: Owned, A: Accumulator> {
+  pub readonly segment: SegmentId,
+  pub readonly work: Work<P, R, A>,
+  // How many calls its worker has left before its next heartbeat.
+  pub readonly rest_of_beat: Int,
+  most_calls: Int,
+  most_depth: Int,
 }
 
-// How a job ended, and how many calls of `split` it made.
-pub type Outcome<P: Owned, R: Owned, A: Accumulator, F: Owned> =
-  | progressed(SegmentId, Progress<P, R, A>, Calls)
-  | failed(SegmentId, F, Calls)
+pub data Outcome<P: Owned, R: Owned, A: Accumulator, F: Owned> {
+  segment: SegmentId,
+  ending: Ending<P, R, A, F>,
+  // How many calls of `split` the job made.
+  calls: Calls,
+  // How many calls of the beat are still to be made.
+  rest_of_beat: Int,
+}
+
+pub type Ending<P: Owned, R: Owned, A: Accumulator, F: Owned> =
+  | progressed(Progress<P, R, A>)
+  | failed(F)
 
 pub type Calls = Int where it >= 0
-
-pub spec fn Job.id(self) -> SegmentId { @segment }
 
 pub spec fn Job.script<P: Owned, R: Owned, A: Accumulator, E>(self) -> [Task<P, R, A, E>] {
   @work.script<E>()
@@ -54,54 +56,30 @@ pub spec fn Work.script<P: Owned, R: Owned, A: Accumulator, E>(self) -> [Task<P,
   }
 }
 
-pub spec fn Outcome.id(self) -> SegmentId {
-  match self {
-    :progressed(id, _, _) | :failed(id, _, _) => id
-  }
-}
-
 pub spec fn Outcome.script(self) -> [Task<P, R, A, F>] {
-  match self {
-    :progressed(_, progress, _) => progress.script<F>()
-    :failed(_, failure, _) => [:ends(:failed(failure), 0)]
+  match @ending {
+    :progressed(progress) => progress.script<F>()
+    :failed(failure) => [:ends(:failed(failure), 0)]
   }
 }
 
-// `fixed_beat` is for a job that has no beat of its own.
-pub fn Job.perform<P: Owned, R: Owned, A: Accumulator, E>(
-  take self,
-  fixed_beat: Int,
-  spare: A?,
-  split: Split<P, R, A, E>,
-  join: Join<R, E>,
-) -> Outcome<P, R, A, E> {
-  // It does just what a sequential run would have done with this segment.
-  claim result.id() == @id() and can_replace(result.script(), @script<E>(), split, join)
-
-  spec start = @script<E>()
-  segment = @segment
-  is_first = segment == first_segment
-  beat = @rest_of_beat else @paced_beat else fixed_beat
-  most_calls = min(if @is_ahead { min(beat, @work.calls_to_check_in()) } else { beat }, @calls_left)
-  most_depth = if @is_ahead { most_held } else { Int.max_value() }
-  var calls = 0
-  progress = @work.perform(
-    is_first,
-    most_calls,
-    edit calls,
-    most_depth,
-    spare,
-    split,
-    join,
-  ) catch failure {
-    proof script.fails_alike(failure, start, split, join)
-    return :failed(segment, failure, calls)
-  }
-
-  if most_calls == beat { return :progressed(segment, progress, calls) }
-  match take progress {
-    :heartbeat(worker) => :progressed(segment, :check_in(worker, beat - calls), calls)
-    other => :progressed(segment, other, calls)
+// This is the one place that decides how long a job runs. It stops at the earliest of its
+// heartbeat, its check-in if it's ahead, and the last of the calls that the run's limit has left
+// for it.
+pub inline fn Job.new(
+  segment: SegmentId,
+  take work: Work<P, R, A>,
+  rest_of_beat: Int,
+  is_ahead: Bool = false,
+  calls_left: Int? = none,
+) -> Job<P, R, A> {
+  calls_to_stop = if is_ahead { min(rest_of_beat, work.calls_to_check_in()) } else { rest_of_beat }
+  Job {
+    segment,
+    work,
+    rest_of_beat,
+    most_calls: shorten(calls_to_stop, calls_left),
+    most_depth: if is_ahead { most_held } else { Int.max_value() },
   }
 }
 
@@ -111,10 +89,39 @@ fn Work.calls_to_check_in(self) -> Int {
   if self is :advance(worker) { max(3 * worker.age, first_check_in) } else { first_check_in }
 }
 
+pub fn Job.perform<P: Owned, R: Owned, A: Accumulator, E>(
+  take self,
+  spare: A?,
+  split: Split<P, R, A, E>,
+  join: Join<R, E>,
+) -> Outcome<P, R, A, E> {
+  // It does just what a sequential run would have done with this segment.
+  claim result.segment == @segment and can_replace(result.script(), @script<E>(), split, join)
+
+  spec start = @script<E>()
+  Job { segment, work, rest_of_beat, most_calls, most_depth } = take self
+  is_first = segment == first_segment
+  var calls = 0
+  progress = work.perform(
+    is_first,
+    most_calls,
+    edit calls,
+    most_depth,
+    spare,
+    split,
+    join,
+  ) catch failure {
+    proof script.fails_alike(failure, start, split, join)
+    return Outcome { segment, ending: :failed(failure), calls, rest_of_beat: rest_of_beat - calls }
+  }
+
+  Outcome { segment, ending: :progressed(progress), calls, rest_of_beat: rest_of_beat - calls }
+}
+
 fn Work.perform<P: Owned, R: Owned, A: Accumulator, E>(
   take self,
   is_first: Bool,
-  beat: Int,
+  most_calls: Int,
   edit calls: Int,
   most_depth: Int,
   spare: A?,
@@ -131,9 +138,9 @@ fn Work.perform<P: Owned, R: Owned, A: Accumulator, E>(
       proof script.may_start(branch.problem, branch.joins, split, join)
       some(settings) = spare else panic("no branch moves on one thread")
       Worker<P, R, A>.new(branch, settings.empty())
-        .advance(beat, edit calls, most_depth, split, join)
+        .advance(most_calls, edit calls, most_depth, split, join)
     }
-    :advance(worker) => (take worker.value).advance(beat, edit calls, most_depth, split, join)
+    :advance(worker) => (take worker.value).advance(most_calls, edit calls, most_depth, split, join)
     :rejoin(earlier, later) => {
       spec (first, second) = (earlier.value, later.value)
       proof may_fail_to_rejoin(first, second, split, join)

@@ -103,6 +103,16 @@ fn next_look(calls: Int) -> Int {
   min(2 * (calls + 1), longest_beat)
 }
 
+// Where a run's beats come from, after its first.
+pub type Tempo = fixed(Int) | paced(Pacer)
+
+pub fn Tempo.beat_of(self, segment: SegmentId) -> Int {
+  match self {
+    :fixed(beat) => beat
+    :paced(pacer) => pacer.beat_of(segment)
+  }
+}
+
 // `generation` counts the offers that led from the whole problem to this segment's branch.
 data Pace { beat: Beat = 1, generation: Int = 0, reserve: Int = 0 }
 

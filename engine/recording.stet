@@ -9,7 +9,7 @@ pub proof fn recording_keeps_verdict<P: Owned, R: Owned, A: Accumulator, E>(
   split: Split<P, R, A, E>,
   join: Join<R, E>,
 ) {
-  spec id = outcome.id()
+  spec id = outcome.segment
   spec earlier = was.script_before(id)
   spec later = was.script_after(id)
 
@@ -21,7 +21,7 @@ pub proof fn recording_keeps_verdict<P: Owned, R: Owned, A: Accumulator, E>(
   job = was.ledger.script_of(id)
   prove identical(was.script(), earlier + job + later)
   script.replaces_within(earlier, outcome.script(), job, later, split, join)
-  if outcome is :failed(_, _, _) {
+  if outcome.ending is :failed(_) {
     script.failure_ends_it(earlier, outcome.script(), later, split, join)
   }
 }

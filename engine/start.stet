@@ -3,10 +3,10 @@
 
 import ./agenda { Agenda, Report, Sharing, recording_keeps_verdict, report_on }
 import ./dive { Join, Split }
-import ./job { Outcome }
+import ./job { Ending, Outcome }
 import ./meter { Limit, shorten }
 import ./output { Accumulator }
-import ./pace
+import ./pace { Pacer, Tempo, longest_beat }
 import ./script { verdict }
 import ./sequence { SegmentId, first_segment }
 import ./worker { Branch, Progress, Worker }
@@ -31,7 +31,7 @@ pub inline fn solve<P: Owned, R: Owned, A: Accumulator, E>(
   var calls = 0
   progress = first.advance(shorten(beat, limit), edit calls, Int.max_value(), split, join)
   conclude<P, R, A, E>(progress, calls, threads, limit, (first_beat, spare) => {
-    var started = Agenda<P, R, A, E>.new(threads, limit: limit)
+    var started = Agenda<P, R, A, E>.new(threads, :fixed(beat), limit)
     spec left = first_beat.script()
     started.record(first_beat)
     prove identical(started.script(), left)
@@ -55,7 +55,8 @@ pub inline fn solve_paced<P: Owned, R: Owned, A: Accumulator, E>(
   var calls = 0
   progress = pace.first_beat(first, began, limit, edit calls, split, join)
   conclude<P, R, A, E>(progress, calls, threads, limit, (first_beat, spare) => {
-    var started = Agenda<P, R, A, E>.new(threads, is_paced: began is not none, limit: limit)
+    tempo: Tempo = if began is none { :fixed(longest_beat) } else { :paced(Pacer.new()) }
+    var started = Agenda<P, R, A, E>.new(threads, tempo, limit)
     if began is some(time) {
       work_alone(edit started, first_beat, time, spare, split, join)
     } else {
@@ -79,7 +80,7 @@ fn work_alone<P: Owned, R: Owned, A: Accumulator, F>(
   spec expected = verdict((old plan).script_with(old first_beat), split, join)
 
   proved require plan.books().is_sound(), plan.running == 1, plan.started() == 1
-  proved require every id: SegmentId { plan.books().is_out(id) == (id == first_beat.id()) }
+  proved require every id: SegmentId { plan.books().is_out(id) == (id == first_beat.segment) }
 
   // Wherever the clock stops it, it leaves the rest of the same run, with no job under way.
   claim expected.allows(verdict(plan.script(), split, join))
@@ -93,7 +94,7 @@ fn work_alone<P: Owned, R: Owned, A: Accumulator, F>(
     invariant plan.books().is_sound()
       and plan.running == 1
       and plan.has_limit() == (old plan).has_limit()
-    invariant every id: SegmentId { plan.books().is_out(id) == (id == outcome.id()) }
+    invariant every id: SegmentId { plan.books().is_out(id) == (id == outcome.segment) }
     invariant expected.allows(verdict(plan.script_with(outcome), split, join))
 
     is_slow = pace.is_slow(began)
@@ -102,7 +103,7 @@ fn work_alone<P: Owned, R: Owned, A: Accumulator, F>(
     plan.record(outcome)
     if is_worth_sharing { return }
     job = plan.next_job() else return
-    outcome = job.perform(pace.longest_beat, spare, split, join)
+    outcome = job.perform(spare, split, join)
     proof recording_keeps_verdict(plan, outcome, split, join)
   }
 }
@@ -117,13 +118,15 @@ inline fn conclude<P: Owned, R: Owned, A: Accumulator, E>(
 ) -> Report<R, A>? fails E {
   match take first_beat {
     :finished(whole) => report_on(whole, Sharing {})
-    :too_deep(_) | :check_in(_, _) => panic("only a worker that's ahead stops early")
-    :heartbeat(_) if calls == limit => none
-    :heartbeat(worker) => {
+    :too_deep(_) => panic("only a worker that's ahead stops early")
+    :out_of_calls(_) if calls == limit => none
+    :out_of_calls(worker) => {
       // When a branch moves, the accumulator that it came from is in use on another thread. So its
       // settings are kept in a spare, which all threads can read.
       spare: A? = if threads > 1 { worker.empty_accumulator() } else { none }
-      finish(:progressed(first_segment, :heartbeat(worker), calls), spare).into_report()
+      ending: Ending<P, R, A, E> = :progressed(:out_of_calls(worker))
+      finish(Outcome { segment: first_segment, ending, calls, rest_of_beat: 0 }, spare)
+        .into_report()
     }
   }
 }

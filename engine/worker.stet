@@ -1,4 +1,4 @@
-// A worker walks a problem's tree depth first, on an explicit stack, for one beat at a time.
+// A worker walks a problem's tree depth first, on an explicit stack, for some calls at a time.
 
 part rejoining
 
@@ -40,13 +40,12 @@ pub type Part<R: Owned, A: Accumulator> {
 }
   claim @joins_owed <= 0 or @results.size == 0
 
-// A paused worker is handed on several times before its next beat, and a box keeps that cheap.
+// A paused worker is handed on several times before its next job, and a box keeps that cheap.
 pub type Progress<P: Owned, R: Owned, A: Accumulator> =
-  | heartbeat(Box<Worker<P, R, A>>)
-  // It stopped partway through its beat, rather than go deeper than it was allowed to.
+  // It made all the calls that it was allowed to.
+  | out_of_calls(Box<Worker<P, R, A>>)
+  // It stopped before then, rather than go deeper than it was allowed to.
   | too_deep(Box<Worker<P, R, A>>)
-  // It stopped this many calls before its heartbeat, to learn whether its work still counts.
-  | check_in(Box<Worker<P, R, A>>, Int)
   | finished(Part<R, A>)
 
 pub fn Worker.new(take branch: Branch<P>, take gathered: A) -> Worker<P, R, A> {
@@ -62,7 +61,7 @@ pub fn Part.depth(self) -> Int { @results.size + 1 }
 
 pub fn Progress.depth<P: Owned, R: Owned, A: Accumulator>(self) -> Int {
   match self {
-    :heartbeat(worker) | :too_deep(worker) | :check_in(worker, _) => worker.depth()
+    :out_of_calls(worker) | :too_deep(worker) => worker.depth()
     :finished(part) => part.depth()
   }
 }
@@ -113,7 +112,7 @@ pub spec fn Part.is_made_of<R: Owned, A: Accumulator, E>(
 
 pub spec fn Progress.script<P: Owned, R: Owned, A: Accumulator, E>(self) -> [Task<P, R, A, E>] {
   match self {
-    :heartbeat(worker) | :too_deep(worker) | :check_in(worker, _) => worker.script<E>()
+    :out_of_calls(worker) | :too_deep(worker) => worker.script<E>()
     :finished(part) => part.script<P, E>()
   }
 }
@@ -140,25 +139,25 @@ pub fn Worker.share_oldest(edit self) -> Branch<P>? {
   @waiting.take_oldest()
 }
 
-// Calls `split` up to `beat` times, and makes the joins that fall due. Sets `calls` to how many it
-// made, even if it fails.
+// Calls `split` up to `most_calls` times, and makes the joins that fall due. Sets `calls` to how
+// many it made, even if it fails.
 pub fn Worker.advance<P: Owned, R: Owned, A: Accumulator, E>(
   take self,
-  beat: Int,
+  most_calls: Int,
   edit calls: Int,
   most_depth: Int,
   split: Split<P, R, A, E>,
   join: Join<R, E>,
 ) -> Progress<P, R, A> fails E {
-  @advance_and_extend(beat, edit calls, most_depth, split, join, _ => 0)
+  @advance_and_extend(most_calls, edit calls, most_depth, split, join, _ => 0)
 }
 
-// The same, but whenever the beat has too few calls left for a dive, `extend` is told how many, and
+// The same, but whenever too few calls are left for a dive, `extend` is told how many, and
 // says how many to add. This is the hot loop, so the worker is taken apart into locals, which can
 // stay in registers.
 pub fn Worker.advance_and_extend<P: Owned, R: Owned, A: Accumulator, E>(
   take self,
-  beat: Int,
+  most_calls: Int,
   edit calls: Int,
   most_depth: Int,
   split: Split<P, R, A, E>,
@@ -167,7 +166,7 @@ pub fn Worker.advance_and_extend<P: Owned, R: Owned, A: Accumulator, E>(
 ) -> Progress<P, R, A> fails E {
   spec start = (old self).script<E>()
 
-  // A beat does just what a sequential run would have done with this segment.
+  // It does just what a sequential run would have done with this segment.
   claim if succeeds { can_replace(result.script<E>(), start, split, join) }
   claim if fails failure { can_fail(failure, start, split, join) }
 
@@ -178,12 +177,12 @@ pub fn Worker.advance_and_extend<P: Owned, R: Owned, A: Accumulator, E>(
   spec course = Course<P, R, A, E> { start, held: units_in(@held) }
   var problem = take @current.problem, joins = @current.joins
   var waiting = take @waiting, results = take @results, out = Output.new(take @gathered)
-  var splits_left = beat, frames = dive.vacant_frames<P, R>()
+  var splits_left = most_calls, frames = dive.vacant_frames<P, R>()
   proof may_pause(course.at(results, problem, joins, waiting.items(), out.units()), split, join)
-  var next_check = beat
+  var next_check = most_calls
 
-  // The whole beat is counted at once, and each way out takes off what's left of it.
-  calls = beat
+  // The calls are all counted at once, and each way out takes off those that are left.
+  calls = most_calls
   loop {
     invariant course.at(results, problem, joins, waiting.items(), out.units())
       .is_on_course(split, join)
@@ -229,7 +228,7 @@ pub fn Worker.advance_and_extend<P: Owned, R: Owned, A: Accumulator, E>(
         }
       }
     } else {
-      // A dive could overrun the beat, so its last few calls are made one at a time.
+      // A dive could make too many calls, so the last few are made one at a time.
       splits_left -= 1
       step = split_once(problem, edit out, split, join) catch failure {
         calls -= splits_left
@@ -279,7 +278,7 @@ pub fn Worker.advance_and_extend<P: Owned, R: Owned, A: Accumulator, E>(
     age: @age + calls,
   })
 
-  if splits_left > 0 { :too_deep(worker) } else { :heartbeat(worker) }
+  if splits_left > 0 { :too_deep(worker) } else { :out_of_calls(worker) }
 }
 
 // Carries on with the branch that comes straight after this part, as if it had never been shared.

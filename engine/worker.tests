@@ -38,7 +38,7 @@ fn Sample.walk(self, take worker: SampleWorker) -> SamplePart {
 test "a worker shares the branch nearest the root, and never the one that it's on" {
   sample = Sample { forks: 7, shape: :balanced, seed: 0, faults: 0 }
   start = SampleWorker.new(Branch { problem: sample.root(), joins: 0 }, [])
-  :heartbeat(paused) = sample.advance(start, 3) else panic("it has more than three steps")
+  :out_of_calls(paused) = sample.advance(start, 3) else panic("it has more than three steps")
   var worker = paused.value
   expect worker.share_oldest() == Branch { problem: Span { start: 4, end: 8 }, joins: 1 }
   expect worker.share_oldest() == Branch { problem: Span { start: 2, end: 4 }, joins: 1 }
@@ -50,7 +50,7 @@ test "a worker shares the branch nearest the root, and never the one that it's o
 test "a shared branch can be rejoined or taken back" (drawn: Sample, beat: u8, moves: Bool) {
   sample = Sample { ..drawn, faults: 0 }
   start = SampleWorker.new(Branch { problem: sample.root(), joins: 0 }, [])
-  :heartbeat(paused) = sample.advance(start, beat) else return
+  :out_of_calls(paused) = sample.advance(start, beat) else return
   var worker = paused.value
   branch = worker.share_oldest() else return
   kept = sample.walk(worker)
@@ -137,7 +137,7 @@ fn Sample.advance_plainly(
     }
   }
 
-  :heartbeat(Box.of(worker))
+  :out_of_calls(Box.of(worker))
 }
 
 // Compares the two, and their counts of calls, after every beat, or up to their failure.
@@ -148,7 +148,7 @@ fn Sample.expect_plain_beats(self, beat: Int, shares: Bool) {
     expected = ending(() => @advance_plainly(worker, beat, edit plain_calls))
     expect ending(() => @advance_and_count(worker, beat, edit calls)) == expected
     expect calls == plain_calls
-    :gave(:heartbeat(paused)) = expected else return
+    :gave(:out_of_calls(paused)) = expected else return
     worker = paused.value
     if shares { _ = worker.share_oldest() }
   }

@@ -6,7 +6,6 @@ import ../engine/dive { Step }
 import ../engine/job { Job, Outcome }
 import ../engine/meter { Limit }
 import ../engine/output { Discarded }
-import ../engine/pace { longest_beat }
 import ../engine/start { solve, solve_paced }
 import ./clocks { SteppingClock }
 
@@ -125,12 +124,11 @@ data Running { ends: Int, outcome: Outcome<Node, Int, Discarded, Reached> }
 
 fn Play.work_through(self, take started: TreeAgenda, edit time: Times) -> TreeAgenda {
   var plan = started, running = List<Running>(), rng = random.new(@seed)
-  beat = @beat else longest_beat
   loop {
     while running.size < @threads and plan.next_job() is some(job) {
       first = first_call(job) else @tree.calls()
-      outcome = job.perform(beat, Discarded {}, (node, _) => @split(node), (a, b) => a + b)
-      (:progressed(_, _, calls) | :failed(_, _, calls)) = outcome
+      outcome = job.perform(Discarded {}, (node, _) => @split(node), (a, b) => a + b)
+      calls = outcome.calls
       slow_calls = max(min(first + calls, @slow.1) - max(first, @slow.0), 0)
       ends = time.whole + calls + slow_calls * slow_call + rng.below(1000)
       if first < @calls_needed() { time.needed = max(time.needed, ends) }
@@ -150,6 +148,6 @@ fn Play.calls_needed(self) -> Int {
 // It's none if the job only rejoins two parts.
 fn first_call(take job: TreeJob) -> Int? {
   outcome: Outcome<Node, Int, Discarded, Reached> =
-    job.perform(1, Discarded {}, (node, _) => fail Reached { call: node.call }, (a, b) => a + b)
-  if outcome is :failed(_, reached, _) { reached.call } else { none }
+    job.perform(Discarded {}, (node, _) => fail Reached { call: node.call }, (a, b) => a + b)
+  if outcome.ending is :failed(reached) { reached.call } else { none }
 }
