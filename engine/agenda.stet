@@ -9,7 +9,7 @@
 // A segment is *ahead* until all that comes before it is done. What those hold is limited, since a
 // sequential run wouldn't hold it yet, and might fail first. The one that isn't ahead has no limit.
 
-part books, recording, shelves
+part abandoning, books, recording, shelves
 
 import ./dive { Join, Split }
 import ./job { Calls, Job, Outcome, Work, most_held }
@@ -257,80 +257,6 @@ fn Agenda.is_over_limit(self, outcome: Outcome<P, R, A, F>) -> Bool {
 
 fn Agenda.is_crowded(self) -> Bool {
   @running > most_jobs_past_limit and @meter is some(counts) and counts.is_spent(@total_calls)
-}
-
-// The run will give up, unless an earlier segment fails within the limit.
-fn Agenda.give_up_from(edit self, segment: SegmentId) {
-  spec was = (old self).books()
-  spec at = was.order.place(segment)
-
-  proved require @has_limit()
-
-  // What it drops still counts for proofs, so an earlier failure is still known to be the first.
-  claim identical(@script(), (old self).script())
-  claim if was.is_sound() { @books().has_taken_back(was, segment) }
-  claim @offers.size <= was.offers.size and @sharing == old @sharing
-  claim @started() <= (old self).started() and @has_limit()
-
-  proof ledger.splits_anywhere(@ledger, @order.ids, at)
-  @skipped = proof_only(@ledger.script(@order.ids[at..]) + @skipped)
-  @has_given_up = true
-  @abandon_from(segment)
-}
-
-// Drops a segment and all later ones. Earlier ones carry on, since one of them may yet fail.
-fn Agenda.abandon_from(edit self, first: SegmentId) {
-  spec was = (old self).books()
-  spec kept = was.order.ids[..was.order.place(first)]
-
-  claim @order.ids == kept and identical(@ledger, was.ledger) and identical(@failure, old @failure)
-  claim if was.is_sound() { @books().has_taken_back(was, first) }
-  claim @offers.size <= was.offers.size and @sharing == old @sharing
-  claim @started() <= (old self).started() and @has_limit() == (old self).has_limit()
-
-  spec at = @order.place(first)
-  spec var dropped = 0
-  var next: SegmentId? = first
-  while next is some(segment) {
-    invariant 0 <= dropped <= was.order.ids.size - at
-    invariant @order.ids == kept + was.order.ids[at + dropped..]
-    invariant next == @order.ids.get(at) or (dropped == 0 and next == first)
-    invariant every id: SegmentId { @order.has_used(id) == was.order.has_used(id) }
-    invariant every id: SegmentId {
-      identical(
-        @parked.get(id),
-        if was.order.ids.has(id) and not @order.ids.has(id) { none } else { was.parked.get(id) },
-      )
-    }
-
-    invariant every id: SegmentId {
-      identical(
-        @paused.get(id),
-        if was.order.ids.has(id) and not @order.ids.has(id) { none } else { was.paused.get(id) },
-      )
-    }
-
-    invariant @parked.size <= was.parked.size and @paused.size <= was.paused.size
-    invariant @offers.size <= was.offers.size and @has_limit() == (old self).has_limit()
-    invariant every id: SegmentId {
-      identical(
-        @offers.get(id),
-        if was.order.ids.has(id) and not @order.ids.has(id) { none } else { was.offers.get(id) },
-      )
-    }
-
-    spec dropped += 1
-    next = @order.after(segment)
-    @order.remove(segment)
-    _ = @parked.swap_remove(segment)
-    _ = @paused.swap_remove(segment)
-    _ = @offers.swap_remove(segment)
-    if edit @tempo is :paced(pacer) { pacer.forget(segment) }
-    if edit @meter is some(counts) { counts.forget(segment) }
-  }
-
-  @ready.retain(job => @order.has(job.segment))
-  proof if was.is_sound() { abandoning_is_sound(was, @books(), first) }
 }
 
 inline fn Agenda.beat(edit self, segment: SegmentId, take worker: Box<Worker<P, R, A>>) {

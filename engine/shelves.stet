@@ -244,48 +244,3 @@ fn Agenda.mend(edit self, earlier: SegmentId, later: SegmentId) {
     prove @books().keeps_going()
   }
 }
-
-proof fn abandoning_is_sound<P: Owned, R: Owned, A: Accumulator, F>(
-  was: Books<P, R, A, F>,
-  now: Books<P, R, A, F>,
-  first: SegmentId,
-) {
-  require was.is_sound(), identical(now.ledger, was.ledger)
-  require now.order.ids == was.order.ids[..was.order.place(first)]
-  require every id: SegmentId { now.order.has_used(id) == was.order.has_used(id) }
-  require every id: SegmentId {
-    identical(
-      now.parked.get(id),
-      if was.order.ids.has(id) and not now.order.ids.has(id) { none } else { was.parked.get(id) },
-    )
-  }
-
-  require every id: SegmentId {
-    identical(
-      now.offers.get(id),
-      if was.order.ids.has(id) and not now.order.ids.has(id) { none } else { was.offers.get(id) },
-    )
-  }
-
-  require every id: SegmentId {
-    identical(
-      now.paused.get(id),
-      if was.order.ids.has(id) and not now.order.ids.has(id) { none } else { was.paused.get(id) },
-    )
-  }
-
-  require identical(now.ready, was.ready.filter(job => now.order.has(job.segment)))
-  claim now.has_taken_back(was, first)
-
-  prove every id: SegmentId {
-    now.holders(id) == if now.order.ids.has(id) { was.holders(id) } else { 0 }
-  }
-
-  prove every id: SegmentId { now.is_out(id) == (now.order.ids.has(id) and was.is_out(id)) }
-  prove every id: SegmentId {
-    if now.order.next(id) is some(next) { was.order.next(id) == next }
-  }
-
-  prove now.matches_ledger()
-  prove now.keeps_going()
-}
