@@ -1,7 +1,8 @@
 // The benchmark's jobs, written as a caller would write them. Each is split down to single items.
 
 import heartbeat { Visit }
-import ./either { Either }
+import ../support/either { Either }
+import ../support/slowness { slow_one }
 
 data Span { start: Int, end: Int }
 
@@ -115,16 +116,6 @@ pub fn chain(leaves: Int, leans_left: Bool, runner: Either) -> Int {
     (a, b) => a + b,
   )
 }
-
-// Takes about 1.4 ns for each round, and is always 1.
-pub fn slow_one(seed: Int, rounds: Int) -> Int {
-  var state = u64(seed) | 1
-  for _ in 0..rounds { state = (state ^ (state >> 29)) *% 0xbf58_476d_1ce4_e5b9 }
-  Int(state != 0)
-}
-
-// A leaf or a join with this many takes about 0.4 ms.
-pub const slow_rounds = 280_000
 
 // Some leaves that split in halves, and take `rounds` each.
 pub data Leaves { count: Int, rounds: Int = 0 }

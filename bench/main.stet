@@ -6,8 +6,9 @@
 
 import cores
 import heartbeat { PacedRunner, Runner }
-import ./either { Either }
-import ./jobs { Leaves, slow_rounds }
+import ../support/either { Either }
+import ../support/slowness { slow_rounds }
+import ./jobs { Leaves }
 import ./plain
 
 type Job =

@@ -1,6 +1,7 @@
 // The benchmark's jobs by plain recursion, for their answers and their times.
 
-import ./jobs { Board, Leaves, merge, slow_one }
+import ./jobs { Board, Leaves, merge }
+import ../support/slowness { slow_one }
 
 // allow(may-not-terminate): n falls with each call, and starts small.
 pub fn fib(n: Int) -> Int {

@@ -5,6 +5,7 @@ import ./dive { Step }
 import ./output { Output }
 import ./pace { Pacer }
 import ./start { solve, solve_paced }
+import ../support/accumulators { Best, Histogram }
 import ../tests/clocks { SteppingClock }
 import ../tests/samples { Fault, Sample, Shape, Solved, Span, ending }
 
@@ -364,36 +365,6 @@ test "pieces that are held back keep their order, and are copied once" (
 test "pieces are copied once in large trees of every shape" {
   schedule = Schedule { threads: 8, beat: each(2, 3), slowness: each(0..3), seed: 0 }
   schedule.expect_one_copy(Sample { ..even_tree, shape: each(Shape.all) })
-}
-
-// Keeps the largest `k` numbers, largest first.
-data Best { k: Size, kept: List<Int> = [] }
-
-Best is Accumulator {
-  Item = Int
-  fn empty(self) -> Best { Best { k: @k } }
-
-  fn add(edit self, take item: Int) {
-    @kept.insert(@kept.partition_point(kept => kept >= item), item)
-    @kept.truncate(@k)
-  }
-
-  fn append(edit self, take later: Best) {
-    for item in later.kept { Accumulator.add(edit self, item) }
-  }
-}
-
-// Counts numbers by their remainder. Its setting is how many bins it has.
-data Histogram { bins: List<Int> }
-
-Histogram is Accumulator {
-  Item = Int
-  fn empty(self) -> Histogram { Histogram { bins: List.filled(@bins.size, 0) } }
-  fn add(edit self, take item: Int) { @bins[item % @bins.size] += 1 }
-
-  fn append(edit self, take later: Histogram) {
-    for at, count in later.bins { @bins[at] += count }
-  }
 }
 
 // Adds 0 to 999,999 to `start`, split in halves.

@@ -3,11 +3,12 @@
 //
 //     stet build slow/times.stet -o tmp/times && tmp/times
 
-import heartbeat { Accumulator, PacedRunner, Runner, Step }
-import ../bench/either { Either }
-import ../bench/jobs { Leaves, count_leaves, slow_one, slow_rounds }
-
-data Wrong { what: Text }
+import heartbeat { PacedRunner, Runner, Step }
+import ../bench/jobs { Leaves, count_leaves }
+import ../support/accumulators { Histogram }
+import ../support/checks { Wrong }
+import ../support/either { Either }
+import ../support/slowness { slow_one, slow_rounds }
 
 const paced = Either.paced(PacedRunner { threads: 4 })
 const alone = Either.paced(PacedRunner { threads: 1 })
@@ -128,18 +129,6 @@ fn cut(span: (Int, Int), percent: Int) -> Int { span.0 + max((span.1 - span.0) *
 
 // Rows of 1,000 split in halves, and a row forks into its first cell and the rest.
 fn cut_grid(span: (Int, Int)) -> Int { span.0 + max((span.1 - span.0) / 2000 * 1000, 1) }
-
-data Histogram { bins: List<Int> }
-
-Histogram is Accumulator {
-  Item = Int
-  fn empty(self) -> Histogram { Histogram { bins: List.filled(@bins.size, 0) } }
-  fn add(edit self, take item: Int) { @bins[item % @bins.size] += 1 }
-
-  fn append(edit self, take later: Histogram) {
-    for at, count in later.bins { @bins[at] += count }
-  }
-}
 
 fn fill_bins(is_grid: Bool, runner: Either) -> Bool {
   start = Histogram { bins: List.filled(1_000_000, 0) }

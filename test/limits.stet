@@ -1,15 +1,9 @@
 // Tries a limit on real threads, where branches beyond it really do run.
 
 import heartbeat { PacedRunner, Runner, Step }
-import unix
-import ../bench/either { Either }
-import ../bench/jobs { slow_one }
-
-data Wrong { what: Text }
-
-fn check(what: Str, is_right: Bool) {
-  if not is_right { fail Wrong { what } }
-}
+import ../support/checks { check, peak_bytes }
+import ../support/either { Either }
+import ../support/slowness { slow_one }
 
 fn fib(runner: Either, limit: Int, n: Int) -> Int? {
   runner.run_within(
@@ -118,7 +112,7 @@ fn main() {
     for runner in usual { check_huge(runner, is_timed: threads <= 4) }
   }
 
-  :ok(_, _, bytes) = Process.resource_usage() else fail Wrong { what: "the peak is unknown" }
+  bytes = peak_bytes()
   check("a peak of {bytes} bytes", bytes < 300_000_000)
   Console.print("limits: exact, with a peak of {bytes / 1_000_000} MB")
 }

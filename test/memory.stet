@@ -1,31 +1,19 @@
 // Checks on four real threads that running ahead doesn't fill memory. A process's peak never falls,
 // so the cases with the lowest limit come first.
 
-import heartbeat { Accumulator, PacedRunner, Runner }
-import unix
-import ../bench/either { Either }
-
-data Wrong { what: Text }
+import heartbeat { PacedRunner, Runner }
+import ../support/accumulators { Histogram }
+import ../support/checks { Wrong, peak_bytes }
+import ../support/either { Either }
+import ../support/slowness { slow_one }
 
 fn check_peak(what: Str, most_megabytes: Int) {
-  :ok(_, _, bytes) = Process.resource_usage() else fail Wrong { what: "the peak is unknown" }
-  megabytes = bytes / 1_000_000
+  megabytes = peak_bytes() / 1_000_000
   if megabytes >= most_megabytes { fail Wrong { what: "{what} took {megabytes} MB" } }
   Console.print("{what}: {megabytes} MB so far")
 }
 
-// Takes about 2 ns for each round, and is always 1.
-fn slow_one(seed: Int, rounds: Int) -> Int {
-  var state = u64(seed) | 1
-  for _ in 0..rounds { state = (state ^ (state >> 29)) *% 0xbf58_476d_1ce4_e5b9 }
-  Int(state != 0)
-}
-
 const places = 100_000
-
-fn add_by_place(edit totals: [Int], more: [Int]) {
-  for at, count in more { totals[at] += count }
-}
 
 fn check_large_results(leaves: Int, runner: Either) {
   totals = runner.run(
@@ -33,7 +21,7 @@ fn check_large_results(leaves: Int, runner: Either) {
     n => if n > 1 { :fork(n - 1, 1) } else { :done(List.filled(places, 1)) },
     (first, second) => {
       var sums = first
-      add_by_place(edit sums, second)
+      for at, count in second { sums[at] += count }
       sums
     },
   )
@@ -42,17 +30,8 @@ fn check_large_results(leaves: Int, runner: Either) {
   check_peak("a chain of {leaves} large results", 200)
 }
 
-data Counts { counts: List<Int> }
-
-Counts is Accumulator {
-  Item = Int
-  fn empty(self) -> Counts { Counts { counts: List.filled(@counts.size, 0) } }
-  fn add(edit self, take item: Int) { @counts[item % @counts.size] += 1 }
-  fn append(edit self, take later: Counts) { add_by_place(edit @counts, later.counts) }
-}
-
 fn check_large_accumulator(runner: Either) {
-  start = Counts { counts: List.filled(places, 0) }
+  start = Histogram { bins: List.filled(places, 0) }
   collected = runner.collect((0, 4000), start, ((first, end), edit out) => {
     if end - first > 1 { return :fork((first, end - 1), (end - 1, end)) }
 
@@ -61,13 +40,13 @@ fn check_large_accumulator(runner: Either) {
     :done
   })
 
-  if collected.counts.sum() != 800_000 { fail Wrong { what: "the sum of the counts" } }
+  if collected.bins.sum() != 800_000 { fail Wrong { what: "the sum of the counts" } }
   check_peak("a chain with a large accumulator", 200)
 }
 
-// The number of counts is a setting, so this tries one on real threads too.
+// The number of bins is a setting, so this tries one on real threads too.
 fn check_histogram(runner: Either) {
-  start = Counts { counts: [5, 0, 0, 0, 0, 0, 0] }
+  start = Histogram { bins: [5, 0, 0, 0, 0, 0, 0] }
   collected = runner.collect((0, 1_000_000), start, ((first, end), edit out) => {
     middle = (first + end) / 2
     if end - first > 1 { return :fork((first, middle), (middle, end)) }
@@ -75,8 +54,8 @@ fn check_histogram(runner: Either) {
     :done
   })
 
-  if collected.counts != [142_863].list() + List.filled(6, 142_857) {
-    fail Wrong { what: "the histogram {collected.counts}" }
+  if collected.bins != [142_863].list() + List.filled(6, 142_857) {
+    fail Wrong { what: "the histogram {collected.bins}" }
   }
 }
 

@@ -2,12 +2,12 @@
 
 import cores
 import heartbeat { Output, PacedRunner, Runner, Step }
-import ../bench/either { Either }
+import ../support/checks { Wrong }
+import ../support/either { Either }
 
 data Span { start: Int, end: Int }
 type Shape = balanced | leaning_left | leaning_right | ragged
 data BadLeaf { at: Int }
-data Wrong { what: Text }
 
 // Every leaf from `first_bad` on fails, so later branches meet their failures much sooner.
 data Tree { shape: Shape, first_bad: Int }

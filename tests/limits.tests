@@ -2,7 +2,7 @@
 // orders.
 
 import heartbeat { Accumulator, PacedRunner, Runner, Step }
-import ../bench/either { Either }
+import ../support/either { Either }
 import ./clocks { SteppingClock }
 import ./samples { Sample, Span, ending }
 
