@@ -1,6 +1,6 @@
-import ./tests/samples { Sample, Span, ending }
-
-type Few = Int where 1 <= it <= 9
+import ./support/trees { Span }
+import ./tests/helpers { Few }
+import ./tests/samples { Sample, ending }
 
 const runner = Runner { threads: 4 }
 
@@ -47,10 +47,7 @@ test "a list is in the order of plain recursion" (sample: Sample, threads: Few, 
     report = Runner { threads, beat }.run_and_collect(
       sample.root(),
       List<Span>(),
-      (span, edit out) => {
-        out.add(span)
-        sample.split(span)
-      },
+      (span, edit out) => sample.visit(span, edit out),
       (first, second) => sample.join(first, second),
     )
 

@@ -1,8 +1,9 @@
+import ./support/trees { Span }
 import ./tests/clocks { SteppingClock }
-import ./tests/samples { Sample, Span, ending }
+import ./tests/helpers { Few }
+import ./tests/samples { Sample, ending }
 
 type Choice = Int where -2 <= it <= 3
-type Few = Int where 1 <= it <= 9
 
 // The proof is only about calls that return, so this shows that they do, and that work does move.
 fn Sample.run_in_order_of(self, choices: [Int], threads: Int, beat: Int) -> Int {
@@ -15,10 +16,7 @@ fn Sample.run_in_order_of(self, choices: [Int], threads: Int, beat: Int) -> Int 
       beat,
       none,
       choices,
-      (span, edit out) => {
-        out.add(span)
-        @split(span)
-      },
+      (span, edit out) => @visit(span, edit out),
       (first, second) => @join(first, second),
     ) else panic("it has no limit")
 
@@ -50,10 +48,7 @@ fn Sample.run_paced_in_order_of(self, choices: [Int], threads: Int) -> Int {
         threads,
         none,
         choices,
-        (span, edit out) => {
-          out.add(span)
-          @split(span)
-        },
+        (span, edit out) => @visit(span, edit out),
         (first, second) => @join(first, second),
       ) else panic("it has no limit")
 

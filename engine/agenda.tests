@@ -6,8 +6,9 @@ import ./output { Output }
 import ./pace { Pacer }
 import ./start { solve, solve_paced }
 import ../support/accumulators { Best, Histogram }
+import ../support/trees { Shape, Span }
 import ../tests/clocks { SteppingClock }
-import ../tests/samples { Fault, Sample, Shape, Solved, Span, ending }
+import ../tests/samples { Fault, Sample, Solved, ending }
 
 table Padding | calls: Int {
   unpadded    | 0
@@ -110,6 +111,7 @@ data Visited { spans: List<Span> = [], seams: Int = 0 }
 
 Visited is Accumulator {
   Item = Span
+  ProofUnit = Span  // `Sample.visit` asks this of both types.
   fn empty(self) -> Visited { Visited {} }
   fn add(edit self, take item: Span) { @spans.push(item) }
   fn append(edit self, take later: Visited) {
@@ -129,10 +131,7 @@ fn Schedule.watch(
   @play(
     sample.root(),
     Visited {},
-    (span, edit out) => {
-      out.add(span)
-      sample.split(span)
-    },
+    (span, edit out) => sample.visit(span, edit out),
     (first, second) => sample.join(first, second),
     record,
   )
@@ -155,10 +154,7 @@ fn Schedule.expect_list_and_text(self, sample: Sample) -> Sharing {
   listed = @run(
     sample.root(),
     [start].list(),
-    (span, edit out) => {
-      out.add(span)
-      sample.split(span)
-    },
+    (span, edit out) => sample.visit(span, edit out),
     (first, second) => sample.join(first, second),
   )
 
@@ -327,6 +323,7 @@ data Concatenated { visited: Visited = Visited {}, copies: Int = 0 }
 
 Concatenated is Accumulator {
   Item = Span
+  ProofUnit = Span  // `Sample.visit` asks this of both types.
   fn empty(self) -> Concatenated { Concatenated {} }
   fn add(edit self, take item: Span) { @visited.add(item) }
 
@@ -342,10 +339,7 @@ fn Schedule.expect_one_copy(self, sample: Sample) {
   report = @run(
     sample.root(),
     Concatenated {},
-    (span, edit out) => {
-      out.add(span)
-      sample.split(span)
-    },
+    (span, edit out) => sample.visit(span, edit out),
     (first, second) => sample.join(first, second),
   )
 
@@ -1010,10 +1004,7 @@ fn Schedule.expect_ending_within(self, sample: Sample, limit: Limit) {
       limit,
       sample.root(),
       List<Span>(),
-      (span, edit out) => {
-        out.add(span)
-        sample.split(span)
-      },
+      (span, edit out) => sample.visit(span, edit out),
       (first, second) => sample.join(first, second),
       (edit agenda, outcome) => agenda.record(outcome),
     )

@@ -1,4 +1,5 @@
-import ../tests/samples { Sample, Shape, Solved, Span, ending }
+import ../support/trees { Shape, Span }
+import ../tests/samples { Sample, Solved, ending }
 
 type SampleWorker = Worker<Span, Solved, List<Span>>
 type SamplePart = Part<Solved, List<Span>>
@@ -22,10 +23,7 @@ fn Sample.advance_and_count(
     beat,
     edit calls,
     Int.max_value(),
-    (span, edit out) => {
-      out.add(span)
-      @split(span)
-    },
+    (span, edit out) => @visit(span, edit out),
     (first, second) => @join(first, second),
   )
 }

@@ -4,31 +4,21 @@ import cores
 import heartbeat { Output, PacedRunner, Runner, Step }
 import ../support/checks { Wrong }
 import ../support/either { Either }
+import ../support/trees { Shape, Span }
 
-data Span { start: Int, end: Int }
-type Shape = balanced | leaning_left | leaning_right | ragged
 data BadLeaf { at: Int }
 
 // Every leaf from `first_bad` on fails, so later branches meet their failures much sooner.
 data Tree { shape: Shape, first_bad: Int }
 
-fn Tree.middle(self, span: Span) -> Int {
-  size = span.end - span.start
-  span.start + match @shape {
-    :balanced => size / 2
-    :leaning_left => size - 1
-    :leaning_right => 1
-    :ragged => 1 + (span.start * 7919 + span.end * 104_729) % (size - 1)
-  }
+fn Tree.first_leaves(self, span: Span) -> Int {
+  @shape.first_leaves(span.size(), span.start * 7919 + span.end * 104_729)
 }
 
-fn Tree.fork(self, span: Span) -> Step<Span, Span> {
-  middle = @middle(span)
-  :fork(Span { ..span, end: middle }, Span { ..span, start: middle })
-}
+fn Tree.fork(self, span: Span) -> Step<Span, Span> { span.fork(@first_leaves(span)) }
 
 fn Tree.split(self, span: Span, edit out: Output<List<Int>>) -> Step<Span, Span> fails BadLeaf {
-  if span.end - span.start > 1 { return @fork(span) }
+  if span.size() > 1 { return @fork(span) }
   if span.start >= @first_bad { fail BadLeaf { at: span.start } }
   out.add(span.start)
   :done(span)
@@ -36,7 +26,10 @@ fn Tree.split(self, span: Span, edit out: Output<List<Int>>) -> Step<Span, Span>
 
 fn Tree.join(self, first: Span, second: Span) -> Span {
   whole = Span { start: first.start, end: second.end }
-  if first.end != second.start or @middle(whole) != first.end { panic("these aren't siblings") }
+  if first.end != second.start or @first_leaves(whole) != first.size() {
+    panic("these aren't siblings")
+  }
+
   whole
 }
 
@@ -65,7 +58,7 @@ fn check_text(shape: Shape, leaves: Int, runner: Either) -> Int {
     Span { start: 0, end: leaves },
     Text("leaves:"),
     (span, edit out) => {
-      if span.end - span.start > 1 { return tree.fork(span) }
+      if span.size() > 1 { return tree.fork(span) }
       out.add(" {span.start}")
       :done(span)
     },

@@ -1,12 +1,12 @@
 // A limit on a run's calls, as a user sees it. engine/agenda.tests has it with jobs in other
 // orders.
 
-import heartbeat { Accumulator, PacedRunner, Runner, Step }
+import heartbeat { PacedRunner, Runner, Step }
 import ../support/either { Either }
+import ../support/trees { Span }
 import ./clocks { SteppingClock }
-import ./samples { Sample, Span, ending }
-
-type Few = Int where 1 <= it <= 9
+import ./helpers { Few, Whole }
+import ./samples { Sample, ending }
 
 test "a run gives up just if plain recursion needs more calls than the limit" (
   sample: Sample,
@@ -20,10 +20,7 @@ test "a run gives up just if plain recursion needs more calls than the limit" (
         limit,
         sample.root(),
         List<Span>(),
-        (span, edit out) => {
-          out.add(span)
-          sample.split(span)
-        },
+        (span, edit out) => sample.visit(span, edit out),
         (first, second) => sample.join(first, second),
       )
 
@@ -128,16 +125,6 @@ test "a join that fails after the last call is reported" {
       (_, _) => fail BadJoin {},
     ) fails BadJoin {}
   }
-}
-
-// It can't be split, so a run that makes a spare panics.
-data Whole {}
-
-Whole is Accumulator {
-  Item = ()
-  fn empty(self) -> Whole { panic("this run should make no spare") }
-  fn add(edit self, take _item: ()) {}
-  fn append(edit self, take _later: Whole) {}
 }
 
 test "stopping at the limit isn't a heartbeat, and makes no spare"

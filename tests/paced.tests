@@ -1,22 +1,12 @@
 // The paced runner, as a user sees it. engine/agenda.tests has it with jobs in other orders.
 
 import heartbeat { Accumulator, PacedRunner, Runner, Sharing }
+import ../support/trees { Shape, Span }
 import ./clocks { SteppingClock }
-import ./samples { Sample, Shape, Span, ending }
-
-type Few = Int where 1 <= it <= 9
+import ./helpers { Few, Whole }
+import ./samples { Sample, ending }
 
 const runner = PacedRunner { threads: 4 }
-
-// It can't be split, so a run that makes a spare panics.
-data Whole {}
-
-Whole is Accumulator {
-  Item = ()
-  fn empty(self) -> Whole { panic("this run should make no spare") }
-  fn add(edit self, take _item: ()) {}
-  fn append(edit self, take _later: Whole) {}
-}
 
 // Splits in halves, which takes one call for each leaf and one for each fork.
 fn share<A: Accumulator>(chosen: PacedRunner, leaves: Int, take start: A) -> Sharing {
@@ -61,13 +51,7 @@ fn heartbeats_in(shape: Shape, leaves: Int, stop: Int?) -> Int fails Stopped {
     ((call, size), _) => {
       if call == stop { fail Stopped {} }
       if size == 1 { return :done(()) }
-      first = match shape {
-        :balanced => size / 2
-        :leaning_left => size - 1
-        :leaning_right => 1
-        :ragged => 1 + call * 7919 % (size - 1)
-      }
-
+      first = shape.first_leaves(size, call * 7919)
       :fork((call + 1, first), (call + 2 * first, size - first))
     },
     (_, _) => (),
@@ -121,10 +105,7 @@ test "whenever the clock leaps, a run ends as plain recursion does" (
       report = PacedRunner { threads }.run_and_collect(
         sample.root(),
         List<Span>(),
-        (span, edit out) => {
-          out.add(span)
-          sample.split(span)
-        },
+        (span, edit out) => sample.visit(span, edit out),
         (first, second) => sample.join(first, second),
       )
 

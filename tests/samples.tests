@@ -1,14 +1,10 @@
 // Problems of many shapes, and the plain recursion that says what each should give.
 
-import ../heartbeat { Step }
-
-pub type Shape = balanced | leaning_left | leaning_right | ragged
+import ../heartbeat { Accumulator, Output, Step }
+import ../support/trees { Shape, Span }
 
 // A tree with one more leaf than `forks`. About `faults` in 256 of its splits and joins fail.
 pub data Sample { forks: u8, shape: Shape, seed: u8, faults: u8 where it <= 8 }
-
-// The leaves from `start` up to `end`.
-pub data Span { start: Int, end: Int }
 
 // The text has every bracket, so it differs if joins are grouped or ordered in any other way.
 pub data Solved { span: Span, text: Text }
@@ -25,16 +21,18 @@ pub fn Sample.root(self) -> Span { Span { start: 0, end: Int(@forks) + 1 } }
 
 pub fn Sample.split(self, span: Span) -> Step<Span, Solved> fails Fault {
   if @dice(span, 0) % 256 < @faults { fail :in_split(span) }
-  size = span.end - span.start
-  if size == 1 { return :done(Solved { span, text: "{span.start}" }) }
-  middle = span.start + match @shape {
-    :balanced => size / 2
-    :leaning_left => size - 1
-    :leaning_right => 1
-    :ragged => 1 + @dice(span, 1) % (size - 1)
-  }
+  if span.size() == 1 { return :done(Solved { span, text: "{span.start}" }) }
+  span.fork(@shape.first_leaves(span.size(), @dice(span, 1)))
+}
 
-  :fork(Span { ..span, end: middle }, Span { ..span, start: middle })
+// Adds the span, and then splits it.
+pub fn Sample.visit<A: Accumulator of Span>(
+  self,
+  span: Span,
+  edit out: Output<A>,
+) -> Step<Span, Solved> fails Fault {
+  out.add(span)
+  @split(span)
 }
 
 pub fn Sample.join(self, first: Solved, second: Solved) -> Solved fails Fault {
