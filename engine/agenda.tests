@@ -2,7 +2,7 @@
 
 import random
 import ./dive { Step }
-import ./output { Output }
+import ./output { Discarded, Output }
 import ./pace { Pacer }
 import ./start { solve, solve_paced }
 import ../support/accumulators { Best, Histogram }
@@ -34,27 +34,37 @@ data Schedule {
   paced: Time? = none,
 }
 
-fn Schedule.play<P: Owned, R: Owned, A: Accumulator, E>(
+// It's given the outcome of each job that ends after the run's start, and has to pass that on to
+// the agenda. A test can look at both on the way.
+type Record<P: Owned, R: Owned, A: Accumulator, E: Owned> =
+  fn(edit Agenda<P, R, A, E>, take Outcome<P, R, A, E>)
+
+fn just_record<P: Owned, R: Owned, A: Accumulator, E: Owned>(
+  edit agenda: Agenda<P, R, A, E>,
+  take outcome: Outcome<P, R, A, E>,
+) {
+  agenda.record(outcome)
+}
+
+fn Schedule.run<P: Owned, R: Owned, A: Accumulator, E>(
   self,
   take problem: P,
   take start: A,
   split: Split<P, R, A, E>,
   join: Join<R, E>,
-  record: fn(edit Agenda<P, R, A, E>, take Outcome<P, R, A, E>),
+  record: Record<P, R, A, E> = just_record,
 ) -> Report<R, A> fails E {
-  @play_within(none, problem, start, split, join, record) else panic("it has no limit")
+  @run_within(none, problem, start, split, join, record) else panic("it has no limit")
 }
 
-// Runs an agenda to its end. `record` is given the outcome of each job that ends after the run's
-// start, and has to pass it on to the agenda.
-fn Schedule.play_within<P: Owned, R: Owned, A: Accumulator, E>(
+fn Schedule.run_within<P: Owned, R: Owned, A: Accumulator, E>(
   self,
   limit: Limit?,
   take problem: P,
   take start: A,
   split: Split<P, R, A, E>,
   join: Join<R, E>,
-  record: fn(edit Agenda<P, R, A, E>, take Outcome<P, R, A, E>),
+  record: Record<P, R, A, E> = just_record,
 ) -> Report<R, A>? fails E {
   if @paced is some(time) {
     return with Clock = SteppingClock { step_ms: time.step_ms, still_for: time.still_for } {
@@ -76,7 +86,7 @@ fn Schedule.work_through<P: Owned, R: Owned, A: Accumulator, E>(
   spare: A?,
   split: Split<P, R, A, E>,
   join: Join<R, E>,
-  record: fn(edit Agenda<P, R, A, E>, take Outcome<P, R, A, E>),
+  record: Record<P, R, A, E> = just_record,
 ) -> Agenda<P, R, A, E> {
   var agenda = begun, running = List<Job<P, R, A>>(), rng = random.new(@seed)
   loop {
@@ -96,16 +106,6 @@ fn Schedule.work_through<P: Owned, R: Owned, A: Accumulator, E>(
   }
 }
 
-fn Schedule.run<P: Owned, R: Owned, A: Accumulator, E>(
-  self,
-  take problem: P,
-  take start: A,
-  split: Split<P, R, A, E>,
-  join: Join<R, E>,
-) -> Report<R, A> fails E {
-  @play(problem, start, split, join, (edit agenda, outcome) => agenda.record(outcome))
-}
-
 // A list that counts how often it has been split and rejoined.
 data Visited { spans: List<Span> = [], seams: Int = 0 }
 
@@ -120,25 +120,18 @@ Visited is Accumulator {
   }
 }
 
-type SampleAgenda = Agenda<Span, Solved, Visited, Fault>
-type SampleOutcome = Outcome<Span, Solved, Visited, Fault>
-
-fn Schedule.watch(
+fn Schedule.solve(
   self,
   sample: Sample,
-  record: fn(edit SampleAgenda, take SampleOutcome),
+  record: Record<Span, Solved, Visited, Fault> = just_record,
 ) -> Report<Solved, Visited> {
-  @play(
+  @run(
     sample.root(),
     Visited {},
     (span, edit out) => sample.visit(span, edit out),
     (first, second) => sample.join(first, second),
     record,
   )
-}
-
-fn Schedule.solve(self, sample: Sample) -> Report<Solved, Visited> {
-  @watch(sample, (edit agenda, outcome) => agenda.record(outcome))
 }
 
 test "any schedule gives the sequential result and list" (drawn: Sample, schedule: Schedule) {
@@ -215,7 +208,7 @@ test "a long beat has its exact length too" {
 }
 
 test "a heartbeat offers the oldest branch and no other" (drawn: Sample, schedule: Schedule) {
-  _ = schedule.watch(Sample { ..drawn, faults: 0 }, (edit agenda, outcome) => {
+  _ = schedule.solve(Sample { ..drawn, faults: 0 }, (edit agenda, outcome) => {
     offers_before = agenda.offers.size
     waiting = if outcome.rest_of_beat == 0
         and outcome.ending is :progressed(:out_of_calls(worker)) {
@@ -276,7 +269,6 @@ test "so does a run's first heartbeat" (drawn: Sample, schedule: Schedule) {
         spare,
         (span, _) => sample.split(span),
         (a, b) => sample.join(a, b),
-        (edit agenda, outcome) => agenda.record(outcome),
       )
     },
   )
@@ -303,7 +295,7 @@ Copied is Accumulator {
 
 test "rejoining a lopsided tree doesn't copy its items over and over" (seed: u8, leans_left: Bool) {
   schedule = Schedule { threads: 4, beat: 3, slowness: 0, seed }
-  report = schedule.run(
+  report = schedule.run<Int, (), Copied, Sprung>(
     1000,
     Copied {},
     (n, edit out) => {
@@ -367,15 +359,12 @@ fn collect_million<A: Accumulator>(
   add: pure fn(edit Output<A>, Int),
   paced: Time? = none,
 ) -> A {
-  report = Schedule { threads: 4, beat: 1, padding: :for_dives, slowness: 0, seed: 0, paced }.run(
+  schedule = Schedule { threads: 4, beat: 1, padding: :for_dives, slowness: 0, seed: 0, paced }
+  report = schedule.run<Span, (), A, Sprung>(
     Span { start: 0, end: 1_000_000 },
     start,
     (span, edit out) => {
-      middle = (span.start + span.end) / 2
-      if middle > span.start {
-        return :fork(Span { ..span, end: middle }, Span { ..span, start: middle })
-      }
-
+      if span.size() > 1 { return span.fork(span.size() / 2) }
       add(edit out, span.start)
       :done(())
     },
@@ -518,7 +507,7 @@ test "the first failure is reported even if later ones were recorded before it" 
     sample = Sample { forks: 60, shape, seed: u8(seed), faults: 6 }
     schedule = Schedule { threads: 8, beat: 1, slowness: seed % 2, seed: u8(seed) }
     got = ending(() => {
-      report = schedule.watch(sample, (edit agenda, outcome) => {
+      report = schedule.solve(sample, (edit agenda, outcome) => {
         if agenda.failure is not none
             and outcome.ending is :failed(_)
             and agenda.order.has(outcome.segment) {
@@ -544,7 +533,7 @@ data Sprung {}
 test "a failure stops later branches that would never end" (schedule: Schedule) {
   expect schedule.run(
     Trap.root,
-    Copied {},
+    Discarded {},
     (trap, _) => match trap {
       :root => :fork(:countdown(50), :endless)
       :countdown(0) => fail Sprung {}
@@ -562,6 +551,41 @@ type ChainJob = Job<Int, Int, List<Int>>
 // The job that a new agenda takes to be running.
 fn first_job<P: Owned, R: Owned, A: Accumulator>(take problem: P, beat: Int) -> Job<P, R, A> {
   Job.new(first_segment, :start(Branch { problem, joins: 0 }), beat)
+}
+
+// What was seen while jobs took turns.
+data Turns {
+  jobs: Int = 0,
+  calls: Int = 0,
+  most_paused: Int = 0,
+  // The most workers that were running or paused at once.
+  most_workers: Int = 0,
+}
+
+// Takes every job that it can, and does them in turn, until there are none or it has done
+// `most_jobs`. That's what `parallel.work_through` does if `threads` is far more than can really
+// run.
+fn take_turns<P: Owned, R: Owned, A: Accumulator, E: Owned>(
+  edit agenda: Agenda<P, R, A, E>,
+  take first: Job<P, R, A>,
+  spare: A?,
+  split: Split<P, R, A, E>,
+  join: Join<R, E>,
+  most_jobs: Int = Int.max_value(),
+) -> Turns {
+  var queue = Deque<Job<P, R, A>>(), turns = Turns {}
+  queue.push_back(first)
+  while turns.jobs < most_jobs and queue.pop_front() is some(job) {
+    outcome = job.perform(spare, split, join)
+    turns.jobs += 1
+    turns.calls += outcome.calls
+    agenda.record(outcome)
+    while agenda.next_job() is some(next) { queue.push_back(next) }
+    turns.most_paused = max(turns.most_paused, agenda.paused.size)
+    turns.most_workers = max(turns.most_workers, queue.size + agenda.paused.size)
+  }
+
+  turns
 }
 
 // Does a job in a chain that leans left, whose leaves either all fail or are all counted.
@@ -624,19 +648,17 @@ data Nested { outer: Lean, inner: Lean, block: Int where 1 <= it <= 900 }
 const nested_leaves = 1800
 
 fn Nested.split(self, span: Span) -> Step<Span, Span> {
-  size = span.end - span.start
-  if size == 1 { return :done(span) }
-  (lean, unit) = if size > @block { (@outer, @block) } else { (@inner, 1) }
-  units = size.ceil_div(unit)
-  middle = span.start
-    + unit * match lean {
-      :even => units / 2
-      :left => units - 1
-      :right => 1
-      :zigzag => if units % 2 == 0 { 1 } else { units - 1 }
-    }
+  if span.size() == 1 { return :done(span) }
+  (lean, unit) = if span.size() > @block { (@outer, @block) } else { (@inner, 1) }
+  units = span.size().ceil_div(unit)
+  first_units = match lean {
+    :even => units / 2
+    :left => units - 1
+    :right => 1
+    :zigzag => if units % 2 == 0 { 1 } else { units - 1 }
+  }
 
-  :fork(Span { ..span, end: middle }, Span { ..span, start: middle })
+  span.fork(first_units * unit)
 }
 
 fn join_neighbors(first: Span, second: Span) -> Span {
@@ -653,7 +675,7 @@ fn Nested.perform(
   job.perform(
     List<Int>(),
     (span, edit out) => {
-      if span.end - span.start == 1 { out.add(span.start) }
+      if span.size() == 1 { out.add(span.start) }
       @split(span)
     },
     (first, second) => join_neighbors(first, second),
@@ -726,21 +748,18 @@ test "a paced run keeps to those limits too" {
   paced_schedule(:leaping).expect_limits(tree, each(false, true))
 }
 
-// `work_through` takes as many jobs as `threads` says, and queues those that it has no thread for.
 test "running ahead has a limit even if any number of jobs can be taken at once" {
   var agenda = ChainAgenda.new(Int.max_value(), :fixed(1))
-  var queue = Deque<ChainJob>()
-  queue.push_back(first_job(0, 1))
-
-  var most = 0
-  for _ in 0..20_000 {
-    job = queue.pop_front() else panic("an endless tree always has a job")
-    agenda.record(job.perform(List<Int>(), (n, _) => :fork(n, n), (a, b) => a + b))
-    while agenda.next_job() is some(next) { queue.push_back(next) }
-    most = max(most, queue.size + agenda.paused.size)
-  }
-
-  expect most == 4096
+  turns = take_turns(
+    edit agenda,
+    first_job(0, 1),
+    List<Int>(),
+    (n, _) => :fork(n, n),
+    (a, b) => a + b,
+    most_jobs: 20_000,
+  )
+  expect turns.jobs == 20_000  // An endless tree always has a job.
+  expect turns.most_workers == 4096
 }
 
 // Does a job in a tree whose first branch is one leaf, and whose second is split in halves.
@@ -806,7 +825,7 @@ test "a paused branch is dropped if an earlier one fails, and otherwise goes on"
 ) {
   expect schedule.run(
     Pit.root,
-    Copied {},
+    Discarded {},
     (pit, _) => match pit {
       :root => :fork(:countdown(1000), :descent(600))
       :countdown(0) => if first_fails { fail Fell { is_deep: false } } else { :done(()) }
@@ -849,17 +868,12 @@ fn paced_schedule(time: Time, slowness: Int = 0, seed: u8 = 0) -> Schedule {
   Schedule { threads: 4, beat: 1, slowness, seed, paced: time }
 }
 
-fn halve(span: Span) -> Step<Span, Int> {
-  middle = (span.start + span.end) / 2
-  if middle == span.start { return :done(span.start) }
-  :fork(Span { ..span, end: middle }, Span { ..span, start: middle })
-}
-
 test "under any clock, joins are grouped as the forks were" {
-  report = paced_schedule(each(Time.all), each(0..=4), u8(each(0..10))).run(
+  schedule = paced_schedule(each(Time.all), each(0..=4), u8(each(0..10)))
+  report = schedule.run<Span, Int, Discarded, Sprung>(
     Span { start: 0, end: 8 },
-    Copied {},
-    (span, _) => match halve(span) {
+    Discarded {},
+    (span, _) => match span.halve() {
       :done(n) => :done(n * n * n)
       :fork(first, second) => :fork(first, second)
     },
@@ -880,8 +894,8 @@ data BadLeaf { at: Int }
 test "under any clock, the earlier of two failures is reported" {
   expect paced_schedule(each(Time.all), each(0..=4), u8(each(0..10))).run(
     Span { start: 0, end: 2000 },
-    Copied {},
-    (span, _) => match halve(span) {
+    Discarded {},
+    (span, _) => match span.halve() {
       :done(n) if n is 999 | 1000 => fail BadLeaf { at: n }
       step => step
     },
@@ -889,15 +903,15 @@ test "under any clock, the earlier of two failures is reported" {
   ) fails BadLeaf { at: 999 }
 }
 
-type HalvesAgenda = Agenda<Span, Int, Copied, Sprung>
+type HalvesAgenda = Agenda<Span, Int, Discarded, Sprung>
 
 fn Schedule.sum_halves(
   self,
   leaves: Int,
-  record: fn(edit HalvesAgenda, take Outcome<Span, Int, Copied, Sprung>),
+  record: Record<Span, Int, Discarded, Sprung> = just_record,
 ) -> Sharing {
   root = Span { start: 0, end: leaves }
-  report = @play(root, Copied {}, (span, _) => halve(span), (a, b) => a + b, record)
+  report = @run(root, Discarded {}, (span, _) => span.halve(), (a, b) => a + b, record)
   expect report.result == leaves * (leaves - 1) / 2
   report.sharing
 }
@@ -918,21 +932,17 @@ test "a branch that moves has a heartbeat after one call, however the run began"
 
 test "a slow start doesn't keep beats short, whether or not threads come" {
   schedule = paced_schedule(:leaping, each(0, 4))
-  sharing = schedule.sum_halves(4_000_000, (edit agenda, outcome) => agenda.record(outcome))
+  sharing = schedule.sum_halves(4_000_000)
 
   // The 8 million calls need 488 beats, and the slow start pays for about 2,000 more.
   expect 488 <= sharing.heartbeats < 5000
 }
 
 test "a cheap chain doesn't go from thread to thread at every link" {
-  report = paced_schedule(each(Time.all)).run(
+  report = paced_schedule(each(Time.all)).run<Span, Int, Discarded, Sprung>(
     Span { start: 0, end: 900_000 },
-    Copied {},
-    (span, _) => if span.end - span.start > 3 {
-      :fork(Span { ..span, end: span.start + 3 }, Span { ..span, start: span.start + 3 })
-    } else {
-      halve(span)
-    },
+    Discarded {},
+    (span, _) => if span.size() > 3 { span.fork(3) } else { span.halve() },
     (a, b) => a + b,
   )
 
@@ -942,9 +952,9 @@ test "a cheap chain doesn't go from thread to thread at every link" {
 // A beat that's cut short by the end of its branch isn't counted, so the run makes more than that.
 test "a cheap run needs no other thread until its whole beats come to 131,072 calls" {
   schedule = paced_schedule(:still)
-  short = schedule.sum_halves(65_536, (edit agenda, outcome) => agenda.record(outcome))
+  short = schedule.sum_halves(65_536)
   expect short.heartbeats >= 7 and short.moved == 0
-  expect schedule.sum_halves(200_000, (edit agenda, outcome) => agenda.record(outcome)).moved > 0
+  expect schedule.sum_halves(200_000).moved > 0
 }
 
 // Each block is taken back in turn, and the last is one that the clock finds slow.
@@ -961,52 +971,39 @@ test "a run that turns slow while it's alone calls in the other threads, which s
 
 // A chain of blocks of 10,000 leaves, and then one of `last` leaves.
 fn share_after_blocks(blocks: Int, last: Int) -> Sharing {
-  report = solve_paced<Span, Int, Copied, Sprung>(
+  report = solve_paced<Span, Int, Discarded, Sprung>(
     Span { start: 0, end: blocks * 10_000 + last },
-    Copied {},
+    Discarded {},
     4,
     none,
     (span, _) => split_blocks(span),
     (a, b) => a + b,
-    (started, spare) => paced_schedule(:still).work_through(
-      started,
-      spare,
-      (span, _) => split_blocks(span),
-      (a, b) => a + b,
-      (edit agenda, outcome) => agenda.record(outcome),
-    ),
+    (started, spare) => paced_schedule(:still)
+      .work_through(started, spare, (span, _) => split_blocks(span), (a, b) => a + b),
   ) else panic("it has no limit")
 
   report.sharing
 }
 
 fn split_blocks(span: Span) -> Step<Span, Int> {
-  middle = span.start + 10_000
-  if middle >= span.end { return halve(span) }
-  :fork(Span { ..span, end: middle }, Span { ..span, start: middle })
+  if span.size() > 10_000 { span.fork(10_000) } else { span.halve() }
 }
 
 test "cheap work isn't cut into tiny pieces if any number of jobs can be taken at once" {
   var agenda = HalvesAgenda.new(Int.max_value(), :paced(Pacer.new()))
-  var queue = Deque<Job<Span, Int, Copied>>()
-  queue.push_back(first_job(Span { start: 0, end: 500_000 }, 1))
-  while queue.pop_front() is some(job) {
-    agenda.record(job.perform(Copied {}, (span, _) => halve(span), (a, b) => a + b))
-    while agenda.next_job() is some(next) { queue.push_back(next) }
-  }
-
+  first = first_job<Span, Int, Discarded>(Span { start: 0, end: 500_000 }, 1)
+  _ = take_turns(edit agenda, first, Discarded {}, (span, _) => span.halve(), (a, b) => a + b)
   expect agenda.into_report() is some(report) and report.sharing.heartbeats < 3000
 }
 
 fn Schedule.expect_ending_within(self, sample: Sample, limit: Limit) {
   got = ending(() => {
-    report = try @play_within(
+    report = try @run_within(
       limit,
       sample.root(),
       List<Span>(),
       (span, edit out) => sample.visit(span, edit out),
       (first, second) => sample.join(first, second),
-      (edit agenda, outcome) => agenda.record(outcome),
     )
 
     some((report.result, report.collected))
@@ -1048,13 +1045,12 @@ test "a limit that's just enough leaves the work shared as it was" (
   schedule: Schedule,
 ) {
   sample = Sample { ..drawn, faults: 0 }
-  limited = schedule.play_within(
+  limited = schedule.run_within(
     sample.calls(),
     sample.root(),
     Visited {},
     (span, _) => sample.split(span),
     (first, second) => sample.join(first, second),
-    (edit agenda, outcome) => agenda.record(outcome),
   )
 
   expect limited?.sharing == schedule.solve(sample).sharing
@@ -1065,7 +1061,7 @@ type Search = both(Lean) | leaves(Span) | endless(Lean) | leaf
 fn Search.split(self, bad: Int?) -> Step<Search, Int> fails BadLeaf {
   match self {
     :both(lean) => :fork(:leaves(Span { start: 0, end: 500 }), :endless(lean))
-    :leaves(span) => match halve(span) {
+    :leaves(span) => match span.halve() {
       :done(n) => if n == bad { fail BadLeaf { at: n } } else { :done(1) }
       :fork(first, second) => :fork(:leaves(first), :leaves(second))
     }
@@ -1079,13 +1075,12 @@ fn Search.split(self, bad: Int?) -> Step<Search, Int> fails BadLeaf {
 
 // Leaf 499 is call number 1,000, and what comes after it would never end.
 fn Schedule.search(self, limit: Limit, lean: Lean, bad: Int?) -> Int? fails BadLeaf {
-  report = try @play_within(
+  report = try @run_within(
     limit,
     Search.both(lean),
-    Copied {},
+    Discarded {},
     (search, _) => search.split(bad),
     (a, b) => a + b,
-    (edit agenda, outcome) => agenda.record(outcome),
   )
 
   report.result
@@ -1100,53 +1095,37 @@ test "an endless branch neither outlasts the limit nor uses it up before a failu
   expect schedule.search(1000, lean, 499) fails BadLeaf { at: 499 }
 }
 
-// The jobs take turns, as they do if `threads` is far more than can really run.
 test "a run gives up soon even if any number of jobs can be taken at once" {
   limit = 100_000
-  var agenda = ChainAgenda.new(Int.max_value(), :fixed(100), limit)
-  var queue = Deque<ChainJob>()
-  var made = 0
-  queue.push_back(first_job(90, 100))
-
-  while queue.pop_front() is some(job) {
-    outcome: Outcome<Int, Int, List<Int>, Sprung> = job.perform(
-      List<Int>(),
-      (n, _) => if n < 2 { :done(n) } else { :fork(n - 1, n - 2) },
-      (a, b) => a + b,
-    )
-
-    made += outcome.calls
-    agenda.record(outcome)
-    while agenda.next_job() is some(next) { queue.push_back(next) }
-  }
+  var agenda = Agenda<Int, Int, List<Int>, Sprung>.new(Int.max_value(), :fixed(100), limit)
+  turns = take_turns(
+    edit agenda,
+    first_job(90, 100),
+    List<Int>(),
+    (n, _) => if n < 2 { :done(n) } else { :fork(n - 1, n - 2) },
+    (a, b) => a + b,
+  )
 
   // There's the limit itself, that again for each of 32 jobs, and a beat for each of the others.
-  expect agenda.into_report() is none and made <= 33 * limit + 4096 * 100
+  expect agenda.into_report() is none and turns.calls <= 33 * limit + 4096 * 100
 }
 
 // The second half uses up the limit, so most of the first half's workers have to wait their turn.
 test "a failure within the limit is met even if workers before it had to wait" {
   limit = each(3999, 4000)
-  var agenda = Agenda<Span, Int, Copied, BadLeaf>.new(Int.max_value(), :fixed(5), limit)
-  var queue = Deque<Job<Span, Int, Copied>>(), most_paused = 0
-  queue.push_back(first_job(Span { start: 0, end: 4000 }, 5))
-  while queue.pop_front() is some(job) {
-    agenda.record(
-      job.perform(
-        Copied {},
-        (span, _) => match halve(span) {
-          :done(1999) => fail BadLeaf { at: 1999 }
-          step => step
-        },
-        (a, b) => a + b,
-      )
-    )
+  var agenda = Agenda<Span, Int, Discarded, BadLeaf>.new(Int.max_value(), :fixed(5), limit)
+  turns = take_turns(
+    edit agenda,
+    first_job(Span { start: 0, end: 4000 }, 5),
+    Discarded {},
+    (span, _) => match span.halve() {
+      :done(1999) => fail BadLeaf { at: 1999 }
+      step => step
+    },
+    (a, b) => a + b,
+  )
 
-    most_paused = max(most_paused, agenda.paused.size)
-    while agenda.next_job() is some(next) { queue.push_back(next) }
-  }
-
-  expect most_paused > 0
+  expect turns.most_paused > 0
   if limit == 4000 {
     expect agenda.into_report() fails BadLeaf { at: 1999 }
   } else {
@@ -1160,9 +1139,9 @@ test "in one job, a branch that's ahead makes at most 16 calls, or three times a
   schedule: Schedule,
 ) {
   var made = Map<SegmentId, Int>()
-  _ = schedule.play<Span, Span, Copied, Sprung>(
+  _ = schedule.run<Span, Span, Discarded, Sprung>(
     Span { start: 0, end: nested_leaves },
-    Copied {},
+    Discarded {},
     (span, _) => tree.split(span),
     (first, second) => join_neighbors(first, second),
     (edit agenda, outcome) => {
@@ -1181,19 +1160,19 @@ test "a branch that moves has its heartbeats after exactly 100 calls, 200 and so
 ) {
   var made = Map<SegmentId, Int>()
   root = Span { start: 0, end: 3000 }
-  report = solve<Span, Int, Copied, Sprung>(
+  report = solve<Span, Int, Discarded, Sprung>(
     root,
-    Copied {},
+    Discarded {},
     schedule.threads,
     100,
     none,
-    (span, _) => halve(span),
+    (span, _) => span.halve(),
     (a, b) => a + b,
     (started, spare) => {
       schedule.work_through(
         started,
         spare,
-        (span, _) => halve(span),
+        (span, _) => span.halve(),
         (a, b) => a + b,
         (edit agenda, outcome) => {
           Outcome { segment: id, calls, .. } = outcome
