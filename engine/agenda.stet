@@ -45,27 +45,27 @@ pub data Sharing {
 pub data Report<R, A> { result: R, collected: A, sharing: Sharing }
 
 // Each segment is in exactly one of `ready`, `offers`, `parked` and `paused`, or else its job is
-// running.
+// running. What's `internal` is there for the tests in agenda_tests/ to read.
 pub type Agenda<P: Owned, R: Owned, A: Accumulator, F: Owned> {
   pub readonly threads: Int,
   pub readonly running: Int,
-  order: Sequence,
-  ready: Deque<Job<P, R, A>>,
+  internal readonly order: Sequence,
+  internal readonly ready: Deque<Job<P, R, A>>,
   // These pile up if `threads` is more than can really run, so no call may search them.
-  offers: Map<SegmentId, Branch<P>>,
+  internal readonly offers: Map<SegmentId, Branch<P>>,
   // Each new offer has the next id, so the oldest is the first from here on.
   offers_from: SegmentId,
-  parked: Map<SegmentId, Part<R, A>>,
+  internal readonly parked: Map<SegmentId, Part<R, A>>,
   // Workers that can go no further while they're ahead.
-  paused: Map<SegmentId, Box<Worker<P, R, A>>>,
+  internal readonly paused: Map<SegmentId, Box<Worker<P, R, A>>>,
   // It comes after every segment that's still in `order`, so any new failure replaces it.
-  failure: F?,
+  internal readonly failure: F?,
   // Whether segments were dropped for being over the limit. Any new failure comes before those.
   has_given_up: Bool,
-  sharing: Sharing,
+  internal readonly sharing: Sharing,
   // The calls of all jobs that have ended, even in segments that have been dropped.
   total_calls: Calls,
-  tempo: Tempo,
+  internal readonly tempo: Tempo,
   // A run with no limit has none.
   meter: Meter?,
   // Each segment's script, including those whose jobs are running.
@@ -134,7 +134,7 @@ fn Agenda.most_segments(self) -> Int {
 
 // The first segment is rejoined to any part that comes straight after it, so if it's parked, the
 // second has the work that a sequential run would do next.
-fn Agenda.is_ahead(self, segment: SegmentId) -> Bool {
+internal fn Agenda.is_ahead(self, segment: SegmentId) -> Bool {
   claim result == @books().is_ahead(segment)
 
   if segment == first_segment { return false }

@@ -1,4 +1,4 @@
-// A limit on a run's calls, as a user sees it. engine/agenda.tests has it with jobs in other
+// A limit on a run's calls, as a user sees it. engine/agenda_tests/ has it with jobs in other
 // orders.
 
 import heartbeat { PacedRunner, Runner, Step }

@@ -1,4 +1,4 @@
-// The paced runner, as a user sees it. engine/agenda.tests has it with jobs in other orders.
+// The paced runner, as a user sees it. engine/agenda_tests/ has it with jobs in other orders.
 
 import heartbeat { Accumulator, PacedRunner, Runner, Sharing }
 import ../support/trees { Shape, Span }
