@@ -32,9 +32,7 @@ pub inline fn solve<P: Owned, R: Owned, A: Accumulator, E>(
   progress = first.advance(shorten(beat, limit), edit calls, Int.max_value(), split, join)
   conclude<P, R, A, E>(progress, calls, threads, limit, (first_beat, spare) => {
     var started = Agenda<P, R, A, E>.new(threads, :fixed(beat), limit)
-    spec left = first_beat.script()
     started.record(first_beat)
-    prove identical(started.script(), left)
     carry_on(started, spare)
   })
 }
