@@ -2,7 +2,7 @@
 // orders.
 
 import heartbeat { PacedRunner, Runner, Step }
-import ../support/either { Either }
+import ../support/either { Either, usual_runners }
 import ../support/trees { Span }
 import ./clocks { SteppingClock }
 import ./helpers { Few, Whole }
@@ -47,18 +47,6 @@ test "a text within the limit keeps what it started with" {
   expect if limit == 5 { text == "calls: 3 2 1 0 1" } else { text is none }
 }
 
-// In a test, each of these has just one real thread.
-const runners: List<Either> = [
-  :fixed(Runner { threads: 1 }),
-  :fixed(Runner { threads: 4 }),
-  :fixed(Runner { threads: 1, beat: 1 }),
-  :fixed(Runner { threads: 4, beat: 1 }),
-  :fixed(Runner { threads: 1, beat: 100 }),
-  :fixed(Runner { threads: 4, beat: 100 }),
-  :paced(PacedRunner { threads: 1 }),
-  :paced(PacedRunner { threads: 4 }),
-]
-
 fn fib(runner: Either, limit: Int, n: Int) -> Int? {
   runner.run_within(
     limit,
@@ -70,7 +58,7 @@ fn fib(runner: Either, limit: Int, n: Int) -> Int? {
 
 test "each run has the whole limit, and no more"
     with Clock = SteppingClock { step_ms: each(0, 1000) } {
-  for runner in runners {
+  for runner in usual_runners {
     expect fib(runner, 21_891, 20) == 6765
     expect fib(runner, 21_891, 20) == 6765
     expect fib(runner, 21_890, 20) is none
@@ -78,7 +66,7 @@ test "each run has the whole limit, and no more"
 }
 
 test "the smallest and largest limits work" {
-  for runner in runners {
+  for runner in usual_runners {
     expect fib(runner, 1, 1) == 1 and fib(runner, Int.max_value(), 1) == 1
     expect fib(runner, Int.max_value(), 20) == 6765
     expect runner.run_within(0, (1, 1), piece => split_up_to(0, piece), (a, b) => a + b) is none
@@ -98,7 +86,7 @@ fn split_up_to(limit: Int, problem: (Int, Int)) -> Step<(Int, Int), Int> {
 
 test "on one thread, no call is made beyond the limit"
     with Clock = SteppingClock { step_ms: each(0, 1000) } {
-  for runner in runners {
+  for runner in usual_runners {
     // The eighth call is leaf 3.
     expect runner.run_within(7, (1, 8), piece => split_up_to(7, piece), (a, b) => a + b) is none
     for limit in List.filled_by(300, i => i) + [16_383, 16_384, 16_385, 32_768, 39_998] {
@@ -115,7 +103,7 @@ test "on one thread, no call is made beyond the limit"
 data BadJoin {}
 
 test "a join that fails after the last call is reported" {
-  for runner in runners {
+  for runner in usual_runners {
     expect runner.run_within(3, (1, 4), piece => split_up_to(3, piece), (_, _) => fail BadJoin {})
       is none
     expect runner.run_within(
