@@ -290,7 +290,6 @@ inline fn Agenda.beat(edit self, segment: SegmentId, take worker: Box<Worker<P, 
 
   claim @started() == (old self).started() + 1
 
-  spec whole = worker.script<F>()
   @sharing.heartbeats += 1
 
   // One thread is needed to carry on with this worker.
@@ -301,7 +300,6 @@ inline fn Agenda.beat(edit self, segment: SegmentId, take worker: Box<Worker<P, 
   prove has_room == not skips
   var offer: Offer? = none
   if has_idle_thread and has_room and worker.share_oldest() is some(branch) {
-    prove identical(whole, worker.script<F>() + branch.script<R, A, F>())
     added = @cut(segment, proof_only(worker.script<F>()), proof_only(branch.script<R, A, F>()))
     @offer(added, branch)
     offer = Offer { segment: added, is_only_one: @offers.size == 1 }
